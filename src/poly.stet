@@ -80,7 +80,7 @@ fn Term.times(self, other: Term) -> Term {
 }
 
 // Adds up terms that may be in any order.
-fn sum_of(take terms: List<Term>) -> Poly {
+pub fn sum_of(take terms: List<Term>) -> Poly {
   claim every sizes: Sizes { result.value(sizes) == total(old terms, sizes) }
 
   // The highest degree comes first, and the constant last.
@@ -127,8 +127,10 @@ pub fn Unknown.poly(self) -> Poly {
   sum_of([Term { coefficient: Integer.from_int(1), factors: [self] }])
 }
 
-pub fn Poly.plus(self, other: Poly) -> Poly {
-  claim every sizes: Sizes { result.value(sizes) == @value(sizes) + other.value(sizes) }
+pub fn Poly.plus(take self, other: Poly) -> Poly {
+  claim every sizes: Sizes {
+    result.value(sizes) == (old self).value(sizes) + other.value(sizes)
+  }
 
   sum_of(@terms + other.terms)
 }
@@ -175,6 +177,136 @@ pub fn Poly.minus(self, other: Poly) -> Poly {
   claim every sizes: Sizes { result.value(sizes) == @value(sizes) - other.value(sizes) }
 
   @plus(other.negated())
+}
+
+// Returns the number that this is, or none if it has an unknown.
+pub fn Poly.as_number(self) -> Integer? {
+  claim every sizes: Sizes {
+    if result is some(number) { number.value() == @value(sizes) }
+  }
+
+  match @terms {
+    [] => Integer.from_int(0)
+    [only] if only.factors.is_empty() => only.coefficient
+    else => none
+  }
+}
+
+pub fn Poly.is_zero(self) -> Bool { @terms.is_empty() }
+
+pub fn Poly.unknowns(self) -> Set<Unknown> { Set.of(@terms.flat_map(term => copy term.factors)) }
+
+pub fn Poly.mentions(self, unknown: Unknown) -> Bool {
+  @terms.any(term => term.factors.has(unknown))
+}
+
+// Unknowns that are known to equal other sizes.
+pub type Replacements = Map<Unknown, Poly>
+
+pub spec fn are_right(replacements: Replacements, sizes: Sizes) -> Bool {
+  every unknown, size in replacements { unknown.value(sizes) == size.value(sizes) }
+}
+
+fn Term.replaced(self, replacements: Replacements) -> Poly {
+  claim every sizes: Sizes {
+    if are_right(replacements, sizes) { result.value(sizes) == @value(sizes) }
+  }
+
+  var size = constant(@coefficient)
+  for at, factor in @factors {
+    invariant every sizes: Sizes {
+      if are_right(replacements, sizes) {
+        size.value(sizes) == @coefficient.value() * product(@factors[..at], sizes)
+      }
+    }
+
+    size = size.times(replacements.get(factor) else factor.poly())
+  }
+
+  size
+}
+
+pub fn Poly.replaced(self, replacements: Replacements) -> Poly {
+  claim every sizes: Sizes {
+    if are_right(replacements, sizes) { result.value(sizes) == @value(sizes) }
+  }
+
+  var terms = List<Term>()
+  for at, term in @terms {
+    invariant every sizes: Sizes {
+      if are_right(replacements, sizes) { total(terms, sizes) == total(@terms[..at], sizes) }
+    }
+
+    terms.extend(term.replaced(replacements).terms)
+  }
+
+  sum_of(terms)
+}
+
+// Returns the factors that are left once the divisor's are taken out, or none if one is missing.
+pub fn cancel_factors(factors: [Unknown], divisor: [Unknown]) -> List<Unknown>? {
+  var left = copy factors
+  for factor in divisor { _ = left.remove(try left.find(factor)) }
+  left
+}
+
+fn Term.divided_by(self, divisor: Term) -> Term? {
+  factors = try cancel_factors(@factors, divisor.factors)
+  division = try @coefficient.div_rem_floor(divisor.coefficient)
+  if division.remainder.is_zero() { Term { coefficient: division.quotient, factors } } else { none }
+}
+
+pub data Division { quotient: Poly, remainder: Poly }
+
+// Long division. No term of the remainder is a whole multiple of the divisor's first term.
+pub fn Poly.divide(self, divisor: Poly) -> Division {
+  claim every sizes: Sizes {
+    @value(sizes)
+      == result.quotient.value(sizes) * divisor.value(sizes) + result.remainder.value(sizes)
+  }
+
+  var quotient = int(0), remainder = self
+  lead = divisor.terms.first() else return Division { quotient, remainder }
+  loop {
+    invariant every sizes: Sizes {
+      @value(sizes) == quotient.value(sizes) * divisor.value(sizes) + remainder.value(sizes)
+    }
+
+    // Each round replaces terms with later ones in the standard order, so the loop ends.
+    step = sum_of(remainder.terms.filter_map(term => term.divided_by(lead)))
+    if step.is_zero() { return Division { quotient, remainder } }
+    quotient = quotient.plus(step)
+    remainder = remainder.minus(step.times(divisor))
+  }
+}
+
+// Returns none unless the quotient is a polynomial.
+pub fn Poly.divide_exactly(self, divisor: Poly) -> Poly? {
+  claim every sizes: Sizes {
+    if result is some(quotient) {
+      quotient.value(sizes) * divisor.value(sizes) == @value(sizes)
+    }
+  }
+
+  division = @divide(divisor)
+  if division.remainder.is_zero() { division.quotient } else { none }
+}
+
+// Returns the largest term that divides all of these and is never 0.
+pub fn common_factor(terms: [Term]) -> Poly {
+  first = terms.first() else return int(1)
+  var divisor = big.Nat.zero(), common = first.factors.filter(factor => factor.least == 1)
+  for term in terms {
+    divisor = divisor.gcd(term.coefficient.magnitude)
+    var still_common = List<Unknown>(), unmatched = copy term.factors
+    for factor in common {
+      if unmatched.find(factor) is some(at) { still_common.push(unmatched.remove(at)) }
+    }
+
+    common = still_common
+  }
+
+  sum_of([Term { coefficient: divisor.to_integer(), factors: common }])
 }
 
 // Writes the polynomial as a program would, with what's added before what's subtracted.

@@ -39,3 +39,26 @@ test "coefficients don't overflow" {
   huge = int(Int.max_value())
   expect "{huge.times(huge)}" == "85070591730234615847396907784232501249"
 }
+
+test "a product divides exactly by each of its factors" (first: Sample, second: Sample) {
+  (p, q) = (build(first), build(second))
+  if not q.is_zero() { expect p.times(q).divide_exactly(q) == p }
+}
+
+test "a quotient that isn't a polynomial is refused" {
+  n = name("n")
+  expect n.divide_exactly(int(2)) is none
+  expect n.divide_exactly(int(0)) is none
+  expect n.times(n).plus(int(1)).divide_exactly(n.plus(int(1))) is none
+}
+
+test "replacing an unknown multiplies out" {
+  replacements = Map.of_pairs([(Unknown { name: "n" }, name("m").plus(int(1)))])
+  expect "{name("n").times(name("n")).replaced(replacements)}" == "m*m + 2*m + 1"
+}
+
+test "a common factor leaves out unknowns that may be 0" {
+  shared_part = name("n").times(Unknown { name: "q", least: 0 }.poly())
+  sum = shared_part.times(name("n").times(int(6)).minus(int(4)))
+  expect "{common_factor(sum.terms)}" == "2*n"
+}
