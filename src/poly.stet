@@ -121,10 +121,16 @@ pub fn int(number: Int) -> Poly {
   constant(Integer.from_int(number))
 }
 
+pub fn product_of(factors: [Unknown]) -> Poly {
+  claim every sizes: Sizes { result.value(sizes) == product(factors, sizes) }
+
+  sum_of([Term { coefficient: Integer.from_int(1), factors }])
+}
+
 pub fn Unknown.poly(self) -> Poly {
   claim every sizes: Sizes { result.value(sizes) == @value(sizes) }
 
-  sum_of([Term { coefficient: Integer.from_int(1), factors: [self] }])
+  product_of([self])
 }
 
 pub fn Poly.plus(take self, other: Poly) -> Poly {
@@ -173,8 +179,10 @@ pub fn Poly.negated(self) -> Poly {
   @times(int(-1))
 }
 
-pub fn Poly.minus(self, other: Poly) -> Poly {
-  claim every sizes: Sizes { result.value(sizes) == @value(sizes) - other.value(sizes) }
+pub fn Poly.minus(take self, other: Poly) -> Poly {
+  claim every sizes: Sizes {
+    result.value(sizes) == (old self).value(sizes) - other.value(sizes)
+  }
 
   @plus(other.negated())
 }
@@ -190,6 +198,46 @@ pub fn Poly.as_number(self) -> Integer? {
     [only] if only.factors.is_empty() => only.coefficient
     else => none
   }
+}
+
+// Returns the least value that this can have, or none if it subtracts an unknown.
+pub fn Poly.least(self) -> Integer? {
+  claim every sizes: Sizes {
+    if result is some(least) { least.value() <= @value(sizes) }
+  }
+
+  var least = Integer.from_int(0)
+  for at, term in @terms {
+    invariant every sizes: Sizes { least.value() <= total(@terms[..at], sizes) }
+
+    least = least.add(try term.least())
+  }
+
+  least
+}
+
+fn Term.least(self) -> Integer? {
+  claim every sizes: Sizes {
+    if result is some(least) { least.value() <= @value(sizes) }
+  }
+
+  if @factors.is_empty() { return @coefficient }
+  if @coefficient.negative { return none }
+  if @factors.all(factor => factor.least == 1) { @coefficient } else { Integer.from_int(0) }
+}
+
+// Returns true if this is positive whatever its unknowns are, going by each term alone.
+pub fn Poly.is_plainly_positive(self) -> Bool {
+  claim every sizes: Sizes {
+    if result { @value(sizes) >= 1 }
+  }
+
+  @least() is some(least) and least.sign() > 0
+}
+
+// Returns the term that has no unknowns.
+pub fn Poly.constant_term(self) -> Integer {
+  @terms.first_where(term => term.factors.is_empty())?.coefficient else Integer.from_int(0)
 }
 
 pub fn Poly.is_zero(self) -> Bool { @terms.is_empty() }
