@@ -16,9 +16,7 @@ pub spec fn all_hold(bounds: [Poly], sizes: Sizes) -> Bool {
 // Divides a bound by what its terms have in common. Sizes are whole numbers, so `2*n - 3` becomes
 // `n - 2`.
 pub fn tightened(bound: Poly) -> Poly {
-  claim every sizes: Sizes {
-    if bound.value(sizes) >= 0 { result.value(sizes) >= 0 }
-  }
+  claim every sizes: Sizes { (result.value(sizes) >= 0) == (bound.value(sizes) >= 0) }
 
   offset = bound.constant_term()
   rest = bound.minus(poly.constant(offset))

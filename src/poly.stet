@@ -248,6 +248,26 @@ pub fn Poly.mentions(self, unknown: Unknown) -> Bool {
   @terms.any(term => term.factors.has(unknown))
 }
 
+pub fn Poly.mentions_any(self, unknowns: Set<Unknown>) -> Bool {
+  @terms.any(term => term.factors.any(factor => unknowns.has(factor)))
+}
+
+// Returns the unknowns of `start`, and all that are linked to those by appearing in the same item.
+pub fn linked_unknowns<T>(start: Poly, items: [T], size_of: fn(T) -> read Poly) -> Set<Unknown> {
+  var linked = start.unknowns()
+  loop {
+    count = linked.size
+
+    // Going both ways follows a chain in one round, whichever end it starts from.
+    for at in 0..2 * items.size {
+      size = size_of(items[if at < items.size { items.size - 1 - at } else { at - items.size }])
+      if size.mentions_any(linked) { linked.add_all(size.unknowns()) }
+    }
+
+    if linked.size == count { return linked }
+  }
+}
+
 // Unknowns that are known to equal other sizes.
 pub type Replacements = Map<Unknown, Poly>
 
@@ -313,7 +333,7 @@ pub fn Poly.divide(self, divisor: Poly) -> Division {
       == result.quotient.value(sizes) * divisor.value(sizes) + result.remainder.value(sizes)
   }
 
-  var quotient = int(0), remainder = self
+  var quotient = int(0), remainder = copy self
   lead = divisor.terms.first() else return Division { quotient, remainder }
   loop {
     invariant every sizes: Sizes {

@@ -1,0 +1,68 @@
+// An equation or an inequality between sizes.
+import ./elimination
+import ./poly { Poly, Sizes }
+
+pub type Relation = equal | at_least
+
+// Compares `difference` with 0.
+pub data Constraint { difference: Poly, relation: Relation }
+
+pub spec fn Constraint.holds(self, sizes: Sizes) -> Bool {
+  match @relation {
+    :equal => @difference.value(sizes) == 0
+    :at_least => @difference.value(sizes) >= 0
+  }
+}
+
+pub fn equal(left: Poly, right: Poly) -> Constraint {
+  claim every sizes: Sizes {
+    result.holds(sizes) == (left.value(sizes) == right.value(sizes))
+  }
+
+  Constraint { difference: left.minus(right), relation: :equal }.reduced()
+}
+
+pub fn at_least(left: Poly, right: Poly) -> Constraint {
+  claim every sizes: Sizes {
+    result.holds(sizes) == (left.value(sizes) >= right.value(sizes))
+  }
+
+  Constraint { difference: left.minus(right), relation: :at_least }.reduced()
+}
+
+pub fn greater(left: Poly, right: Poly) -> Constraint {
+  claim every sizes: Sizes {
+    result.holds(sizes) == (left.value(sizes) > right.value(sizes))
+  }
+
+  at_least(left, right.plus(poly.int(1)))
+}
+
+// Cancels what both sides have in common, so `2*b*m == 4*b*n` becomes `m == 2*n`.
+pub fn Constraint.reduced(self) -> Constraint {
+  claim result.relation == @relation
+  claim every sizes: Sizes { result.holds(sizes) == @holds(sizes) }
+
+  if @relation is :at_least {
+    return Constraint { ..self, difference: elimination.tightened(@difference) }
+  }
+
+  common = poly.common_factor(@difference.terms)
+  if not common.is_plainly_positive() { return self }
+  Constraint { ..self, difference: @difference.divide_exactly(common) else @difference }
+}
+
+// Puts each term on the side where it's added, and a lone number on the right.
+pub Constraint is Shown {
+  fn text(self) -> Text {
+    added = poly.sum_of(@difference.terms.filter(term => not term.coefficient.negative))
+    subtracted = added.minus(@difference)
+    is_flipped = added.as_number() is not none
+    sign = match @relation {
+      :equal => "=="
+      :at_least => if is_flipped { "<=" } else { ">=" }
+    }
+
+    if is_flipped { "{subtracted} {sign} {added}" } else { "{added} {sign} {subtracted}" }
+  }
+}

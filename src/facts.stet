@@ -1,0 +1,196 @@
+// What's known about the sizes so far, kept in a form that makes questions about them quick.
+import ./constraint { Constraint }
+import ./elimination
+import ./poly { Poly, Replacements, Sizes, Unknown }
+
+pub type Facts {
+  // Equations that were solved for an unknown, which then appears nowhere else in the facts.
+  solved: Replacements = Map(),
+  open: List<Constraint> = [],
+}
+
+pub fn Facts.new() -> Facts {
+  claim every sizes: Sizes { result.hold(sizes) }
+
+  Facts {}
+}
+
+spec fn all_hold(constraints: [Constraint], sizes: Sizes) -> Bool {
+  every constraint in constraints { constraint.holds(sizes) }
+}
+
+pub spec fn Facts.hold(self, sizes: Sizes) -> Bool {
+  poly.are_right(@solved, sizes) and all_hold(@open, sizes)
+}
+
+// Rewrites a size by the known equations, so that equal sizes usually come out the same.
+pub fn Facts.simplified(self, size: Poly) -> Poly {
+  claim every sizes: Sizes {
+    if @hold(sizes) { result.value(sizes) == size.value(sizes) }
+  }
+
+  var simple = size.replaced(@solved)
+  for known in @open {
+    invariant every sizes: Sizes {
+      if @hold(sizes) { simple.value(sizes) == size.value(sizes) }
+    }
+
+    if known.relation is :equal { simple = simple.divide(known.difference).remainder }
+  }
+
+  simple
+}
+
+fn Facts.restated(self, stated: Constraint) -> Constraint {
+  claim every sizes: Sizes {
+    if @hold(sizes) { result.holds(sizes) == stated.holds(sizes) }
+  }
+
+  Constraint { ..stated, difference: @simplified(stated.difference) }.reduced()
+}
+
+// Solves `difference == 0` for an unknown that appears just once, alone.
+fn solve(difference: Poly) -> (Unknown, Poly)? {
+  claim every sizes: Sizes {
+    if result is some((unknown, size)) and difference.value(sizes) == 0 {
+      unknown.value(sizes) == size.value(sizes)
+    }
+  }
+
+  for term in reverse difference.terms {
+    [unknown] = term.factors else continue
+    alone = unknown.poly()
+    size = if term.coefficient.negative { alone.plus(difference) } else { alone.minus(difference) }
+    if not size.mentions(unknown) { return (unknown, size) }
+  }
+
+  none
+}
+
+// Replaces an unknown everywhere. Returns the constraints that have to be added again without it.
+fn Facts.replace(edit self, unknown: Unknown, size: Poly) -> List<Constraint> {
+  claim every sizes: Sizes {
+    if (old self).hold(sizes) and unknown.value(sizes) == size.value(sizes) {
+      @hold(sizes) and all_hold(result, sizes)
+    }
+  }
+
+  var replacement: Replacements = Map()
+  replacement[unknown] = size
+  for _, edit earlier in @solved {
+    if earlier.mentions(unknown) { earlier = earlier.replaced(replacement) }
+  }
+
+  @solved[unknown] = size
+  var affected = @open.filter(known => known.difference.mentions(unknown))
+  @open.retain(known => not known.difference.mentions(unknown))
+  affected.push(constraint.at_least(size, poly.int(unknown.least)))
+  affected
+}
+
+fn is_plainly_true(stated: Constraint) -> Bool {
+  claim every sizes: Sizes {
+    if result { stated.holds(sizes) }
+  }
+
+  match stated.relation {
+    :equal => stated.difference.is_zero()
+    :at_least => stated.difference.least() is some(least) and least.sign() >= 0
+  }
+}
+
+pub fn Facts.add(edit self, added: Constraint) {
+  claim every sizes: Sizes {
+    if (old self).hold(sizes) and added.holds(sizes) { @hold(sizes) }
+  }
+
+  var pending: List<Constraint> = [added]
+  while not pending.is_empty() {
+    invariant every sizes: Sizes {
+      if (old self).hold(sizes) and added.holds(sizes) { @hold(sizes) and all_hold(pending, sizes) }
+    }
+
+    next = @restated(pending.remove(pending.size - 1))
+    if is_plainly_true(next) { continue }
+    if next.relation is :equal and solve(next.difference) is some((unknown, size)) {
+      pending.append(@replace(unknown, size))
+    } else {
+      @open.retain(known => not is_weaker(known, next))
+      @open.push(next)
+    }
+  }
+}
+
+// `n >= 2` is weaker than `n >= 3`.
+fn is_weaker(known: Constraint, other: Constraint) -> Bool {
+  known.relation is :at_least
+    and other.relation is :at_least
+    and known.difference.terms.first()?.factors == other.difference.terms.first()?.factors
+    and known.difference.minus(other.difference).is_plainly_positive()
+}
+
+// Returns just the open facts that bear on a simplified size.
+fn Facts.around(self, size: Poly) -> Facts {
+  claim every sizes: Sizes {
+    if @hold(sizes) { result.hold(sizes) }
+  }
+
+  linked = poly.linked_unknowns(size, @open, known => known.difference)
+  Facts { open: @open.filter(known => known.difference.mentions_any(linked)) }
+}
+
+// Returns the open facts as polynomials that are 0 or more.
+fn Facts.bounds(self) -> List<Poly> {
+  claim every sizes: Sizes {
+    if @hold(sizes) { elimination.all_hold(result, sizes) }
+  }
+
+  var bounds = List<Poly>()
+  for known in @open {
+    invariant every sizes: Sizes {
+      if @hold(sizes) { elimination.all_hold(bounds, sizes) }
+    }
+
+    bounds.push(elimination.tightened(known.difference))
+    if known.relation is :equal {
+      bounds.push(elimination.tightened(known.difference.negated()))
+    }
+  }
+
+  bounds
+}
+
+// Returns the facts that bear on a constraint, with that constraint added.
+fn Facts.supposing(self, supposed: Constraint) -> Facts {
+  claim every sizes: Sizes {
+    if @hold(sizes) and supposed.holds(sizes) { result.hold(sizes) }
+  }
+
+  restated = @restated(supposed)
+  var near = @around(restated.difference)
+  near.add(restated)
+  near
+}
+
+fn Facts.refute(self, supposed: Constraint) -> Bool {
+  claim every sizes: Sizes {
+    if result and @hold(sizes) { not supposed.holds(sizes) }
+  }
+
+  elimination.are_contradictory(@supposing(supposed).bounds())
+}
+
+// Returns true if the constraint is sure to hold. False only means that it wasn't shown to.
+pub fn Facts.imply(self, asked: Constraint) -> Bool {
+  claim every sizes: Sizes {
+    if result and @hold(sizes) { asked.holds(sizes) }
+  }
+
+  if is_plainly_true(asked) or is_plainly_true(@restated(asked)) { return true }
+  zero = poly.int(0)
+  @refute(constraint.greater(zero, asked.difference))
+    and (asked.relation is :at_least or @refute(constraint.greater(asked.difference, zero)))
+}
+
+// Returns true if the constraint can't hold. False only means that it wasn't shown not to.
+pub fn Facts.rule_out(self, asked: Constraint) -> Bool { @refute(asked) }
