@@ -1,0 +1,263 @@
+// The array language's grammar. Sizes, shapes and arrays share one kind of expression.
+import big { Integer }
+import ./tokens { Mistake, Span, Token }
+
+// Every walk over an expression is recursive, and this keeps them within the stack.
+const max_nesting = 1000
+
+pub table Operator | symbol: Str | level: Int {
+  plus             | "+"         | 1
+  minus            | "-"         | 1
+  times            | "*"         | 2
+  divide           | "/"         | 2
+  floor_divide     | "//"        | 2
+  matrix_product   | "@"         | 2
+  power            | "**"        | 4
+}
+
+const negation_level = 3
+
+pub table Comparison | symbol: Str {
+  equal              | "=="
+  at_least           | ">="
+  at_most            | "<="
+  greater            | ">"
+  less               | "<"
+}
+
+pub data Expr { form: Form, span: Span, height: Int }
+
+pub type Form =
+  | whole(Integer)
+  | fraction
+  | name(Text)
+  | list(List<Expr>)
+  | negation(Expr)
+  | binary(Operator, Expr, Expr)
+  | call(Text, List<Argument>)
+  | attribute(Expr, Text)
+  | index(Expr, List<Subscript>)
+
+pub data Argument { label: Text?, value: Expr }
+pub data Range { start: Expr?, stop: Expr?, step: Expr? }
+pub type Subscript = position(Expr) | range(Range) | new_axis | ellipsis
+pub data Name { text: Text, span: Span }
+
+pub type Statement =
+  | input(Name, shape: Expr)
+  | free_sizes(List<Name>)
+  | size(Name, Expr)
+  | assume(Expr, Comparison, Expr)
+  | assign(Name, shape: Expr?, value: Expr)
+
+type Parser { tokens: List<Token>, at: Size = 0, depth: Int = 0 }
+
+pub fn parse(source: Str) -> List<Statement> {
+  var parser = Parser { tokens: tokens.split(source) }, statements = List<Statement>()
+  while parser.at < parser.tokens.size {
+    if parser.next().kind is not :line_end { statements.push(parser.statement()) }
+    if parser.next().kind is not :line_end { fail parser.expected("the end of the line") }
+    parser.at += 1
+  }
+
+  statements
+}
+
+fn Parser.next(self) -> read Token { @tokens[@at] }
+
+fn Parser.is_second(self, text: Str) -> Bool { @tokens.get(@at + 1)?.text == text }
+
+fn Parser.expected(self, wanted: Str) -> Mistake {
+  found = if @next().kind is :line_end { "the end of the line" } else { "`{@next().text}`" }
+  Mistake { at: @next().span.start, message: "expected {wanted}, but found {found}" }
+}
+
+fn Parser.eat(edit self, text: Str) -> Bool {
+  if @next().text != text { return false }
+  @at += 1
+  true
+}
+
+fn Parser.demand(edit self, text: Str) {
+  if not @eat(text) { fail @expected("`{text}`") }
+}
+
+fn Parser.name(edit self) -> Name {
+  if @next().kind is not :name or @next().text is "None" | "True" | "False" {
+    fail @expected("a name")
+  }
+
+  name = Name { text: @next().text, span: @next().span }
+  @at += 1
+  name
+}
+
+fn Parser.statement(edit self) -> Statement {
+  // The keywords aren't reserved, since `input` and `size` are natural names.
+  if @is_second("=") or @is_second(":") { return @assignment() }
+  if @eat("size") { return @size_declaration() }
+  if @eat("assume") { return @assumption() }
+  if not @eat("input") { fail @expected("`input`, `size`, `assume` or `name = ...`") }
+
+  name = @name()
+  @demand(":")
+  :input(name, @expression())
+}
+
+fn Parser.assignment(edit self) -> Statement {
+  name = @name()
+  shape: Expr? = if @eat(":") { @expression() } else { none }
+  @demand("=")
+  :assign(name, shape, @expression())
+}
+
+fn Parser.size_declaration(edit self) -> Statement {
+  first = @name()
+  if @eat("=") { return :size(first, @expression()) }
+  var names: List<Name> = [first]
+  while @eat(",") { names.push(@name()) }
+  :free_sizes(names)
+}
+
+fn Parser.assumption(edit self) -> Statement {
+  left = @expression()
+  comparison = Comparison.all.first_where(each => each.symbol == @next().text)
+    else fail @expected("a comparison such as `==` or `>=`")
+  @at += 1
+  :assume(left, comparison, @expression())
+}
+
+fn too_deep(at: Size) -> Mistake {
+  Mistake { at, message: "this expression is more than {max_nesting} operations deep" }
+}
+
+fn Subscript.height(self) -> Int {
+  match self {
+    :position(position) => position.height
+    :range(range) =>
+      max(range.start?.height else 0, max(range.stop?.height else 0, range.step?.height else 0))
+    :new_axis | :ellipsis => 0
+  }
+}
+
+// Makes an expression of the tokens from `start` to the last one that was eaten.
+fn Parser.node(self, start: Size, take form: Form) -> Expr {
+  below = match form {
+    :whole(_) | :fraction | :name(_) => 0
+    :list(items) => items.map(item => item.height).max() else 0
+    :negation(inner) | :attribute(inner, _) => inner.height
+    :binary(_, left, right) => max(left.height, right.height)
+    :call(_, arguments) => arguments.map(argument => argument.value.height).max() else 0
+    :index(inner, subscripts) =>
+      max(inner.height, subscripts.map(each => each.height()).max() else 0)
+  }
+
+  if below > max_nesting { fail too_deep(start) }
+  Expr { form, span: Span { start, end: @tokens[@at - 1].span.end }, height: below + 1 }
+}
+
+// Reads operands that are joined by operators of at least `min_level`.
+fn Parser.expression(edit self, min_level: Int = 1) -> Expr {
+  start = @next().span.start
+  if @depth > max_nesting { fail too_deep(start) }
+  @depth += 1
+
+  var left = if @eat("-") {
+    inner = @expression(negation_level)
+    @node(start, :negation(inner))
+  } else {
+    @operand()
+  }
+
+  while Operator.all.first_where(each => each.symbol == @next().text) is some(operator)
+      and operator.level >= min_level {
+    @at += 1
+    right = @expression(if operator is :power { negation_level } else { operator.level + 1 })
+    left = @node(start, :binary(operator, left, right))
+  }
+
+  @depth -= 1
+  left
+}
+
+fn Parser.operand(edit self) -> Expr {
+  start = @next().span.start
+  var operand = @atom()
+  loop {
+    form: Form = if @eat(".") {
+      :attribute(operand, @name().text)
+    } else if @eat("[") {
+      var subscripts: List<Subscript> = [@subscript()]
+      while @has_more("]") { subscripts.push(@subscript()) }
+      :index(operand, subscripts)
+    } else {
+      return operand
+    }
+
+    operand = @node(start, form)
+  }
+}
+
+// Eats what follows an item in brackets, and returns whether another item comes next.
+fn Parser.has_more(edit self, closer: Str) -> Bool {
+  if @eat(",") { return not @eat(closer) }
+  if not @eat(closer) { fail @expected("`,` or `{closer}`") }
+  false
+}
+
+fn Parser.atom(edit self) -> Expr {
+  start = @next().span.start
+  if @eat("(") {
+    inner = @expression()
+    @demand(")")
+    return inner
+  }
+
+  form = if @eat("[") { @list() } else { @word() }
+  @node(start, form)
+}
+
+fn Parser.list(edit self) -> Form {
+  if @eat("]") { return :list([]) }
+  var items: List<Expr> = [@expression()]
+  while @has_more("]") { items.push(@expression()) }
+  :list(items)
+}
+
+// Reads a number, a name or a call.
+fn Parser.word(edit self) -> Form {
+  text: Text = @next().text
+  kind = @next().kind
+  if kind is :symbol | :line_end { fail @expected("an expression") }
+  @at += 1
+  if kind is :fraction { return :fraction }
+  if kind is :whole {
+    return :whole(Integer.parse_decimal(text, text.size) else panic("the token is all digits"))
+  }
+
+  if not @eat("(") { return :name(text) }
+  if @eat(")") { return :call(text, []) }
+  var arguments: List<Argument> = [@argument()]
+  while @has_more(")") { arguments.push(@argument()) }
+  :call(text, arguments)
+}
+
+fn Parser.argument(edit self) -> Argument {
+  if not @is_second("=") { return Argument { label: none, value: @expression() } }
+  label = @name().text
+  @demand("=")
+  Argument { label, value: @expression() }
+}
+
+fn Parser.subscript(edit self) -> Subscript {
+  if @eat("...") { return :ellipsis }
+  if @eat("None") { return :new_axis }
+  start = @bound()
+  if not @eat(":") { return :position(start else fail @expected("an index")) }
+  stop = @bound()
+  :range(Range { start, stop, step: if @eat(":") { @bound() } else { none } })
+}
+
+fn Parser.bound(edit self) -> Expr? {
+  if @next().text is ":" | "," | "]" { none } else { @expression() }
+}
