@@ -1,0 +1,129 @@
+// Follows a program from top to bottom, and works out the shape of each array.
+part sizes
+
+import big { Integer }
+import scan
+import ./constraint
+import ./findings { Findings, Misfit, Site }
+import ./poly { Poly, Unknown }
+import ./shapes { Shape }
+import ./syntax { Comparison, Expr, Name, Statement }
+import ./tokens { Mistake, Span }
+
+// A value that the program works out. It's `intermediate` if it has no name.
+pub data Step { site: Site, value: Value, is_intermediate: Bool = false }
+pub type Value = size(Poly) | array(Shape)
+
+// Checking stops at the first `misfit`, and `findings.site` is then the operation that can't work.
+pub data Analysis { steps: List<Step>, findings: Findings, misfit: Misfit? }
+
+type Checker {
+  source: Str,
+  lines: scan.LineIndex,
+  values: Map<Text, Value> = Map(),
+  steps: List<Step> = [],
+  findings: Findings = Findings.new(),
+}
+
+// Fails with a Mistake if the text isn't a program.
+pub fn check(source: Str) -> Analysis {
+  var checker = Checker { source, lines: scan.LineIndex.new(source) }, misfit: Misfit? = none
+  for statement in syntax.parse(source) {
+    checker.follow(statement) catch Misfit(found) {
+      misfit = found
+      break
+    }
+  }
+
+  Analysis { steps: checker.steps, findings: checker.findings, misfit }
+}
+
+fn mistake(span: Span, message: Str) -> Mistake { Mistake { at: span.start, message } }
+
+const max_quote_bytes = 48
+
+// Quotes part of the program on one line, with the middle left out if it's long.
+fn Checker.quote(self, span: Span) -> Text {
+  code = @source[span.start..span.end].lines().map(line => line.cut('#').0).join(" ")
+  text = code.words().list().join(" ")
+  if text.size <= max_quote_bytes { return text }
+  "{text.first_bytes(max_quote_bytes / 2)}…{text.last_bytes(max_quote_bytes / 2)}"
+}
+
+fn Checker.site(self, span: Span) -> Site {
+  Site { line: @lines.line_at(span.start), text: @quote(span) }
+}
+
+// Says which operation the next conditions belong to.
+fn Checker.focus(edit self, span: Span) { @findings.site = @site(span) }
+
+fn Checker.follow(edit self, statement: Statement) {
+  match statement {
+    :input(name, shape) => {
+      @introduce_sizes(shape)
+      @declare(name, :array(@shape(shape)))
+    }
+    :free_sizes(names) => for name in names { @declare_free_size(name) }
+    :size(name, definition) => @declare(name, :size(@size(definition)))
+    :assume(left, comparison, right) => @assume(left, comparison, right)
+    :assign(name, declared, value) => @assign(name, declared, value)
+  }
+}
+
+fn Checker.need_unused(self, name: Name) {
+  if @values.has(name.text) { fail mistake(name.span, "`{name.text}` is already defined") }
+}
+
+fn Checker.declare(edit self, name: Name, value: Value) {
+  @need_unused(name)
+  @values[name.text] = value
+  @steps.push(Step { site: @site(name.span), value })
+}
+
+fn Checker.assume(edit self, left: Expr, comparison: Comparison, right: Expr) {
+  first = @size(left)
+  second = @size(right)
+  assumed = match comparison {
+    :equal => constraint.equal(first, second)
+    :at_least => constraint.at_least(first, second)
+    :at_most => constraint.at_least(second, first)
+    :greater => constraint.greater(first, second)
+    :less => constraint.greater(second, first)
+  }
+
+  @focus(Span { start: left.span.start, end: right.span.end })
+  @findings.need(assumed, "the program assumes it")
+}
+
+fn Checker.assign(edit self, name: Name, declared: Expr?, value: Expr) {
+  if @values.get(name.text) is some(:size(_)) {
+    fail mistake(name.span, "`{name.text}` is a size, so it can't be assigned an array")
+  }
+
+  shape = @evaluate(value)
+  site = Site { ..@site(name.span), text: "{name.text} = {@quote(value.span)}" }
+  @steps.push(Step { site, value: :array(shape) })
+  if declared is some(expr) {
+    declared_shape = @shape(expr)
+    @findings.site = site
+    shapes.need_declared(edit @findings, shape, declared_shape)
+  }
+
+  @values[name.text] = :array(shape)
+}
+
+fn Checker.look_up(self, name: Str, span: Span) -> Value {
+  @values.get(name) else fail mistake(span, "`{name}` isn't defined")
+}
+
+// Works out an array's shape. A number or a size is an array with no axes.
+fn Checker.evaluate(edit self, expr: Expr) -> Shape {
+  match expr.form {
+    :whole(_) | :fraction => []
+    :name(name) => match @look_up(name, expr.span) {
+      :size(_) => []
+      :array(shape) => shape
+    }
+    else => fail mistake(expr.span, "expected an array")
+  }
+}

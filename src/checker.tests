@@ -1,0 +1,36 @@
+import ./helpers { outcome }
+
+test "an input's shape declares its names" {
+  expect outcome("input x: [rows, 2*(n + 1)**2]") == "[rows, 2*n*n + 4*n + 2]"
+  expect outcome("input x: []") == "[]"
+  expect outcome("size n; size m = 3*n; input x: [m, n]") == "[3*n, n]"
+}
+
+test "no axis is empty" {
+  expect outcome("input x: [n - 2]") == "[n - 2] if n >= 3"
+  expect outcome("input x: [0]") == "0: an axis of 0 must not be empty"
+}
+
+test "an assumption is listed once, and can't contradict another" {
+  expect outcome("input x: [m, n]; assume m > n; assume m >= 2") == "[m, n] if m >= n + 1"
+  expect outcome("input x: [m, n]; assume m < n; assume n <= m") == "n <= m: the program assumes it"
+}
+
+test "a declared shape is checked" {
+  expect outcome("input x: [m*n]; y: [n*m] = x") == "[m*n]"
+  expect outcome("size k; input x: [m]; y: [k] = x") == "[m] if m == k"
+  expect outcome("input x: [m]; y: [m + 1] = x")
+    == "y = x: axis 0 and its declared length, m and m + 1, must match"
+  expect outcome("input x: [m]; y: [m, 1] = x") == "y = x: its shape is [m], but [m, 1] is declared"
+}
+
+test "names are used for one thing" {
+  expect outcome("input x: [n]; y: [nn] = x") == "mistake: `nn` isn't defined"
+  expect outcome("input n: [n]") == "mistake: `n` is already defined"
+  expect outcome("input x: [n]; n = x")
+    == "mistake: `n` is a size, so it can't be assigned an array"
+  expect outcome("input x: [n]; size m = x")
+    == "mistake: `x` is an array, but a size is needed here"
+  expect outcome("input x: [n**n]") == "mistake: expected a fixed number"
+  expect outcome("input x: [1.5]") == "mistake: expected a size, such as `2*n + 1`"
+}

@@ -1,0 +1,63 @@
+// The conditions that a program has been found to need. The facts are private, so the only way to
+// assume anything about a size is to list it for the report.
+import ./constraint { Constraint }
+import ./facts { Facts }
+import ./poly { Poly, Sizes }
+
+// An operation in the program.
+pub data Site { line: Int, text: Text }
+
+pub data Condition { constraint: Constraint, site: Site, purpose: Text }
+
+// The current operation can't work. If that's because of a condition on the sizes, it's `unmet`.
+pub data Misfit { problem: Text, unmet: Constraint? = none }
+
+pub type Findings {
+  pub site: Site = Site { line: 1, text: "" },  // the operation that's being checked
+  pub readonly conditions: List<Condition> = [],
+  facts: Facts = Facts.new(),
+}
+  // Nothing is known but what follows from the listed conditions.
+  claim every sizes: Sizes {
+    if are_met(@conditions, sizes) { @facts.hold(sizes) }
+  }
+
+pub spec fn are_met(conditions: [Condition], sizes: Sizes) -> Bool {
+  every condition in conditions { condition.constraint.holds(sizes) }
+}
+
+pub spec fn Findings.admit(self, sizes: Sizes) -> Bool { are_met(@conditions, sizes) }
+
+pub fn Findings.new() -> Findings { Findings {} }
+
+pub fn Findings.know(self, asked: Constraint) -> Bool {
+  claim every sizes: Sizes {
+    if result and @admit(sizes) { asked.holds(sizes) }
+  }
+
+  @facts.imply(asked)
+}
+
+// Lists a condition, unless it follows from the earlier ones. Fails if it contradicts them.
+pub fn Findings.need(edit self, needed: Constraint, purpose: Str) {
+  claim every sizes: Sizes {
+    if succeeds {
+      @admit(sizes) == ((old self).admit(sizes) and needed.holds(sizes))
+    }
+  }
+
+  if @know(needed) { return }
+  if @facts.rule_out(needed) { fail Misfit { problem: purpose, unmet: needed } }
+  @conditions.push(Condition { constraint: needed, site: @site, purpose })
+  @facts.add(needed)
+}
+
+pub fn Findings.need_equal(edit self, left: Poly, right: Poly, subject: Str) {
+  claim every sizes: Sizes {
+    if succeeds {
+      @admit(sizes) == ((old self).admit(sizes) and left.value(sizes) == right.value(sizes))
+    }
+  }
+
+  @need(constraint.equal(left, right), "{subject}, {left} and {right}, must match")
+}

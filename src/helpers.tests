@@ -1,0 +1,18 @@
+// Ways to look at one part of an analysis. In their programs, `;` stands for a line break.
+import ./checker { Analysis }
+import ./shapes
+
+pub fn analyze(program: Str) -> Analysis { checker.check(program.replace(";", "\n")) }
+
+// Returns the last value, and after `if` any conditions. For a misfit, returns what's wrong.
+pub fn outcome(program: Str) -> Text {
+  analysis = analyze(program) catch mistake { return "mistake: {mistake.message}" }
+  if analysis.misfit is some(misfit) { return "{analysis.findings.site.text}: {misfit.problem}" }
+  value = match (analysis.steps.last() else panic("the program has a value")).value {
+    :size(size) => "{size}"
+    :array(shape) => shapes.show(shape)
+  }
+
+  conditions = analysis.findings.conditions.map(condition => "{condition.constraint}")
+  if conditions.is_empty() { value } else { "{value} if {conditions.join(", ")}" }
+}

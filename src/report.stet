@@ -1,0 +1,63 @@
+// Puts an analysis into words.
+import unicode
+import ./checker { Analysis, Step }
+import ./findings { Condition, Misfit, Site }
+import ./shapes
+
+pub fn write(analysis: Analysis) -> Text {
+  var sections = List<Text>()
+  if not analysis.steps.is_empty() {
+    sections.push("Shapes\n" + aligned(analysis.steps.map(step => step_row(step))))
+  }
+
+  conditions = analysis.findings.conditions
+  if not conditions.is_empty() {
+    sections.push("Conditions\n" + aligned(conditions.map(each => condition_row(each))))
+  }
+
+  sections.push(match analysis.misfit {
+    some(misfit) => misfit_section(analysis.findings.site, misfit)
+    none => verdict(conditions.size)
+  })
+
+  sections.join("\n")
+}
+
+// Each row starts with a line number.
+fn aligned(rows: [List<Text>]) -> Text {
+  unicode.format_table(rows, [:right]).lines().map(line => "  {line}\n").join("")
+}
+
+fn step_row(step: Step) -> List<Text> {
+  value = match step.value {
+    :size(size) => "= {size}"
+    :array(shape) => shapes.show(shape)
+  }
+
+  ["{step.site.line}", "{if step.is_intermediate { "  " } else { "" }}{step.site.text}", value]
+}
+
+fn condition_row(condition: Condition) -> List<Text> {
+  site = condition.site
+  ["{site.line}", "{condition.constraint}", "{site.text}: {condition.purpose}"]
+}
+
+fn misfit_section(site: Site, misfit: Misfit) -> Text {
+  var text = "Error on line {site.line}: {site.text} cannot work\n  {sentence(misfit.problem)}\n"
+  if misfit.unmet is some(unmet) and unmet.difference.as_number() is none {
+    text.add("  That needs {unmet}, which can't hold.\n")
+  }
+
+  text
+}
+
+fn sentence(clause: Str) -> Text { "{clause[..1].upper_ascii()}{clause[1..]}." }
+
+fn verdict(condition_count: Int) -> Text {
+  match condition_count {
+    0 => "The shapes fit for all sizes of 1 or more.\n"
+    1 => "The shapes fit for all sizes of 1 or more that meet the condition.\n"
+    else =>
+      "The shapes fit for all sizes of 1 or more that meet the {condition_count} conditions.\n"
+  }
+}

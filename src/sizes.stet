@@ -1,0 +1,70 @@
+// Reads expressions as sizes and shapes.
+part of checker
+
+// A power is multiplied out, so a huge one would never finish.
+const max_exponent = 64
+
+fn Checker.declare_free_size(edit self, name: Name) {
+  @need_unused(name)
+  @values[name.text] = :size(Unknown { name: name.text }.poly())
+}
+
+// An input's shape declares the names in it that are new. Anywhere else, a new name is a typo.
+fn Checker.introduce_sizes(edit self, expr: Expr) {
+  match expr.form {
+    :name(text) => if not @values.has(text) { @declare_free_size(Name { text, span: expr.span }) }
+    :list(items) => for item in items { @introduce_sizes(item) }
+    :negation(inner) => @introduce_sizes(inner)
+    :binary(_, left, right) => {
+      @introduce_sizes(left)
+      @introduce_sizes(right)
+    }
+    else => {}
+  }
+}
+
+fn Checker.size(edit self, expr: Expr) -> Poly {
+  match expr.form {
+    :whole(number) => poly.constant(number)
+    :name(name) => match @look_up(name, expr.span) {
+      :size(size) => size
+      :array(_) => fail mistake(expr.span, "`{name}` is an array, but a size is needed here")
+    }
+    :negation(inner) => @size(inner).negated()
+    :binary(:plus, left, right) => @size(left).plus(@size(right))
+    :binary(:minus, left, right) => @size(left).minus(@size(right))
+    :binary(:times, left, right) => @size(left).times(@size(right))
+    :binary(:power, base, exponent) => @power(base, exponent)
+    else => fail mistake(expr.span, "expected a size, such as `2*n + 1`")
+  }
+}
+
+fn Checker.power(edit self, base: Expr, exponent: Expr) -> Poly {
+  factor = @size(base)
+  count = @number(exponent)
+  if not 0 <= count <= max_exponent {
+    fail mistake(exponent.span, "a size's exponent must be from 0 to {max_exponent}")
+  }
+
+  var power = poly.int(1)
+  for _ in 0..count { power = factor.times(power) }
+  power
+}
+
+// Reads a size that has no unknowns, such as the number of an axis.
+fn Checker.number(edit self, expr: Expr) -> Int {
+  number: Integer = @size(expr).as_number() else fail mistake(expr.span, "expected a fixed number")
+  number.to_int() else fail mistake(expr.span, "this number is too large here")
+}
+
+fn Checker.length(edit self, expr: Expr) -> Poly {
+  length = @size(expr)
+  @focus(expr.span)
+  shapes.need_filled(edit @findings, length)
+  length
+}
+
+fn Checker.shape(edit self, expr: Expr) -> Shape {
+  :list(items) = expr.form else fail mistake(expr.span, "expected a shape, such as `[rows, 3]`")
+  items.map(item => @length(item))
+}
