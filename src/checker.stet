@@ -1,13 +1,14 @@
 // Follows a program from top to bottom, and works out the shape of each array.
-part sizes
+part calls, sizes
 
 import big { Integer }
 import scan
+import ./broadcasting
 import ./constraint
 import ./findings { Findings, Misfit, Site }
 import ./poly { Poly, Unknown }
 import ./shapes { Shape }
-import ./syntax { Comparison, Expr, Name, Statement }
+import ./syntax { Argument, Comparison, Expr, Name, Statement }
 import ./tokens { Mistake, Span }
 
 // A value that the program works out. It's `intermediate` if it has no name.
@@ -124,6 +125,34 @@ fn Checker.evaluate(edit self, expr: Expr) -> Shape {
       :size(_) => []
       :array(shape) => shape
     }
+    :negation(inner) => @operand(inner)
+    :binary(_, left, right) => @combine(left, right, expr.span)
+    :call(name, arguments) => @call(name, arguments, expr.span)
     else => fail mistake(expr.span, "expected an array")
   }
+}
+
+// Evaluates part of an expression, and lists its shape unless it's just a name or a number.
+fn Checker.operand(edit self, expr: Expr) -> Shape {
+  shape = @evaluate(expr)
+  if not is_leaf(expr) {
+    @steps.push(Step { site: @site(expr.span), value: :array(shape), is_intermediate: true })
+  }
+
+  shape
+}
+
+fn is_leaf(expr: Expr) -> Bool {
+  match expr.form {
+    :whole(_) | :fraction | :name(_) => true
+    :negation(inner) => inner.form is :whole(_) | :fraction
+    else => false
+  }
+}
+
+fn Checker.combine(edit self, left: Expr, right: Expr, span: Span) -> Shape {
+  first = @operand(left)
+  second = @operand(right)
+  @focus(span)
+  broadcasting.combine(edit @findings, first, second)
 }

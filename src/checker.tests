@@ -1,4 +1,4 @@
-import ./helpers { outcome }
+import ./helpers { analyze, outcome }
 
 test "an input's shape declares its names" {
   expect outcome("input x: [rows, 2*(n + 1)**2]") == "[rows, 2*n*n + 4*n + 2]"
@@ -33,4 +33,25 @@ test "names are used for one thing" {
     == "mistake: `x` is an array, but a size is needed here"
   expect outcome("input x: [n**n]") == "mistake: expected a fixed number"
   expect outcome("input x: [1.5]") == "mistake: expected a size, such as `2*n + 1`"
+}
+
+test "every intermediate shape is listed, in the order it's worked out" {
+  steps = analyze("input x: [n]; y = -exp(x * -2) + ones([3, # rows; 1])").steps
+  expect steps.map(step => copy step.site.text) == [
+    "x",
+    "x * -2",
+    "exp(x * -2)",
+    "-exp(x * -2)",
+    "ones([3, 1])",
+    "y = -exp(x * -2) + ones([3, 1])",
+  ]
+}
+
+test "arguments go by position or by name" {
+  expect outcome("y = broadcast_to(shape=[2], array=1)") == "[2]"
+  expect outcome("y = exp()") == "mistake: `exp(array)` needs `array`"
+  expect outcome("y = exp(1, 2)") == "mistake: too many arguments for `exp(array)`"
+  expect outcome("y = exp(1, axis=2)") == "mistake: `exp(array)` has no `axis`"
+  expect outcome("y = exp(1, array=2)") == "mistake: `array` is given twice"
+  expect outcome("y = expo(1)") == "mistake: there's no function named `expo`"
 }

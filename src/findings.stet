@@ -9,12 +9,16 @@ pub data Site { line: Int, text: Text }
 
 pub data Condition { constraint: Constraint, site: Site, purpose: Text }
 
+// An operation that can run, but probably isn't what was meant.
+pub data Warning { site: Site, summary: Text, details: List<Text> }
+
 // The current operation can't work. If that's because of a condition on the sizes, it's `unmet`.
 pub data Misfit { problem: Text, unmet: Constraint? = none }
 
 pub type Findings {
   pub site: Site = Site { line: 1, text: "" },  // the operation that's being checked
   pub readonly conditions: List<Condition> = [],
+  pub readonly warnings: List<Warning> = [],
   facts: Facts = Facts.new(),
 }
   // Nothing is known but what follows from the listed conditions.
@@ -38,6 +42,12 @@ pub fn Findings.know(self, asked: Constraint) -> Bool {
   @facts.imply(asked)
 }
 
+pub fn Findings.rule_out(self, asked: Constraint) -> Bool { @facts.rule_out(asked) }
+
+pub fn Findings.warn(edit self, summary: Str, details: [Text]) {
+  @warnings.push(Warning { site: @site, summary, details })
+}
+
 // Lists a condition, unless it follows from the earlier ones. Fails if it contradicts them.
 pub fn Findings.need(edit self, needed: Constraint, purpose: Str) {
   claim every sizes: Sizes {
@@ -47,7 +57,7 @@ pub fn Findings.need(edit self, needed: Constraint, purpose: Str) {
   }
 
   if @know(needed) { return }
-  if @facts.rule_out(needed) { fail Misfit { problem: purpose, unmet: needed } }
+  if @rule_out(needed) { fail Misfit { problem: purpose, unmet: needed } }
   @conditions.push(Condition { constraint: needed, site: @site, purpose })
   @facts.add(needed)
 }

@@ -16,3 +16,7 @@ pub fn outcome(program: Str) -> Text {
   conditions = analysis.findings.conditions.map(condition => "{condition.constraint}")
   if conditions.is_empty() { value } else { "{value} if {conditions.join(", ")}" }
 }
+
+pub fn warnings_in(program: Str) -> List<Text> {
+  analyze(program).findings.warnings.map(warning => "{warning.site.text} {warning.summary}")
+}

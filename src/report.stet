@@ -1,7 +1,7 @@
 // Puts an analysis into words.
 import unicode
 import ./checker { Analysis, Step }
-import ./findings { Condition, Misfit, Site }
+import ./findings { Condition, Misfit, Site, Warning }
 import ./shapes
 
 pub fn write(analysis: Analysis) -> Text {
@@ -15,6 +15,7 @@ pub fn write(analysis: Analysis) -> Text {
     sections.push("Conditions\n" + aligned(conditions.map(each => condition_row(each))))
   }
 
+  for warning in analysis.findings.warnings { sections.push(warning_section(warning)) }
   sections.push(match analysis.misfit {
     some(misfit) => misfit_section(analysis.findings.site, misfit)
     none => verdict(conditions.size)
@@ -40,6 +41,11 @@ fn step_row(step: Step) -> List<Text> {
 fn condition_row(condition: Condition) -> List<Text> {
   site = condition.site
   ["{site.line}", "{condition.constraint}", "{site.text}: {condition.purpose}"]
+}
+
+fn warning_section(warning: Warning) -> Text {
+  "Warning on line {warning.site.line}: {warning.site.text} {warning.summary}\n"
+    + warning.details.map(detail => "  {detail}\n").join("")
 }
 
 fn misfit_section(site: Site, misfit: Misfit) -> Text {

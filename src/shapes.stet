@@ -8,6 +8,11 @@ pub type Shape = List<Poly>
 
 pub fn show(shape: [Poly]) -> Text { "[{shape.map(length => "{length}").join(", ")}]" }
 
+// Of two lengths that are equal, returns the one to show: a number, or else the first.
+pub fn plainer(first: Poly, second: Poly) -> Poly {
+  if second.as_number() is none { first } else { second }
+}
+
 pub fn need_filled(edit findings: Findings, length: Poly) {
   findings.need(constraint.at_least(length, poly.int(1)), "an axis of {length} must not be empty")
 }

@@ -1,0 +1,74 @@
+// NumPy's broadcasting: shapes line up at their last axes, and an axis of 1 stretches to match.
+import ./constraint
+import ./findings { Findings, Misfit }
+import ./poly { Poly }
+import ./shapes { Shape }
+
+// Adds axes of 1 at the front, up to `rank`.
+pub fn padded(shape: [Poly], rank: Int) -> Shape {
+  require rank >= shape.size
+
+  List.filled(rank - shape.size, poly.int(1)) + shape
+}
+
+pub fn is_one(findings: Findings, length: Poly) -> Bool {
+  findings.know(constraint.equal(length, poly.int(1)))
+}
+
+// Requires a length to be 1, which is the last way left to fit it to `other`.
+fn force_stretch(edit findings: Findings, length: Poly, other: Poly) {
+  findings.need(constraint.equal(length, poly.int(1)), "{length} must be 1 to stretch to {other}")
+  findings.warn("only works by stretching", [
+    "{length} can never equal {other}, so this fails unless {length} is 1.",
+  ])
+}
+
+fn could_be_one(findings: Findings, length: Poly) -> Bool {
+  not findings.rule_out(constraint.equal(length, poly.int(1)))
+}
+
+// Returns the length that two lined-up axes give.
+fn join(edit findings: Findings, left: Poly, right: Poly) -> Poly {
+  if left == right or is_one(findings, right) { return left }
+  if is_one(findings, left) { return right }
+  if findings.rule_out(constraint.equal(left, right)) {
+    if could_be_one(findings, right) {
+      force_stretch(edit findings, right, left)
+      return left
+    }
+
+    if could_be_one(findings, left) {
+      force_stretch(edit findings, left, right)
+      return right
+    }
+  }
+
+  findings.need_equal(left, right, "the lined-up axes")
+  shapes.plainer(left, right)
+}
+
+// Returns the shape of an operation that works element by element.
+pub fn combine(edit findings: Findings, left: [Poly], right: [Poly]) -> Shape {
+  rank = max(left.size, right.size)
+  (lefts, rights) = (padded(left, rank), padded(right, rank))
+  var shape: Shape = []
+  for axis in 0..rank { shape.push(join(edit findings, lefts[axis], rights[axis])) }
+  shape
+}
+
+// Checks that a shape can be stretched to `target`, which itself stays as it is.
+pub fn stretch_to(edit findings: Findings, shape: [Poly], target: [Poly]) {
+  if shape.size > target.size {
+    fail Misfit { problem: "it has more axes, {shapes.show(shape)}, than {shapes.show(target)}" }
+  }
+
+  for axis, length in padded(shape, target.size) {
+    wanted = target[axis]
+    if is_one(findings, length) { continue }
+    if findings.rule_out(constraint.equal(length, wanted)) and could_be_one(findings, length) {
+      force_stretch(edit findings, length, wanted)
+    } else {
+      findings.need_equal(length, wanted, "the lined-up axes")
+    }
+  }
+}
