@@ -2,11 +2,13 @@
 part of checker
 
 // Functions that take the same arguments and treat shapes the same way.
-table Function | names: Str                                        | parameters: Str | required: Int {
-  each_element | "abs cos exp log relu sigmoid sign sin sqrt tanh" | "array"         | 1
-  each_pair    | "maximum minimum"                                 | "left right"    | 2
-  filled       | "ones zeros"                                      | "shape"         | 1
-  broadcast_to | "broadcast_to"                                    | "array shape"   | 2
+table Function | names: Str                                        | parameters: Str     | required: Int {
+  each_element | "abs cos exp log relu sigmoid sign sin sqrt tanh" | "array"             | 1
+  each_pair    | "maximum minimum"                                 | "left right"        | 2
+  filled       | "ones zeros"                                      | "shape"             | 1
+  broadcast_to | "broadcast_to"                                    | "array shape"       | 2
+  transpose    | "transpose"                                       | "array axes"        | 1
+  swap_axes    | "swapaxes"                                        | "array axis1 axis2" | 3
 }
 
 // A call, with its arguments by the names of their parameters.
@@ -45,6 +47,8 @@ fn Checker.call(edit self, name: Str, arguments: [Argument], span: Span) -> Shap
     :each_pair => @combine(call.get("left"), call.get("right"), span)
     :filled => @shape(call.get("shape"))
     :broadcast_to => @broadcast_to(call)
+    :transpose => @transpose(call)
+    :swap_axes => @swap_axes(call)
   }
 }
 
@@ -54,4 +58,19 @@ fn Checker.broadcast_to(edit self, call: Call) -> Shape {
   @focus(call.span)
   broadcasting.stretch_to(edit @findings, array, target)
   target
+}
+
+fn Checker.transpose(edit self, call: Call) -> Shape {
+  array = @operand(call.get("array"))
+  order = @numbers(call.arguments.get("axes") else return array.reversed())
+  @focus(call.span)
+  shapes.transpose(array, order)
+}
+
+fn Checker.swap_axes(edit self, call: Call) -> Shape {
+  array = @operand(call.get("array"))
+  first = @number(call.get("axis1"))
+  second = @number(call.get("axis2"))
+  @focus(call.span)
+  shapes.swap_axes(array, first, second)
 }

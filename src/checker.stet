@@ -7,6 +7,7 @@ import ./broadcasting
 import ./constraint
 import ./findings { Findings, Misfit, Site }
 import ./poly { Poly, Unknown }
+import ./products
 import ./shapes { Shape }
 import ./syntax { Argument, Comparison, Expr, Name, Statement }
 import ./tokens { Mistake, Span }
@@ -126,8 +127,15 @@ fn Checker.evaluate(edit self, expr: Expr) -> Shape {
       :array(shape) => shape
     }
     :negation(inner) => @operand(inner)
+    :binary(:matrix_product, left, right) => @multiply(left, right, expr.span)
     :binary(_, left, right) => @combine(left, right, expr.span)
     :call(name, arguments) => @call(name, arguments, expr.span)
+    :attribute(inner, "T") => @operand(inner).reversed()
+    :attribute(_, _) => fail mistake(expr.span, "expected `.T` or `.shape[axis]`")
+    :index(inner, _) if inner.form is :attribute(_, "shape") => {
+      _ = @size(expr)
+      []
+    }
     else => fail mistake(expr.span, "expected an array")
   }
 }
@@ -155,4 +163,11 @@ fn Checker.combine(edit self, left: Expr, right: Expr, span: Span) -> Shape {
   second = @operand(right)
   @focus(span)
   broadcasting.combine(edit @findings, first, second)
+}
+
+fn Checker.multiply(edit self, left: Expr, right: Expr, span: Span) -> Shape {
+  first = @operand(left)
+  second = @operand(right)
+  @focus(span)
+  products.multiply(edit @findings, first, second)
 }

@@ -27,3 +27,38 @@ pub fn need_declared(edit findings: Findings, shape: [Poly], declared: [Poly]) {
     findings.need_equal(length, declared[axis], "axis {axis} and its declared length")
   }
 }
+
+// Returns the position of the axis with this number. A negative one counts from the end.
+pub fn find_axis(shape: [Poly], number: Int) -> Size {
+  if not -shape.size <= number < shape.size {
+    fail Misfit { problem: "there's no axis {number} in {show(shape)}" }
+  }
+
+  if number < 0 { number + shape.size } else { number }
+}
+
+pub fn find_axes(shape: [Poly], numbers: [Int]) -> List<Size> {
+  var axes = Set<Size>()
+  for number in numbers {
+    axis = find_axis(shape, number)
+    if axes.has(axis) { fail Misfit { problem: "axis {axis} is named twice" } }
+    axes.add(axis)
+  }
+
+  axes.keys()
+}
+
+pub fn transpose(shape: [Poly], order: [Int]) -> Shape {
+  axes = find_axes(shape, order)
+  if axes.size != shape.size {
+    fail Misfit { problem: "the order must name all {shape.size} axes of {show(shape)}" }
+  }
+
+  axes.map(axis => shape[axis])
+}
+
+pub fn swap_axes(shape: [Poly], first: Int, second: Int) -> Shape {
+  var swapped = copy shape
+  swapped.swap(find_axis(shape, first), find_axis(shape, second))
+  swapped
+}

@@ -35,6 +35,12 @@ fn Checker.size(edit self, expr: Expr) -> Poly {
     :binary(:minus, left, right) => @size(left).minus(@size(right))
     :binary(:times, left, right) => @size(left).times(@size(right))
     :binary(:power, base, exponent) => @power(base, exponent)
+    :index(whole, [:position(axis)]) if whole.form is :attribute(_, "shape") => {
+      shape = @shape(whole)
+      number = @number(axis)
+      @focus(expr.span)
+      shape[shapes.find_axis(shape, number)]
+    }
     else => fail mistake(expr.span, "expected a size, such as `2*n + 1`")
   }
 }
@@ -57,6 +63,11 @@ fn Checker.number(edit self, expr: Expr) -> Int {
   number.to_int() else fail mistake(expr.span, "this number is too large here")
 }
 
+// Reads a list of numbers, or a single one.
+fn Checker.numbers(edit self, expr: Expr) -> List<Int> {
+  if expr.form is :list(items) { items.map(item => @number(item)) } else { [@number(expr)] }
+}
+
 fn Checker.length(edit self, expr: Expr) -> Poly {
   length = @size(expr)
   @focus(expr.span)
@@ -65,6 +76,7 @@ fn Checker.length(edit self, expr: Expr) -> Poly {
 }
 
 fn Checker.shape(edit self, expr: Expr) -> Shape {
+  if expr.form is :attribute(array, "shape") { return @operand(array) }
   :list(items) = expr.form else fail mistake(expr.span, "expected a shape, such as `[rows, 3]`")
   items.map(item => @length(item))
 }
