@@ -8,8 +8,9 @@ import ./constraint
 import ./findings { Findings, Misfit, Site }
 import ./poly { Poly, Unknown }
 import ./products
+import ./quotients
 import ./shapes { Shape }
-import ./syntax { Argument, Comparison, Expr, Name, Statement }
+import ./syntax { Argument, Comparison, Expr, Name, Operator, Statement }
 import ./tokens { Mistake, Span }
 
 // A value that the program works out. It's `intermediate` if it has no name.
@@ -83,6 +84,15 @@ fn Checker.declare(edit self, name: Name, value: Value) {
 }
 
 fn Checker.assume(edit self, left: Expr, comparison: Comparison, right: Expr) {
+  // Saying that a division is exact lets later shapes use `/`.
+  if left.form is :binary(:remainder, dividend, divisor)
+      and comparison is :equal
+      and right.form is :whole(number)
+      and number.is_zero() {
+    _ = @divide(:divide, dividend, divisor, left.span)
+    return
+  }
+
   first = @size(left)
   second = @size(right)
   assumed = match comparison {

@@ -2,23 +2,37 @@
 // assume anything about a size is to list it for the report.
 import ./constraint { Constraint }
 import ./facts { Facts }
-import ./poly { Poly, Sizes }
+import ./poly { Poly, Sizes, Unknown }
 
 // An operation in the program.
 pub data Site { line: Int, text: Text }
 
-pub data Condition { constraint: Constraint, site: Site, purpose: Text }
+pub data Condition { constraint: Constraint, site: Site, purpose: Text, kind: Kind }
+
+pub type Kind =
+  | comparison
+  | divisibility(wording: Text)
+  | definition  // says what a rounded quotient is, and so asks nothing of the inputs
+
+pub Condition is Shown {
+  fn text(self) -> Text {
+    if @kind is :divisibility(wording) { wording } else { "{@constraint}" }
+  }
+}
+
+pub data Quotient { unknown: Unknown, dividend: Poly, divisor: Poly, is_exact: Bool }
 
 // An operation that can run, but probably isn't what was meant.
 pub data Warning { site: Site, summary: Text, details: List<Text> }
 
 // The current operation can't work. If that's because of a condition on the sizes, it's `unmet`.
-pub data Misfit { problem: Text, unmet: Constraint? = none }
+pub data Misfit { problem: Text, unmet: Condition? = none }
 
 pub type Findings {
   pub site: Site = Site { line: 1, text: "" },  // the operation that's being checked
   pub readonly conditions: List<Condition> = [],
   pub readonly warnings: List<Warning> = [],
+  pub quotients: Map<Text, Quotient> = Map(),  // by their formulas
   facts: Facts = Facts.new(),
 }
   // Nothing is known but what follows from the listed conditions.
@@ -33,6 +47,18 @@ pub spec fn are_met(conditions: [Condition], sizes: Sizes) -> Bool {
 pub spec fn Findings.admit(self, sizes: Sizes) -> Bool { are_met(@conditions, sizes) }
 
 pub fn Findings.new() -> Findings { Findings {} }
+
+pub fn Findings.demands(self) -> List<Condition> {
+  @conditions.filter(condition => condition.kind is not :definition)
+}
+
+pub fn Findings.simplified(self, size: Poly) -> Poly {
+  claim every sizes: Sizes {
+    if @admit(sizes) { result.value(sizes) == size.value(sizes) }
+  }
+
+  @facts.simplified(size)
+}
 
 pub fn Findings.know(self, asked: Constraint) -> Bool {
   claim every sizes: Sizes {
@@ -49,7 +75,7 @@ pub fn Findings.warn(edit self, summary: Str, details: [Text]) {
 }
 
 // Lists a condition, unless it follows from the earlier ones. Fails if it contradicts them.
-pub fn Findings.need(edit self, needed: Constraint, purpose: Str) {
+pub fn Findings.need(edit self, needed: Constraint, purpose: Str, kind: Kind = :comparison) {
   claim every sizes: Sizes {
     if succeeds {
       @admit(sizes) == ((old self).admit(sizes) and needed.holds(sizes))
@@ -57,8 +83,9 @@ pub fn Findings.need(edit self, needed: Constraint, purpose: Str) {
   }
 
   if @know(needed) { return }
-  if @rule_out(needed) { fail Misfit { problem: purpose, unmet: needed } }
-  @conditions.push(Condition { constraint: needed, site: @site, purpose })
+  condition = Condition { constraint: needed, site: @site, purpose, kind }
+  if @rule_out(needed) { fail Misfit { problem: purpose, unmet: condition } }
+  @conditions.push(condition)
   @facts.add(needed)
 }
 

@@ -13,7 +13,7 @@ pub fn outcome(program: Str) -> Text {
     :array(shape) => shapes.show(shape)
   }
 
-  conditions = analysis.findings.conditions.map(condition => "{condition.constraint}")
+  conditions = analysis.findings.demands().map(condition => "{condition}")
   if conditions.is_empty() { value } else { "{value} if {conditions.join(", ")}" }
 }
 

@@ -380,6 +380,10 @@ pub fn common_factor(terms: [Term]) -> Poly {
 // Writes the polynomial as a program would, with what's added before what's subtracted.
 pub Poly is Shown {
   fn text(self) -> Text {
+    if @terms is [only] and only.factors is [unknown] and only.coefficient.to_int() == 1 {
+      return unknown.name
+    }
+
     var text = ""
     for term in @terms.sorted_by(term => term.coefficient.negative) {
       if term.coefficient.negative {
@@ -396,7 +400,9 @@ pub Poly is Shown {
 }
 
 fn Term.unsigned_text(self) -> Text {
-  var parts = @factors.map(factor => copy factor.name)
+  // A name with a space is a quotient's formula.
+  var parts =
+    @factors.map(factor => if factor.name.has(' ') { "({factor.name})" } else { copy factor.name })
   digits = @coefficient.magnitude.decimal()
   if digits != "1" or parts.is_empty() { parts.insert(0, digits) }
   parts.join("*")

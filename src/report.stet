@@ -1,16 +1,17 @@
 // Puts an analysis into words.
 import unicode
 import ./checker { Analysis, Step }
-import ./findings { Condition, Misfit, Site, Warning }
+import ./findings { Condition, Findings, Misfit, Site, Warning }
 import ./shapes
 
 pub fn write(analysis: Analysis) -> Text {
   var sections = List<Text>()
   if not analysis.steps.is_empty() {
-    sections.push("Shapes\n" + aligned(analysis.steps.map(step => step_row(step))))
+    rows = analysis.steps.map(step => step_row(step))
+    sections.push("Shapes\n" + aligned(rows) + legend(analysis.findings))
   }
 
-  conditions = analysis.findings.conditions
+  conditions = analysis.findings.demands()
   if not conditions.is_empty() {
     sections.push("Conditions\n" + aligned(conditions.map(each => condition_row(each))))
   }
@@ -38,9 +39,21 @@ fn step_row(step: Step) -> List<Text> {
   ["{step.site.line}", "{if step.is_intermediate { "  " } else { "" }}{step.site.text}", value]
 }
 
+// Explains the quotients that were too long to write out.
+fn legend(findings: Findings) -> Text {
+  var text = ""
+  for formula, quotient in findings.quotients {
+    if quotient.unknown.name != formula {
+      text.add("  where {quotient.unknown.name} = {formula}\n")
+    }
+  }
+
+  text
+}
+
 fn condition_row(condition: Condition) -> List<Text> {
   site = condition.site
-  ["{site.line}", "{condition.constraint}", "{site.text}: {condition.purpose}"]
+  ["{site.line}", "{condition}", "{site.text}: {condition.purpose}"]
 }
 
 fn warning_section(warning: Warning) -> Text {
@@ -50,7 +63,7 @@ fn warning_section(warning: Warning) -> Text {
 
 fn misfit_section(site: Site, misfit: Misfit) -> Text {
   var text = "Error on line {site.line}: {site.text} cannot work\n  {sentence(misfit.problem)}\n"
-  if misfit.unmet is some(unmet) and unmet.difference.as_number() is none {
+  if misfit.unmet is some(unmet) and unmet.constraint.difference.as_number() is none {
     text.add("  That needs {unmet}, which can't hold.\n")
   }
 

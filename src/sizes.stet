@@ -31,10 +31,12 @@ fn Checker.size(edit self, expr: Expr) -> Poly {
       :array(_) => fail mistake(expr.span, "`{name}` is an array, but a size is needed here")
     }
     :negation(inner) => @size(inner).negated()
-    :binary(:plus, left, right) => @size(left).plus(@size(right))
+    :binary(:plus, left, right) => @tidy(@size(left).plus(@size(right)))
     :binary(:minus, left, right) => @size(left).minus(@size(right))
-    :binary(:times, left, right) => @size(left).times(@size(right))
+    :binary(:times, left, right) => @tidy(@size(left).times(@size(right)))
     :binary(:power, base, exponent) => @power(base, exponent)
+    :binary(operator, left, right) if operator is :divide | :floor_divide | :remainder =>
+      @divide(operator, left, right, expr.span)
     :index(whole, [:position(axis)]) if whole.form is :attribute(_, "shape") => {
       shape = @shape(whole)
       number = @number(axis)
@@ -43,6 +45,22 @@ fn Checker.size(edit self, expr: Expr) -> Poly {
     }
     else => fail mistake(expr.span, "expected a size, such as `2*n + 1`")
   }
+}
+
+fn Checker.tidy(self, size: Poly) -> Poly { quotients.recombined(@findings, size) }
+
+fn Checker.divide(edit self, operator: Operator, left: Expr, right: Expr, span: Span) -> Poly {
+  dividend = @size(left)
+  divisor = @size(right)
+  @focus(span)
+  quotients.need_divisible_signs(edit @findings, dividend, divisor)
+  if operator is :divide {
+    purpose = "{dividend} must be a multiple of {divisor}"
+    return quotients.exact(edit @findings, dividend, divisor, purpose)
+  }
+
+  quotient = quotients.floor(edit @findings, dividend, divisor)
+  if operator is :remainder { dividend.minus(divisor.times(quotient)) } else { quotient }
 }
 
 fn Checker.power(edit self, base: Expr, exponent: Expr) -> Poly {

@@ -11,6 +11,7 @@ pub table Operator | symbol: Str | level: Int {
   times            | "*"         | 2
   divide           | "/"         | 2
   floor_divide     | "//"        | 2
+  remainder        | "%"         | 2
   matrix_product   | "@"         | 2
   power            | "**"        | 4
 }

@@ -16,8 +16,8 @@ const name_bytes = ascii_set_where(c => c is 'a'..='z' | 'A'..='Z' | '0'..='9' |
 
 // A symbol comes before any that it starts with.
 const symbols: List<Text> = [
-  "...", "**", "//", "==", "<=", ">=", "<", ">", "=", "+", "-", "*", "/", "@", "(", ")", "[", "]",
-  ",", ":", ".",
+  "...", "**", "//", "==", "<=", ">=", "<", ">", "=", "+", "-", "*", "/", "%", "@", "(", ")", "[",
+  "]", ",", ":", ".",
 ]
 
 // The last token is always a `line_end`. A line break inside brackets isn't one.

@@ -1,0 +1,41 @@
+import ./helpers { analyze, outcome }
+import ./report
+
+fn size_of(expression: Str) -> Text { outcome("size d, h, n; size result = {expression}") }
+
+test "a quotient that's a polynomial needs no condition" {
+  expect size_of("(6*n*h + 2*h) / (2*h)") == "3*n + 1"
+  expect size_of("(2*n + 3) // 2") == "n + 1"
+  expect size_of("(2*n + 3) % 2") == "1"
+}
+
+test "any other exact quotient needs its divisor to divide" {
+  expect size_of("n*d / (n*h)") == "d / h if d % h == 0"
+  expect size_of("3*(d / h) + d / h") == "4*(d / h) if d % h == 0"
+  expect size_of("7 / 2") == "7 / 2: 7 must be a multiple of 2"
+  expect size_of("(2*n + 1) / 2") == "(2*n + 1) / 2: 2*n + 1 must be a multiple of 2"
+  expect outcome("size n; assume n % 2 == 0; size m = (n + 1) // 2") == "n / 2 if n % 2 == 0"
+}
+
+test "a quotient and its divisor recombine" {
+  expect size_of("n*h*(d / h)") == "d*n if d % h == 0"
+  expect size_of("n // 2 + (n + 1) // 2") == "n"
+  expect size_of("2*(n // 2)") == "2*(n // 2)"
+}
+
+test "rounding down twice is one division" {
+  expect size_of("((n + 1) // 2 + 1) // 2") == "(n + 3) // 4"
+}
+
+test "only sizes that aren't negative are divided, and never by 0" {
+  expect size_of("(n - 3) // 2 + 1") == "((n - 3) // 2) + 1 if n >= 3"
+  expect size_of("n // (h - 1)") == "n // (h - 1) if h >= 2"
+  expect size_of("n / 0") == "n / 0: the divisor, 0, must be positive"
+  expect outcome("input x: [n // 2]") == "[n // 2] if n // 2 >= 1"
+}
+
+test "a long quotient gets a short name, which the report explains" {
+  text = report.write(analyze("input x: [(training_samples + validation_samples + 9) // 10]"))
+  expect text.contains("x  [$1]")
+  expect text.contains("where $1 = (training_samples + validation_samples + 9) // 10")
+}
