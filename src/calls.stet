@@ -9,6 +9,9 @@ table Function | names: Str                                        | parameters:
   broadcast_to | "broadcast_to"                                    | "array shape"       | 2
   transpose    | "transpose"                                       | "array axes"        | 1
   swap_axes    | "swapaxes"                                        | "array axis1 axis2" | 3
+  reshape      | "reshape"                                         | "array shape"       | 2
+  flatten      | "flatten"                                         | "array"             | 1
+  squeeze      | "squeeze"                                         | "array axis"        | 2
 }
 
 // A call, with its arguments by the names of their parameters.
@@ -49,6 +52,9 @@ fn Checker.call(edit self, name: Str, arguments: [Argument], span: Span) -> Shap
     :broadcast_to => @broadcast_to(call)
     :transpose => @transpose(call)
     :swap_axes => @swap_axes(call)
+    :reshape => @reshape(call)
+    :flatten => @flatten(call)
+    :squeeze => @squeeze(call)
   }
 }
 
@@ -73,4 +79,43 @@ fn Checker.swap_axes(edit self, call: Call) -> Shape {
   second = @number(call.get("axis2"))
   @focus(call.span)
   shapes.swap_axes(array, first, second)
+}
+
+fn is_minus_one(expr: Expr) -> Bool {
+  expr.form is :negation(inner) and inner.form is :whole(number) and number.to_int() == 1
+}
+
+fn Checker.reshape(edit self, call: Call) -> Shape {
+  array = @operand(call.get("array"))
+  target = call.get("shape")
+  var given: Shape = [], gap: Size? = none
+  if target.form is :list(items) {
+    for item in items {
+      if not is_minus_one(item) {
+        given.push(@length(item))
+      } else if gap is none {
+        gap = given.size
+      } else {
+        fail mistake(item.span, "only one axis can be -1")
+      }
+    }
+  } else {
+    given = @shape(target)
+  }
+
+  @focus(call.span)
+  reshaping.reshape(edit @findings, array, given, gap)
+}
+
+fn Checker.flatten(edit self, call: Call) -> Shape {
+  array = @operand(call.get("array"))
+  @focus(call.span)
+  reshaping.reshape(edit @findings, array, [], gap: 0)
+}
+
+fn Checker.squeeze(edit self, call: Call) -> Shape {
+  array = @operand(call.get("array"))
+  axes = @numbers(call.get("axis"))
+  @focus(call.span)
+  reshaping.squeeze(edit @findings, array, axes)
 }

@@ -9,6 +9,7 @@ import ./findings { Findings, Misfit, Site }
 import ./poly { Poly, Unknown }
 import ./products
 import ./quotients
+import ./reshaping
 import ./shapes { Shape }
 import ./syntax { Argument, Comparison, Expr, Name, Operator, Statement }
 import ./tokens { Mistake, Span }

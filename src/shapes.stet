@@ -62,3 +62,12 @@ pub fn swap_axes(shape: [Poly], first: Int, second: Int) -> Shape {
   swapped.swap(find_axis(shape, first), find_axis(shape, second))
   swapped
 }
+
+pub fn without_axes(shape: [Poly], axes: [Size]) -> Shape {
+  var kept: Shape = []
+  for axis, length in shape {
+    if not axes.has(axis) { kept.push(length) }
+  }
+
+  kept
+}

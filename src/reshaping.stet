@@ -1,0 +1,64 @@
+// Operations that regroup an array's elements into other axes.
+import ./constraint
+import ./findings { Findings }
+import ./poly { Poly }
+import ./quotients
+import ./shapes { Shape }
+
+fn element_count(shape: [Poly]) -> Poly {
+  var count = poly.int(1)
+  for length in shape { count = length.times(count) }
+  count
+}
+
+// Two counts, each of which has been divided by `common`.
+data Ratio { before: Poly, after: Poly, common: Poly }
+
+// Compares two shapes' element counts, leaving out the lengths that divide both. That keeps an
+// axis that the reshape doesn't touch out of its condition.
+fn ratio_of(source: [Poly], target: [Poly]) -> Ratio {
+  var before = element_count(source), after = element_count(target), common = poly.int(1)
+  for length in source + target {
+    if (before.divide_exactly(length), after.divide_exactly(length)) is (some(left), some(right)) {
+      before = left
+      after = right
+      common = length.times(common)
+    }
+  }
+
+  Ratio { before, after, common }
+}
+
+// `given` is the new shape. If there's a `gap`, it lacks an axis there, whose length is inferred.
+pub fn reshape(edit findings: Findings, source: [Poly], given: [Poly], gap: Size?) -> Shape {
+  require gap is none or gap is some(at) and at <= given.size
+
+  ratio = ratio_of(source, given)
+  before = quotients.recombined(findings, element_count(source))
+  after = quotients.recombined(findings, element_count(given))
+  at = gap else {
+    needed = constraint.equal(ratio.before, ratio.after)
+    findings.need(needed, "the element counts, {before} and {after}, must match")
+    return given
+  }
+
+  purpose = "the element count, {before}, must be a multiple of {after}"
+  inferred = quotients.exact(
+    edit findings,
+    quotients.recombined(findings, ratio.before),
+    quotients.recombined(findings, ratio.after),
+    purpose,
+  )
+  given[..at] + [inferred] + given[at..]
+}
+
+// Removes axes that have to have length 1.
+pub fn squeeze(edit findings: Findings, shape: [Poly], numbers: [Int]) -> Shape {
+  axes = shapes.find_axes(shape, numbers)
+  for axis in axes {
+    needed = constraint.equal(shape[axis], poly.int(1))
+    findings.need(needed, "axis {axis}, of length {shape[axis]}, must be 1 to be removed")
+  }
+
+  shapes.without_axes(shape, axes)
+}
