@@ -2,16 +2,18 @@
 part of checker
 
 // Functions that take the same arguments and treat shapes the same way.
-table Function | names: Str                                        | parameters: Str     | required: Int {
-  each_element | "abs cos exp log relu sigmoid sign sin sqrt tanh" | "array"             | 1
-  each_pair    | "maximum minimum"                                 | "left right"        | 2
-  filled       | "ones zeros"                                      | "shape"             | 1
-  broadcast_to | "broadcast_to"                                    | "array shape"       | 2
-  transpose    | "transpose"                                       | "array axes"        | 1
-  swap_axes    | "swapaxes"                                        | "array axis1 axis2" | 3
-  reshape      | "reshape"                                         | "array shape"       | 2
-  flatten      | "flatten"                                         | "array"             | 1
-  squeeze      | "squeeze"                                         | "array axis"        | 2
+table Function | names: Str           | parameters: Str                      | required: Int {
+  each_element | "abs cos exp log relu sigmoid sign sin sqrt tanh" | "array" | 1
+  each_pair    | "maximum minimum"    | "left right"                         | 2
+  filled       | "ones zeros"         | "shape"                              | 1
+  broadcast_to | "broadcast_to"       | "array shape"                        | 2
+  transpose    | "transpose"          | "array axes"                         | 1
+  swap_axes    | "swapaxes"           | "array axis1 axis2"                  | 3
+  reshape      | "reshape"            | "array shape"                        | 2
+  flatten      | "flatten"            | "array"                              | 1
+  squeeze      | "squeeze"            | "array axis"                         | 2
+  concatenate  | "concat concatenate" | "arrays axis"                        | 1
+  stack        | "stack"              | "arrays axis"                        | 1
 }
 
 // A call, with its arguments by the names of their parameters.
@@ -55,6 +57,7 @@ fn Checker.call(edit self, name: Str, arguments: [Argument], span: Span) -> Shap
     :reshape => @reshape(call)
     :flatten => @flatten(call)
     :squeeze => @squeeze(call)
+    :concatenate | :stack => @join(function, call)
   }
 }
 
@@ -118,4 +121,19 @@ fn Checker.squeeze(edit self, call: Call) -> Shape {
   axes = @numbers(call.get("axis"))
   @focus(call.span)
   reshaping.squeeze(edit @findings, array, axes)
+}
+
+fn Checker.join(edit self, function: Function, call: Call) -> Shape {
+  list = call.get("arrays")
+  items = if list.form is :list(found) and not found.is_empty() {
+    found
+  } else {
+    fail mistake(list.span, "expected a list of arrays, such as `[a, b]`")
+  }
+
+  parts = items.map(item => @operand(item))
+  axis = if call.arguments.get("axis") is some(given) { @number(given) } else { 0 }
+  @focus(call.span)
+  if function is :stack { return joining.stack(edit @findings, parts, axis) }
+  joining.concatenate(edit @findings, parts, axis)
 }

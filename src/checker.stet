@@ -6,6 +6,7 @@ import scan
 import ./broadcasting
 import ./constraint
 import ./findings { Findings, Misfit, Site }
+import ./joining
 import ./poly { Poly, Unknown }
 import ./products
 import ./quotients
