@@ -1,5 +1,5 @@
 // Follows a program from top to bottom, and works out the shape of each array.
-part calls, sizes
+part calls, sizes, subscripts
 
 import big { Integer }
 import scan
@@ -12,6 +12,7 @@ import ./products
 import ./quotients
 import ./reshaping
 import ./shapes { Shape }
+import ./slicing
 import ./syntax { Argument, Comparison, Expr, Name, Operator, Statement }
 import ./tokens { Mistake, Span }
 
@@ -148,7 +149,8 @@ fn Checker.evaluate(edit self, expr: Expr) -> Shape {
       _ = @size(expr)
       []
     }
-    else => fail mistake(expr.span, "expected an array")
+    :index(inner, subscripts) => @index(inner, subscripts, expr.span)
+    :list(_) => fail mistake(expr.span, "expected an array, but found a list")
   }
 }
 

@@ -87,19 +87,31 @@ pub fn exact(edit findings: Findings, dividend: Poly, divisor: Poly, purpose: St
   quotient
 }
 
-// Returns the quotient, rounded down, if it's a polynomial.
-fn polynomial_floor(dividend: Poly, divisor: Poly) -> Poly? {
+// Returns the quotient, rounded down, if it can be shown to be a polynomial.
+fn polynomial_floor(findings: Findings, dividend: Poly, divisor: Poly) -> Poly? {
   division = dividend.divide(divisor)
   if division.remainder.is_zero() { return division.quotient }
-  extra = try (try division.remainder.as_number()).div_rem_floor(try divisor.as_number())
-  division.quotient.plus(poly.constant(extra.quotient))
+  if (division.remainder.as_number(), divisor.as_number()) is (some(left_over), some(number)) {
+    return division.quotient.plus(poly.constant((try left_over.div_rem_floor(number)).quotient))
+  }
+
+  // Long division can leave a negative remainder, as in `(k*n + n - 1) // n`.
+  for guess in [division.quotient, division.quotient.minus(poly.int(1))] {
+    remainder = dividend.minus(guess.times(divisor))
+    if findings.know(constraint.greater(divisor, remainder))
+        and findings.know(constraint.at_least(remainder, poly.int(0))) {
+      return guess
+    }
+  }
+
+  none
 }
 
 // Divides and rounds down. The divisor has to be positive, and the dividend 0 or more.
 pub fn floor(edit findings: Findings, dividend: Poly, divisor: Poly) -> Poly {
-  if polynomial_floor(dividend, divisor) is some(quotient) { return quotient }
-  if polynomial_floor(findings.simplified(dividend), findings.simplified(divisor))
-      is some(quotient) {
+  if polynomial_floor(findings, dividend, divisor) is some(quotient) { return quotient }
+  (top, bottom) = (findings.simplified(dividend), findings.simplified(divisor))
+  if polynomial_floor(findings, top, bottom) is some(quotient) {
     return recombined(findings, quotient)
   }
 

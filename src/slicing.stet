@@ -1,0 +1,93 @@
+// Indexes and slices. They follow NumPy, except that a slice has to lie inside its axis.
+import ./constraint { at_least, greater }
+import ./findings { Findings, Misfit }
+import ./poly { Poly, int }
+import ./quotients
+import ./shapes { Shape }
+
+// A number in a subscript. Its sign decides what it means, and may depend on the sizes.
+pub data Offset { size: Poly, is_written_negative: Bool }
+
+pub data Range { start: Offset?, stop: Offset?, step: Offset? }
+pub type Subscript = position(Offset) | range(Range) | new_axis | ellipsis
+
+// Returns whether an offset is negative. If that's open, the way it's written becomes a condition.
+fn settle_sign(edit findings: Findings, offset: Offset) -> Bool {
+  size = offset.size
+  if findings.know(at_least(size, int(0))) { return false }
+  if offset.is_written_negative or findings.know(at_least(int(0), size)) {
+    findings.need(greater(int(0), size), "{size} must be negative to count backward")
+    return true
+  }
+
+  findings.need(at_least(size, int(0)), "{size} must not be negative to count forward")
+  false
+}
+
+// Returns how far an offset is from the start of its axis.
+fn locate(edit findings: Findings, offset: Offset, length: Poly) -> Poly {
+  if settle_sign(edit findings, offset) { length.plus(offset.size) } else { offset.size }
+}
+
+fn check_position(edit findings: Findings, offset: Offset, length: Poly) {
+  position = locate(edit findings, offset, length)
+  purpose = "index {offset.size} must lie in an axis of {length}"
+  findings.need(at_least(position, int(0)), purpose)
+  findings.need(greater(length, position), purpose)
+}
+
+fn slice_length(edit findings: Findings, range: Range, length: Poly) -> Poly {
+  step = range.step else Offset { size: int(1), is_written_negative: false }
+  is_backward = settle_sign(edit findings, step)
+  stride = if is_backward { step.size.negated() } else { step.size }
+  findings.need(at_least(stride, int(1)), "the step must not be 0")
+
+  // The slice picks from the positions `low..high`, whichever way it goes.
+  var low = int(0), high = copy length
+  if range.start is some(start) {
+    position = locate(edit findings, start, length)
+    if is_backward { high = position.plus(int(1)) } else { low = position }
+  }
+
+  if range.stop is some(stop) {
+    position = locate(edit findings, stop, length)
+    if is_backward { low = position.plus(int(1)) } else { high = position }
+  }
+
+  findings.need(greater(high, low), "the slice of an axis of {length} must not be empty")
+  purpose = "the slice must lie in an axis of {length}"
+  findings.need(at_least(length, high), purpose)
+  findings.need(at_least(low, int(0)), purpose)
+  quotients.floor(edit findings, high.minus(low).plus(stride).minus(int(1)), stride)
+}
+
+// There may be at most one `...`, which stands for the axes that no other subscript takes.
+pub fn index(edit findings: Findings, shape: [Poly], subscripts: [Subscript]) -> Shape {
+  require subscripts.count(each => each is :ellipsis) <= 1
+
+  taken = subscripts.count(each => each is :position(_) | :range(_))
+  if taken > shape.size {
+    fail Misfit { problem: "it indexes more axes than there are in {shapes.show(shape)}" }
+  }
+
+  var indexed: Shape = [], axis = 0
+  for subscript in subscripts {
+    match subscript {
+      :new_axis => indexed.push(int(1))
+      :ellipsis => {
+        indexed.extend(shape[axis..axis + shape.size - taken])
+        axis += shape.size - taken
+      }
+      :position(offset) => {
+        check_position(edit findings, offset, shape[axis])
+        axis += 1
+      }
+      :range(range) => {
+        indexed.push(slice_length(edit findings, range, shape[axis]))
+        axis += 1
+      }
+    }
+  }
+
+  indexed + shape[axis..]
+}

@@ -1,0 +1,41 @@
+import ./helpers { outcome }
+
+fn sliced(shape: Str, subscripts: Str) -> Text {
+  outcome("size j, k; input x: {shape}; y = x[{subscripts}]")
+}
+
+test "a slice has to lie in its axis, and not be empty" {
+  expect sliced("[n]", ":") == "[n]"
+  expect sliced("[n]", "1:-1") == "[n - 2] if n >= 3"
+  expect sliced("[n]", ":k") == "[k] if n >= k"
+  expect sliced("[n]", "-k:") == "[k] if n >= k"
+  expect sliced("[10]", ":11") == "x[:11]: the slice must lie in an axis of 10"
+  expect sliced("[n]", ":-0") == "x[:-0]: the slice of an axis of n must not be empty"
+}
+
+test "an offset whose sign is open gets a condition" {
+  expect sliced("[n]", "-(k - 1):") == "[k - 1] if k >= 2, n + 1 >= k"
+  expect sliced("[n]", "k - j:") == "[j + n - k] if k >= j, j + n >= k + 1"
+}
+
+test "a step divides the length, rounding up" {
+  expect sliced("[n]", "::2") == "[(n + 1) // 2]"
+  expect sliced("[2*n]", "1::2") == "[n]"
+  expect sliced("[k*n]", "::n") == "[k]"
+  expect sliced("[n]", "::-1") == "[n]"
+  expect sliced("[10]", "8:1:-3") == "[3]"
+  expect sliced("[n]", "::0") == "x[::0]: the step must not be 0"
+}
+
+test "the even and odd rows make up the whole" {
+  expect outcome("input x: [n]; y = concat([x[::2], x[1::2]])") == "[n] if n >= 2"
+}
+
+test "an index removes an axis, None adds one, and ... skips some" {
+  expect sliced("[m, n]", "0") == "[n]"
+  expect sliced("[m, n]", "..., -3") == "[m] if n >= 3"
+  expect sliced("[m, n]", "None, 2, ..., None") == "[1, n, 1] if m >= 3"
+  expect sliced("[n]", "n") == "x[n]: index n must lie in an axis of n"
+  expect sliced("[n]", ":, 0") == "x[:, 0]: it indexes more axes than there are in [n]"
+  expect sliced("[n]", "..., ...") == "mistake: an index can have only one `...`"
+}
