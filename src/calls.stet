@@ -2,18 +2,20 @@
 part of checker
 
 // Functions that take the same arguments and treat shapes the same way.
-table Function | names: Str           | parameters: Str                      | required: Int {
+table Function | names: Str            | parameters: Str                     | required: Int {
   each_element | "abs cos exp log relu sigmoid sign sin sqrt tanh" | "array" | 1
-  each_pair    | "maximum minimum"    | "left right"                         | 2
-  filled       | "ones zeros"         | "shape"                              | 1
-  broadcast_to | "broadcast_to"       | "array shape"                        | 2
-  transpose    | "transpose"          | "array axes"                         | 1
-  swap_axes    | "swapaxes"           | "array axis1 axis2"                  | 3
-  reshape      | "reshape"            | "array shape"                        | 2
-  flatten      | "flatten"            | "array"                              | 1
-  squeeze      | "squeeze"            | "array axis"                         | 2
-  concatenate  | "concat concatenate" | "arrays axis"                        | 1
-  stack        | "stack"              | "arrays axis"                        | 1
+  each_pair    | "maximum minimum"     | "left right"                        | 2
+  filled       | "ones zeros"          | "shape"                             | 1
+  broadcast_to | "broadcast_to"        | "array shape"                       | 2
+  transpose    | "transpose"           | "array axes"                        | 1
+  swap_axes    | "swapaxes"            | "array axis1 axis2"                 | 3
+  reshape      | "reshape"             | "array shape"                       | 2
+  flatten      | "flatten"             | "array"                             | 1
+  squeeze      | "squeeze"             | "array axis"                        | 2
+  concatenate  | "concat concatenate"  | "arrays axis"                       | 1
+  stack        | "stack"               | "arrays axis"                       | 1
+  reduce       | "argmax argmin max mean min norm prod std sum var" | "array axis keepdims" | 1
+  along_axis   | "cumsum softmax sort" | "array axis"                        | 2
 }
 
 // A call, with its arguments by the names of their parameters.
@@ -58,6 +60,8 @@ fn Checker.call(edit self, name: Str, arguments: [Argument], span: Span) -> Shap
     :flatten => @flatten(call)
     :squeeze => @squeeze(call)
     :concatenate | :stack => @join(function, call)
+    :reduce => @reduce(call)
+    :along_axis => @along_axis(call)
   }
 }
 
@@ -136,4 +140,33 @@ fn Checker.join(edit self, function: Function, call: Call) -> Shape {
   @focus(call.span)
   if function is :stack { return joining.stack(edit @findings, parts, axis) }
   joining.concatenate(edit @findings, parts, axis)
+}
+
+fn truth_of(expr: Expr) -> Bool {
+  match expr.form {
+    :name("True") => true
+    :name("False") => false
+    else => fail mistake(expr.span, "expected `True` or `False`")
+  }
+}
+
+fn Checker.reduce(edit self, call: Call) -> Shape {
+  array = @operand(call.get("array"))
+  numbers = match call.arguments.get("axis") {
+    some(given) => @numbers(given)
+    none => List.filled_by(array.size, axis => Int(axis))
+  }
+
+  keeps_axes = call.arguments.get("keepdims") is some(flag) and truth_of(flag)
+  @focus(call.span)
+  axes = shapes.find_axes(array, numbers)
+  if keeps_axes { shapes.collapsed(array, axes) } else { shapes.without_axes(array, axes) }
+}
+
+fn Checker.along_axis(edit self, call: Call) -> Shape {
+  array = @operand(call.get("array"))
+  number = @number(call.get("axis"))
+  @focus(call.span)
+  _ = shapes.find_axis(array, number)
+  array
 }

@@ -71,3 +71,10 @@ pub fn without_axes(shape: [Poly], axes: [Size]) -> Shape {
 
   kept
 }
+
+// Returns the shape of a sum over some axes, with those axes kept at length 1.
+pub fn collapsed(shape: [Poly], axes: [Size]) -> Shape {
+  var kept = copy shape
+  for axis in axes { kept[axis] = poly.int(1) }
+  kept
+}

@@ -23,3 +23,16 @@ test "an array's shape can be read" {
   expect of_cube("zeros([x.shape[3]])") == "x.shape[3]: there's no axis 3 in [a, b, c]"
   expect of_cube("x.t") == "mistake: expected `.T` or `.shape[axis]`"
 }
+
+test "a reduction removes its axes, or keeps them at length 1" {
+  expect of_cube("sum(x)") == "[]"
+  expect of_cube("mean(x, 1)") == "[a, c]"
+  expect of_cube("max(x, axis=[-1, 0], keepdims=True)") == "[1, b, 1]"
+  expect of_cube("sum(x, 3)") == "sum(x, 3): there's no axis 3 in [a, b, c]"
+  expect of_cube("sum(x, keepdims=1)") == "mistake: expected `True` or `False`"
+}
+
+test "a function along an axis keeps the shape, but the axis has to exist" {
+  expect of_cube("softmax(x, -1)") == "[a, b, c]"
+  expect of_cube("softmax(x, 3)") == "softmax(x, 3): there's no axis 3 in [a, b, c]"
+}
