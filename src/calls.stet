@@ -45,13 +45,14 @@ fn bind(function: Function, name: Str, arguments: [Argument], span: Span) -> Cal
   call
 }
 
-fn Checker.call(edit self, name: Str, arguments: [Argument], span: Span) -> Shape {
+fn Checker.call(edit self, name: Str, arguments: [Argument], span: Span) -> Array {
   function = Function.all.first_where(each => each.names.words().has(name))
     else fail mistake(span, "there's no function named `{name}`")
   call = bind(function, name, arguments, span)
-  match function {
-    :each_element => @operand(call.get("array"))
-    :each_pair => @combine(call.get("left"), call.get("right"), span)
+  shape = match function {
+    :each_element => return @operand(call.get("array"))
+    :each_pair => return @combine(call.get("left"), call.get("right"), span)
+    :reduce => return @reduce(call)
     :filled => @shape(call.get("shape"))
     :broadcast_to => @broadcast_to(call)
     :transpose => @transpose(call)
@@ -60,13 +61,14 @@ fn Checker.call(edit self, name: Str, arguments: [Argument], span: Span) -> Shap
     :flatten => @flatten(call)
     :squeeze => @squeeze(call)
     :concatenate | :stack => @join(function, call)
-    :reduce => @reduce(call)
     :along_axis => @along_axis(call)
   }
+
+  Array { shape }
 }
 
 fn Checker.broadcast_to(edit self, call: Call) -> Shape {
-  array = @operand(call.get("array"))
+  array = @operand(call.get("array")).shape
   target = @shape(call.get("shape"))
   @focus(call.span)
   broadcasting.stretch_to(edit @findings, array, target)
@@ -74,14 +76,14 @@ fn Checker.broadcast_to(edit self, call: Call) -> Shape {
 }
 
 fn Checker.transpose(edit self, call: Call) -> Shape {
-  array = @operand(call.get("array"))
+  array = @operand(call.get("array")).shape
   order = @numbers(call.arguments.get("axes") else return array.reversed())
   @focus(call.span)
   shapes.transpose(array, order)
 }
 
 fn Checker.swap_axes(edit self, call: Call) -> Shape {
-  array = @operand(call.get("array"))
+  array = @operand(call.get("array")).shape
   first = @number(call.get("axis1"))
   second = @number(call.get("axis2"))
   @focus(call.span)
@@ -93,7 +95,7 @@ fn is_minus_one(expr: Expr) -> Bool {
 }
 
 fn Checker.reshape(edit self, call: Call) -> Shape {
-  array = @operand(call.get("array"))
+  array = @operand(call.get("array")).shape
   target = call.get("shape")
   var given: Shape = [], gap: Size? = none
   if target.form is :list(items) {
@@ -115,13 +117,13 @@ fn Checker.reshape(edit self, call: Call) -> Shape {
 }
 
 fn Checker.flatten(edit self, call: Call) -> Shape {
-  array = @operand(call.get("array"))
+  array = @operand(call.get("array")).shape
   @focus(call.span)
   reshaping.reshape(edit @findings, array, [], gap: 0)
 }
 
 fn Checker.squeeze(edit self, call: Call) -> Shape {
-  array = @operand(call.get("array"))
+  array = @operand(call.get("array")).shape
   axes = @numbers(call.get("axis"))
   @focus(call.span)
   reshaping.squeeze(edit @findings, array, axes)
@@ -135,7 +137,7 @@ fn Checker.join(edit self, function: Function, call: Call) -> Shape {
     fail mistake(list.span, "expected a list of arrays, such as `[a, b]`")
   }
 
-  parts = items.map(item => @operand(item))
+  parts = items.map(item => @operand(item).shape)
   axis = if call.arguments.get("axis") is some(given) { @number(given) } else { 0 }
   @focus(call.span)
   if function is :stack { return joining.stack(edit @findings, parts, axis) }
@@ -150,8 +152,8 @@ fn truth_of(expr: Expr) -> Bool {
   }
 }
 
-fn Checker.reduce(edit self, call: Call) -> Shape {
-  array = @operand(call.get("array"))
+fn Checker.reduce(edit self, call: Call) -> Array {
+  array = @operand(call.get("array")).shape
   numbers = match call.arguments.get("axis") {
     some(given) => @numbers(given)
     none => List.filled_by(array.size, axis => Int(axis))
@@ -160,11 +162,12 @@ fn Checker.reduce(edit self, call: Call) -> Shape {
   keeps_axes = call.arguments.get("keepdims") is some(flag) and truth_of(flag)
   @focus(call.span)
   axes = shapes.find_axes(array, numbers)
-  if keeps_axes { shapes.collapsed(array, axes) } else { shapes.without_axes(array, axes) }
+  if keeps_axes { return Array { shape: shapes.collapsed(array, axes) } }
+  Array { shape: shapes.without_axes(array, axes), origin: :reduced(array, axes) }
 }
 
 fn Checker.along_axis(edit self, call: Call) -> Shape {
-  array = @operand(call.get("array"))
+  array = @operand(call.get("array")).shape
   number = @number(call.get("axis"))
   @focus(call.span)
   _ = shapes.find_axis(array, number)

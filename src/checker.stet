@@ -13,12 +13,13 @@ import ./quotients
 import ./reshaping
 import ./shapes { Shape }
 import ./slicing
+import ./stretching { Array }
 import ./syntax { Argument, Comparison, Expr, Name, Operator, Statement }
 import ./tokens { Mistake, Span }
 
 // A value that the program works out. It's `intermediate` if it has no name.
 pub data Step { site: Site, value: Value, is_intermediate: Bool = false }
-pub type Value = size(Poly) | array(Shape)
+pub type Value = size(Poly) | array(Array)
 
 // Checking stops at the first `misfit`, and `findings.site` is then the operation that can't work.
 pub data Analysis { steps: List<Step>, findings: Findings, misfit: Misfit? }
@@ -67,7 +68,7 @@ fn Checker.follow(edit self, statement: Statement) {
   match statement {
     :input(name, shape) => {
       @introduce_sizes(shape)
-      @declare(name, :array(@shape(shape)))
+      @declare(name, :array(Array { shape: @shape(shape) }))
     }
     :free_sizes(names) => for name in names { @declare_free_size(name) }
     :size(name, definition) => @declare(name, :size(@size(definition)))
@@ -115,16 +116,16 @@ fn Checker.assign(edit self, name: Name, declared: Expr?, value: Expr) {
     fail mistake(name.span, "`{name.text}` is a size, so it can't be assigned an array")
   }
 
-  shape = @evaluate(value)
+  array = @evaluate(value)
   site = Site { ..@site(name.span), text: "{name.text} = {@quote(value.span)}" }
-  @steps.push(Step { site, value: :array(shape) })
+  @steps.push(Step { site, value: :array(array) })
   if declared is some(expr) {
     declared_shape = @shape(expr)
     @findings.site = site
-    shapes.need_declared(edit @findings, shape, declared_shape)
+    shapes.need_declared(edit @findings, array.shape, declared_shape)
   }
 
-  @values[name.text] = :array(shape)
+  @values[name.text] = :array(array)
 }
 
 fn Checker.look_up(self, name: Str, span: Span) -> Value {
@@ -132,22 +133,22 @@ fn Checker.look_up(self, name: Str, span: Span) -> Value {
 }
 
 // Works out an array's shape. A number or a size is an array with no axes.
-fn Checker.evaluate(edit self, expr: Expr) -> Shape {
+fn Checker.evaluate(edit self, expr: Expr) -> Array {
   match expr.form {
-    :whole(_) | :fraction => []
+    :whole(_) | :fraction => Array { shape: [] }
     :name(name) => match @look_up(name, expr.span) {
-      :size(_) => []
-      :array(shape) => shape
+      :size(_) => Array { shape: [] }
+      :array(array) => array
     }
     :negation(inner) => @operand(inner)
     :binary(:matrix_product, left, right) => @multiply(left, right, expr.span)
     :binary(_, left, right) => @combine(left, right, expr.span)
     :call(name, arguments) => @call(name, arguments, expr.span)
-    :attribute(inner, "T") => @operand(inner).reversed()
+    :attribute(inner, "T") => Array { shape: @operand(inner).shape.reversed() }
     :attribute(_, _) => fail mistake(expr.span, "expected `.T` or `.shape[axis]`")
     :index(inner, _) if inner.form is :attribute(_, "shape") => {
       _ = @size(expr)
-      []
+      Array { shape: [] }
     }
     :index(inner, subscripts) => @index(inner, subscripts, expr.span)
     :list(_) => fail mistake(expr.span, "expected an array, but found a list")
@@ -155,13 +156,13 @@ fn Checker.evaluate(edit self, expr: Expr) -> Shape {
 }
 
 // Evaluates part of an expression, and lists its shape unless it's just a name or a number.
-fn Checker.operand(edit self, expr: Expr) -> Shape {
-  shape = @evaluate(expr)
+fn Checker.operand(edit self, expr: Expr) -> Array {
+  array = @evaluate(expr)
   if not is_leaf(expr) {
-    @steps.push(Step { site: @site(expr.span), value: :array(shape), is_intermediate: true })
+    @steps.push(Step { site: @site(expr.span), value: :array(array), is_intermediate: true })
   }
 
-  shape
+  array
 }
 
 fn is_leaf(expr: Expr) -> Bool {
@@ -172,16 +173,22 @@ fn is_leaf(expr: Expr) -> Bool {
   }
 }
 
-fn Checker.combine(edit self, left: Expr, right: Expr, span: Span) -> Shape {
+fn Checker.combine(edit self, left: Expr, right: Expr, span: Span) -> Array {
   first = @operand(left)
   second = @operand(right)
   @focus(span)
-  broadcasting.combine(edit @findings, first, second)
+  stretching.combine(edit @findings, first, second)
 }
 
-fn Checker.multiply(edit self, left: Expr, right: Expr, span: Span) -> Shape {
+fn Checker.multiply(edit self, left: Expr, right: Expr, span: Span) -> Array {
   first = @operand(left)
   second = @operand(right)
   @focus(span)
-  products.multiply(edit @findings, first, second)
+  shape = products.multiply(edit @findings, first.shape, second.shape)
+  stretching.check_spread(
+    edit @findings,
+    Array { ..first, shape: products.batch_axes(first.shape) },
+    Array { ..second, shape: products.batch_axes(second.shape) },
+  )
+  Array { shape }
 }

@@ -10,7 +10,7 @@ pub fn outcome(program: Str) -> Text {
   if analysis.misfit is some(misfit) { return "{analysis.findings.site.text}: {misfit.problem}" }
   value = match (analysis.steps.last() else panic("the program has a value")).value {
     :size(size) => "{size}"
-    :array(shape) => shapes.show(shape)
+    :array(array) => shapes.show(array.shape)
   }
 
   conditions = analysis.findings.demands().map(condition => "{condition}")

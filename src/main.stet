@@ -8,7 +8,10 @@ import ./report
 
 // Checks the array shapes in a program without running it. With no FILE, reads standard input.
 // Exits with 0 if they fit, 1 if they don't, and 2 if the program can't be read.
-data Options { file: cli.FileOrDash? }
+data Options {
+  file: cli.FileOrDash?,
+  strict: Bool,  // exit with 1 for a warning too
+}
 
 Options is cli.Cli { file as "FILE" }
 
@@ -40,5 +43,6 @@ fn main() -> u8 {
     return complain(output_lost, "the report is incomplete: {e}")
   }
 
-  if analysis.misfit is none { fits } else { does_not_fit }
+  is_refused = analysis.misfit is not none or options.strict and analysis.findings.warnings.size > 0
+  if is_refused { does_not_fit } else { fits }
 }

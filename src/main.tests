@@ -49,3 +49,25 @@ test "a program that can't be read exits with 2" with scenarios {
       == CommandResult { exit_code: 2, stderr: "shapes: \"x\": no such file or folder\n" }
   })
 }
+
+test "a warning only fails the check with --strict" with scenarios {
+  with_tool(() => {
+    input = "input guess: [n, 1]\ninput truth: [n]\nerror = guess - truth"
+    stdout = """
+      Shapes
+        1  guess                  [n, 1]
+        2  truth                  [n]
+        3  error = guess - truth  [n, n]
+
+      Warning on line 3: guess - truth stretches both sides
+        [n, 1] and [n] are both repeated to fill a larger array.
+        If that's meant, give both sides as many axes by using None, as in a[:, None] * b[None, :].
+
+      The shapes fit for all sizes of 1 or more, with 1 warning.
+
+      """
+    expect run_command("", input: input) == CommandResult { stdout }
+    expect run_command("--strict", input: input) == CommandResult { exit_code: 1, stdout }
+    expect run_command("--strict fits.shapes").exit_code == 0
+  })
+}

@@ -97,7 +97,7 @@ fn polynomial_floor(findings: Findings, dividend: Poly, divisor: Poly) -> Poly? 
 
   // Long division can leave a negative remainder, as in `(k*n + n - 1) // n`.
   for guess in [division.quotient, division.quotient.minus(poly.int(1))] {
-    remainder = dividend.minus(guess.times(divisor))
+    remainder = guess.times(divisor).negated().plus(dividend)
     if findings.know(constraint.greater(divisor, remainder))
         and findings.know(constraint.at_least(remainder, poly.int(0))) {
       return guess

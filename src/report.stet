@@ -19,7 +19,7 @@ pub fn write(analysis: Analysis) -> Text {
   for warning in analysis.findings.warnings { sections.push(warning_section(warning)) }
   sections.push(match analysis.misfit {
     some(misfit) => misfit_section(analysis.findings.site, misfit)
-    none => verdict(conditions.size)
+    none => verdict(conditions.size, analysis.findings.warnings.size)
   })
 
   sections.join("\n")
@@ -33,7 +33,7 @@ fn aligned(rows: [List<Text>]) -> Text {
 fn step_row(step: Step) -> List<Text> {
   value = match step.value {
     :size(size) => "= {size}"
-    :array(shape) => shapes.show(shape)
+    :array(array) => shapes.show(array.shape)
   }
 
   ["{step.site.line}", "{if step.is_intermediate { "  " } else { "" }}{step.site.text}", value]
@@ -72,11 +72,13 @@ fn misfit_section(site: Site, misfit: Misfit) -> Text {
 
 fn sentence(clause: Str) -> Text { "{clause[..1].upper_ascii()}{clause[1..]}." }
 
-fn verdict(condition_count: Int) -> Text {
-  match condition_count {
-    0 => "The shapes fit for all sizes of 1 or more.\n"
-    1 => "The shapes fit for all sizes of 1 or more that meet the condition.\n"
-    else =>
-      "The shapes fit for all sizes of 1 or more that meet the {condition_count} conditions.\n"
+fn verdict(condition_count: Int, warning_count: Int) -> Text {
+  var text = "The shapes fit for all sizes of 1 or more"
+  if condition_count == 1 { text.add(" that meet the condition") }
+  if condition_count > 1 { text.add(" that meet the {condition_count} conditions") }
+  if warning_count > 0 {
+    text.add(", with {warning_count.with_noun("warning", "warnings")}")
   }
+
+  text + ".\n"
 }

@@ -94,7 +94,7 @@ fn Checker.length(edit self, expr: Expr) -> Poly {
 }
 
 fn Checker.shape(edit self, expr: Expr) -> Shape {
-  if expr.form is :attribute(array, "shape") { return @operand(array) }
+  if expr.form is :attribute(array, "shape") { return @operand(array).shape }
   :list(items) = expr.form else fail mistake(expr.span, "expected a shape, such as `[rows, 3]`")
   items.map(item => @length(item))
 }

@@ -20,7 +20,7 @@ fn Checker.subscript(edit self, subscript: syntax.Subscript) -> slicing.Subscrip
   }
 }
 
-fn Checker.index(edit self, inner: Expr, written: [syntax.Subscript], span: Span) -> Shape {
+fn Checker.index(edit self, inner: Expr, written: [syntax.Subscript], span: Span) -> Array {
   if written.count(each => each is :ellipsis) > 1 {
     fail mistake(span, "an index can have only one `...`")
   }
@@ -28,5 +28,8 @@ fn Checker.index(edit self, inner: Expr, written: [syntax.Subscript], span: Span
   array = @operand(inner)
   subscripts = written.map(each => @subscript(each))
   @focus(span)
-  slicing.index(edit @findings, array, subscripts)
+  Array {
+    shape: slicing.index(edit @findings, array.shape, subscripts),
+    origin: if written.any(each => each is :new_axis) { :widened } else { :plain },
+  }
 }
