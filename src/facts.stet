@@ -2,6 +2,7 @@
 import ./constraint { Constraint }
 import ./elimination
 import ./poly { Poly, Replacements, Sizes, Unknown }
+import ./search
 
 pub type Facts {
   // Equations that were solved for an unknown, which then appears nowhere else in the facts.
@@ -193,4 +194,6 @@ pub fn Facts.imply(self, asked: Constraint) -> Bool {
 }
 
 // Returns true if the constraint can't hold. False only means that it wasn't shown not to.
-pub fn Facts.rule_out(self, asked: Constraint) -> Bool { @refute(asked) }
+pub fn Facts.rule_out(self, asked: Constraint) -> Bool {
+  @refute(asked) or search.find(@supposing(asked).bounds()) is :impossible
+}

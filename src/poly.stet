@@ -187,6 +187,40 @@ pub fn Poly.minus(take self, other: Poly) -> Poly {
   @plus(other.negated())
 }
 
+fn Unknown.at(self, sizes: Sizes) -> Integer {
+  claim result.value() == @value(sizes)
+
+  least = Integer.from_int(@least)
+  if sizes.get(@name) is some(given) and given.compare(least) > 0 { given } else { least }
+}
+
+fn Term.at(self, sizes: Sizes) -> Integer {
+  claim result.value() == @value(sizes)
+
+  var number = @coefficient
+  for at, factor in @factors {
+    invariant number.value() == @coefficient.value() * product(@factors[..at], sizes)
+
+    number = number.mul(factor.at(sizes))
+  }
+
+  number
+}
+
+// Works out the value for these sizes.
+pub fn Poly.at(self, sizes: Sizes) -> Integer {
+  claim result.value() == @value(sizes)
+
+  var sum = Integer.from_int(0)
+  for at, term in @terms {
+    invariant sum.value() == total(@terms[..at], sizes)
+
+    sum = sum.add(term.at(sizes))
+  }
+
+  sum
+}
+
 // Returns the number that this is, or none if it has an unknown.
 pub fn Poly.as_number(self) -> Integer? {
   claim every sizes: Sizes {

@@ -43,3 +43,9 @@ test "flatten merges all axes, and squeeze removes axes of 1" {
   expect outcome("input x: [2]; y = squeeze(x, 0)")
     == "squeeze(x, 0): axis 0, of length 2, must be 1 to be removed"
 }
+
+test "a count that isn't a square can't fill one" {
+  expect reshaped("[784]", "[n, n]") == "[n, n] if n*n == 784"
+  expect reshaped("[785]", "[n, n]")
+    == "reshape(x, [n, n]): the element counts, 785 and n*n, must match"
+}
