@@ -7,7 +7,7 @@ import ./broadcasting
 import ./constraint
 import ./findings { Findings, Misfit, Site }
 import ./joining
-import ./poly { Poly, Unknown }
+import ./poly { Poly, Sizes, Unknown }
 import ./products
 import ./quotients
 import ./reshaping
@@ -21,8 +21,12 @@ import ./tokens { Mistake, Span }
 pub data Step { site: Site, value: Value, is_intermediate: Bool = false }
 pub type Value = size(Poly) | array(Array)
 
-// Checking stops at the first `misfit`, and `findings.site` is then the operation that can't work.
-pub data Analysis { steps: List<Step>, findings: Findings, misfit: Misfit? }
+pub type Verdict =
+  | fits(example: Sizes)
+  | cannot_work(Misfit)  // checking stopped there, at `findings.site`
+  | undecided            // the conditions weren't shown to be either possible or impossible
+
+pub data Analysis { steps: List<Step>, findings: Findings, verdict: Verdict }
 
 type Checker {
   source: Str,
@@ -34,15 +38,17 @@ type Checker {
 
 // Fails with a Mistake if the text isn't a program.
 pub fn check(source: Str) -> Analysis {
-  var checker = Checker { source, lines: scan.LineIndex.new(source) }, misfit: Misfit? = none
+  var checker = Checker { source, lines: scan.LineIndex.new(source) }
   for statement in syntax.parse(source) {
-    checker.follow(statement) catch Misfit(found) {
-      misfit = found
-      break
-    }
+    checker.follow(statement) catch Misfit(misfit) { return checker.finish(:cannot_work(misfit)) }
   }
 
-  Analysis { steps: checker.steps, findings: checker.findings, misfit }
+  example = checker.findings.example() else return checker.finish(:undecided)
+  checker.finish(:fits(example))
+}
+
+fn Checker.finish(take self, take verdict: Verdict) -> Analysis {
+  Analysis { steps: @steps, findings: @findings, verdict }
 }
 
 fn mistake(span: Span, message: Str) -> Mistake { Mistake { at: span.start, message } }

@@ -38,6 +38,13 @@ pub fn greater(left: Poly, right: Poly) -> Constraint {
   at_least(left, right.plus(poly.int(1)))
 }
 
+pub fn Constraint.is_met(self, sizes: Sizes) -> Bool {
+  claim result == @holds(sizes)
+
+  difference = @difference.at(sizes)
+  if @relation is :equal { difference.is_zero() } else { not difference.negative }
+}
+
 // Cancels what both sides have in common, so `2*b*m == 4*b*n` becomes `m == 2*n`.
 pub fn Constraint.reduced(self) -> Constraint {
   claim result.relation == @relation

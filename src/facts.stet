@@ -197,3 +197,18 @@ pub fn Facts.imply(self, asked: Constraint) -> Bool {
 pub fn Facts.rule_out(self, asked: Constraint) -> Bool {
   @refute(asked) or search.find(@supposing(asked).bounds()) is :impossible
 }
+
+// Looks for sizes that meet all the facts.
+pub fn Facts.example(self) -> Sizes? {
+  var sizes: Sizes = Map()
+  for known in @open {
+    // Groups that share no unknown are searched apart, and each just once.
+    first = (try known.difference.terms.first()).factors
+    if sizes.has((try first.first()).name) { continue }
+    :found(found) = search.find(@around(known.difference).bounds()) else return none
+    for name, size in found { sizes[name] = size }
+  }
+
+  for unknown, size in @solved { sizes[unknown.name] = size.at(sizes) }
+  sizes
+}

@@ -98,3 +98,23 @@ pub fn Findings.need_equal(edit self, left: Poly, right: Poly, subject: Str) {
 
   @need(constraint.equal(left, right), "{subject}, {left} and {right}, must match")
 }
+
+// Returns sizes that meet every condition, or none if the search found none.
+pub fn Findings.example(self) -> Sizes? {
+  claim if result is some(sizes) { @admit(sizes) }
+
+  sizes = try @facts.example()
+  for condition in @conditions {
+    if not condition.constraint.is_met(sizes) { panic("the facts imply every condition") }
+  }
+
+  sizes
+}
+
+// Returns the program's own names for the sizes that the conditions are about.
+pub fn Findings.constrained_names(self) -> List<Unknown> {
+  var names = Set<Unknown>()
+  for condition in @conditions { names.add_all(condition.constraint.difference.unknowns()) }
+  for _, quotient in @quotients { _ = names.swap_remove(quotient.unknown) }
+  names.keys().sorted()
+}

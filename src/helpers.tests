@@ -7,7 +7,10 @@ pub fn analyze(program: Str) -> Analysis { checker.check(program.replace(";", "\
 // Returns the last value, and after `if` any conditions. For a misfit, returns what's wrong.
 pub fn outcome(program: Str) -> Text {
   analysis = analyze(program) catch mistake { return "mistake: {mistake.message}" }
-  if analysis.misfit is some(misfit) { return "{analysis.findings.site.text}: {misfit.problem}" }
+  if analysis.verdict is :cannot_work(misfit) {
+    return "{analysis.findings.site.text}: {misfit.problem}"
+  }
+
   value = match (analysis.steps.last() else panic("the program has a value")).value {
     :size(size) => "{size}"
     :array(array) => shapes.show(array.shape)

@@ -7,7 +7,7 @@ import ./checker
 import ./report
 
 // Checks the array shapes in a program without running it. With no FILE, reads standard input.
-// Exits with 0 if they fit, 1 if they don't, and 2 if the program can't be read.
+// Exits with 0 if they fit, 1 if they don't or might not, and 2 if the program can't be read.
 data Options {
   file: cli.FileOrDash?,
   strict: Bool,  // exit with 1 for a warning too
@@ -43,6 +43,7 @@ fn main() -> u8 {
     return complain(output_lost, "the report is incomplete: {e}")
   }
 
-  is_refused = analysis.misfit is not none or options.strict and analysis.findings.warnings.size > 0
+  is_refused =
+    analysis.verdict is not :fits(_) or options.strict and analysis.findings.warnings.size > 0
   if is_refused { does_not_fit } else { fits }
 }

@@ -17,6 +17,7 @@ test "a program that fits lists its shapes and conditions" with scenarios {
         2  m == n  y = x: axis 0 and its declared length, m and n, must match
 
       The shapes fit for all sizes of 1 or more that meet the condition.
+        For example, m = 1, n = 1.
 
       """
     expect run_command("fits.shapes") == CommandResult { stdout }
@@ -69,5 +70,17 @@ test "a warning only fails the check with --strict" with scenarios {
     expect run_command("", input: input) == CommandResult { stdout }
     expect run_command("--strict", input: input) == CommandResult { exit_code: 1, stdout }
     expect run_command("--strict fits.shapes").exit_code == 0
+  })
+}
+
+test "the shapes are only said to fit if sizes were found that meet the conditions" with scenarios {
+  with_tool(() => {
+    input = "size side\ninput x: [n, n, k]\ny = reshape(x, [side, side])\nassume k "
+    found = run_command("", input: input + "> 1")
+    expect found.exit_code == 0 and found.stdout.ends_with("For example, k = 4, n = 1, side = 2.\n")
+
+    // No sizes meet this one, since the square root of 2 isn't a fraction.
+    open = run_command("", input: input + "== 2")
+    expect open.exit_code == 1 and open.stdout.contains("\nUndecided: ")
   })
 }

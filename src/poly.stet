@@ -187,7 +187,7 @@ pub fn Poly.minus(take self, other: Poly) -> Poly {
   @plus(other.negated())
 }
 
-fn Unknown.at(self, sizes: Sizes) -> Integer {
+pub fn Unknown.at(self, sizes: Sizes) -> Integer {
   claim result.value() == @value(sizes)
 
   least = Integer.from_int(@least)

@@ -2,6 +2,7 @@
 import unicode
 import ./checker { Analysis, Step }
 import ./findings { Condition, Findings, Misfit, Site, Warning }
+import ./poly { Sizes }
 import ./shapes
 
 pub fn write(analysis: Analysis) -> Text {
@@ -17,9 +18,10 @@ pub fn write(analysis: Analysis) -> Text {
   }
 
   for warning in analysis.findings.warnings { sections.push(warning_section(warning)) }
-  sections.push(match analysis.misfit {
-    some(misfit) => misfit_section(analysis.findings.site, misfit)
-    none => verdict(conditions.size, analysis.findings.warnings.size)
+  sections.push(match analysis.verdict {
+    :fits(example) => fitting_section(analysis.findings, example)
+    :cannot_work(misfit) => misfit_section(analysis.findings.site, misfit)
+    :undecided => undecided_section
   })
 
   sections.join("\n")
@@ -72,13 +74,26 @@ fn misfit_section(site: Site, misfit: Misfit) -> Text {
 
 fn sentence(clause: Str) -> Text { "{clause[..1].upper_ascii()}{clause[1..]}." }
 
-fn verdict(condition_count: Int, warning_count: Int) -> Text {
+const undecided_section = """
+  Undecided: the shapes fit if the conditions are met, but no sizes that meet them all were found.
+    They may contradict each other.
+
+  """
+
+fn fitting_section(findings: Findings, example: Sizes) -> Text {
   var text = "The shapes fit for all sizes of 1 or more"
-  if condition_count == 1 { text.add(" that meet the condition") }
-  if condition_count > 1 { text.add(" that meet the {condition_count} conditions") }
-  if warning_count > 0 {
-    text.add(", with {warning_count.with_noun("warning", "warnings")}")
+  count = findings.demands().size
+  if count == 1 { text.add(" that meet the condition") }
+  if count > 1 { text.add(" that meet the {count} conditions") }
+  if not findings.warnings.is_empty() {
+    text.add(", with {findings.warnings.size.with_noun("warning", "warnings")}")
   }
 
-  text + ".\n"
+  text.add(".\n")
+  if count > 0 {
+    values = findings.constrained_names().map(unknown => "{unknown.name} = {unknown.at(example)}")
+    text.add("  For example, {values.join(", ")}.\n")
+  }
+
+  text
 }
