@@ -27,10 +27,19 @@ fn could_be_one(findings: Findings, length: Poly) -> Bool {
   not findings.rule_out(constraint.equal(length, poly.int(1)))
 }
 
+fn need_same(edit findings: Findings, left: Poly, right: Poly, could_stretch: Bool) {
+  findings.need(
+    constraint.equal(left, right),
+    "the lined-up axes, {left} and {right}, must match",
+    if could_stretch { :unstretched } else { :comparison },
+  )
+}
+
 // Returns the length that two lined-up axes give.
 fn join(edit findings: Findings, left: Poly, right: Poly) -> Poly {
   if left == right or is_one(findings, right) { return left }
   if is_one(findings, left) { return right }
+  if findings.know(constraint.equal(left, right)) { return shapes.plainer(left, right) }
   if findings.rule_out(constraint.equal(left, right)) {
     if could_be_one(findings, right) {
       force_stretch(edit findings, right, left)
@@ -43,7 +52,12 @@ fn join(edit findings: Findings, left: Poly, right: Poly) -> Poly {
     }
   }
 
-  findings.need_equal(left, right, "the lined-up axes")
+  need_same(
+    edit findings,
+    left,
+    right,
+    could_stretch: could_be_one(findings, left) or could_be_one(findings, right),
+  )
   shapes.plainer(left, right)
 }
 
@@ -64,11 +78,11 @@ pub fn stretch_to(edit findings: Findings, shape: [Poly], target: [Poly]) {
 
   for axis, length in padded(shape, target.size) {
     wanted = target[axis]
-    if is_one(findings, length) { continue }
+    if findings.know(constraint.equal(length, wanted)) or is_one(findings, length) { continue }
     if findings.rule_out(constraint.equal(length, wanted)) and could_be_one(findings, length) {
       force_stretch(edit findings, length, wanted)
     } else {
-      findings.need_equal(length, wanted, "the lined-up axes")
+      need_same(edit findings, length, wanted, could_stretch: could_be_one(findings, length))
     }
   }
 }

@@ -11,6 +11,7 @@ pub data Condition { constraint: Constraint, site: Site, purpose: Text, kind: Ki
 
 pub type Kind =
   | comparison
+  | unstretched  // makes two axes equal, though it would also do if one were 1
   | divisibility(wording: Text)
   | definition  // says what a rounded quotient is, and so asks nothing of the inputs
 

@@ -1,7 +1,8 @@
 // Puts an analysis into words.
 import unicode
+import ./blame
 import ./checker { Analysis, Step }
-import ./findings { Condition, Findings, Misfit, Site, Warning }
+import ./findings { Condition, Findings, Misfit, Warning }
 import ./poly { Sizes }
 import ./shapes
 
@@ -20,17 +21,19 @@ pub fn write(analysis: Analysis) -> Text {
   for warning in analysis.findings.warnings { sections.push(warning_section(warning)) }
   sections.push(match analysis.verdict {
     :fits(example) => fitting_section(analysis.findings, example)
-    :cannot_work(misfit) => misfit_section(analysis.findings.site, misfit)
+    :cannot_work(misfit) => misfit_section(analysis.findings, misfit)
     :undecided => undecided_section
   })
 
   sections.join("\n")
 }
 
-// Each row starts with a line number.
-fn aligned(rows: [List<Text>]) -> Text {
-  unicode.format_table(rows, [:right]).lines().map(line => "  {line}\n").join("")
+fn indented(rows: [List<Text>], indent: Str, alignments: [unicode.Align]) -> Text {
+  unicode.format_table(rows, alignments).lines().map(line => "{indent}{line}\n").join("")
 }
+
+// Each row starts with a line number.
+fn aligned(rows: [List<Text>]) -> Text { indented(rows, "  ", [:right]) }
 
 fn step_row(step: Step) -> List<Text> {
   value = match step.value {
@@ -63,13 +66,25 @@ fn warning_section(warning: Warning) -> Text {
     + warning.details.map(detail => "  {detail}\n").join("")
 }
 
-fn misfit_section(site: Site, misfit: Misfit) -> Text {
+fn misfit_section(findings: Findings, misfit: Misfit) -> Text {
+  site = findings.site
   var text = "Error on line {site.line}: {site.text} cannot work\n  {sentence(misfit.problem)}\n"
-  if misfit.unmet is some(unmet) and unmet.constraint.difference.as_number() is none {
-    text.add("  That needs {unmet}, which can't hold.\n")
+  unmet = misfit.unmet else return text
+  conflicts = blame.conflicts(findings.conditions, unmet)
+  if conflicts.is_empty() { return text }
+
+  text.add("  That needs {unmet}, which contradicts:\n")
+  text.add(indented(conflicts.map(each => conflict_row(each)), "    ", []))
+  if conflicts.last_where(each => each.kind is :unstretched) is some(choice) {
+    text.add("  Line {choice.site.line} could also stretch an axis, if it were 1.")
+    text.add(" If it is, say so with `assume` first.\n")
   }
 
   text
+}
+
+fn conflict_row(conflict: Condition) -> List<Text> {
+  ["{conflict}", "from line {conflict.site.line}: {conflict.site.text}"]
 }
 
 fn sentence(clause: Str) -> Text { "{clause[..1].upper_ascii()}{clause[1..]}." }

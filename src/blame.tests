@@ -1,0 +1,38 @@
+import ./helpers { analyze }
+import ./report
+
+fn error_in(program: Str) -> Text {
+  report.write(analyze(program)).cut_text("Error on ").1 else panic("the program has an error")
+}
+
+test "an error lists just the conditions that it contradicts" {
+  program =
+    "size a, b, c; assume a > b; assume a < 99; assume c > 2; assume b == c; y: [a] = ones([c])"
+  expect error_in(program) == """
+    line 6: y = ones([c]) cannot work
+      Axis 0 and its declared length, c and a, must match.
+      That needs c == a, which contradicts:
+        a >= b + 1  from line 2: a > b
+        b == c      from line 5: b == c
+
+    """
+}
+
+test "a condition that's impossible by itself blames nothing" {
+  expect error_in("input x: [n]; assume n > 3; y = x @ ones([2*n])") == """
+    line 3: x @ ones([2*n]) cannot work
+      The inner axes, n and 2*n, must match.
+
+    """
+}
+
+test "an error says when an earlier line could have stretched instead" {
+  expect error_in("input x: [n]; y = x + ones([3]); z = x + ones([4])") == """
+    line 3: x + ones([4]) cannot work
+      The lined-up axes, n and 4, must match.
+      That needs n == 4, which contradicts:
+        n == 3  from line 2: x + ones([3])
+      Line 2 could also stretch an axis, if it were 1. If it is, say so with `assume` first.
+
+    """
+}
