@@ -31,18 +31,23 @@ pub data Analysis { steps: List<Step>, findings: Findings, verdict: Verdict }
 type Checker {
   source: Str,
   lines: scan.LineIndex,
+  unused_given: Sizes,
   values: Map<Text, Value> = Map(),
   steps: List<Step> = [],
   findings: Findings = Findings.new(),
 }
 
-// Fails with a Mistake if the text isn't a program.
-pub fn check(source: Str) -> Analysis {
-  var checker = Checker { source, lines: scan.LineIndex.new(source) }
+// A value was given for a name that isn't one of the program's unknown sizes.
+pub data NoSuchSize { name: Text }
+
+// The `given` sizes are numbers from the start. Fails with a Mistake if the text isn't a program.
+pub fn check(source: Str, given: Sizes = Map()) -> Analysis {
+  var checker = Checker { source, lines: scan.LineIndex.new(source), unused_given: given }
   for statement in syntax.parse(source) {
     checker.follow(statement) catch Misfit(misfit) { return checker.finish(:cannot_work(misfit)) }
   }
 
+  if checker.unused_given.keys().first() is some(name) { fail NoSuchSize { name } }
   example = checker.findings.example() else return checker.finish(:undecided)
   checker.finish(:fits(example))
 }

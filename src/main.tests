@@ -84,3 +84,27 @@ test "the shapes are only said to fit if sizes were found that meet the conditio
     expect open.exit_code == 1 and open.stdout.contains("\nUndecided: ")
   })
 }
+
+test "--size checks the program for the sizes that it will really have" with scenarios {
+  with_tool(() => {
+    expect run_command("fits.shapes --size m=3 -s n=3").stdout
+      .contains("y = x  [3, 3]\n\nThe shapes fit")
+    expect run_command("fits.shapes --size m=3").stdout.contains("  2  n == 3  ")
+    expect run_command("fits.shapes --size m=3 --size n=4").exit_code == 1
+  })
+}
+
+test "--size refuses what it can't use" with scenarios {
+  with_tool(() => {
+    for (arguments, message) in [
+      ("m=0", "--size m=0: expected NAME=N, where N is 1 or more"),
+      ("m=-1", "--size m=-1: expected NAME=N, where N is 1 or more"),
+      ("m", "--size m: expected NAME=N, where N is 1 or more"),
+      ("m=1 --size m=2", "--size gives `m` twice"),
+      ("x=1", "--size: the program has no unknown size named `x`"),
+    ] {
+      expect run_command("fits.shapes --size {arguments}")
+        == CommandResult { exit_code: 2, stderr: "shapes: {message}\n" }
+    }
+  })
+}

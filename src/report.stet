@@ -91,7 +91,7 @@ fn sentence(clause: Str) -> Text { "{clause[..1].upper_ascii()}{clause[1..]}." }
 
 const undecided_section = """
   Undecided: the shapes fit if the conditions are met, but no sizes that meet them all were found.
-    They may contradict each other.
+    They may contradict each other. To settle it, give your sizes with --size NAME=N.
 
   """
 

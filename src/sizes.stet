@@ -6,7 +6,12 @@ const max_exponent = 64
 
 fn Checker.declare_free_size(edit self, name: Name) {
   @need_unused(name)
-  @values[name.text] = :size(Unknown { name: name.text }.poly())
+  size = match @unused_given.swap_remove(name.text) {
+    some(number) => poly.constant(number)
+    none => Unknown { name: name.text }.poly()
+  }
+
+  @values[name.text] = :size(size)
 }
 
 // An input's shape declares the names in it that are new. Anywhere else, a new name is a typo.
