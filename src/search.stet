@@ -5,11 +5,12 @@ import ./poly { Poly, Sizes, Term, Unknown }
 
 pub type Outcome = found(Sizes) | impossible | undecided
 
-const max_visits = 100_000  // to a bound, in one search
-const max_rounds = 24       // of narrowing, before a value is tried
+const max_visits = 30_000  // to a bound, in one search
+const max_rounds = 24      // of narrowing, before a value is tried
 
-// Bounds that contradict each other can square a range's low end in every round.
-const max_low_bits = 512
+// Bounds that contradict each other can square a range's low end in every round. So it's only
+// raised this many bits past the coefficients of the bound that raises it.
+const max_spare_bits = 64
 
 data Interval { low: Integer, high: Integer? = none }
 type Ranges = Map<Unknown, Interval>
@@ -21,6 +22,7 @@ fn Interval.width(self) -> Int { @high?.sub(@low).to_int() else Int.max_value() 
 // Returns the largest number whose power isn't above `limit`, which is 0 or more.
 fn root(limit: Integer, degree: Size) -> Integer {
   if degree == 1 { return limit }
+  if degree == 2 { return limit.magnitude.sqrt().to_integer() }
   var found = Integer.from_int(0)
   for bit in reverse 0..limit.magnitude.bit_length() / degree + 1 {
     larger = found.add(Integer.from_int(1).shl(bit))
@@ -44,7 +46,13 @@ fn most(term: Term, ranges: Ranges, without: Unknown? = none) -> Integer? {
 
 // Narrows an unknown to the values at which its term can make up for the rest of a bound, which
 // adds at most `rest`. Returns whether that changed it.
-fn narrow_unknown(edit ranges: Ranges, unknown: Unknown, term: Term, rest: Integer) -> Bool {
+fn narrow_unknown(
+  edit ranges: Ranges,
+  unknown: Unknown,
+  term: Term,
+  rest: Integer,
+  max_low_bits: Int,
+) -> Bool {
   weight = most(term, ranges, without: unknown) else return false
   share = (rest.div_rem_floor(weight.abs()) else return false).quotient
   degree = term.factors.count(factor => factor == unknown)
@@ -74,12 +82,14 @@ fn narrow_by(edit ranges: Ranges, bound: Poly) -> Narrowing {
   }
 
   if unlimited == 0 and total.negative { return :emptied }
+  widest = bound.terms.map(term => term.coefficient.magnitude.bit_length()).max() else 0
+  max_low_bits = widest + max_spare_bits
   var outcome = Narrowing.unchanged
   for at, term in bound.terms {
     if unlimited > (if limits[at] is none { 1 } else { 0 }) { continue }
     rest = if limits[at] is some(own) { total.sub(own) } else { copy total }
     for factor in term.factors {
-      if narrow_unknown(edit ranges, factor, term, rest) { outcome = :narrowed }
+      if narrow_unknown(edit ranges, factor, term, rest, max_low_bits) { outcome = :narrowed }
       if ranges[factor].is_empty() { return :emptied }
     }
   }
@@ -110,10 +120,12 @@ type Search { bounds: [Poly], visits_left: Int = max_visits }
 
 // Returns false if some unknown has no value left.
 fn Search.narrow(edit self, edit ranges: Ranges) -> Bool {
-  for _ in 0..max_rounds {
+  for round in 0..max_rounds {
     @visits_left -= @bounds.size
     var has_changed = false
-    for bound in @bounds {
+    for at in 0..@bounds.size {
+      // Every other round goes backward, so that a chain settles whichever way it points.
+      bound = @bounds[if round % 2 == 0 { at } else { @bounds.size - 1 - at }]
       match narrow_by(edit ranges, bound) {
         :emptied => return false
         :narrowed => has_changed = true

@@ -14,6 +14,7 @@ test "a square is found or ruled out" {
   n = name("n")
   expect solving(n.times(n), int(784)) == "n=28"
   expect solving(n.times(n), int(785)) == "impossible"
+  expect solving(n.times(n).times(n), int(1_000_000_000_000)) == "n=10000"
   inner = n.minus(int(2))
   expect solving(inner.times(inner), int(10_000)) == "n=102"
   expect solving(inner.times(inner), int(10_001)) == "impossible"
@@ -64,4 +65,10 @@ test "agrees with trying every value in a small square" (rows: Bounds) {
   } else {
     expect outcome is :found(sizes) and solutions.has((sizes["m"].to_int(), sizes["n"].to_int()))
   }
+}
+
+test "a long chain of inequalities is solved in either order" {
+  chain = List.filled_by(300, at => name("n{at}").minus(name("n{at + 1}")).minus(int(1)))
+  expect find(chain) is :found(sizes) and sizes["n0"].to_int() == 301
+  expect find(chain.reversed()) is :found(_)
 }
