@@ -193,6 +193,15 @@ pub fn Facts.imply(self, asked: Constraint) -> Bool {
     and (asked.relation is :at_least or @refute(constraint.greater(asked.difference, zero)))
 }
 
+// Returns true if each of two constraints is sure to hold whenever the other does.
+pub fn Facts.equate(self, first: Constraint, second: Constraint) -> Bool {
+  claim every sizes: Sizes {
+    if result and @hold(sizes) { first.holds(sizes) == second.holds(sizes) }
+  }
+
+  @supposing(first).imply(@restated(second)) and @supposing(second).imply(@restated(first))
+}
+
 // Returns true if the constraint can't hold. False only means that it wasn't shown not to.
 pub fn Facts.rule_out(self, asked: Constraint) -> Bool {
   @refute(asked) or search.find(@supposing(asked).bounds()) is :impossible

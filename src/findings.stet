@@ -75,6 +75,32 @@ pub fn Findings.warn(edit self, summary: Str, details: [Text]) {
   @warnings.push(Warning { site: @site, summary, details })
 }
 
+// Restates a bound on a rounded quotient as one on its dividend, so `n // 2 >= 3` becomes `n >= 6`.
+fn Findings.unrounded(self, stated: Constraint) -> Constraint {
+  claim every sizes: Sizes {
+    if @admit(sizes) { result.holds(sizes) == stated.holds(sizes) }
+  }
+
+  if stated.relation is :equal { return stated }
+  for _, quotient in @quotients {
+    if quotient.is_exact or not stated.difference.mentions(quotient.unknown) { continue }
+    proposed = quotient.unrounded(stated.difference) else continue
+    if @facts.equate(stated, proposed) { return proposed }
+  }
+
+  stated
+}
+
+// Proposes another way to say `bound >= 0`, if the bound just adds or subtracts this quotient.
+fn Quotient.unrounded(self, bound: Poly) -> Constraint? {
+  parts = bound.divide(@unknown.poly())
+  match try (try parts.quotient.as_number()).to_int() {
+    1 => constraint.at_least(@dividend, parts.remainder.negated().times(@divisor))
+    -1 => constraint.greater(parts.remainder.plus(poly.int(1)).times(@divisor), @dividend)
+    else => none
+  }
+}
+
 // Lists a condition, unless it follows from the earlier ones. Fails if it contradicts them.
 pub fn Findings.need(edit self, needed: Constraint, purpose: Str, kind: Kind = :comparison) {
   claim every sizes: Sizes {
@@ -84,10 +110,16 @@ pub fn Findings.need(edit self, needed: Constraint, purpose: Str, kind: Kind = :
   }
 
   if @know(needed) { return }
-  condition = Condition { constraint: needed, site: @site, purpose, kind }
+  condition = Condition {
+    constraint: if kind is :definition { needed } else { @unrounded(needed) },
+    site: @site,
+    purpose,
+    kind,
+  }
+
   if @rule_out(needed) { fail Misfit { problem: purpose, unmet: condition } }
   @conditions.push(condition)
-  @facts.add(needed)
+  @facts.add(condition.constraint)
 }
 
 pub fn Findings.need_equal(edit self, left: Poly, right: Poly, subject: Str) {

@@ -31,7 +31,12 @@ test "only sizes that aren't negative are divided, and never by 0" {
   expect size_of("(n - 3) // 2 + 1") == "((n - 3) // 2) + 1 if n >= 3"
   expect size_of("n // (h - 1)") == "n // (h - 1) if h >= 2"
   expect size_of("n / 0") == "n / 0: the divisor, 0, must be positive"
-  expect outcome("input x: [n // 2]") == "[n // 2] if n // 2 >= 1"
+}
+
+test "a bound on a rounded quotient is stated as one on the input" {
+  expect outcome("input x: [n // 2]") == "[n // 2] if n >= 2"
+  expect outcome("input x: [n]; y = x[::2][::2][2:]") == "[((n + 3) // 4) - 2] if n >= 9"
+  expect outcome("input x: [n]; assume n // 3 <= 4") == "[n] if n <= 14"
 }
 
 test "a long quotient gets a short name, which the report explains" {

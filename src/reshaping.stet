@@ -34,21 +34,20 @@ pub fn reshape(edit findings: Findings, source: [Poly], given: [Poly], gap: Size
   require gap is none or gap is some(at) and at <= given.size
 
   ratio = ratio_of(source, given)
+  (top, bottom) =
+    (quotients.recombined(findings, ratio.before), quotients.recombined(findings, ratio.after))
   before = quotients.recombined(findings, element_count(source))
   after = quotients.recombined(findings, element_count(given))
   at = gap else {
-    needed = constraint.equal(ratio.before, ratio.after)
-    findings.need(needed, "the element counts, {before} and {after}, must match")
+    findings.need(
+      constraint.equal(top, bottom),
+      "the element counts, {before} and {after}, must match",
+    )
     return given
   }
 
   purpose = "the element count, {before}, must be a multiple of {after}"
-  inferred = quotients.exact(
-    edit findings,
-    quotients.recombined(findings, ratio.before),
-    quotients.recombined(findings, ratio.after),
-    purpose,
-  )
+  inferred = quotients.exact(edit findings, top, bottom, purpose)
   given[..at] + [inferred] + given[at..]
 }
 

@@ -49,3 +49,8 @@ test "a count that isn't a square can't fill one" {
   expect reshaped("[785]", "[n, n]")
     == "reshape(x, [n, n]): the element counts, 785 and n*n, must match"
 }
+
+test "a count's condition is stated without a quotient that cancels" {
+  expect outcome("size h; input x: [d]; y = reshape(reshape(x, [h, -1]), [12])")
+    == "[12] if d % h == 0, d == 12"
+}
