@@ -108,3 +108,39 @@ test "--size refuses what it can't use" with scenarios {
     }
   })
 }
+
+const attention: [u8] = embed "../examples/attention.shapes"
+const images: [u8] = embed "../examples/images.shapes"
+const regression: [u8] = embed "../examples/regression.shapes"
+
+test "the examples" with scenarios {
+  files = [("attention", attention), ("images", images), ("regression", regression)]
+  scenarios.run(main, autostart: false, files: files, () => {
+    fitting = run_command("--strict attention")
+    expect fitting.exit_code == 0 and fitting.stdout.contains("  7  width % heads == 0  ")
+    expect run_command("attention -s width=768 -s heads=12").stdout
+      .contains("[batch, 12, time, 64]")
+    expect run_command("attention -s width=768 -s heads=10").exit_code == 1
+    expect run_command("images").stdout.ends_with("For example, side = 27.\n")
+
+    failing = run_command("regression")
+    expect failing.exit_code == 1 and failing.stdout.contains("Error on line 7: padded @ w")
+    expect failing.stdout.contains("Warning on line 5: x @ w - truth stretches both sides")
+  })
+}
+
+type Edit = delete(at: u16) | change(at: u16, byte: u8) | repeat(at: u16, from: u16)
+
+test "a damaged program is checked or refused, and never crashes the tool" (edits: [Edit; 2]) {
+  var input = copy each(attention, images, regression)
+  for damage in edits {
+    match damage {
+      :delete(at) => _ = input.remove(Int(at) % input.size)
+      :change(at, byte) => input[Int(at) % input.size] = byte
+      :repeat(at, from) => input.insert(Int(at) % input.size, input[Int(from) % input.size])
+    }
+  }
+
+  analysis = checker.check(input.utf8_lossy()) catch Mistake(_) { return }
+  expect report.write(analysis).ends_with(".\n") or analysis.verdict is :cannot_work(_)
+}

@@ -43,4 +43,8 @@ test "a long quotient gets a short name, which the report explains" {
   text = report.write(analyze("input x: [(training_samples + validation_samples + 9) // 10]"))
   expect text.contains("x  [$1]")
   expect text.contains("where $1 = (training_samples + validation_samples + 9) // 10")
+
+  without_arrays =
+    "size training_samples, test_samples; assume (training_samples + test_samples + 9) // 1000 == 5"
+  expect report.write(analyze(without_arrays)).contains("where $1 = ")
 }

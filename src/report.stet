@@ -8,10 +8,8 @@ import ./shapes
 
 pub fn write(analysis: Analysis) -> Text {
   var sections = List<Text>()
-  if not analysis.steps.is_empty() {
-    rows = analysis.steps.map(step => step_row(step))
-    sections.push("Shapes\n" + aligned(rows) + legend(analysis.findings))
-  }
+  listing = aligned(analysis.steps.map(step => step_row(step))) + legend(analysis.findings)
+  if not listing.is_empty() { sections.push("Shapes\n{listing}") }
 
   conditions = analysis.findings.demands()
   if not conditions.is_empty() {
