@@ -2,7 +2,7 @@
 // written, which conditions tie to its dividend and divisor.
 import ./constraint
 import ./findings { Findings, Quotient }
-import ./poly { Poly, Unknown }
+import ./poly { Poly, Sizes, Unknown }
 
 // Quotients nest, and their names could double in length each time. So a long one gets a number.
 const max_name_bytes = 40
@@ -40,8 +40,16 @@ fn quotients_in(findings: Findings, size: Poly) -> List<Quotient> {
 
 // Returns an equal size with fewer quotients if there's one, such as `d` for `h*(d / h)`.
 pub fn recombined(findings: Findings, size: Poly) -> Poly {
+  claim every sizes: Sizes {
+    if findings.admit(sizes) { result.value(sizes) == size.value(sizes) }
+  }
+
   var simple = copy size
   for quotient in quotients_in(findings, size) {
+    invariant every sizes: Sizes {
+      if findings.admit(sizes) { simple.value(sizes) == size.value(sizes) }
+    }
+
     parts = simple.divide(quotient.unknown.poly())
     if parts.quotient.is_zero() { continue }
     proposed = match parts.quotient.divide_exactly(quotient.divisor) {
@@ -70,6 +78,13 @@ pub fn need_divisible_signs(edit findings: Findings, dividend: Poly, divisor: Po
 // Divides, on the condition that nothing is left over. The divisor has to be positive, and the
 // dividend 0 or more.
 pub fn exact(edit findings: Findings, dividend: Poly, divisor: Poly, purpose: Str) -> Poly {
+  claim every sizes: Sizes {
+    if succeeds and findings.admit(sizes) {
+      (old findings).admit(sizes)
+        and result.value(sizes) * divisor.value(sizes) == dividend.value(sizes)
+    }
+  }
+
   if dividend.divide_exactly(divisor) is some(quotient) { return quotient }
   if findings.simplified(dividend).divide_exactly(findings.simplified(divisor)) is some(quotient) {
     return recombined(findings, quotient)

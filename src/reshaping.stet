@@ -1,13 +1,31 @@
 // Operations that regroup an array's elements into other axes.
 import ./constraint
 import ./findings { Findings }
-import ./poly { Poly }
+import ./poly { Poly, Sizes }
 import ./quotients
 import ./shapes { Shape }
 
+spec fn elements(shape: [Poly], sizes: Sizes) -> Int {
+  last = shape.last() else return 1
+  elements(shape[..shape.size - 1], sizes) * last.value(sizes)
+}
+
+proof fn elements_of_join(front: [Poly], back: [Poly], sizes: Sizes) {
+  claim elements(front + back, sizes) == elements(front, sizes) * elements(back, sizes)
+
+  if back.size > 0 { elements_of_join(front, back[..back.size - 1], sizes) }
+}
+
 fn element_count(shape: [Poly]) -> Poly {
+  claim every sizes: Sizes { result.value(sizes) == elements(shape, sizes) }
+
   var count = poly.int(1)
-  for length in shape { count = length.times(count) }
+  for axis, length in shape {
+    invariant every sizes: Sizes { count.value(sizes) == elements(shape[..axis], sizes) }
+
+    count = length.times(count)
+  }
+
   count
 }
 
@@ -17,8 +35,18 @@ data Ratio { before: Poly, after: Poly, common: Poly }
 // Compares two shapes' element counts, leaving out the lengths that divide both. That keeps an
 // axis that the reshape doesn't touch out of its condition.
 fn ratio_of(source: [Poly], target: [Poly]) -> Ratio {
+  claim every sizes: Sizes {
+    elements(source, sizes) == result.before.value(sizes) * result.common.value(sizes)
+      and elements(target, sizes) == result.after.value(sizes) * result.common.value(sizes)
+  }
+
   var before = element_count(source), after = element_count(target), common = poly.int(1)
   for length in source + target {
+    invariant every sizes: Sizes {
+      elements(source, sizes) == before.value(sizes) * common.value(sizes)
+        and elements(target, sizes) == after.value(sizes) * common.value(sizes)
+    }
+
     if (before.divide_exactly(length), after.divide_exactly(length)) is (some(left), some(right)) {
       before = left
       after = right
@@ -32,6 +60,11 @@ fn ratio_of(source: [Poly], target: [Poly]) -> Ratio {
 // `given` is the new shape. If there's a `gap`, it lacks an axis there, whose length is inferred.
 pub fn reshape(edit findings: Findings, source: [Poly], given: [Poly], gap: Size?) -> Shape {
   require gap is none or gap is some(at) and at <= given.size
+
+  // No element is gained or lost, for any sizes that meet the conditions.
+  claim every sizes: Sizes {
+    if succeeds and findings.admit(sizes) { elements(result, sizes) == elements(source, sizes) }
+  }
 
   ratio = ratio_of(source, given)
   (top, bottom) =
@@ -48,7 +81,21 @@ pub fn reshape(edit findings: Findings, source: [Poly], given: [Poly], gap: Size
 
   purpose = "the element count, {before}, must be a multiple of {after}"
   inferred = quotients.exact(edit findings, top, bottom, purpose)
-  given[..at] + [inferred] + given[at..]
+  inserted(given, at, inferred)
+}
+
+fn inserted(shape: [Poly], at: Size, length: Poly) -> Shape {
+  require at <= shape.size
+
+  claim every sizes: Sizes {
+    elements(result, sizes) == elements(shape, sizes) * length.value(sizes)
+  } by {
+    elements_of_join(shape[..at], shape[at..], sizes)
+    elements_of_join(shape[..at] + [length], shape[at..], sizes)
+  }
+
+  prove shape == shape[..at] + shape[at..]
+  shape[..at] + [length] + shape[at..]
 }
 
 // Removes axes that have to have length 1.
