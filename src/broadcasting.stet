@@ -1,7 +1,7 @@
 // NumPy's broadcasting: shapes line up at their last axes, and an axis of 1 stretches to match.
 import ./constraint
 import ./findings { Findings, Misfit }
-import ./poly { Poly }
+import ./poly { Poly, Sizes }
 import ./shapes { Shape }
 
 // Adds axes of 1 at the front, up to `rank`.
@@ -35,8 +35,25 @@ fn need_same(edit findings: Findings, left: Poly, right: Poly, could_stretch: Bo
   )
 }
 
+// NumPy's rule for two lined-up axes and the one that they give.
+spec fn gives(left: Int, right: Int, joined: Int) -> Bool {
+  if left == 1 { joined == right } else { joined == left and (right == left or right == 1) }
+}
+
+// The length of an axis, counting from the last. A missing one has length 1.
+spec fn from_end(shape: [Poly], back: Int, sizes: Sizes) -> Int {
+  if 0 <= back < shape.size { shape[shape.size - 1 - back].value(sizes) } else { 1 }
+}
+
 // Returns the length that two lined-up axes give.
 fn join(edit findings: Findings, left: Poly, right: Poly) -> Poly {
+  claim every sizes: Sizes {
+    if succeeds and findings.admit(sizes) {
+      (old findings).admit(sizes)
+        and gives(left.value(sizes), right.value(sizes), result.value(sizes))
+    }
+  }
+
   if left == right or is_one(findings, right) { return left }
   if is_one(findings, left) { return right }
   if findings.know(constraint.equal(left, right)) { return shapes.plainer(left, right) }
@@ -63,10 +80,35 @@ fn join(edit findings: Findings, left: Poly, right: Poly) -> Poly {
 
 // Returns the shape of an operation that works element by element.
 pub fn combine(edit findings: Findings, left: [Poly], right: [Poly]) -> Shape {
+  claim if succeeds { result.size == max(left.size, right.size) }
+  claim every sizes: Sizes {
+    if succeeds and findings.admit(sizes) {
+      (old findings).admit(sizes) and every back in 0..result.size {
+        gives(
+          from_end(left, back, sizes),
+          from_end(right, back, sizes),
+          from_end(result, back, sizes),
+        )
+      }
+    }
+  }
+
   rank = max(left.size, right.size)
   (lefts, rights) = (padded(left, rank), padded(right, rank))
   var shape: Shape = []
-  for axis in 0..rank { shape.push(join(edit findings, lefts[axis], rights[axis])) }
+  for axis in 0..rank {
+    invariant shape.size == axis
+    invariant every sizes: Sizes {
+      if findings.admit(sizes) {
+        (old findings).admit(sizes) and every done in 0..axis {
+          gives(lefts[done].value(sizes), rights[done].value(sizes), shape[done].value(sizes))
+        }
+      }
+    }
+
+    shape.push(join(edit findings, lefts[axis], rights[axis]))
+  }
+
   shape
 }
 

@@ -1,26 +1,73 @@
 // Operations that put several arrays together. They never stretch an axis.
 import ./findings { Findings, Misfit }
-import ./poly
+import ./poly { Poly, Sizes }
 import ./quotients
 import ./shapes { Shape }
+
+spec fn agree(first: [Poly], second: [Poly], skipped: Int?, sizes: Sizes) -> Bool {
+  first.size == second.size and every axis in 0..first.size {
+    axis == skipped or first[axis].value(sizes) == second[axis].value(sizes)
+  }
+}
+
+fn matched(edit findings: Findings, first: [Poly], second: [Poly], skipped: Size?) -> Shape {
+  claim if succeeds { result.size == first.size == second.size }
+  claim every sizes: Sizes {
+    if succeeds and findings.admit(sizes) {
+      (old findings).admit(sizes)
+        and agree(result, first, skipped, sizes)
+        and agree(result, second, skipped, sizes)
+    }
+  }
+
+  if first.size != second.size {
+    fail Misfit {
+      problem: "the shapes {shapes.show(first)} and {shapes.show(second)} must have as many axes",
+    }
+  }
+
+  var common: Shape = []
+  for axis, length in first {
+    invariant common.size == axis
+    invariant every sizes: Sizes {
+      if findings.admit(sizes) {
+        (old findings).admit(sizes)
+          and agree(common, first[..axis], skipped, sizes)
+          and agree(common, second[..axis], skipped, sizes)
+      }
+    }
+
+    if axis != skipped {
+      findings.need_equal(length, second[axis], "the lengths of axis {axis}")
+    }
+
+    common.push(if axis == skipped { length } else { shapes.plainer(length, second[axis]) })
+  }
+
+  common
+}
 
 // Checks that the parts agree on every axis but `skipped`, and returns the shape that they share.
 fn common_shape(edit findings: Findings, parts: [Shape], skipped: Size?) -> Shape {
   require parts.size > 0
 
+  claim if succeeds { result.size == parts[0].size }
+  claim every sizes: Sizes {
+    if succeeds and findings.admit(sizes) {
+      every part in parts { agree(result, part, skipped, sizes) }
+    }
+  }
+
   var common = copy parts[0]
-  for part in parts[1..] {
-    if part.size != common.size {
-      fail Misfit {
-        problem: "the shapes {shapes.show(parts[0])} and {shapes.show(part)} must have as many axes",
+  for at, part in parts {
+    invariant common.size == parts[0].size
+    invariant every sizes: Sizes {
+      if findings.admit(sizes) {
+        every done in 0..at { agree(common, parts[done], skipped, sizes) }
       }
     }
 
-    for axis, length in part {
-      if axis == skipped { continue }
-      findings.need_equal(common[axis], length, "the lengths of axis {axis}")
-      common[axis] = shapes.plainer(common[axis], length)
-    }
+    common = matched(edit findings, common, part, skipped)
   }
 
   common
