@@ -1,0 +1,41 @@
+#!/bin/sh
+# Runs the built program, $PROGRAM, on programs far longer and deeper than people write.
+set -e
+
+# A network of 1,000 layers, each with sizes of its own.
+awk 'BEGIN {
+  print "input x: [samples, features]"
+  for (i = 1; i <= 1000; i++) {
+    printf "input w%d: [in%d, out%d]\ninput b%d: [bias%d]\n", i, i, i, i, i
+    printf "x = relu(x @ w%d + b%d)\n", i, i
+  }
+}' > layers.shapes
+"$PROGRAM" layers.shapes > out
+grep -qF 'that meet the 2000 conditions' out
+
+# A job that only fails on its last line.
+awk 'BEGIN {
+  print "input x: [n, 3]"
+  for (i = 1; i <= 20000; i++) print "x = concat([x, x[:1]])"
+  print "y = x @ x"
+}' > late.shapes
+code=0
+"$PROGRAM" late.shapes > out || code=$?
+test "$code" = 1
+grep -qF '[n + 20000, 3]' out
+grep -qF 'Error on line 20002: x @ x cannot work' out
+
+# The deepest expression that's allowed is checked, and a deeper one is refused.
+nested() {
+  awk -v depth="$1" 'BEGIN {
+    printf "y = "
+    for (i = 0; i < depth; i++) printf "exp("
+    printf "1"
+    for (i = 0; i < depth; i++) printf ")"
+  }'
+}
+nested 1000 | "$PROGRAM" > out
+code=0
+nested 100000 | "$PROGRAM" 2> err || code=$?
+test "$code" = 2
+grep -qF 'more than 1000 operations deep' err
