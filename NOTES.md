@@ -5,7 +5,7 @@
   1 or more, so `x[1:]` needs two rows. An empty array in a long job is nearly always a mistake.
 - **May a named size be stretched?** `[n] + [m]` also runs when `n` or `m` happens to be 1. The
   checker asks for `n == m`, and only asks for a 1, with a warning, if they can't be equal. Later
-  operations are judged under that condition.
+  operations are judged under that condition, and an error that rests on it says so.
 - **What does a slice past the end do?** NumPy shortens it silently, which gives a size that isn't a
   polynomial. Here the bounds have to lie inside the axis, and that's reported as a condition.
 
@@ -16,7 +16,22 @@
 3. A reshape never gains or loses an element.
 4. Sizes are exact. The order of factors and terms never matters, and no number is rounded or
    overflows.
-5. An operation is only said to be unable to work if no inputs that meet the conditions before it
-   get past it.
+5. An operation is only said to be unable to work if no inputs that meet the listed conditions get
+   past it.
 6. I'm never told that all is well when no inputs can meet the conditions.
 7. A column combined with a row by accident, as in `[n, 1] - [n]`, never passes without a warning.
+
+## Other rules
+- A negative index or slice bound counts from the end. If its sign depends on the sizes, it's taken
+  as negative when it's written with a leading minus or can't be positive, and otherwise as 0 or
+  more. That choice is listed as a condition.
+- In a size, a dividend has to be 0 or more and a divisor 1 or more, and those are conditions too.
+- A condition that follows from earlier ones isn't listed again, where the checker can show that.
+- Shapes keep the names that the program wrote, even if a condition says that two are equal.
+- A quotient whose formula is over 40 characters is shown as `$1`, `$2` and so on, with a legend.
+- Only an `input` or a `size` statement introduces a name. Anywhere else, a new name is an error.
+- A size or a number can be used as an array with no axes, as in `x / sqrt(width)`.
+- A syntax error anywhere stops the whole check. Other mistakes, such as an undefined name, are only
+  found up to the first operation that cannot work. So is a `--size` that names no unknown size.
+- An expression can be 1,000 operations deep, to stay within the stack. A size's exponent is a number
+  from 0 to 64, since powers are multiplied out. The number of an axis has to be fixed.
