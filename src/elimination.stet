@@ -52,8 +52,6 @@ fn product_bounds(bounds: [Poly]) -> List<Poly> {
     }
 
     for part in products {
-      invariant every sizes: Sizes { all_hold(known, sizes) }
-
       if part.size < whole.size and poly.cancel_factors(whole, part) is some(rest) {
         known.push(growth_bound(part, rest))
       }
@@ -80,10 +78,6 @@ pub fn strongest(bounds: [Poly]) -> List<Poly> {
 
   var kept = List<Poly>(), positions = Map<List<poly.Term>, Int>()
   for bound in bounds {
-    invariant every sizes: Sizes {
-      if all_hold(bounds, sizes) { all_hold(kept, sizes) }
-    }
-
     at = positions.get_or_insert(bound.terms.filter(term => term.factors.size > 0), kept.size)
     if at == kept.size {
       kept.push(bound)
@@ -144,13 +138,7 @@ fn eliminated(bounds: [Poly], factors: [Unknown], max_count: Int) -> List<Poly>?
       if all_hold(bounds, sizes) { all_hold(implied, sizes) }
     }
 
-    for upper in uppers {
-      invariant every sizes: Sizes {
-        if all_hold(bounds, sizes) { all_hold(implied, sizes) }
-      }
-
-      implied.push(combined(lower, upper, factors))
-    }
+    for upper in uppers { implied.push(combined(lower, upper, factors)) }
   }
 
   strongest(implied)

@@ -32,10 +32,6 @@ pub fn Facts.simplified(self, size: Poly) -> Poly {
 
   var simple = size.replaced(@solved)
   for known in @open {
-    invariant every sizes: Sizes {
-      if @hold(sizes) { simple.value(sizes) == size.value(sizes) }
-    }
-
     if known.relation is :equal { simple = simple.divide(known.difference).remainder }
   }
 
@@ -148,10 +144,6 @@ fn Facts.bounds(self) -> List<Poly> {
 
   var bounds = List<Poly>()
   for known in @open {
-    invariant every sizes: Sizes {
-      if @hold(sizes) { elimination.all_hold(bounds, sizes) }
-    }
-
     bounds.push(elimination.tightened(known.difference))
     if known.relation is :equal {
       bounds.push(elimination.tightened(known.difference.negated()))

@@ -28,15 +28,6 @@ fn matched(edit findings: Findings, first: [Poly], second: [Poly], skipped: Size
 
   var common: Shape = []
   for axis, length in first {
-    invariant common.size == axis
-    invariant every sizes: Sizes {
-      if findings.admit(sizes) {
-        (old findings).admit(sizes)
-          and agree(common, first[..axis], skipped, sizes)
-          and agree(common, second[..axis], skipped, sizes)
-      }
-    }
-
     if axis != skipped {
       findings.need_equal(length, second[axis], "the lengths of axis {axis}")
     }
@@ -59,16 +50,7 @@ fn common_shape(edit findings: Findings, parts: [Shape], skipped: Size?) -> Shap
   }
 
   var common = copy parts[0]
-  for at, part in parts {
-    invariant common.size == parts[0].size
-    invariant every sizes: Sizes {
-      if findings.admit(sizes) {
-        every done in 0..at { agree(common, parts[done], skipped, sizes) }
-      }
-    }
-
-    common = matched(edit findings, common, part, skipped)
-  }
+  for part in parts { common = matched(edit findings, common, part, skipped) }
 
   common
 }

@@ -53,9 +53,7 @@ fn insert_factor(edit factors: List<Unknown>, factor: Unknown) {
   at = factors.find_where(other => factor < other) else factors.size
   spec front = factors[..at]
   spec back = factors[at..]
-  prove factors == front + back
   factors.insert(at, factor)
-  prove factors == front + [factor] + back
   prove every sizes: Sizes {
     product(factors, sizes) == product(old factors, sizes) * factor.value(sizes)
   } by {
@@ -198,11 +196,7 @@ fn Term.at(self, sizes: Sizes) -> Integer {
   claim result.value() == @value(sizes)
 
   var number = @coefficient
-  for at, factor in @factors {
-    invariant number.value() == @coefficient.value() * product(@factors[..at], sizes)
-
-    number = number.mul(factor.at(sizes))
-  }
+  for factor in @factors { number = number.mul(factor.at(sizes)) }
 
   number
 }
@@ -212,11 +206,7 @@ pub fn Poly.at(self, sizes: Sizes) -> Integer {
   claim result.value() == @value(sizes)
 
   var sum = Integer.from_int(0)
-  for at, term in @terms {
-    invariant sum.value() == total(@terms[..at], sizes)
-
-    sum = sum.add(term.at(sizes))
-  }
+  for term in @terms { sum = sum.add(term.at(sizes)) }
 
   sum
 }
@@ -334,13 +324,7 @@ pub fn Poly.replaced(self, replacements: Replacements) -> Poly {
   }
 
   var terms = List<Term>()
-  for at, term in @terms {
-    invariant every sizes: Sizes {
-      if are_right(replacements, sizes) { total(terms, sizes) == total(@terms[..at], sizes) }
-    }
-
-    terms.extend(term.replaced(replacements).terms)
-  }
+  for term in @terms { terms.extend(term.replaced(replacements).terms) }
 
   sum_of(terms)
 }
@@ -370,10 +354,6 @@ pub fn Poly.divide(self, divisor: Poly) -> Division {
   var quotient = int(0), remainder = copy self
   lead = divisor.terms.first() else return Division { quotient, remainder }
   loop {
-    invariant every sizes: Sizes {
-      @value(sizes) == quotient.value(sizes) * divisor.value(sizes) + remainder.value(sizes)
-    }
-
     // Each round replaces terms with later ones in the standard order, so the loop ends.
     step = sum_of(remainder.terms.filter_map(term => term.divided_by(lead)))
     if step.is_zero() { return Division { quotient, remainder } }

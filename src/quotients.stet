@@ -46,10 +46,6 @@ pub fn recombined(findings: Findings, size: Poly) -> Poly {
 
   var simple = copy size
   for quotient in quotients_in(findings, size) {
-    invariant every sizes: Sizes {
-      if findings.admit(sizes) { simple.value(sizes) == size.value(sizes) }
-    }
-
     parts = simple.divide(quotient.unknown.poly())
     if parts.quotient.is_zero() { continue }
     proposed = match parts.quotient.divide_exactly(quotient.divisor) {

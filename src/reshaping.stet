@@ -20,11 +20,7 @@ fn element_count(shape: [Poly]) -> Poly {
   claim every sizes: Sizes { result.value(sizes) == elements(shape, sizes) }
 
   var count = poly.int(1)
-  for axis, length in shape {
-    invariant every sizes: Sizes { count.value(sizes) == elements(shape[..axis], sizes) }
-
-    count = length.times(count)
-  }
+  for length in shape { count = length.times(count) }
 
   count
 }
@@ -42,11 +38,6 @@ fn ratio_of(source: [Poly], target: [Poly]) -> Ratio {
 
   var before = element_count(source), after = element_count(target), common = poly.int(1)
   for length in source + target {
-    invariant every sizes: Sizes {
-      elements(source, sizes) == before.value(sizes) * common.value(sizes)
-        and elements(target, sizes) == after.value(sizes) * common.value(sizes)
-    }
-
     if (before.divide_exactly(length), after.divide_exactly(length)) is (some(left), some(right)) {
       before = left
       after = right
@@ -94,7 +85,6 @@ fn inserted(shape: [Poly], at: Size, length: Poly) -> Shape {
     elements_of_join(shape[..at] + [length], shape[at..], sizes)
   }
 
-  prove shape == shape[..at] + shape[at..]
   shape[..at] + [length] + shape[at..]
 }
 
