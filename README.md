@@ -92,8 +92,9 @@ Proved, for all sizes:
 - Whenever the checker concludes that two sizes are equal, or that one is at least another, that
   follows from the conditions that it has recorded.
 - If a reshape is accepted, then under those conditions it keeps the element count.
-- If a broadcast of two arrays is accepted, each pair of axes is equal or has a 1, and the result is
-  NumPy's. In an accepted matrix product the inner axes are equal, and in a join the other axes are.
+- If arithmetic on two arrays is accepted, then under those conditions each pair of axes is equal or
+  has a 1, and the result has NumPy's shape. Likewise a matrix product's inner axes are equal, and so
+  are the axes that a join doesn't add up.
 
 Checked on every run: before it says that the shapes fit, the checker finds sizes that meet every
 recorded condition.
