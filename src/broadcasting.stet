@@ -15,11 +15,11 @@ pub fn is_one(findings: Findings, length: Poly) -> Bool {
   findings.know(constraint.equal(length, poly.int(1)))
 }
 
-// Requires a length to be 1, which is the last way left to fit it to `other`.
+// Requires a length to be 1, since it can never equal `other`.
 fn force_stretch(edit findings: Findings, length: Poly, other: Poly) {
   findings.need(constraint.equal(length, poly.int(1)), "{length} must be 1 to stretch to {other}")
   findings.warn("only works by stretching", [
-    "{length} can never equal {other}, so this fails unless {length} is 1.",
+    "{length} can never equal {other}, so this only runs if one of them is 1.",
   ])
 }
 

@@ -13,7 +13,7 @@ pub type Origin =
   | widened                                   // it was given an axis with `None`
   | reduced(source: Shape, axes: List<Size>)  // it lost these axes, as in a sum
 
-// Broadcasts two arrays together, with at most one warning about how they line up.
+// Broadcasts two arrays together, and warns if they line up in a suspicious way.
 pub fn combine(edit findings: Findings, left: Array, right: Array) -> Array {
   is_left_shorter = left.shape.size < right.shape.size
   short = if is_left_shorter { left } else { right }
