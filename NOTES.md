@@ -22,6 +22,10 @@
 7. A column combined with a row by accident, as in `[n, 1] - [n]`, never passes without a warning.
 
 ## Other rules
+- Stretching both sides counts as meant only if they have as many axes, and a `None` made every axis
+  that one side stretches, in the same statement, or every axis that both stretch, anywhere. An axis
+  stops counting once it's combined with one that no `None` made, or goes through anything but
+  arithmetic and functions of each element.
 - A negative index or slice bound counts from the end. If its sign depends on the sizes, it's taken
   as negative when it's written with a leading minus or can't be positive, and otherwise as 0 or
   more. That choice is listed as a condition.

@@ -13,7 +13,7 @@ import ./quotients
 import ./reshaping
 import ./shapes { Shape }
 import ./slicing
-import ./stretching { Array }
+import ./stretching { Array, Origin, Reduction }
 import ./syntax { Argument, Comparison, Expr, Name, Operator, Statement }
 import ./tokens { Mistake, Span }
 
@@ -136,7 +136,7 @@ fn Checker.assign(edit self, name: Name, declared: Expr?, value: Expr) {
     shapes.need_declared(edit @findings, array.shape, declared_shape)
   }
 
-  @values[name.text] = :array(array)
+  @values[name.text] = :array(array.stored())
 }
 
 fn Checker.look_up(self, name: Str, span: Span) -> Value {
@@ -196,10 +196,11 @@ fn Checker.multiply(edit self, left: Expr, right: Expr, span: Span) -> Array {
   second = @operand(right)
   @focus(span)
   shape = products.multiply(edit @findings, first.shape, second.shape)
-  stretching.check_spread(
-    edit @findings,
-    Array { ..first, shape: products.batch_axes(first.shape) },
-    Array { ..second, shape: products.batch_axes(second.shape) },
-  )
+  stretching.check_spread(edit @findings, batch_of(first), batch_of(second))
   Array { shape }
+}
+
+fn batch_of(array: Array) -> Array {
+  shape = products.batch_axes(array.shape)
+  Array { shape, origins: array.origins.first_items(shape.size) }
 }

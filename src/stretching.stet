@@ -6,12 +6,46 @@ import ./poly { Poly }
 import ./shapes { Shape, show }
 
 // An array's shape, and what its history says about how it's meant to line up with another.
-pub data Array { shape: Shape, origin: Origin = :plain }
+pub data Array {
+  shape: Shape,
+  origins: List<Origin> = [],  // one for each axis, or none at all if they're all plain
+  reduction: Reduction? = none,
+}
 
+// Where an axis came from, in order of how clearly it shows that stretching it is meant.
 pub type Origin =
   | plain
-  | widened                                   // it was given an axis with `None`
-  | reduced(source: Shape, axes: List<Size>)  // it lost these axes, as in a sum
+  | earlier_none  // a `None` in an earlier statement
+  | recent_none   // a `None` in this statement
+
+// The array lost these axes, as in a sum.
+pub data Reduction { source: Shape, axes: List<Size> }
+
+// Axes are counted from the last, which is 0, since that's how they line up.
+fn Array.origin(self, back: Size) -> Origin { @origins.get(@origins.size - 1 - back) else :plain }
+
+// Returns the array as later statements see it.
+pub fn Array.stored(take self) -> Array {
+  for edit origin in @origins {
+    if origin is :recent_none { origin = :earlier_none }
+  }
+
+  self
+}
+
+// A `None` that meets an axis on the other side has served its purpose, which was to line up with
+// that axis. So the result's axis only counts as new if it's new on every side that has it.
+fn joined_origins(left: Array, right: Array) -> List<Origin> {
+  var origins = List<Origin>()
+  if left.origins.is_empty() and right.origins.is_empty() { return origins }
+  for back in reverse 0..max(left.shape.size, right.shape.size) {
+    (first, second) = (left.origin(back), right.origin(back))
+    is_first = back >= right.shape.size or back < left.shape.size and Int(first) <= Int(second)
+    origins.push(if is_first { first } else { second })
+  }
+
+  origins
+}
 
 // Broadcasts two arrays together, and warns if they line up in a suspicious way.
 pub fn combine(edit findings: Findings, left: Array, right: Array) -> Array {
@@ -28,15 +62,15 @@ pub fn combine(edit findings: Findings, left: Array, right: Array) -> Array {
   if advice is none { check_spread(edit findings, left, right) }
 
   // A sum is still a sum after `sqrt(total + 1e-6)`.
-  origin = if left.shape == shape and left.origin is not :plain {
-    left.origin
+  reduction = if left.shape == shape and left.reduction is not none {
+    left.reduction
   } else if right.shape == shape {
-    right.origin
+    right.reduction
   } else {
-    :plain
+    none
   }
 
-  Array { shape, origin }
+  Array { shape, origins: joined_origins(left, right), reduction }
 }
 
 fn are_same(findings: Findings, first: Poly, second: Poly) -> Bool {
@@ -58,7 +92,7 @@ fn fits_at(findings: Findings, short: [Poly], long: [Poly], start: Int) -> Bool 
 
 // Catches `x / sum(x, 1)`, which is wrong even when x is square and the shapes fit.
 fn reduction_advice(findings: Findings, short: Array, long: [Poly]) -> List<Text>? {
-  :reduced(source, axes) = short.origin else return none
+  Reduction { source, axes } = try short.reduction
   if source.size != long.size { return none }
   for axis, length in source {
     if not are_same(findings, length, long[axis]) { return none }
@@ -95,26 +129,36 @@ fn alignment_advice(findings: Findings, short: [Poly], long: [Poly]) -> List<Tex
   none
 }
 
-fn is_stretched(findings: Findings, shape: [Poly], other: [Poly]) -> Bool {
-  rank = max(shape.size, other.size)
+// Returns the least telling origin of the axes that `array` stretches, or none if it stretches
+// none.
+fn stretched_origin(findings: Findings, array: Array, other: [Poly]) -> Origin? {
+  rank = max(array.shape.size, other.size)
   others = padded(other, rank)
-  for axis, length in padded(shape, rank) {
-    if is_one(findings, length) and not is_one(findings, others[axis]) { return true }
+  var least: Origin? = none
+  for axis, length in padded(array.shape, rank) {
+    if not is_one(findings, length) or is_one(findings, others[axis]) { continue }
+    origin = array.origin(rank - 1 - axis)
+    if Int(origin) <= Int(least else :recent_none) { least = origin }
   }
 
-  false
+  least
+}
+
+// Whether stretching both sides is meant. An earlier statement's `None` may have been written for
+// something else, so one of those isn't enough.
+table is_spelled_out(left: Origin, right: Origin) -> Bool {
+  :recent_none  | _             => true
+  _             | :recent_none  => true
+  :earlier_none | :earlier_none => true
+  _             | _             => false
 }
 
 // Catches `[n, 1] - [n]`, whose result is larger than either side. Spelling out the axes with
 // `None` shows that it's meant.
 pub fn check_spread(edit findings: Findings, left: Array, right: Array) {
-  is_meant =
-    left.shape.size == right.shape.size and (left.origin is :widened or right.origin is :widened)
-  if is_meant
-      or not is_stretched(findings, left.shape, right.shape)
-      or not is_stretched(findings, right.shape, left.shape) {
-    return
-  }
+  first = stretched_origin(findings, left, right.shape) else return
+  second = stretched_origin(findings, right, left.shape) else return
+  if left.shape.size == right.shape.size and is_spelled_out(first, second) { return }
 
   findings.warn("stretches both sides", [
     "{show(left.shape)} and {show(right.shape)} are both repeated to fill a larger array.",

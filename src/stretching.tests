@@ -40,6 +40,46 @@ test "ordinary broadcasting gets none, and nor does an outer product that's spel
   }
 }
 
+test "a None that lined up with another axis doesn't excuse a later accident" {
+  declared = "input x: [n, d]; input w: [d, 1]; input offset: [n]; input truth: [1, n]"
+  for guess in ["x @ w", "x @ w + offset[:, None]", "offset[:, None] + x @ w"] {
+    expect warnings_in("{declared}; guess = {guess}; loss = mean((guess - truth)**2)")
+      == ["guess - truth stretches both sides"]
+    expect warnings_in("{declared}; loss = {guess} - truth")
+      == ["{guess} - truth stretches both sides"]
+  }
+}
+
+test "a None only excuses the axis that it made" {
+  for expression in [
+    "column[None] - column.T[None]",
+    "column[..., None] - column.T[..., None]",
+    "column[:, None] * ones([1, n, k])",
+    "ones([n, 1, 2])[:, :, None] @ ones([1, n, 2, 2])",
+  ] {
+    expect warnings_for(expression) == ["{expression} stretches both sides"]
+  }
+
+  for expression in [
+    "x[:, None] - x[None]",
+    "x[:, 0, None] - column.T",
+    "x[..., None, :] - ones([1, n, k])",
+    "ones([n, 2, 2])[:, None] @ ones([1, n, 2, 2])",
+    "(v[:, None] + v[:, None]) * column.T",
+  ] {
+    expect warnings_for(expression) == []
+  }
+}
+
+test "a None in an earlier statement only counts if the other side has one too" {
+  expect warnings_for("2 * v[:, None]; z = y - column.T") == ["y - column.T stretches both sides"]
+  expect warnings_for("v[None]; z = column - y") == ["column - y stretches both sides"]
+  expect warnings_for("v[:, None]; z = y * v[:, None] - column.T")
+    == ["y * v[:, None] - column.T stretches both sides"]
+  expect warnings_for("v[:, None]; row = exp(v[None]); z = y - row") == []
+  expect warnings_for("v[:, None]; z = y - v[None]") == []
+}
+
 test "a vector that matches another axis by name gets a warning" {
   expect warnings_for("x + v") == ["x + v may line up the wrong axes"]
   expect advice_for("ones([2, n, 3, 4]) * v") == [

@@ -28,8 +28,24 @@ fn Checker.index(edit self, inner: Expr, written: [syntax.Subscript], span: Span
   array = @operand(inner)
   subscripts = written.map(each => @subscript(each))
   @focus(span)
-  Array {
-    shape: slicing.index(edit @findings, array.shape, subscripts),
-    origin: if written.any(each => each is :new_axis) { :widened } else { :plain },
+  shape = slicing.index(edit @findings, array.shape, subscripts)
+  Array { shape, origins: origins_of(written, shape.size) }
+}
+
+// Says which of the result's `rank` axes were made by a `None`.
+fn origins_of(written: [syntax.Subscript], rank: Size) -> List<Origin> {
+  var origins = List<Origin>()
+  if not written.any(each => each is :new_axis) { return origins }
+  skipped = rank - written.count(each => each is :new_axis | :range(_))
+  for subscript in written {
+    match subscript {
+      :new_axis => origins.push(:recent_none)
+      :range(_) => origins.push(:plain)
+      :ellipsis => origins.grow_by(skipped, :plain)
+      :position(_) => {}
+    }
   }
+
+  origins.grow_to(rank, :plain)
+  origins
 }
