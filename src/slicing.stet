@@ -14,13 +14,18 @@ pub type Subscript = position(Offset) | range(Range) | new_axis | ellipsis
 // Returns whether an offset is negative. If that's open, the way it's written becomes a condition.
 fn settle_sign(edit findings: Findings, offset: Offset) -> Bool {
   size = offset.size
-  if findings.know(at_least(size, int(0))) { return false }
+  (forward, backward) = (at_least(size, int(0)), greater(int(0), size))
+  if findings.know(forward) { return false }
+
+  // Ruling out looks harder than `know`. A sign that's ruled out must never be the one chosen.
+  if findings.know(backward) or findings.rule_out(forward) { return true }
+  if findings.rule_out(backward) { return false }
   if offset.is_written_negative or findings.know(at_least(int(0), size)) {
-    findings.need(greater(int(0), size), "{size} must be negative to count backward")
+    findings.need(backward, "{size} must be negative to count backward")
     return true
   }
 
-  findings.need(at_least(size, int(0)), "{size} must not be negative to count forward")
+  findings.need(forward, "{size} must not be negative to count forward")
   false
 }
 

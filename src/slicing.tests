@@ -18,6 +18,13 @@ test "an offset whose sign is open gets a condition" {
   expect sliced("[n]", "k - j:") == "[j + n - k] if k >= j, j + n >= k + 1"
 }
 
+test "an offset that can only have one sign has it, however it's written" {
+  expect outcome("size n; assume n*n == 4; input x: [5]; y = x[-(n - 2):]")
+    == "[n + 3] if n*n == 4, n <= 2"
+  expect outcome("size m, n; assume m*n == 7; assume n > 1; input x: [9]; y = x[m - n]")
+    == "[] if m*n == 7, n >= 2, n >= m + 1"
+}
+
 test "a step divides the length, rounding up" {
   expect sliced("[n]", "::2") == "[(n + 1) // 2]"
   expect sliced("[2*n]", "1::2") == "[n]"
