@@ -12,6 +12,31 @@ fn rule_out(conditions: [Condition], unmet: Condition) -> Bool {
   known.rule_out(unmet.constraint)
 }
 
+// Leaves out long runs of conditions first, and then ever shorter ones.
+fn thin_out(edit kept: List<Condition>, unmet: Condition, must_stay: fn(Condition) -> Bool) {
+  var run = kept.size, trials = 0
+  while run > 0 {
+    var at = 0
+    while at < kept.size and trials < max_trials {
+      end = min(at + run, kept.size)
+      staying = kept[at..end].filter(must_stay)
+      if staying.size < end - at {
+        trials += 1
+        shorter = kept[..at] + staying + kept[end..]
+        if rule_out(shorter, unmet) {
+          kept = shorter
+          at += staying.size
+          continue
+        }
+      }
+
+      at = end
+    }
+
+    run /= 2
+  }
+}
+
 // `conditions` have to contradict `unmet`. Returns a few of them that still do.
 pub fn conflicts(conditions: [Condition], unmet: Condition) -> List<Condition> {
   linked = poly.linked_unknowns(
@@ -20,19 +45,9 @@ pub fn conflicts(conditions: [Condition], unmet: Condition) -> List<Condition> {
     each => each.constraint.difference,
   )
   var kept = conditions.filter(each => each.constraint.difference.mentions_any(linked))
-  var run = kept.size, trials = 0
 
-  // Leave out long runs of conditions first, and then ever shorter ones.
-  while run > 0 {
-    var at = 0
-    while at < kept.size and trials < max_trials {
-      trials += 1
-      shorter = kept[..at] + kept[min(at + run, kept.size)..]
-      if rule_out(shorter, unmet) { kept = shorter } else { at += run }
-    }
-
-    run /= 2
-  }
-
+  // Definitions go first. They aren't printed, and one could stand in for a condition that is.
+  thin_out(edit kept, unmet, each => each.kind is not :definition)
+  thin_out(edit kept, unmet, _ => false)
   kept.filter(each => each.kind is not :definition)
 }

@@ -36,3 +36,13 @@ test "an error says when an earlier line could have stretched instead" {
 
     """
 }
+
+test "a quotient's definition doesn't take the place of the condition on its dividend" {
+  expect error_in("size n; size half = (n - 3) // 2; assume n < 2") == """
+    line 3: n < 2 cannot work
+      The program assumes it.
+      That needs n <= 1, which contradicts:
+        n >= 3  from line 2: (n - 3) // 2
+
+    """
+}
