@@ -46,3 +46,8 @@ test "a quotient's definition doesn't take the place of the condition on its div
 
     """
 }
+
+test "an error's capital letter never changes a size's name" {
+  expect error_in("size n, N; assume n == 3; size half = n / 2")
+    .contains("The dividend, n, must be a multiple of 2.")
+}

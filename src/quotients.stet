@@ -141,7 +141,7 @@ pub fn floor(edit findings: Findings, dividend: Poly, divisor: Poly) -> Poly {
 fn define_floor(edit findings: Findings, dividend: Poly, divisor: Poly) -> Poly {
   quotient = unknown_for(edit findings, dividend, divisor, is_exact: false)
   remainder = dividend.minus(divisor.times(quotient))
-  purpose = "{quotient} must have a value"
+  purpose = "the quotient, {quotient}, must have a value"
   findings.need(constraint.at_least(remainder, poly.int(0)), purpose, :definition)
   findings.need(constraint.greater(divisor, remainder), purpose, :definition)
   quotient

@@ -12,8 +12,8 @@ test "a quotient that's a polynomial needs no condition" {
 test "any other exact quotient needs its divisor to divide" {
   expect size_of("n*d / (n*h)") == "d / h if d % h == 0"
   expect size_of("3*(d / h) + d / h") == "4*(d / h) if d % h == 0"
-  expect size_of("7 / 2") == "7 / 2: 7 must be a multiple of 2"
-  expect size_of("(2*n + 1) / 2") == "(2*n + 1) / 2: 2*n + 1 must be a multiple of 2"
+  expect size_of("7 / 2") == "7 / 2: the dividend, 7, must be a multiple of 2"
+  expect size_of("(2*n + 1) / 2") == "(2*n + 1) / 2: the dividend, 2*n + 1, must be a multiple of 2"
   expect outcome("size n; assume n % 2 == 0; size m = (n + 1) // 2") == "n / 2 if n % 2 == 0"
 }
 

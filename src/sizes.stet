@@ -60,7 +60,7 @@ fn Checker.divide(edit self, operator: Operator, left: Expr, right: Expr, span: 
   @focus(span)
   quotients.need_divisible_signs(edit @findings, dividend, divisor)
   if operator is :divide {
-    purpose = "{dividend} must be a multiple of {divisor}"
+    purpose = "the dividend, {dividend}, must be a multiple of {divisor}"
     return quotients.exact(edit @findings, dividend, divisor, purpose)
   }
 
