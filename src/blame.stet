@@ -1,19 +1,38 @@
 // Picks out the earlier conditions that make a new one impossible.
+import ./constraint { Constraint }
 import ./facts { Facts }
-import ./findings { Condition }
-import ./poly
+import ./findings { Condition, Findings }
+import ./poly { Replacements, Unknown }
 
 // Each trial adds up the facts again. Stopping early only makes the answer longer than it need be.
 const max_trials = 100
 
-fn rule_out(conditions: [Condition], unmet: Condition) -> Bool {
+// A quotient that was known to be positive carries that with it. These replacements forget it, so
+// that the conditions which made it positive are listed if they matter.
+fn without_least_values(findings: Findings) -> Replacements {
+  var replacements: Replacements = Map()
+  for _, quotient in findings.quotients {
+    replacements[quotient.unknown] = Unknown { ..quotient.unknown, least: 0 }.poly()
+  }
+
+  replacements
+}
+
+data Trial { unmet: Condition, replacements: Replacements }
+
+fn Trial.restated(self, condition: Condition) -> Constraint {
+  stated = condition.constraint
+  Constraint { ..stated, difference: stated.difference.replaced(@replacements) }
+}
+
+fn Trial.is_ruled_out_by(self, conditions: [Condition]) -> Bool {
   var known = Facts.new()
-  for condition in conditions { known.add(condition.constraint) }
-  known.rule_out(unmet.constraint)
+  for condition in conditions { known.add(@restated(condition)) }
+  known.rule_out(@restated(@unmet))
 }
 
 // Leaves out long runs of conditions first, and then ever shorter ones.
-fn thin_out(edit kept: List<Condition>, unmet: Condition, must_stay: fn(Condition) -> Bool) {
+fn thin_out(edit kept: List<Condition>, trial: Trial, must_stay: fn(Condition) -> Bool) {
   var run = kept.size, trials = 0
   while run > 0 {
     var at = 0
@@ -23,7 +42,7 @@ fn thin_out(edit kept: List<Condition>, unmet: Condition, must_stay: fn(Conditio
       if staying.size < end - at {
         trials += 1
         shorter = kept[..at] + staying + kept[end..]
-        if rule_out(shorter, unmet) {
+        if trial.is_ruled_out_by(shorter) {
           kept = shorter
           at += staying.size
           continue
@@ -37,17 +56,19 @@ fn thin_out(edit kept: List<Condition>, unmet: Condition, must_stay: fn(Conditio
   }
 }
 
-// `conditions` have to contradict `unmet`. Returns a few of them that still do.
-pub fn conflicts(conditions: [Condition], unmet: Condition) -> List<Condition> {
+// The conditions have to contradict `unmet`. Returns a few of them that still do.
+pub fn conflicts(findings: Findings, unmet: Condition) -> List<Condition> {
+  conditions = findings.conditions
   linked = poly.linked_unknowns(
     unmet.constraint.difference,
     conditions,
     each => each.constraint.difference,
   )
   var kept = conditions.filter(each => each.constraint.difference.mentions_any(linked))
+  trial = Trial { unmet, replacements: without_least_values(findings) }
 
   // Definitions go first. They aren't printed, and one could stand in for a condition that is.
-  thin_out(edit kept, unmet, each => each.kind is not :definition)
-  thin_out(edit kept, unmet, _ => false)
+  thin_out(edit kept, trial, each => each.kind is not :definition)
+  thin_out(edit kept, trial, _ => false)
   kept.filter(each => each.kind is not :definition)
 }

@@ -51,3 +51,8 @@ test "an error's capital letter never changes a size's name" {
   expect error_in("size n, N; assume n == 3; size half = n / 2")
     .contains("The dividend, n, must be a multiple of 2.")
 }
+
+test "an error lists the condition that makes a quotient positive, if it rests on that" {
+  program = "size c; input x: [b // 2, a]; y = reshape(x, [-1, 2*c, b]); assume a == 2"
+  expect error_in(program).contains("b >= 2 ")
+}

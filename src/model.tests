@@ -254,3 +254,38 @@ pub fn Operation.run(self, arrays: [List<Int>], values: Values) -> List<Int>? {
     }
   }
 }
+
+fn differ_somewhere(left: [Int], right: [Int]) -> Bool {
+  for back in 1..=min(left.size, right.size) {
+    if left[left.size - back] != right[right.size - back] { return true }
+  }
+
+  false
+}
+
+fn batch_of(shape: [Int]) -> [Int] { shape[..max(shape.size - 2, 0)] }
+
+// Returns whether an operation that runs stretches an axis to match one that it's lined up with.
+pub fn Operation.stretches(self, arrays: [List<Int>], values: Values) -> Bool {
+  x = List.filled_by(4, pick => copy arrays[picked(pick, arrays.size)])
+  match self {
+    :add(p, q) => differ_somewhere(x[p], x[q])
+    :multiply(p, q) => differ_somewhere(batch_of(x[p]), batch_of(x[q]))
+    :broadcast(p, _) => differ_somewhere(x[p], @run(arrays, values) else panic("it runs"))
+    else => false
+  }
+}
+
+// Returns whether an offset is 0, or counts in the other direction than it's written in.
+pub fn Operation.has_doubtful_sign(self, values: Values) -> Bool {
+  offsets: List<Offset?> = match self {
+    :slice(_, start, stop, step) => [start, stop, step]
+    :index(_, offset) => [offset]
+    else => []
+  }
+
+  offsets.any(
+    offset => offset is some(:forward(length) | :backward(length))
+      and number_of(length.code(), values) <= 0
+  )
+}

@@ -68,7 +68,7 @@ fn misfit_section(findings: Findings, misfit: Misfit) -> Text {
   site = findings.site
   var text = "Error on line {site.line}: {site.text} cannot work\n  {sentence(misfit.problem)}\n"
   unmet = misfit.unmet else return text
-  conflicts = blame.conflicts(findings.conditions, unmet)
+  conflicts = blame.conflicts(findings, unmet)
   if conflicts.is_empty() { return text }
 
   text.add("  That needs {unmet}, which contradicts:\n")

@@ -29,6 +29,65 @@ fn numbers_in(shape: Str, values: Values) -> List<Int?> {
     .map(length => model.value_of(length, values))
 }
 
+// The first operation is on this line, after the one that declares the sizes.
+const first_line = 2
+
+data Demand { at: Int, condition: Text, purpose: Text }
+
+// What a report says, read back from its text. Operations are numbered from 0.
+data Reading {
+  shape_rows: List<List<Text>>,
+  demands: List<Demand>,
+  error_at: Int?,
+  conflicts: List<Text>,  // conditions that are said to contradict each other
+  example: Values?,       // none unless the shapes are said to fit
+}
+
+fn operation_on(line: Str) -> Int {
+  (line.to_int() else panic("lines are numbered")) - first_line
+}
+
+fn conflicts_in(text: Str) -> List<Text> {
+  (_, some(rest)) = text.cut_text("  That needs ") else return []
+  (unmet, some(rows)) = rest.cut_text(", which contradicts:\n") else panic("it says what")
+  var conflicts: List<Text> = [unmet]
+  for row in rows.lines() {
+    if row.cut_text("  from line ") is (condition, some(_)) { conflicts.push(condition.trim()) }
+  }
+
+  conflicts
+}
+
+// A size that the example leaves out can be anything, so it's 1.
+fn example_in(text: Str) -> Values? {
+  if not text.contains("The shapes fit for all") { return none }
+  var values: Values = Map.of_pairs([("a", 1), ("b", 1), ("c", 1)])
+  (_, some(listed)) = text.cut_text("For example, ") else return values
+  for pair in listed.trim_suffix(".\n").split_text(", ") {
+    (name, some(digits)) = pair.cut_text(" = ") else panic("it gives a value")
+    values[name] = digits.to_int() else panic("it's a number")
+  }
+
+  values
+}
+
+fn read_report(text: Str) -> Reading {
+  Reading {
+    shape_rows: rows_under("Shapes", text),
+    demands: rows_under("Conditions", text)
+      .map(row => Demand { at: operation_on(row[0]), condition: row[1], purpose: row[2] }),
+    error_at: text.cut_text("Error on line ").1.map(rest => operation_on(rest.cut(':').0)),
+    conflicts: conflicts_in(text),
+    example: example_in(text),
+  }
+}
+
+// Returns the shape that's printed for an operation's result.
+fn Reading.shape(self, at: Int) -> Text {
+  line = "{at + first_line}"
+  (@shape_rows.last_where(row => row[0] == line) else panic("it's listed"))[2]
+}
+
 // Runs the program until it fails, and returns the shapes so far.
 fn run(program: [Operation], values: Values) -> List<List<Int>> {
   var arrays = List<List<Int>>()
@@ -36,50 +95,62 @@ fn run(program: [Operation], values: Values) -> List<List<Int>> {
   arrays
 }
 
-// Returns whether the report says that the program fits.
-fn check_against_model(program: [Operation]) -> Bool {
+// Returns whether the operation got past a condition that it breaks by taking the other way at one
+// of the choices that NOTES.md lists.
+fn is_other_choice(
+  broken: Demand,
+  operation: Operation,
+  arrays: [List<Int>],
+  values: Values,
+) -> Bool {
+  if broken.purpose.contains(" to count ") { return operation.has_doubtful_sign(values) }
+  (broken.purpose.contains("the lined-up axes") or broken.purpose.contains(" to stretch "))
+    and operation.stretches(arrays, values)
+}
+
+fn check_run(program: [Operation], reading: Reading, inputs: Values) {
+  values = with_definitions(inputs, reading.shape_rows)
+  arrays = run(program, values)
+  broken = reading.demands.first_where(demand => not model.is_true(demand.condition, values))
+
+  // Rule 1: as far as the conditions are met, the program runs and has the printed shapes.
+  stop = broken?.at else (reading.error_at else program.size)
+  expect arrays.size >= stop
+  for at in 0..stop {
+    expect numbers_in(reading.shape(at), values) == arrays[at].map(length => some(length))
+  }
+
+  // Rule 5: it gets no further than an error, nor than a condition that it breaks.
+  if arrays.size > stop {
+    expect broken is some(demand) and is_other_choice(demand, program[stop], arrays[..stop], values)
+  }
+
+  if not reading.conflicts.is_empty() {
+    expect not reading.conflicts.all(condition => model.is_true(condition, values))
+  }
+}
+
+fn source_of(program: [Operation]) -> Text {
   var source = "size a, b, c\n"
   for at, operation in program { source.add("x{at} = {operation.code(at)}\n") }
-  analysis = checker.check(source)
-  text = write(analysis)
-  shape_rows = rows_under("Shapes", text)
-  results = shape_rows.filter(row => row.size == 3 and row[1].contains(" = "))
-  conditions = rows_under("Conditions", text).map(row => copy row[1])
+  source
+}
 
-  // Unless the checker had to choose how to stretch or which way to count, it asks for no more than
-  // the program needs.
-  has_chosen = analysis.findings.conditions.any(
-    each => each.kind is :unstretched
-      or each.purpose.contains("to stretch")
-      or each.purpose.contains("to count")
-  ) or text.contains("to count")
-
+// Returns whether the report says that the program fits.
+fn check_against_model(program: [Operation]) -> Bool {
+  reading = read_report(write(checker.check(source_of(program))))
   for choice in 0..largest.pow(3) {
-    given: Values = Map.of_pairs([
+    check_run(program, reading, Map.of_pairs([
       ("a", choice % largest + 1),
       ("b", choice / largest % largest + 1),
       ("c", choice / largest / largest + 1),
-    ])
-    values = with_definitions(given, shape_rows)
-    arrays = run(program, values)
-    if not conditions.all(condition => model.is_true(condition, values)) {
-      expect has_chosen or arrays.size < program.size
-      continue
-    }
-
-    expect arrays.size == results.size
-    for at, array in arrays {
-      expect numbers_in(results[at][2], values) == array.map(length => some(length))
-    }
+    ]))
   }
 
-  if analysis.verdict is :fits(example) {
-    values: Values =
-      Map.of(["a", "b", "c"], name => (copy name, example.get(name)?.to_int() else 1))
-    expect run(program, values).size == program.size
-  }
-
-  analysis.verdict is :fits(_)
+  // Rule 6: the program runs on the report's own example.
+  example = reading.example else return false
+  expect run(program, example).size == program.size
+  true
 }
 
 type Operations = List<Operation> where it.size <= 12
