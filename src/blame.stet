@@ -67,8 +67,9 @@ pub fn conflicts(findings: Findings, unmet: Condition) -> List<Condition> {
   var kept = conditions.filter(each => each.constraint.difference.mentions_any(linked))
   trial = Trial { unmet, replacements: without_least_values(findings) }
 
-  // Definitions go first. They aren't printed, and one could stand in for a condition that is.
-  thin_out(edit kept, trial, each => each.kind is not :definition)
+  // What's recorded for a division implies the signs of its operands, though it isn't printed that
+  // way. So it goes first, or it could stand in for the conditions that say so.
+  thin_out(edit kept, trial, each => each.kind is :comparison | :unstretched)
   thin_out(edit kept, trial, _ => false)
   kept.filter(each => each.kind is not :definition)
 }

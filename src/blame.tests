@@ -56,3 +56,8 @@ test "an error lists the condition that makes a quotient positive, if it rests o
   program = "size c; input x: [b // 2, a]; y = reshape(x, [-1, 2*c, b]); assume a == 2"
   expect error_in(program).contains("b >= 2 ")
 }
+
+test "a divisibility doesn't take the place of the condition on its divisor" {
+  expect error_in("size n, k; assume n % (k - 2) == 0; assume k == 1")
+    .ends_with("contradicts:\n    k >= 3  from line 2: n % (k - 2)\n")
+}

@@ -7,6 +7,8 @@ pub type Small = Int where 1 <= it <= 4
 pub type Axis = Int where -2 <= it <= 2
 pub type Pick = Int where 0 <= it <= 3  // which of the latest arrays
 
+pub type Exponent = Int where 0 <= it <= 3
+
 pub type Length =
   | number(Small)
   | named(Letter)
@@ -15,6 +17,20 @@ pub type Length =
   | multiple(Letter, Small)
   | product(Letter, Letter)
   | half(Letter)
+  | power(Letter, Exponent)
+  | of_axis(Pick, Axis)
+  | compound(Part, Operator, Part)
+
+pub type Part = Length where it.depth() <= 2
+
+pub table Operator | symbol: Str {
+  plus             | "+"
+  minus            | "-"
+  times            | "*"
+  divide           | "/"
+  floor_divide     | "//"
+  remainder        | "%"
+}
 
 pub type Lengths = List<Length> where it.size <= 3
 pub type Offset = forward(Length) | backward(Length)
@@ -35,7 +51,29 @@ pub type Operation =
   | sum(Pick, Axis, keeps: Bool)
   | broadcast(Pick, Lengths)
 
-fn Length.code(self) -> Text {
+pub table Comparison | symbol: Str {
+  equal              | "=="
+  at_least           | ">="
+  at_most            | "<="
+  greater            | ">"
+  less               | "<"
+}
+
+pub type Statement =
+  | assign(Operation)
+  | input(Lengths)
+  | declared(Lengths, Operation)
+  | assume(Length, Comparison, Length)
+  | assume_multiple(Length, Length)
+
+fn Length.depth(self) -> Int {
+  if self is :compound(left, _, right) { 1 + max(left.depth(), right.depth()) } else { 1 }
+}
+
+fn picked(pick: Pick, count: Int) -> Int { count - 1 - pick % count }
+
+// There are `count` arrays so far, named x0, x1 and so on.
+fn Length.code(self, count: Int) -> Text {
   match self {
     :number(n) => "{n}"
     :named(letter) => letter.name
@@ -44,40 +82,66 @@ fn Length.code(self) -> Text {
     :multiple(letter, n) => "{n}*{letter.name}"
     :product(first, second) => "{first.name}*{second.name}"
     :half(letter) => "{letter.name} // 2"
+    :power(letter, n) => "{letter.name}**{n}"
+    :of_axis(p, axis) => "x{picked(p, count)}.shape[{axis}]"
+    :compound(left, operator, right) =>
+      "({left.code(count)}) {operator.symbol} ({right.code(count)})"
   }
 }
 
-fn Offset.code(self) -> Text {
+fn Offset.code(self, count: Int) -> Text {
   match self {
-    :forward(length) => length.code()
-    :backward(length) => "-({length.code()})"
+    :forward(length) => length.code(count)
+    :backward(length) => "-({length.code(count)})"
   }
 }
 
-fn listed(lengths: [Length]) -> Text { lengths.map(length => length.code()).join(", ") }
-
-fn picked(pick: Pick, count: Int) -> Int { count - 1 - pick % count }
+fn listed(lengths: [Length], count: Int) -> Text {
+  lengths.map(length => length.code(count)).join(", ")
+}
 
 // Writes an operation on the arrays x0, x1 and so on, of which there are `count`.
-pub fn Operation.code(self, count: Int) -> Text {
-  x = List.filled_by(4, pick => "x{picked(pick, max(count, 1))}")
+fn Operation.code(self, count: Int) -> Text {
+  x = List.filled_by(4, pick => "x{picked(pick, count)}")
   match self {
-    :ones(lengths) => "ones([{listed(lengths)}])"
+    :ones(lengths) => "ones([{listed(lengths, count)}])"
     :add(p, q) => "{x[p]} + {x[q]}"
     :multiply(p, q) => "{x[p]} @ {x[q]}"
     :transpose(p) => "{x[p]}.T"
-    :reshape(p, lengths) => "reshape({x[p]}, [{listed(lengths)}])"
-    :infer(p, lengths) => "reshape({x[p]}, [-1, {listed(lengths)}])"
+    :reshape(p, lengths) => "reshape({x[p]}, [{listed(lengths, count)}])"
+    :infer(p, lengths) => "reshape({x[p]}, [-1, {listed(lengths, count)}])"
     :concat(p, q, axis) => "concat([{x[p]}, {x[q]}], {axis})"
     :stack(p, q, axis) => "stack([{x[p]}, {x[q]}], {axis})"
     :slice(p, start, stop, step) =>
-      "{x[p]}[{start?.code() else ""}:{stop?.code() else ""}:{step?.code() else ""}]"
-    :index(p, offset) => "{x[p]}[..., {offset.code()}]"
+      "{x[p]}[{start?.code(count) else ""}:{stop?.code(count) else ""}:{step?.code(count) else ""}]"
+    :index(p, offset) => "{x[p]}[..., {offset.code(count)}]"
     :widen(p) => "{x[p]}[..., None]"
     :squeeze(p, axis) => "squeeze({x[p]}, {axis})"
     :sum(p, axis, keeps) => "sum({x[p]}, {axis}, {if keeps { "True" } else { "False" }})"
-    :broadcast(p, lengths) => "broadcast_to({x[p]}, [{listed(lengths)}])"
+    :broadcast(p, lengths) => "broadcast_to({x[p]}, [{listed(lengths, count)}])"
   }
+}
+
+// Every program starts with these lines.
+const opening = "size c\ninput x0: [a, b]\n"
+
+pub fn source_of(program: [Statement]) -> Text {
+  var source: Text = opening, count = 1
+  for statement in program {
+    source.add(match statement {
+      :assign(operation) => "x{count} = {operation.code(count)}\n"
+      :input(lengths) => "input x{count}: [{listed(lengths, count)}]\n"
+      :declared(lengths, operation) =>
+        "x{count}: [{listed(lengths, count)}] = {operation.code(count)}\n"
+      :assume(left, comparison, right) =>
+        "assume {left.code(count)} {comparison.symbol} {right.code(count)}\n"
+      :assume_multiple(left, right) => "assume ({left.code(count)}) % ({right.code(count)}) == 0\n"
+    })
+
+    if statement is not :assume(_, _, _) | :assume_multiple(_, _) { count += 1 }
+  }
+
+  source
 }
 
 // The values of a, b and c, and of any other names that a report defines.
@@ -101,7 +165,8 @@ fn read_product(edit input: scan.Scanner, values: Values) -> Int? {
   loop {
     operator = ["*", "//", "/", "%"].first_where(each => input.eat_token(each)) else return value
     other = try read_factor(edit input, values)
-    if operator != "*" and other == 0 or operator == "/" and value % other != 0 { return none }
+    if operator != "*" and (value < 0 or other < 1) { return none }
+    if operator == "/" and value % other != 0 { return none }
     value = match operator {
       "*" => value * other
       "%" => value.floor_mod(other)
@@ -121,14 +186,15 @@ fn read_sum(edit input: scan.Scanner, values: Values) -> Int? {
 // Works out a size as it's written. Returns none if a division in it has no answer.
 pub fn value_of(text: Str, values: Values) -> Int? {
   var input = scan.new(text)
-  read_sum(edit input, values)
+  value = try read_sum(edit input, values)
+  if input.peek() is none { value } else { panic("a size is all that's written") }
 }
 
-pub fn is_true(condition: Str, values: Values) -> Bool {
+// Returns none if a division in the condition has no answer.
+pub fn truth_of(condition: Str, values: Values) -> Bool? {
   for sign in [" == ", " >= ", " <= "] {
     (before, some(after)) = condition.cut_text(sign) else continue
-    (some(left), some(right)) =
-      (value_of(before, values), value_of(after, values)) else return false
+    (left, right) = (try value_of(before, values), try value_of(after, values))
     return match sign {
       " == " => left == right
       " >= " => left >= right
@@ -139,12 +205,52 @@ pub fn is_true(condition: Str, values: Values) -> Bool {
   panic("a condition compares two sizes")
 }
 
-fn number_of(code: Str, values: Values) -> Int {
-  value_of(code, values) else panic("it only halves")
+// The inputs' sizes, and the shapes of the arrays so far.
+data State { values: Values, arrays: List<List<Int>> }
+
+fn State.array(self, pick: Pick) -> List<Int> { @arrays[picked(pick, @arrays.size)] }
+
+fn Operator.apply(self, left: Int, right: Int) -> Int? {
+  is_divisible = left >= 0 and right >= 1
+  match self {
+    :plus => left + right
+    :minus => left - right
+    :times => left * right
+    :divide if is_divisible and left % right == 0 => left / right
+    :floor_divide if is_divisible => left / right
+    :remainder if is_divisible => left % right
+    else => none
+  }
 }
 
-fn shape_of(lengths: [Length], values: Values) -> List<Int>? {
-  shape = lengths.map(length => number_of(length.code(), values))
+// Returns none if working out the size fails.
+fn Length.value(self, state: State) -> Int? {
+  values = state.values
+  match self {
+    :number(n) => n
+    :named(letter) => values[letter.name]
+    :more(letter, n) => values[letter.name] + n
+    :less(letter, n) => values[letter.name] - n
+    :multiple(letter, n) => n * values[letter.name]
+    :product(first, second) => values[first.name] * values[second.name]
+    :half(letter) => values[letter.name] / 2
+    :power(letter, n) => values[letter.name].pow(n)
+    :of_axis(p, number) => state.array(p)[try axis_of(number, state.array(p).size)]
+    :compound(left, operator, right) =>
+      operator.apply(try left.value(state), try right.value(state))
+  }
+}
+
+fn Offset.value(self, state: State) -> Int? {
+  match self {
+    :forward(length) => length.value(state)
+    :backward(length) => -(try length.value(state))
+  }
+}
+
+fn shape_of(lengths: [Length], state: State) -> List<Int>? {
+  var shape = List<Int>()
+  for length in lengths { shape.push(try length.value(state)) }
   if shape.all(length => length >= 1) { shape } else { none }
 }
 
@@ -180,18 +286,18 @@ fn multiply(left: [Int], right: [Int]) -> List<Int>? {
   shape
 }
 
-fn position_of(offset: Offset, length: Int, values: Values) -> Int {
-  number = number_of(offset.code(), values)
+fn position_of(offset: Offset, length: Int, state: State) -> Int? {
+  number = try offset.value(state)
   if number < 0 { number + length } else { number }
 }
 
 // Counts a slice's elements one by one. It can't be empty, or have a bound outside the axis.
-fn slice_length(length: Int, start: Offset?, stop: Offset?, step: Offset?, values: Values) -> Int? {
-  stride = number_of(step?.code() else "1", values)
+fn slice_length(length: Int, start: Offset?, stop: Offset?, step: Offset?, state: State) -> Int? {
+  stride = if step is some(offset) { try offset.value(state) } else { 1 }
   if stride == 0 { return none }
   var at = if stride > 0 { 0 } else { length - 1 }, end = if stride > 0 { length } else { -1 }
-  if start is some(offset) { at = position_of(offset, length, values) }
-  if stop is some(offset) { end = position_of(offset, length, values) }
+  if start is some(offset) { at = try position_of(offset, length, state) }
+  if stop is some(offset) { end = try position_of(offset, length, state) }
   if not 0 <= at < length or not -1 <= end <= length { return none }
 
   var count = 0
@@ -204,20 +310,19 @@ fn slice_length(length: Int, start: Offset?, stop: Offset?, step: Offset?, value
 }
 
 // Returns the result's shape, or none if the operation fails.
-pub fn Operation.run(self, arrays: [List<Int>], values: Values) -> List<Int>? {
-  if self is :ones(lengths) { return shape_of(lengths, values) }
-  x = List.filled_by(4, pick => copy arrays[picked(pick, arrays.size)])
+fn Operation.run(self, state: State) -> List<Int>? {
+  x = List.filled_by(4, pick => state.array(pick))
   match self {
-    :ones(_) => panic("that was handled")
+    :ones(lengths) => shape_of(lengths, state)
     :add(p, q) => broadcast(x[p], x[q])
     :multiply(p, q) => multiply(x[p], x[q])
     :transpose(p) => x[p].reversed()
     :reshape(p, lengths) => {
-      shape = try shape_of(lengths, values)
+      shape = try shape_of(lengths, state)
       if count_of(shape) == count_of(x[p]) { shape } else { none }
     }
     :infer(p, lengths) => {
-      rest = try shape_of(lengths, values)
+      rest = try shape_of(lengths, state)
       if count_of(x[p]) % count_of(rest) != 0 { return none }
       [count_of(x[p]) / count_of(rest)] + rest
     }
@@ -234,9 +339,9 @@ pub fn Operation.run(self, arrays: [List<Int>], values: Values) -> List<Int>? {
       if x[p] == x[q] { x[p][..axis] + [2] + x[p][axis..] } else { none }
     }
     :slice(p, start, stop, step) =>
-      [try slice_length(try x[p].first(), start, stop, step, values)] + x[p][1..]
+      [try slice_length(try x[p].first(), start, stop, step, state)] + x[p][1..]
     :index(p, offset) => {
-      _ = try axis_of(number_of(offset.code(), values), try x[p].last())
+      _ = try axis_of(try offset.value(state), try x[p].last())
       x[p][..x[p].size - 1]
     }
     :widen(p) => x[p] + [1]
@@ -249,7 +354,7 @@ pub fn Operation.run(self, arrays: [List<Int>], values: Values) -> List<Int>? {
       if keeps { x[p][..axis] + [1] + x[p][axis + 1..] } else { x[p][..axis] + x[p][axis + 1..] }
     }
     :broadcast(p, lengths) => {
-      shape = try shape_of(lengths, values)
+      shape = try shape_of(lengths, state)
       if broadcast(x[p], shape) == shape { shape } else { none }
     }
   }
@@ -266,18 +371,18 @@ fn differ_somewhere(left: [Int], right: [Int]) -> Bool {
 fn batch_of(shape: [Int]) -> [Int] { shape[..max(shape.size - 2, 0)] }
 
 // Returns whether an operation that runs stretches an axis to match one that it's lined up with.
-pub fn Operation.stretches(self, arrays: [List<Int>], values: Values) -> Bool {
-  x = List.filled_by(4, pick => copy arrays[picked(pick, arrays.size)])
+fn Operation.stretches(self, state: State) -> Bool {
+  x = List.filled_by(4, pick => state.array(pick))
   match self {
     :add(p, q) => differ_somewhere(x[p], x[q])
     :multiply(p, q) => differ_somewhere(batch_of(x[p]), batch_of(x[q]))
-    :broadcast(p, _) => differ_somewhere(x[p], @run(arrays, values) else panic("it runs"))
+    :broadcast(p, _) => differ_somewhere(x[p], @run(state) else panic("it runs"))
     else => false
   }
 }
 
 // Returns whether an offset is 0, or counts in the other direction than it's written in.
-pub fn Operation.has_doubtful_sign(self, values: Values) -> Bool {
+fn Operation.has_doubtful_sign(self, state: State) -> Bool {
   offsets: List<Offset?> = match self {
     :slice(_, start, stop, step) => [start, stop, step]
     :index(_, offset) => [offset]
@@ -286,6 +391,63 @@ pub fn Operation.has_doubtful_sign(self, values: Values) -> Bool {
 
   offsets.any(
     offset => offset is some(:forward(length) | :backward(length))
-      and number_of(length.code(), values) <= 0
+      and length.value(state) is some(number)
+      and number <= 0
   )
+}
+
+fn Comparison.holds(self, left: Int, right: Int) -> Bool {
+  match self {
+    :equal => left == right
+    :at_least => left >= right
+    :at_most => left <= right
+    :greater => left > right
+    :less => left < right
+  }
+}
+
+// A statement that ran. An assumption has no shape.
+pub data Step { shape: List<Int>? = none, stretches: Bool = false, has_doubtful_sign: Bool = false }
+
+fn Operation.step(self, state: State) -> Step? {
+  Step {
+    shape: try @run(state),
+    stretches: @stretches(state),
+    has_doubtful_sign: @has_doubtful_sign(state),
+  }
+}
+
+fn Statement.run(self, state: State) -> Step? {
+  match self {
+    :assign(operation) => operation.step(state)
+    :input(lengths) => Step { shape: try shape_of(lengths, state) }
+    :declared(lengths, operation) => {
+      step = try operation.step(state)
+      if step.shape == shape_of(lengths, state) { step } else { none }
+    }
+    :assume(left, comparison, right) => if comparison.holds(
+      try left.value(state),
+      try right.value(state),
+    ) {
+      Step {}
+    } else {
+      none
+    }
+    :assume_multiple(left, right) => {
+      left_over = try Operator.remainder.apply(try left.value(state), try right.value(state))
+      if left_over == 0 { Step {} } else { none }
+    }
+  }
+}
+
+// Runs a program until it fails, and returns a step for each statement that it got past.
+pub fn run(program: [Statement], values: Values) -> List<Step> {
+  var state = State { values, arrays: [[values["a"], values["b"]]] }, steps = List<Step>()
+  for statement in program {
+    step = statement.run(state) else break
+    if step.shape is some(shape) { state.arrays.push(shape) }
+    steps.push(step)
+  }
+
+  steps
 }

@@ -1,6 +1,6 @@
 // Holds the printed report against the model, for every a, b and c up to `largest`.
 import ./checker
-import ./model { Lengths, Operation, Values }
+import ./model { Lengths, Operation, Statement, Values }
 
 const largest = 5
 
@@ -29,12 +29,12 @@ fn numbers_in(shape: Str, values: Values) -> List<Int?> {
     .map(length => model.value_of(length, values))
 }
 
-// The first operation is on this line, after the one that declares the sizes.
-const first_line = 2
+// The first generated statement is on this line, after the model's opening.
+const first_line = 3
 
 data Demand { at: Int, condition: Text, purpose: Text }
 
-// What a report says, read back from its text. Operations are numbered from 0.
+// What a report says, read back from its text. Statements are numbered from 0.
 data Reading {
   shape_rows: List<List<Text>>,
   demands: List<Demand>,
@@ -43,7 +43,7 @@ data Reading {
   example: Values?,       // none unless the shapes are said to fit
 }
 
-fn operation_on(line: Str) -> Int {
+fn statement_on(line: Str) -> Int {
   (line.to_int() else panic("lines are numbered")) - first_line
 }
 
@@ -75,70 +75,56 @@ fn read_report(text: Str) -> Reading {
   Reading {
     shape_rows: rows_under("Shapes", text),
     demands: rows_under("Conditions", text)
-      .map(row => Demand { at: operation_on(row[0]), condition: row[1], purpose: row[2] }),
-    error_at: text.cut_text("Error on line ").1.map(rest => operation_on(rest.cut(':').0)),
+      .map(row => Demand { at: statement_on(row[0]), condition: row[1], purpose: row[2] }),
+    error_at: text.cut_text("Error on line ").1.map(rest => statement_on(rest.cut(':').0)),
     conflicts: conflicts_in(text),
     example: example_in(text),
   }
 }
 
-// Returns the shape that's printed for an operation's result.
+// Returns the shape that's printed for a statement's result.
 fn Reading.shape(self, at: Int) -> Text {
   line = "{at + first_line}"
   (@shape_rows.last_where(row => row[0] == line) else panic("it's listed"))[2]
 }
 
-// Runs the program until it fails, and returns the shapes so far.
-fn run(program: [Operation], values: Values) -> List<List<Int>> {
-  var arrays = List<List<Int>>()
-  for operation in program { arrays.push(operation.run(arrays, values) else break) }
-  arrays
-}
-
-// Returns whether the operation got past a condition that it breaks by taking the other way at one
-// of the choices that NOTES.md lists.
-fn is_other_choice(
-  broken: Demand,
-  operation: Operation,
-  arrays: [List<Int>],
-  values: Values,
-) -> Bool {
-  if broken.purpose.contains(" to count ") { return operation.has_doubtful_sign(values) }
+// Returns whether a statement got past a condition that it breaks by going the other way at one of
+// the choices that NOTES.md lists.
+fn is_other_choice(broken: Demand, step: model.Step) -> Bool {
+  if broken.purpose.contains(" to count ") { return step.has_doubtful_sign }
   (broken.purpose.contains("the lined-up axes") or broken.purpose.contains(" to stretch "))
-    and operation.stretches(arrays, values)
+    and step.stretches
 }
 
-fn check_run(program: [Operation], reading: Reading, inputs: Values) {
+fn check_run(program: [Statement], reading: Reading, inputs: Values) {
   values = with_definitions(inputs, reading.shape_rows)
-  arrays = run(program, values)
-  broken = reading.demands.first_where(demand => not model.is_true(demand.condition, values))
+  steps = model.run(program, inputs)
+  broken = reading.demands.first_where(demand => model.truth_of(demand.condition, values) != true)
+
+  // A condition can always be worked out once those above it are met.
+  if broken is some(demand) { expect model.truth_of(demand.condition, values) == false }
 
   // Rule 1: as far as the conditions are met, the program runs and has the printed shapes.
   stop = broken?.at else (reading.error_at else program.size)
-  expect arrays.size >= stop
-  for at in 0..stop {
-    expect numbers_in(reading.shape(at), values) == arrays[at].map(length => some(length))
+  expect steps.size >= stop
+  for at, step in steps[..stop] {
+    shape = step.shape else continue
+    expect numbers_in(reading.shape(at), values) == shape.map(length => some(length))
   }
 
   // Rule 5: it gets no further than an error, nor than a condition that it breaks.
-  if arrays.size > stop {
-    expect broken is some(demand) and is_other_choice(demand, program[stop], arrays[..stop], values)
+  if steps.size > stop {
+    expect broken is some(demand) and is_other_choice(demand, steps[stop])
   }
 
   if not reading.conflicts.is_empty() {
-    expect not reading.conflicts.all(condition => model.is_true(condition, values))
+    expect not reading.conflicts.all(condition => model.truth_of(condition, values) == true)
   }
 }
 
-fn source_of(program: [Operation]) -> Text {
-  var source = "size a, b, c\n"
-  for at, operation in program { source.add("x{at} = {operation.code(at)}\n") }
-  source
-}
-
 // Returns whether the report says that the program fits.
-fn check_against_model(program: [Operation]) -> Bool {
-  reading = read_report(write(checker.check(source_of(program))))
+fn check_against_model(program: [Statement]) -> Bool {
+  reading = read_report(write(checker.check(model.source_of(program))))
   for choice in 0..largest.pow(3) {
     check_run(program, reading, Map.of_pairs([
       ("a", choice % largest + 1),
@@ -149,8 +135,17 @@ fn check_against_model(program: [Operation]) -> Bool {
 
   // Rule 6: the program runs on the report's own example.
   example = reading.example else return false
-  expect run(program, example).size == program.size
+  expect model.run(program, example).size == program.size
   true
+}
+
+fn check_growing(statements: [Statement]) {
+  var program = List<Statement>()
+  for statement in statements {
+    // A statement that can't work is checked and then dropped, so that programs get long.
+    program.push(statement)
+    if not check_against_model(program) { _ = program.pop() }
+  }
 }
 
 type Operations = List<Operation> where it.size <= 12
@@ -161,10 +156,12 @@ test "the report agrees with running the program" (
   operations: Operations,
 ) {
   set_time_limit(120s)
-  var program: List<Operation> = [:ones([:named(:a), :named(:b)])]
-  for operation in [Operation.ones(first), :ones(second)] + operations {
-    // An operation that can't work is checked and then dropped, so that programs get long.
-    program.push(operation)
-    if not check_against_model(program) { _ = program.pop() }
-  }
+  check_growing([Statement.input(first), :input(second)] + operations.map(each => :assign(each)))
+}
+
+type Statements = List<Statement> where it.size <= 12
+
+test "the report agrees with running a program that assumes and declares" (statements: Statements) {
+  set_time_limit(120s)
+  check_growing(statements)
 }
