@@ -35,6 +35,17 @@ pub table Operator | symbol: Str {
 pub type Lengths = List<Length> where it.size <= 3
 pub type Offset = forward(Length) | backward(Length)
 
+pub type Axes = List<Axis> where it.size <= 3
+
+pub type Subscript =
+  | position(Offset)
+  | range(start: Offset?, stop: Offset?, step: Offset?)
+  | whole
+  | new_axis
+  | ellipsis
+
+pub type Subscripts = List<Subscript> where it.size <= 4
+
 pub type Operation =
   | ones(Lengths)
   | add(Pick, Pick)
@@ -50,6 +61,14 @@ pub type Operation =
   | squeeze(Pick, Axis)
   | sum(Pick, Axis, keeps: Bool)
   | broadcast(Pick, Lengths)
+  | permute(Pick, Axes)
+  | swap(Pick, Axis, Axis)
+  | subscript(Pick, Subscripts)
+  | squeeze_axes(Pick, Axes)
+  | sum_axes(Pick, Axes?, keeps: Bool)
+  | infer_last(Pick, Lengths)
+  | flatten(Pick)
+  | softmax(Pick, Axis)
 
 pub table Comparison | symbol: Str {
   equal              | "=="
@@ -96,6 +115,38 @@ fn Offset.code(self, count: Int) -> Text {
   }
 }
 
+fn Subscript.code(self, count: Int) -> Text {
+  match self {
+    :position(offset) => offset.code(count)
+    :range(start, stop, step) =>
+      "{start?.code(count) else ""}:{stop?.code(count) else ""}:{step?.code(count) else ""}"
+    :whole => ":"
+    :new_axis => "None"
+    :ellipsis => "..."
+  }
+}
+
+// Brackets can't be empty, or hold a second `...`, so a `:` is written in those places.
+fn well_formed(subscripts: [Subscript]) -> List<Subscript> {
+  var written = List<Subscript>()
+  for each in subscripts {
+    written.push(if each is :ellipsis and written.has(:ellipsis) { :whole } else { each })
+  }
+
+  if written.is_empty() { [:whole] } else { written }
+}
+
+// Returns what's in the brackets, if the operation has any.
+fn Operation.subscripts(self) -> List<Subscript> {
+  match self {
+    :slice(_, start, stop, step) => [:range(start, stop, step)]
+    :index(_, offset) => [:ellipsis, :position(offset)]
+    :widen(_) => [:ellipsis, :new_axis]
+    :subscript(_, subscripts) => well_formed(subscripts)
+    else => []
+  }
+}
+
 fn listed(lengths: [Length], count: Int) -> Text {
   lengths.map(length => length.code(count)).join(", ")
 }
@@ -112,13 +163,22 @@ fn Operation.code(self, count: Int) -> Text {
     :infer(p, lengths) => "reshape({x[p]}, [-1, {listed(lengths, count)}])"
     :concat(p, q, axis) => "concat([{x[p]}, {x[q]}], {axis})"
     :stack(p, q, axis) => "stack([{x[p]}, {x[q]}], {axis})"
-    :slice(p, start, stop, step) =>
-      "{x[p]}[{start?.code(count) else ""}:{stop?.code(count) else ""}:{step?.code(count) else ""}]"
-    :index(p, offset) => "{x[p]}[..., {offset.code(count)}]"
-    :widen(p) => "{x[p]}[..., None]"
+    :slice(p, _, _, _) | :index(p, _) | :widen(p) | :subscript(p, _) =>
+      "{x[p]}[{@subscripts().map(each => each.code(count)).join(", ")}]"
     :squeeze(p, axis) => "squeeze({x[p]}, {axis})"
     :sum(p, axis, keeps) => "sum({x[p]}, {axis}, {if keeps { "True" } else { "False" }})"
     :broadcast(p, lengths) => "broadcast_to({x[p]}, [{listed(lengths, count)}])"
+    :permute(p, axes) => "transpose({x[p]}, {axes})"
+    :swap(p, first, second) => "swapaxes({x[p]}, {first}, {second})"
+    :squeeze_axes(p, axes) => "squeeze({x[p]}, {axes})"
+    :sum_axes(p, axes, keeps) => {
+      argument = if axes is some(numbers) { ", axis={numbers}" } else { "" }
+      "mean({x[p]}{argument}{if keeps { ", keepdims=True" } else { "" }})"
+    }
+    :infer_last(p, lengths) =>
+      "reshape({x[p]}, [{lengths.map(length => "{length.code(count)}, ").join("")}-1])"
+    :flatten(p) => "flatten({x[p]})"
+    :softmax(p, axis) => "softmax({x[p]}, {axis})"
   }
 }
 
@@ -309,6 +369,44 @@ fn slice_length(length: Int, start: Offset?, stop: Offset?, step: Offset?, state
   if count == 0 { none } else { count }
 }
 
+fn subscripted(shape: [Int], subscripts: [Subscript], state: State) -> List<Int>? {
+  spare = shape.size - subscripts.count(each => each is not :new_axis | :ellipsis)
+  if spare < 0 { return none }
+  var left = copy shape, done = List<Int>()
+  for subscript in subscripts {
+    match subscript {
+      :position(offset) => _ = try axis_of(try offset.value(state), left.remove(0))
+      :range(start, stop, step) =>
+        done.push(try slice_length(left.remove(0), start, stop, step, state))
+      :whole => done.push(left.remove(0))
+      :new_axis => done.push(1)
+      :ellipsis => for _ in 0..spare { done.push(left.remove(0)) }
+    }
+  }
+
+  done + left
+}
+
+fn axes_of(numbers: [Axis], rank: Int) -> List<Int>? {
+  var axes = List<Int>()
+  for number in numbers { axes.push(try axis_of(number, rank)) }
+  if Set.of(axes).size == axes.size { axes } else { none }
+}
+
+fn summed(shape: [Int], axes: [Int], keeps: Bool) -> List<Int> {
+  var left = List<Int>()
+  for axis, length in shape {
+    if not axes.has(axis) { left.push(length) } else if keeps { left.push(1) }
+  }
+
+  left
+}
+
+fn squeezed(shape: [Int], numbers: [Axis]) -> List<Int>? {
+  axes = try axes_of(numbers, shape.size)
+  if axes.all(axis => shape[axis] == 1) { summed(shape, axes, keeps: false) } else { none }
+}
+
 // Returns the result's shape, or none if the operation fails.
 fn Operation.run(self, state: State) -> List<Int>? {
   x = List.filled_by(4, pick => state.array(pick))
@@ -321,10 +419,11 @@ fn Operation.run(self, state: State) -> List<Int>? {
       shape = try shape_of(lengths, state)
       if count_of(shape) == count_of(x[p]) { shape } else { none }
     }
-    :infer(p, lengths) => {
+    :infer(p, lengths) | :infer_last(p, lengths) => {
       rest = try shape_of(lengths, state)
       if count_of(x[p]) % count_of(rest) != 0 { return none }
-      [count_of(x[p]) / count_of(rest)] + rest
+      inferred = count_of(x[p]) / count_of(rest)
+      if self is :infer(_, _) { [inferred] + rest } else { rest + [inferred] }
     }
     :concat(p, q, number) => {
       axis = try axis_of(number, x[p].size)
@@ -338,21 +437,23 @@ fn Operation.run(self, state: State) -> List<Int>? {
       axis = try axis_of(number, x[p].size + 1)
       if x[p] == x[q] { x[p][..axis] + [2] + x[p][axis..] } else { none }
     }
-    :slice(p, start, stop, step) =>
-      [try slice_length(try x[p].first(), start, stop, step, state)] + x[p][1..]
-    :index(p, offset) => {
-      _ = try axis_of(try offset.value(state), try x[p].last())
-      x[p][..x[p].size - 1]
+    :slice(p, _, _, _) | :index(p, _) | :widen(p) | :subscript(p, _) =>
+      subscripted(x[p], @subscripts(), state)
+    :squeeze(p, number) => squeezed(x[p], [number])
+    :squeeze_axes(p, numbers) => squeezed(x[p], numbers)
+    :sum(p, number, keeps) => summed(x[p], [try axis_of(number, x[p].size)], keeps)
+    :sum_axes(p, some(numbers), keeps) => summed(x[p], try axes_of(numbers, x[p].size), keeps)
+    :sum_axes(p, none, keeps) => if keeps { x[p].map(_ => 1) } else { [] }
+    :permute(p, numbers) => {
+      axes = try axes_of(numbers, x[p].size)
+      if axes.size == x[p].size { axes.map(axis => x[p][axis]) } else { none }
     }
-    :widen(p) => x[p] + [1]
-    :squeeze(p, number) => {
-      axis = try axis_of(number, x[p].size)
-      if x[p][axis] == 1 { x[p][..axis] + x[p][axis + 1..] } else { none }
+    :swap(p, first, second) => {
+      (i, j) = (try axis_of(first, x[p].size), try axis_of(second, x[p].size))
+      List.filled_by(x[p].size, k => x[p][if k == i { j } else if k == j { i } else { k }])
     }
-    :sum(p, number, keeps) => {
-      axis = try axis_of(number, x[p].size)
-      if keeps { x[p][..axis] + [1] + x[p][axis + 1..] } else { x[p][..axis] + x[p][axis + 1..] }
-    }
+    :flatten(p) => [count_of(x[p])]
+    :softmax(p, number) => if axis_of(number, x[p].size) is none { none } else { x[p] }
     :broadcast(p, lengths) => {
       shape = try shape_of(lengths, state)
       if broadcast(x[p], shape) == shape { shape } else { none }
@@ -383,10 +484,10 @@ fn Operation.stretches(self, state: State) -> Bool {
 
 // Returns whether an offset is 0, or counts in the other direction than it's written in.
 fn Operation.has_doubtful_sign(self, state: State) -> Bool {
-  offsets: List<Offset?> = match self {
-    :slice(_, start, stop, step) => [start, stop, step]
-    :index(_, offset) => [offset]
-    else => []
+  var offsets = List<Offset?>()
+  for subscript in @subscripts() {
+    if subscript is :position(offset) { offsets.push(offset) }
+    if subscript is :range(start, stop, step) { offsets.extend([start, stop, step]) }
   }
 
   offsets.any(

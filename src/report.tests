@@ -1,8 +1,6 @@
-// Holds the printed report against the model, for every a, b and c up to `largest`.
+// Holds the printed report against the model, for all small values of a, b and c.
 import ./checker
-import ./model { Lengths, Operation, Statement, Values }
-
-const largest = 5
+import ./model { Axis, Length, Lengths, Offset, Operation, Statement, Subscript, Values }
 
 // Returns the cells of the rows under a heading.
 fn rows_under(heading: Str, text: Str) -> List<List<Text>> {
@@ -122,8 +120,8 @@ fn check_run(program: [Statement], reading: Reading, inputs: Values) {
   }
 }
 
-// Returns whether the report says that the program fits.
-fn check_against_model(program: [Statement]) -> Bool {
+// Tries every a, b and c up to `largest`. Returns whether the report says that the program fits.
+fn check_against_model(program: [Statement], largest: Int = 5) -> Bool {
   reading = read_report(write(checker.check(model.source_of(program))))
   for choice in 0..largest.pow(3) {
     check_run(program, reading, Map.of_pairs([
@@ -164,4 +162,73 @@ type Statements = List<Statement> where it.size <= 12
 test "the report agrees with running a program that assumes and declares" (statements: Statements) {
   set_time_limit(120s)
   check_growing(statements)
+}
+
+// Generated arguments seldom fit their arrays, so the tests below try all the small ones.
+
+const cube: Statement = :input([:named(:a), :named(:b), :named(:c)])
+
+// Returns every list of up to `max_size` of these items.
+fn lists_of<T: Copy>(items: [T], max_size: Size) -> List<List<T>> {
+  var lists: List<List<T>> = [[]], at = 0
+  while lists[at].size < max_size {
+    for item in items { lists.push(lists[at] + [item]) }
+    at += 1
+  }
+
+  lists
+}
+
+test "every short list of axes agrees with the model" {
+  set_time_limit(120s)
+  for axes in lists_of<Axis>([-2, -1, 0, 1, 2], max_size: 3) {
+    _ = check_against_model([cube, :assign(:permute(0, axes))], largest: 3)
+    _ = check_against_model([cube, :assign(:squeeze_axes(0, axes))], largest: 2)
+    _ = check_against_model([cube, :assign(:sum_axes(0, axes, axes.size == 2))], largest: 2)
+    if axes is [first, second] {
+      expect check_against_model([cube, :assign(:swap(0, first, second))], largest: 2)
+    }
+  }
+}
+
+test "every short list of subscripts agrees with the model" {
+  set_time_limit(120s)
+  kinds: List<Subscript> = [
+    :position(:backward(:number(2))),
+    :range(:forward(:number(1)), none, :forward(:number(2))),
+    :whole,
+    :new_axis,
+    :ellipsis,
+  ]
+  for subscripts in lists_of(kinds, max_size: 3) {
+    expect check_against_model([cube, :assign(:subscript(0, subscripts))], largest: 3)
+  }
+}
+
+test "every slice of a later axis by a few offsets agrees with the model" {
+  set_time_limit(120s)
+  offsets: List<Offset?> = [
+    none,
+    :forward(:number(2)),
+    :backward(:number(1)),
+    :forward(:less(:c, 2)),
+    :backward(:named(:a)),
+  ]
+  range = Subscript.range(each(offsets), each(offsets), each(offsets))
+  _ = check_against_model([:assign(:subscript(0, [:whole, range]))], largest: 4)
+}
+
+test "every division of a few sizes agrees with the model" {
+  set_time_limit(120s)
+  parts: List<model.Part> = [
+    :number(2),
+    :named(:a),
+    :less(:b, 2),
+    :product(:a, :b),
+    :multiple(:a, 2),
+    :half(:b),
+  ]
+  operator = each(model.Operator.divide, :floor_divide, :remainder)
+  length = Length.compound(each(parts), operator, each(parts))
+  _ = check_against_model([:input([length])])
 }
