@@ -144,3 +144,17 @@ test "a damaged program is checked or refused, and never crashes the tool" (edit
   analysis = checker.check(input.utf8_lossy()) catch Mistake(_) { return }
   expect report.write(analysis).ends_with(".\n") or analysis.verdict is :cannot_work(_)
 }
+
+test "--size settles what's undecided, with numbers of any length" with scenarios {
+  with_tool(() => {
+    input = "size side\ninput x: [n, n, 2]\ny = reshape(x, [side, side])"
+    expect run_command("", input: input).stdout.contains("\nUndecided: ")
+
+    // The two counts differ by 1, in their 39th digit.
+    near = run_command("-s n=11749380235262596085 -s side=16616132878186749607", input: input)
+    expect near.exit_code == 1 and near.stdout.contains("Error on line 3: ")
+    expect near.stdout.contains(
+      "276095871825558675453687433307714654450 and 276095871825558675453687433307714654449"
+    )
+  })
+}

@@ -1,4 +1,5 @@
 // Holds the printed report against the model, for all small values of a, b and c.
+import big
 import ./checker
 import ./model { Axis, Length, Lengths, Offset, Operation, Statement, Subscript, Values }
 
@@ -59,7 +60,7 @@ fn conflicts_in(text: Str) -> List<Text> {
 // A size that the example leaves out can be anything, so it's 1.
 fn example_in(text: Str) -> Values? {
   if not text.contains("The shapes fit for all") { return none }
-  var values: Values = Map.of_pairs([("a", 1), ("b", 1), ("c", 1)])
+  var values = values_of(1, 1, 1)
   (_, some(listed)) = text.cut_text("For example, ") else return values
   for pair in listed.trim_suffix(".\n").split_text(", ") {
     (name, some(digits)) = pair.cut_text(" = ") else panic("it gives a value")
@@ -120,29 +121,49 @@ fn check_run(program: [Statement], reading: Reading, inputs: Values) {
   }
 }
 
-// Tries every a, b and c up to `largest`. Returns whether the report says that the program fits.
-fn check_against_model(program: [Statement], largest: Int = 5) -> Bool {
-  reading = read_report(write(checker.check(model.source_of(program))))
+fn report_for(program: [Statement], given: Values) -> Reading {
+  sizes = Map.of(given.keys(), name => (copy name, big.Integer.from_int(given[name])))
+  read_report(write(checker.check(model.source_of(program), sizes)))
+}
+
+fn values_of(a: Int, b: Int, c: Int) -> Values { Map.of_pairs([("a", a), ("b", b), ("c", c)]) }
+
+fn overridden(take values: Values, given: Values) -> Values {
+  for name, value in given { values[name] = value }
+  values
+}
+
+// Tries every size up to `largest` that isn't `given`. Returns whether the report says that the
+// program fits.
+fn check_against_model(program: [Statement], largest: Int = 5, given: Values = Map()) -> Bool {
+  reading = report_for(program, given)
+  var tried = Set<List<Int>>()
   for choice in 0..largest.pow(3) {
-    check_run(program, reading, Map.of_pairs([
-      ("a", choice % largest + 1),
-      ("b", choice / largest % largest + 1),
-      ("c", choice / largest / largest + 1),
-    ]))
+    (a, b, c) = (choice % largest, choice / largest % largest, choice / largest / largest)
+    values = overridden(values_of(a + 1, b + 1, c + 1), given)
+    if tried.has(values.values()) { continue }
+    tried.add(values.values())
+    check_run(program, reading, values)
+  }
+
+  // Giving every size settles the answer, and leaves nothing to ask.
+  if given.size == 3 {
+    expect reading.demands.is_empty()
+    expect (reading.example is none) == (reading.error_at is not none)
   }
 
   // Rule 6: the program runs on the report's own example.
   example = reading.example else return false
-  expect model.run(program, example).size == program.size
+  expect model.run(program, overridden(example, given)).size == program.size
   true
 }
 
-fn check_growing(statements: [Statement]) {
+fn check_growing(statements: [Statement], given: Values = Map()) {
   var program = List<Statement>()
   for statement in statements {
     // A statement that can't work is checked and then dropped, so that programs get long.
     program.push(statement)
-    if not check_against_model(program) { _ = program.pop() }
+    if not check_against_model(program, given: given) { _ = program.pop() }
   }
 }
 
@@ -162,6 +183,27 @@ type Statements = List<Statement> where it.size <= 12
 test "the report agrees with running a program that assumes and declares" (statements: Statements) {
   set_time_limit(120s)
   check_growing(statements)
+}
+
+type Given = Int where 1 <= it <= 12
+
+test "giving every size settles whether the program runs" (
+  sizes: [Given; 3],
+  operations: Operations,
+  statements: Statements,
+) {
+  set_time_limit(120s)
+  given = values_of(sizes[0], sizes[1], sizes[2])
+  check_growing(operations.map(each => Statement.assign(each)) + statements, given)
+}
+
+test "the report agrees with running the program when one size is given" (
+  letter: model.Letter,
+  size: Given,
+  statements: Statements,
+) {
+  set_time_limit(120s)
+  check_growing(statements, Map.of_pairs([(copy letter.name, Int(size))]))
 }
 
 // Generated arguments seldom fit their arrays, so the tests below try all the small ones.
