@@ -266,7 +266,11 @@ pub fn truth_of(condition: Str, values: Values) -> Bool? {
 }
 
 // The inputs' sizes, and the shapes of the arrays so far.
-data State { values: Values, arrays: List<List<Int>> }
+data State {
+  values: Values,
+  arrays: List<List<Int>>,
+  widened: Set<Int> = Set(),  // the arrays that may have an axis which only a `None` made
+}
 
 fn State.array(self, pick: Pick) -> List<Int> { @arrays[picked(pick, @arrays.size)] }
 
@@ -482,6 +486,30 @@ fn Operation.stretches(self, state: State) -> Bool {
   }
 }
 
+fn State.is_widened(self, pick: Pick) -> Bool { @widened.has(picked(pick, @arrays.size)) }
+
+// An operand without a `None` that has all of the result's axes leaves none of them new.
+fn Operation.widens(self, state: State) -> Bool {
+  :add(p, q) = self else return @subscripts().has(:new_axis)
+  rank = max(state.array(p).size, state.array(q).size)
+  [p, q].all(pick => state.is_widened(pick) or state.array(pick).size < rank)
+}
+
+// Returns whether an operation that runs makes a larger array than either side, though the two
+// sides weren't both given their axes with `None`.
+fn Operation.spreads_by_accident(self, state: State) -> Bool {
+  (:add(p, q) | :multiply(p, q)) = self else return false
+  (first, second) = (state.array(p), state.array(q))
+  if first.size == second.size and state.is_widened(p) and state.is_widened(q) { return false }
+  (left, right) = if self is :add(_, _) {
+    (first[..], second[..])
+  } else {
+    (batch_of(first), batch_of(second))
+  }
+
+  count_of(broadcast(left, right) else panic("it runs")) > max(count_of(left), count_of(right))
+}
+
 // Returns whether an offset is 0, or counts in the other direction than it's written in.
 fn Operation.has_doubtful_sign(self, state: State) -> Bool {
   var offsets = List<Offset?>()
@@ -508,13 +536,21 @@ fn Comparison.holds(self, left: Int, right: Int) -> Bool {
 }
 
 // A statement that ran. An assumption has no shape.
-pub data Step { shape: List<Int>? = none, stretches: Bool = false, has_doubtful_sign: Bool = false }
+pub data Step {
+  shape: List<Int>? = none,
+  stretches: Bool = false,
+  has_doubtful_sign: Bool = false,
+  widens: Bool = false,
+  spreads_by_accident: Bool = false,
+}
 
 fn Operation.step(self, state: State) -> Step? {
   Step {
     shape: try @run(state),
     stretches: @stretches(state),
     has_doubtful_sign: @has_doubtful_sign(state),
+    widens: @widens(state),
+    spreads_by_accident: @spreads_by_accident(state),
   }
 }
 
@@ -546,6 +582,7 @@ pub fn run(program: [Statement], values: Values) -> List<Step> {
   var state = State { values, arrays: [[values["a"], values["b"]]] }, steps = List<Step>()
   for statement in program {
     step = statement.run(state) else break
+    if step.widens { state.widened.add(state.arrays.size) }
     if step.shape is some(shape) { state.arrays.push(shape) }
     steps.push(step)
   }

@@ -37,6 +37,7 @@ data Demand { at: Int, condition: Text, purpose: Text }
 data Reading {
   shape_rows: List<List<Text>>,
   demands: List<Demand>,
+  warned_at: List<Int>,
   error_at: Int?,
   conflicts: List<Text>,  // conditions that are said to contradict each other
   example: Values?,       // none unless the shapes are said to fit
@@ -75,6 +76,9 @@ fn read_report(text: Str) -> Reading {
     shape_rows: rows_under("Shapes", text),
     demands: rows_under("Conditions", text)
       .map(row => Demand { at: statement_on(row[0]), condition: row[1], purpose: row[2] }),
+    warned_at: text.lines()
+      .filter_map(line => line.strip_prefix("Warning on line "))
+      .map(rest => statement_on(rest.cut(':').0)),
     error_at: text.cut_text("Error on line ").1.map(rest => statement_on(rest.cut(':').0)),
     conflicts: conflicts_in(text),
     example: example_in(text),
@@ -109,6 +113,9 @@ fn check_run(program: [Statement], reading: Reading, inputs: Values) {
   for at, step in steps[..stop] {
     shape = step.shape else continue
     expect numbers_in(reading.shape(at), values) == shape.map(length => some(length))
+
+    // Rule 7: a column with a row gets a warning.
+    if step.spreads_by_accident { expect reading.warned_at.has(at) }
   }
 
   // Rule 5: it gets no further than an error, nor than a condition that it breaks.
@@ -273,4 +280,21 @@ test "every division of a few sizes agrees with the model" {
   operator = each(model.Operator.divide, :floor_divide, :remainder)
   length = Length.compound(each(parts), operator, each(parts))
   _ = check_against_model([:input([length])])
+}
+
+test "every pair of small shapes is combined and warned about as the model says" {
+  set_time_limit(120s)
+  shapes = lists_of<Length>([:number(1), :named(:a), :named(:b)], max_size: 2)
+  (left, right) = (each(shapes), each(shapes))
+  inputs: List<Statement> = [:input(left), :input(right)]
+  expect check_against_model(inputs + [:assign(:add(1, 0))], largest: 3)
+
+  // The same shapes hold batches of matrices. After a softmax, the left side's `None`s don't count.
+  widening: List<Statement> = [:assign(:widen(0)), :assign(:widen(0)), :assign(:softmax(0, 0))]
+  batches = inputs[..1] + widening + inputs[1..] + widening.first_items(2)
+  expect check_against_model(batches + [:assign(:multiply(3, 0))], largest: 3)
+
+  // The left side has met a `None` on the way.
+  detour: List<Statement> = [:input([:named(:a)]), :assign(:widen(0)), :assign(:add(3, 0))]
+  expect check_against_model(inputs + detour + [:assign(:add(0, 3))], largest: 3)
 }
