@@ -196,6 +196,10 @@ pub fn Facts.equate(self, first: Constraint, second: Constraint) -> Bool {
 
 // Returns true if the constraint can't hold. False only means that it wasn't shown not to.
 pub fn Facts.rule_out(self, asked: Constraint) -> Bool {
+  claim every sizes: Sizes {
+    if result and @hold(sizes) { not asked.holds(sizes) }
+  }
+
   @refute(asked) or search.find(@supposing(asked).bounds()) is :impossible
 }
 

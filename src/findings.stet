@@ -69,7 +69,13 @@ pub fn Findings.know(self, asked: Constraint) -> Bool {
   @facts.imply(asked)
 }
 
-pub fn Findings.rule_out(self, asked: Constraint) -> Bool { @facts.rule_out(asked) }
+pub fn Findings.rule_out(self, asked: Constraint) -> Bool {
+  claim every sizes: Sizes {
+    if result and @admit(sizes) { not asked.holds(sizes) }
+  }
+
+  @facts.rule_out(asked)
+}
 
 pub fn Findings.warn(edit self, summary: Str, details: [Text]) {
   @warnings.push(Warning { site: @site, summary, details })
@@ -107,6 +113,11 @@ pub fn Findings.need(edit self, needed: Constraint, purpose: Str, kind: Kind = :
     if succeeds {
       @admit(sizes) == ((old self).admit(sizes) and needed.holds(sizes))
     }
+  }
+
+  // It's only refused if no sizes meet it along with the listed conditions.
+  claim every sizes: Sizes {
+    if fails and @admit(sizes) { not needed.holds(sizes) }
   }
 
   if @know(needed) { return }
