@@ -9,9 +9,10 @@ const max_trials = 100
 
 // A quotient that was known to be positive carries that with it. These replacements forget it, so
 // that the conditions which made it positive are listed if they matter.
-fn without_least_values(findings: Findings) -> Replacements {
-  var replacements: Replacements = Map()
-  for _, quotient in findings.quotients {
+fn without_least_values(findings: Findings, unmet: Condition) -> Replacements {
+  var quotients = copy findings.quotients, replacements: Replacements = Map()
+  if unmet.kind is :divisibility(refused) { quotients.push(refused) }
+  for quotient in quotients {
     replacements[quotient.unknown] = Unknown { ..quotient.unknown, least: 0 }.poly()
   }
 
@@ -65,7 +66,7 @@ pub fn conflicts(findings: Findings, unmet: Condition) -> List<Condition> {
     each => each.constraint.difference,
   )
   var kept = conditions.filter(each => each.constraint.difference.mentions_any(linked))
-  trial = Trial { unmet, replacements: without_least_values(findings) }
+  trial = Trial { unmet, replacements: without_least_values(findings, unmet) }
 
   // What's recorded for a division implies the signs of its operands, though it isn't printed that
   // way. So it goes first, or it could stand in for the conditions that say so.

@@ -61,3 +61,8 @@ test "a divisibility doesn't take the place of the condition on its divisor" {
   expect error_in("size n, k; assume n % (k - 2) == 0; assume k == 1")
     .ends_with("contradicts:\n    k >= 3  from line 2: n % (k - 2)\n")
 }
+
+test "a refused division lists the condition that keeps its dividend above 0" {
+  expect error_in("size n; assume n > 1; assume n < 4; size m = (n - 1) / 4")
+    .ends_with("    n >= 2  from line 2: n > 1\n    n <= 3  from line 3: n < 4\n")
+}

@@ -2,6 +2,7 @@
 // assume anything about a size is to list it for the report.
 import ./constraint { Constraint }
 import ./facts { Facts }
+import ./formulas { Formula, Quotient }
 import ./poly { Poly, Sizes, Unknown }
 
 // An operation in the program.
@@ -12,16 +13,14 @@ pub data Condition { constraint: Constraint, site: Site, purpose: Text, kind: Ki
 pub type Kind =
   | comparison
   | unstretched  // makes two axes equal, though it would also do if one were 1
-  | divisibility(wording: Text)
+  | divisibility(Quotient)
   | definition  // says what a rounded quotient is, and so asks nothing of the inputs
 
 pub Condition is Shown {
   fn text(self) -> Text {
-    if @kind is :divisibility(wording) { wording } else { "{@constraint}" }
+    if @kind is :divisibility(quotient) { quotient.formula.divisibility() } else { "{@constraint}" }
   }
 }
-
-pub data Quotient { unknown: Unknown, dividend: Poly, divisor: Poly, is_exact: Bool }
 
 // An operation that can run, but probably isn't what was meant.
 pub data Warning { site: Site, summary: Text, details: List<Text> }
@@ -33,12 +32,19 @@ pub type Findings {
   pub site: Site = Site { line: 1, text: "" },  // the operation that's being checked
   pub readonly conditions: List<Condition> = [],
   pub readonly warnings: List<Warning> = [],
-  pub quotients: Map<Text, Quotient> = Map(),  // by their formulas
+  pub readonly quotients: List<Quotient> = [],
   facts: Facts = Facts.new(),
 }
   // Nothing is known but what follows from the listed conditions.
   claim every sizes: Sizes {
     if are_met(@conditions, sizes) { @facts.hold(sizes) }
+  }
+
+  // The conditions tie each quotient to its formula.
+  claim every sizes: Sizes {
+    if are_met(@conditions, sizes) {
+      every quotient in @quotients { quotient.is_right(sizes) }
+    }
   }
 
 pub spec fn are_met(conditions: [Condition], sizes: Sizes) -> Bool {
@@ -88,8 +94,8 @@ fn Findings.unrounded(self, stated: Constraint) -> Constraint {
   }
 
   if stated.relation is :equal { return stated }
-  for _, quotient in @quotients {
-    if quotient.is_exact or not stated.difference.mentions(quotient.unknown) { continue }
+  for quotient in @quotients {
+    if quotient.formula.is_exact or not stated.difference.mentions(quotient.unknown) { continue }
     proposed = quotient.unrounded(stated.difference) else continue
     if @facts.equate(stated, proposed) { return proposed }
   }
@@ -97,18 +103,8 @@ fn Findings.unrounded(self, stated: Constraint) -> Constraint {
   stated
 }
 
-// Proposes another way to say `bound >= 0`, if the bound just adds or subtracts this quotient.
-fn Quotient.unrounded(self, bound: Poly) -> Constraint? {
-  parts = bound.divide(@unknown.poly())
-  match try (try parts.quotient.as_number()).to_int() {
-    1 => constraint.at_least(@dividend, parts.remainder.negated().times(@divisor))
-    -1 => constraint.greater(parts.remainder.plus(poly.int(1)).times(@divisor), @dividend)
-    else => none
-  }
-}
-
 // Lists a condition, unless it follows from the earlier ones. Fails if it contradicts them.
-pub fn Findings.need(edit self, needed: Constraint, purpose: Str, kind: Kind = :comparison) {
+pub fn Findings.need(edit self, needed: Constraint, purpose: Str, could_stretch: Bool = false) {
   claim every sizes: Sizes {
     if succeeds {
       @admit(sizes) == ((old self).admit(sizes) and needed.holds(sizes))
@@ -122,15 +118,49 @@ pub fn Findings.need(edit self, needed: Constraint, purpose: Str, kind: Kind = :
 
   if @know(needed) { return }
   condition = Condition {
-    constraint: if kind is :definition { needed } else { @unrounded(needed) },
+    constraint: @unrounded(needed),
     site: @site,
     purpose,
-    kind,
+    kind: if could_stretch { :unstretched } else { :comparison },
   }
 
   if @rule_out(needed) { fail Misfit { problem: purpose, unmet: condition } }
   @conditions.push(condition)
   @facts.add(condition.constraint)
+}
+
+// Returns a quotient that isn't listed yet.
+fn Findings.new_quotient(self, formula: Formula) -> Quotient {
+  smallest = if formula.is_exact { poly.int(1) } else { formula.divisor }
+  least = if @know(constraint.at_least(formula.dividend, smallest)) { 1 } else { 0 }
+  Quotient { unknown: Unknown { name: formula.name(@quotients.size), least }, formula }
+}
+
+// Returns the unknown that stands for a quotient, which is the same one each time. `purpose` is
+// for the condition that an exact one needs.
+pub fn Findings.quotient(edit self, formula: Formula, purpose: Str = "") -> Poly {
+  claim every sizes: Sizes {
+    if succeeds and @admit(sizes) {
+      (old self).admit(sizes) and formula.gives(result.value(sizes), sizes)
+    }
+  }
+
+  if @quotients.first_where(each => each.formula == formula) is some(earlier) {
+    return earlier.unknown.poly()
+  }
+
+  quotient = @new_quotient(formula)
+  kind: Kind = if formula.is_exact { :divisibility(quotient) } else { :definition }
+  conditions =
+    quotient.constraints().map(constraint => Condition { constraint, site: @site, purpose, kind })
+  if formula.is_exact and @rule_out(conditions[0].constraint) {
+    fail Misfit { problem: purpose, unmet: conditions[0] }
+  }
+
+  for condition in conditions { @facts.add(condition.constraint) }
+  @conditions.append(conditions)
+  @quotients.push(quotient)
+  quotient.unknown.poly()
 }
 
 pub fn Findings.need_equal(edit self, left: Poly, right: Poly, subject: Str) {
@@ -159,6 +189,6 @@ pub fn Findings.example(self) -> Sizes? {
 pub fn Findings.constrained_names(self) -> List<Unknown> {
   var names = Set<Unknown>()
   for condition in @conditions { names.add_all(condition.constraint.difference.unknowns()) }
-  for _, quotient in @quotients { _ = names.swap_remove(quotient.unknown) }
+  for quotient in @quotients { _ = names.swap_remove(quotient.unknown) }
   names.keys().sorted()
 }

@@ -1,41 +1,19 @@
 // Division of sizes. A quotient that isn't a polynomial becomes a new unknown, named as it's
 // written, which conditions tie to its dividend and divisor.
 import ./constraint
-import ./findings { Findings, Quotient }
-import ./poly { Poly, Sizes, Unknown }
-
-// Quotients nest, and their names could double in length each time. So a long one gets a number.
-const max_name_bytes = 40
-
-// Writes a size so that it can stand on the left of `/`, `//` or `%`.
-fn as_dividend(size: Poly) -> Text {
-  if size.terms.size > 1 { "({size})" } else { "{size}" }
-}
-
-fn as_divisor(size: Poly) -> Text {
-  text = "{size}"
-  if text.has(' ') or text.has('*') { "({text})" } else { text }
-}
-
-// Returns the unknown that stands for a quotient, which is the same one each time.
-fn unknown_for(edit findings: Findings, dividend: Poly, divisor: Poly, is_exact: Bool) -> Poly {
-  formula = "{as_dividend(dividend)} {if is_exact { "/" } else { "//" }} {as_divisor(divisor)}"
-  if findings.quotients.get(formula) is some(earlier) { return earlier.unknown.poly() }
-
-  is_positive =
-    findings.know(constraint.at_least(dividend, if is_exact { poly.int(1) } else { divisor }))
-  unknown = Unknown {
-    name: if formula.size <= max_name_bytes { formula } else { "${findings.quotients.size + 1}" },
-    least: if is_positive { 1 } else { 0 },
-  }
-
-  findings.quotients[formula] = Quotient { unknown, dividend, divisor, is_exact }
-  unknown.poly()
-}
+import ./findings { Findings }
+import ./formulas { Formula, Quotient, is_floor }
+import ./poly { Poly, Sizes }
 
 fn quotients_in(findings: Findings, size: Poly) -> List<Quotient> {
+  claim every sizes: Sizes {
+    if findings.admit(sizes) {
+      every each in result { each.is_right(sizes) }
+    }
+  }
+
   unknowns = size.unknowns()
-  findings.quotients.filter_map((_, each) => if unknowns.has(each.unknown) { each } else { none })
+  findings.quotients.filter(each => unknowns.has(each.unknown))
 }
 
 // Returns an equal size with fewer quotients if there's one, such as `d` for `h*(d / h)`.
@@ -48,9 +26,9 @@ pub fn recombined(findings: Findings, size: Poly) -> Poly {
   for quotient in quotients_in(findings, size) {
     parts = simple.divide(quotient.unknown.poly())
     if parts.quotient.is_zero() { continue }
-    proposed = match parts.quotient.divide_exactly(quotient.divisor) {
-      some(multiple) => multiple.times(quotient.dividend).plus(parts.remainder)
-      none => quotient.dividend
+    proposed = match parts.quotient.divide_exactly(quotient.formula.divisor) {
+      some(multiple) => multiple.times(quotient.formula.dividend).plus(parts.remainder)
+      none => quotient.formula.dividend
     }
 
     if findings.know(constraint.equal(proposed, simple)) { simple = proposed }
@@ -89,17 +67,17 @@ pub fn exact(edit findings: Findings, dividend: Poly, divisor: Poly, purpose: St
   common = poly.common_factor(dividend.terms + divisor.terms)
   (some(top), some(bottom)) = (dividend.divide_exactly(common), divisor.divide_exactly(common))
     else panic("a common factor divides both")
-  quotient = unknown_for(edit findings, top, bottom, is_exact: true)
-  findings.need(
-    constraint.equal(top, bottom.times(quotient)),
-    purpose,
-    :divisibility("{as_dividend(top)} % {as_divisor(bottom)} == 0"),
-  )
-  quotient
+  findings.quotient(Formula { dividend: top, divisor: bottom, is_exact: true }, purpose)
 }
 
 // Returns the quotient, rounded down, if it can be shown to be a polynomial.
 fn polynomial_floor(findings: Findings, dividend: Poly, divisor: Poly) -> Poly? {
+  claim every sizes: Sizes {
+    if result is some(quotient) and findings.admit(sizes) and divisor.value(sizes) >= 1 {
+      is_floor(quotient.value(sizes), dividend.value(sizes), divisor.value(sizes))
+    }
+  }
+
   division = dividend.divide(divisor)
   if division.remainder.is_zero() { return division.quotient }
   if (division.remainder.as_number(), divisor.as_number()) is (some(left_over), some(number)) {
@@ -120,6 +98,15 @@ fn polynomial_floor(findings: Findings, dividend: Poly, divisor: Poly) -> Poly? 
 
 // Divides and rounds down. The divisor has to be positive, and the dividend 0 or more.
 pub fn floor(edit findings: Findings, dividend: Poly, divisor: Poly) -> Poly {
+  claim every sizes: Sizes {
+    if succeeds and findings.admit(sizes) {
+      (old findings).admit(sizes)
+        and if divisor.value(sizes) >= 1 {
+          is_floor(result.value(sizes), dividend.value(sizes), divisor.value(sizes))
+        }
+    }
+  }
+
   if polynomial_floor(findings, dividend, divisor) is some(quotient) { return quotient }
   (top, bottom) = (findings.simplified(dividend), findings.simplified(divisor))
   if polynomial_floor(findings, top, bottom) is some(quotient) {
@@ -127,11 +114,11 @@ pub fn floor(edit findings: Findings, dividend: Poly, divisor: Poly) -> Poly {
   }
 
   // `(a // b + c) // d` is `(a + b*c) // (b*d)`, which keeps a stack of strided layers readable.
-  if quotients_in(findings, dividend) is [inner] and not inner.is_exact {
+  if quotients_in(findings, dividend) is [inner] and not inner.formula.is_exact {
     rest = dividend.minus(inner.unknown.poly())
     if not rest.mentions(inner.unknown) {
-      flat_dividend = inner.divisor.times(rest).plus(inner.dividend)
-      return define_floor(edit findings, flat_dividend, inner.divisor.times(divisor))
+      flat_dividend = inner.formula.divisor.times(rest).plus(inner.formula.dividend)
+      return define_floor(edit findings, flat_dividend, inner.formula.divisor.times(divisor))
     }
   }
 
@@ -139,10 +126,5 @@ pub fn floor(edit findings: Findings, dividend: Poly, divisor: Poly) -> Poly {
 }
 
 fn define_floor(edit findings: Findings, dividend: Poly, divisor: Poly) -> Poly {
-  quotient = unknown_for(edit findings, dividend, divisor, is_exact: false)
-  remainder = dividend.minus(divisor.times(quotient))
-  purpose = "the quotient, {quotient}, must have a value"
-  findings.need(constraint.at_least(remainder, poly.int(0)), purpose, :definition)
-  findings.need(constraint.greater(divisor, remainder), purpose, :definition)
-  quotient
+  findings.quotient(Formula { dividend, divisor, is_exact: false })
 }

@@ -45,7 +45,8 @@ fn step_row(step: Step) -> List<Text> {
 // Explains the quotients that were too long to write out.
 fn legend(findings: Findings) -> Text {
   var text = ""
-  for formula, quotient in findings.quotients {
+  for quotient in findings.quotients {
+    formula = "{quotient.formula}"
     if quotient.unknown.name != formula {
       text.add("  where {quotient.unknown.name} = {formula}\n")
     }

@@ -1,0 +1,76 @@
+// Quotients that aren't polynomials. Each is an unknown of its own, named by its formula.
+import ./constraint { Constraint }
+import ./poly { Poly, Sizes, Unknown }
+
+// Quotients nest, and their names could double in length each time. So a long one gets a number.
+const max_name_bytes = 40
+
+// `dividend / divisor` if it's exact, and otherwise `dividend // divisor`.
+pub data Formula { dividend: Poly, divisor: Poly, is_exact: Bool }
+
+pub data Quotient { unknown: Unknown, formula: Formula }
+
+pub spec fn is_floor(quotient: Int, dividend: Int, divisor: Int) -> Bool {
+  0 <= dividend - divisor * quotient < divisor
+}
+
+// Says that a number is the formula's answer.
+pub spec fn Formula.gives(self, answer: Int, sizes: Sizes) -> Bool {
+  (dividend, divisor) = (@dividend.value(sizes), @divisor.value(sizes))
+  if @is_exact { divisor * answer == dividend } else { is_floor(answer, dividend, divisor) }
+}
+
+pub spec fn Quotient.is_right(self, sizes: Sizes) -> Bool {
+  @formula.gives(@unknown.value(sizes), sizes)
+}
+
+// Returns what ties the unknown to its formula.
+pub fn Quotient.constraints(self) -> List<Constraint> {
+  claim every sizes: Sizes {
+    @is_right(sizes) == every each in result { each.holds(sizes) }
+  }
+
+  Formula { dividend, divisor, is_exact } = @formula
+  multiple = divisor.times(@unknown.poly())
+  if is_exact { return [constraint.equal(dividend, multiple)] }
+  remainder = dividend.minus(multiple)
+  [constraint.at_least(remainder, poly.int(0)), constraint.greater(divisor, remainder)]
+}
+
+// Proposes another way to say `bound >= 0`, if the bound just adds or subtracts this quotient.
+pub fn Quotient.unrounded(self, bound: Poly) -> Constraint? {
+  Formula { dividend, divisor, .. } = @formula
+  parts = bound.divide(@unknown.poly())
+  match try (try parts.quotient.as_number()).to_int() {
+    1 => constraint.at_least(dividend, parts.remainder.negated().times(divisor))
+    -1 => constraint.greater(parts.remainder.plus(poly.int(1)).times(divisor), dividend)
+    else => none
+  }
+}
+
+// The name of the quotient that follows `count` others.
+pub fn Formula.name(self, count: Size) -> Text {
+  text = "{self}"
+  if text.size <= max_name_bytes { text } else { "${count + 1}" }
+}
+
+// Says that the division leaves nothing over.
+pub fn Formula.divisibility(self) -> Text {
+  "{as_dividend(@dividend)} % {as_divisor(@divisor)} == 0"
+}
+
+pub Formula is Shown {
+  fn text(self) -> Text {
+    "{as_dividend(@dividend)} {if @is_exact { "/" } else { "//" }} {as_divisor(@divisor)}"
+  }
+}
+
+// Writes a size so that it can stand on the left of `/`, `//` or `%`.
+fn as_dividend(size: Poly) -> Text {
+  if size.terms.size > 1 { "({size})" } else { "{size}" }
+}
+
+fn as_divisor(size: Poly) -> Text {
+  text = "{size}"
+  if text.has(' ') or text.has('*') { "({text})" } else { text }
+}
