@@ -59,17 +59,43 @@ pub fn Constraint.reduced(self) -> Constraint {
   Constraint { ..self, difference: @difference.divide_exactly(common) else @difference }
 }
 
+table Sign | symbol: Str {
+  equal    | "=="
+  at_least | ">="
+  at_most  | "<="
+}
+
+data Comparison { left: Poly, sign: Sign, right: Poly }
+
 // Puts each term on the side where it's added, and a lone number on the right.
+fn Constraint.as_written(self) -> Comparison {
+  claim every sizes: Sizes {
+    (left, right) = (result.left.value(sizes), result.right.value(sizes))
+    @holds(sizes) == match result.sign {
+      :equal => left == right
+      :at_least => left >= right
+      :at_most => left <= right
+    }
+  }
+
+  added = poly.sum_of(@difference.terms.filter(term => not term.coefficient.negative))
+  subtracted = added.minus(@difference)
+  is_flipped = added.as_number() is not none
+  sign: Sign = match @relation {
+    :equal => :equal
+    :at_least => if is_flipped { :at_most } else { :at_least }
+  }
+
+  if is_flipped {
+    Comparison { left: subtracted, sign, right: added }
+  } else {
+    Comparison { left: added, sign, right: subtracted }
+  }
+}
+
 pub Constraint is Shown {
   fn text(self) -> Text {
-    added = poly.sum_of(@difference.terms.filter(term => not term.coefficient.negative))
-    subtracted = added.minus(@difference)
-    is_flipped = added.as_number() is not none
-    sign = match @relation {
-      :equal => "=="
-      :at_least => if is_flipped { "<=" } else { ">=" }
-    }
-
-    if is_flipped { "{subtracted} {sign} {added}" } else { "{added} {sign} {subtracted}" }
+    Comparison { left, sign, right } = @as_written()
+    "{left} {sign.symbol} {right}"
   }
 }

@@ -16,6 +16,15 @@ pub type Kind =
   | divisibility(Quotient)
   | definition  // says what a rounded quotient is, and so asks nothing of the inputs
 
+// What a condition asks of someone who reads the report.
+pub spec fn Condition.holds_as_printed(self, sizes: Sizes) -> Bool {
+  match @kind {
+    :comparison | :unstretched => @constraint.holds(sizes)
+    :divisibility(quotient) => quotient.formula.divides(sizes)
+    :definition => true
+  }
+}
+
 pub Condition is Shown {
   fn text(self) -> Text {
     if @kind is :divisibility(quotient) { quotient.formula.divisibility() } else { "{@constraint}" }
@@ -47,6 +56,26 @@ pub type Findings {
     }
   }
 
+  // A divisibility is printed from the quotient that it was recorded for.
+  claim every sizes: Sizes {
+    every condition in @conditions {
+      if condition.kind is :divisibility(quotient) {
+        quotient.formula.is_exact and condition.constraint.holds(sizes) == quotient.is_right(sizes)
+      }
+    }
+  }
+
+  // Sizes that meet the conditions as they're printed meet all that were recorded.
+  claim every sizes: Sizes {
+    if formulas.are_worked_out(@quotients, sizes) and are_met_as_printed(@conditions, sizes) {
+      are_met(@conditions, sizes)
+    }
+  }
+
+pub spec fn are_met_as_printed(conditions: [Condition], sizes: Sizes) -> Bool {
+  every condition in conditions { condition.holds_as_printed(sizes) }
+}
+
 pub spec fn are_met(conditions: [Condition], sizes: Sizes) -> Bool {
   every condition in conditions { condition.constraint.holds(sizes) }
 }
@@ -55,7 +84,25 @@ pub spec fn Findings.admit(self, sizes: Sizes) -> Bool { are_met(@conditions, si
 
 pub fn Findings.new() -> Findings { Findings {} }
 
+// Returns the conditions that the report lists.
 pub fn Findings.demands(self) -> List<Condition> {
+  // What's left out asks nothing more of the inputs.
+  claim every sizes: Sizes {
+    if formulas.are_worked_out(@quotients, sizes) and are_met_as_printed(result, sizes) {
+      @admit(sizes)
+    }
+  }
+
+  // Nor does a wording ask more than was recorded, apart from the signs that any division needs.
+  claim every sizes: Sizes {
+    if @admit(sizes) {
+      every demand in result {
+        demand.holds_as_printed(sizes)
+          or demand.kind is :divisibility(quotient) and not quotient.formula.has_signs(sizes)
+      }
+    }
+  }
+
   @conditions.filter(condition => condition.kind is not :definition)
 }
 
@@ -131,6 +178,16 @@ pub fn Findings.need(edit self, needed: Constraint, purpose: Str, could_stretch:
 
 // Returns a quotient that isn't listed yet.
 fn Findings.new_quotient(self, formula: Formula) -> Quotient {
+  claim result.formula == formula
+  claim every sizes: Sizes {
+    if @admit(sizes)
+        and result.is_worked_out(sizes)
+        and formula.has_signs(sizes)
+        and (not formula.is_exact or formula.divides(sizes)) {
+      result.is_right(sizes)
+    }
+  }
+
   smallest = if formula.is_exact { poly.int(1) } else { formula.divisor }
   least = if @know(constraint.at_least(formula.dividend, smallest)) { 1 } else { 0 }
   Quotient { unknown: Unknown { name: formula.name(@quotients.size), least }, formula }
@@ -139,6 +196,12 @@ fn Findings.new_quotient(self, formula: Formula) -> Quotient {
 // Returns the unknown that stands for a quotient, which is the same one each time. `purpose` is
 // for the condition that an exact one needs.
 pub fn Findings.quotient(edit self, formula: Formula, purpose: Str = "") -> Poly {
+  // A definition implies these signs, and isn't printed. So they have to be listed already.
+  proved require formula.is_exact or every sizes: Sizes {
+    if @admit(sizes) { formula.has_signs(sizes) }
+  }
+
+  claim succeeds or formula.is_exact
   claim every sizes: Sizes {
     if succeeds and @admit(sizes) {
       (old self).admit(sizes) and formula.gives(result.value(sizes), sizes)

@@ -14,6 +14,11 @@ pub spec fn is_floor(quotient: Int, dividend: Int, divisor: Int) -> Bool {
   0 <= dividend - divisor * quotient < divisor
 }
 
+// Sizes are only divided where every language agrees on the answer.
+pub spec fn Formula.has_signs(self, sizes: Sizes) -> Bool {
+  @dividend.value(sizes) >= 0 and @divisor.value(sizes) >= 1
+}
+
 // Says that a number is the formula's answer.
 pub spec fn Formula.gives(self, answer: Int, sizes: Sizes) -> Bool {
   (dividend, divisor) = (@dividend.value(sizes), @divisor.value(sizes))
@@ -22,6 +27,19 @@ pub spec fn Formula.gives(self, answer: Int, sizes: Sizes) -> Bool {
 
 pub spec fn Quotient.is_right(self, sizes: Sizes) -> Bool {
   @formula.gives(@unknown.value(sizes), sizes)
+}
+
+// Says that the unknown has the value that a reader would work out from its formula, if that has
+// one. No unknown is below its least value, so a `least` that's too high makes the quotient wrong.
+pub spec fn Quotient.is_worked_out(self, sizes: Sizes) -> Bool {
+  if @formula.has_signs(sizes) {
+    @unknown.value(sizes)
+      == max(@formula.dividend.value(sizes) / @formula.divisor.value(sizes), @unknown.least)
+  }
+}
+
+pub spec fn are_worked_out(quotients: [Quotient], sizes: Sizes) -> Bool {
+  every quotient in quotients { quotient.is_worked_out(sizes) }
 }
 
 // Returns what ties the unknown to its formula.
@@ -54,7 +72,11 @@ pub fn Formula.name(self, count: Size) -> Text {
   if text.size <= max_name_bytes { text } else { "${count + 1}" }
 }
 
-// Says that the division leaves nothing over.
+// What `divisibility` says.
+pub spec fn Formula.divides(self, sizes: Sizes) -> Bool {
+  @has_signs(sizes) and @dividend.value(sizes) % @divisor.value(sizes) == 0
+}
+
 pub fn Formula.divisibility(self) -> Text {
   "{as_dividend(@dividend)} % {as_divisor(@divisor)} == 0"
 }

@@ -38,7 +38,15 @@ pub fn recombined(findings: Findings, size: Poly) -> Poly {
 }
 
 // Sizes are only divided where every language agrees on the answer.
+pub spec fn have_signs(findings: Findings, dividend: Poly, divisor: Poly) -> Bool {
+  every sizes: Sizes {
+    if findings.admit(sizes) { dividend.value(sizes) >= 0 and divisor.value(sizes) >= 1 }
+  }
+}
+
 pub fn need_divisible_signs(edit findings: Findings, dividend: Poly, divisor: Poly) {
+  claim if succeeds { have_signs(findings, dividend, divisor) }
+
   findings.need(
     constraint.at_least(divisor, poly.int(1)),
     "the divisor, {divisor}, must be positive",
@@ -96,14 +104,15 @@ fn polynomial_floor(findings: Findings, dividend: Poly, divisor: Poly) -> Poly? 
   none
 }
 
-// Divides and rounds down. The divisor has to be positive, and the dividend 0 or more.
+// Divides and rounds down.
 pub fn floor(edit findings: Findings, dividend: Poly, divisor: Poly) -> Poly {
+  proved require have_signs(findings, dividend, divisor)
+
+  claim succeeds
   claim every sizes: Sizes {
     if succeeds and findings.admit(sizes) {
       (old findings).admit(sizes)
-        and if divisor.value(sizes) >= 1 {
-          is_floor(result.value(sizes), dividend.value(sizes), divisor.value(sizes))
-        }
+        and is_floor(result.value(sizes), dividend.value(sizes), divisor.value(sizes))
     }
   }
 
@@ -126,5 +135,7 @@ pub fn floor(edit findings: Findings, dividend: Poly, divisor: Poly) -> Poly {
 }
 
 fn define_floor(edit findings: Findings, dividend: Poly, divisor: Poly) -> Poly {
+  proved require have_signs(findings, dividend, divisor)
+
   findings.quotient(Formula { dividend, divisor, is_exact: false })
 }
