@@ -49,6 +49,9 @@ pub type Findings {
     if are_met(@conditions, sizes) { @facts.hold(sizes) }
   }
 
+  // No two quotients share a name, and none is defined by itself or a later one.
+  claim formulas.are_in_order(@quotients)
+
   // The conditions tie each quotient to its formula.
   claim every sizes: Sizes {
     if are_met(@conditions, sizes) {
@@ -178,7 +181,7 @@ pub fn Findings.need(edit self, needed: Constraint, purpose: Str, could_stretch:
 
 // Returns a quotient that isn't listed yet.
 fn Findings.new_quotient(self, formula: Formula) -> Quotient {
-  claim result.formula == formula
+  claim result.formula == formula and result.can_follow(@quotients)
   claim every sizes: Sizes {
     if @admit(sizes)
         and result.is_worked_out(sizes)
@@ -190,7 +193,8 @@ fn Findings.new_quotient(self, formula: Formula) -> Quotient {
 
   smallest = if formula.is_exact { poly.int(1) } else { formula.divisor }
   least = if @know(constraint.at_least(formula.dividend, smallest)) { 1 } else { 0 }
-  Quotient { unknown: Unknown { name: formula.name(@quotients.size), least }, formula }
+  quotient = Quotient { unknown: Unknown { name: formula.name(@quotients.size), least }, formula }
+  if quotient.can_follow(@quotients) { quotient } else { panic("each formula has its own name") }
 }
 
 // Returns the unknown that stands for a quotient, which is the same one each time. `purpose` is
@@ -238,9 +242,10 @@ pub fn Findings.need_equal(edit self, left: Poly, right: Poly, subject: Str) {
 
 // Returns sizes that meet every condition, or none if the search found none.
 pub fn Findings.example(self) -> Sizes? {
-  claim if result is some(sizes) { @admit(sizes) }
+  claim if result is some(sizes) { @admit(sizes) and formulas.are_worked_out(@quotients, sizes) }
 
-  sizes = try @facts.example()
+  // The report's example leaves out the quotients, so the search's values for them don't count.
+  sizes = formulas.work_out(@quotients, try @facts.example())
   for condition in @conditions {
     if not condition.constraint.is_met(sizes) { panic("the facts imply every condition") }
   }

@@ -1,4 +1,6 @@
 // Quotients that aren't polynomials. Each is an unknown of its own, named by its formula.
+part proofs/formulas
+
 import ./constraint { Constraint }
 import ./poly { Poly, Sizes, Unknown }
 
@@ -40,6 +42,55 @@ pub spec fn Quotient.is_worked_out(self, sizes: Sizes) -> Bool {
 
 pub spec fn are_worked_out(quotients: [Quotient], sizes: Sizes) -> Bool {
   every quotient in quotients { quotient.is_worked_out(sizes) }
+}
+
+fn lack(terms: [poly.Term], name: Str) -> Bool {
+  terms.all(term => term.factors.all(factor => factor.name != name))
+}
+
+fn Formula.lacks(self, name: Str) -> Bool {
+  lack(@dividend.terms, name) and lack(@divisor.terms, name)
+}
+
+// Returns whether the quotient's name is new, so that it can be worked out after the others.
+pub fn Quotient.can_follow(self, earlier: [Quotient]) -> Bool {
+  name = @unknown.name
+  @formula.lacks(name)
+    and earlier.all(each => each.unknown.name != name and each.formula.lacks(name))
+}
+
+pub spec fn are_in_order(quotients: [Quotient]) -> Bool {
+  every at in 0..quotients.size { quotients[at].can_follow(quotients[..at]) }
+}
+
+// Gives each quotient the value of its formula.
+pub fn work_out(quotients: [Quotient], take sizes: Sizes) -> Sizes {
+  proved require are_in_order(quotients)
+
+  // That can be done for any inputs, and leaves them as they are.
+  claim are_worked_out(quotients, result)
+  claim every name: Text {
+    quotients.any(each => each.unknown.name == name) or result.get(name) == (old sizes).get(name)
+  }
+
+  for at, quotient in quotients {
+    invariant are_worked_out(quotients[..at], sizes)
+    invariant every name: Text {
+      quotients.any(each => each.unknown.name == name) or sizes.get(name) == (old sizes).get(name)
+    }
+
+    Formula { dividend, divisor, .. } = quotient.formula
+    division = dividend.at(sizes).div_rem_floor(divisor.at(sizes)) else continue
+    spec before = sizes
+    sizes[quotient.unknown.name] = division.quotient
+    proof formula_is_kept(quotient.formula, quotient.unknown.name, before, sizes)
+    prove quotient.is_worked_out(sizes)
+    prove every each in quotients[..at] { each.is_worked_out(sizes) } by {
+      formula_is_kept(each.formula, quotient.unknown.name, before, sizes)
+    }
+  }
+
+  sizes
 }
 
 // Returns what ties the unknown to its formula.
