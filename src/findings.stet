@@ -162,6 +162,7 @@ pub fn Findings.need(edit self, needed: Constraint, purpose: Str, could_stretch:
   }
 
   // It's only refused if no sizes meet it along with the listed conditions.
+  claim if fails { identical(self, old self) and @rule_out(needed) }
   claim every sizes: Sizes {
     if fails and @admit(sizes) { not needed.holds(sizes) }
   }

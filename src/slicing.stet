@@ -1,7 +1,7 @@
 // Indexes and slices. They follow NumPy, except that a slice has to lie inside its axis.
 import ./constraint { at_least, greater }
 import ./findings { Findings, Misfit }
-import ./poly { Poly, int }
+import ./poly { Poly, Sizes, int }
 import ./quotients
 import ./shapes { Shape }
 
@@ -11,8 +11,50 @@ pub data Offset { size: Poly, is_written_negative: Bool }
 pub data Range { start: Offset?, stop: Offset?, step: Offset? }
 pub type Subscript = position(Offset) | range(Range) | new_axis | ellipsis
 
+// Python's rule for where an offset points.
+spec fn Offset.place(self, length: Int, sizes: Sizes) -> Int {
+  number = @size.value(sizes)
+  if number < 0 { number + length } else { number }
+}
+
+// A slice visits `first`, `first + step` and so on, until it reaches or passes `end`.
+spec data Walk { first: Int, end: Int, step: Int }
+
+spec fn Range.walk(self, length: Int, sizes: Sizes) -> Walk {
+  step = if @step is some(given) { given.size.value(sizes) } else { 1 }
+  (first, end) = if step > 0 { (0, length) } else { (length - 1, -1) }
+  Walk {
+    first: if @start is some(start) { start.place(length, sizes) } else { first },
+    end: if @stop is some(stop) { stop.place(length, sizes) } else { end },
+    step,
+  }
+}
+
+spec fn Walk.after(self, steps: Int) -> Int { @first + steps * @step }
+
+spec fn Walk.is_short_of_end(self, place: Int) -> Bool {
+  @step > 0 and place < @end or @step < 0 and place > @end
+}
+
+// Says that it visits exactly `count` places.
+spec fn Walk.visits(self, count: Int) -> Bool {
+  count >= 1 and @is_short_of_end(@after(count - 1)) and not @is_short_of_end(@after(count))
+}
+
+// Says that it isn't empty, and that NumPy wouldn't have to shorten it.
+spec fn Walk.fits(self, length: Int) -> Bool {
+  @is_short_of_end(@first) and 0 <= @first < length and -1 <= @end <= length
+}
+
 // Returns whether an offset is negative. If that's open, the way it's written becomes a condition.
 fn settle_sign(edit findings: Findings, offset: Offset) -> Bool {
+  claim succeeds
+  claim every sizes: Sizes {
+    if succeeds and findings.admit(sizes) {
+      (old findings).admit(sizes) and result == (offset.size.value(sizes) < 0)
+    }
+  }
+
   size = offset.size
   (forward, backward) = (at_least(size, int(0)), greater(int(0), size))
   if findings.know(forward) { return false }
@@ -31,10 +73,25 @@ fn settle_sign(edit findings: Findings, offset: Offset) -> Bool {
 
 // Returns how far an offset is from the start of its axis.
 fn locate(edit findings: Findings, offset: Offset, length: Poly) -> Poly {
+  claim succeeds
+  claim every sizes: Sizes {
+    if succeeds and findings.admit(sizes) {
+      (old findings).admit(sizes)
+        and result.value(sizes) == offset.place(length.value(sizes), sizes)
+    }
+  }
+
   if settle_sign(edit findings, offset) { length.plus(offset.size) } else { offset.size }
 }
 
 fn check_position(edit findings: Findings, offset: Offset, length: Poly) {
+  claim every sizes: Sizes {
+    if findings.admit(sizes) {
+      (old findings).admit(sizes)
+        and succeeds == (0 <= offset.place(length.value(sizes), sizes) < length.value(sizes))
+    }
+  }
+
   position = locate(edit findings, offset, length)
   purpose = "index {offset.size} must lie in an axis of {length}"
   findings.need(at_least(position, int(0)), purpose)
@@ -42,6 +99,19 @@ fn check_position(edit findings: Findings, offset: Offset, length: Poly) {
 }
 
 fn slice_length(edit findings: Findings, range: Range, length: Poly) -> Poly {
+  claim every sizes: Sizes {
+    walk = range.walk(length.value(sizes), sizes)
+    if findings.admit(sizes) {
+      (old findings).admit(sizes) and succeeds == walk.fits(length.value(sizes))
+    }
+  }
+
+  claim every sizes: Sizes {
+    if succeeds and findings.admit(sizes) {
+      range.walk(length.value(sizes), sizes).visits(result.value(sizes))
+    }
+  }
+
   step = range.step else Offset { size: int(1), is_written_negative: false }
   is_backward = settle_sign(edit findings, step)
   stride = if is_backward { step.size.negated() } else { step.size }
