@@ -136,9 +136,71 @@ fn slice_length(edit findings: Findings, range: Range, length: Poly) -> Poly {
   quotients.floor(edit findings, high.minus(low).plus(stride).minus(int(1)), stride)
 }
 
+// How many axes a subscript takes and gives, if a `...` stands for `spare` of them.
+spec fn Subscript.takes(self, spare: Int) -> Int {
+  match self {
+    :position(_) | :range(_) => 1
+    :new_axis => 0
+    :ellipsis => spare
+  }
+}
+
+spec fn Subscript.gives(self, spare: Int) -> Int {
+  match self {
+    :range(_) | :new_axis => 1
+    :position(_) => 0
+    :ellipsis => spare
+  }
+}
+
+// Says that a subscript can be applied to the axes `before`, and turns them into `after`.
+spec fn Subscript.turns(self, before: [Poly], after: [Poly], sizes: Sizes) -> Bool {
+  match self {
+    :position(offset) => before is [length]
+      and after.is_empty()
+      and 0 <= offset.place(length.value(sizes), sizes) < length.value(sizes)
+    :range(range) => before is [length]
+      and after is [count]
+      and range.walk(length.value(sizes), sizes).fits(length.value(sizes))
+      and range.walk(length.value(sizes), sizes).visits(count.value(sizes))
+    :new_axis => before.is_empty() and after is [length] and length.value(sizes) == 1
+    :ellipsis => after == before
+  }
+}
+
+// The same for several, each of which has the axes that follow those of the one before.
+spec fn turn(
+  subscripts: [Subscript],
+  spare: Int,
+  before: [Poly],
+  after: [Poly],
+  sizes: Sizes,
+) -> Bool {
+  last = subscripts.last() else return before.is_empty() and after.is_empty()
+  (from, to) = (before.size - last.takes(spare), after.size - last.gives(spare))
+  0 <= from <= before.size
+    and 0 <= to <= after.size
+    and last.turns(before[from..], after[to..], sizes)
+    and turn(subscripts[..subscripts.size - 1], spare, before[..from], after[..to], sizes)
+}
+
 // There may be at most one `...`, which stands for the axes that no other subscript takes.
 pub fn index(edit findings: Findings, shape: [Poly], subscripts: [Subscript]) -> Shape {
   require subscripts.count(each => each is :ellipsis) <= 1
+
+  // Without a `...`, it's as if there were one at the end.
+  claim every sizes: Sizes {
+    spare = shape.size - subscripts.count(each => each is :position(_) | :range(_))
+    written = if subscripts.count(each => each is :ellipsis) == 1 {
+      subscripts
+    } else {
+      subscripts + [:ellipsis]
+    }
+
+    if succeeds and findings.admit(sizes) {
+      (old findings).admit(sizes) and turn(written, spare, shape, result, sizes)
+    }
+  }
 
   taken = subscripts.count(each => each is :position(_) | :range(_))
   if taken > shape.size {
@@ -146,7 +208,23 @@ pub fn index(edit findings: Findings, shape: [Poly], subscripts: [Subscript]) ->
   }
 
   var indexed: Shape = [], axis = 0
-  for subscript in subscripts {
+  for at, subscript in subscripts {
+    invariant axis
+      == subscripts[..at].count(each => each is :position(_) | :range(_))
+        + if subscripts[..at].count(each => each is :ellipsis) == 1 {
+          shape.size - taken
+        } else {
+          0
+        }
+
+    invariant 0 <= axis <= shape.size
+    invariant every sizes: Sizes {
+      if findings.admit(sizes) {
+        (old findings).admit(sizes)
+          and turn(subscripts[..at], shape.size - taken, shape[..axis], indexed, sizes)
+      }
+    }
+
     match subscript {
       :new_axis => indexed.push(int(1))
       :ellipsis => {
