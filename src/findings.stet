@@ -238,6 +238,12 @@ pub fn Findings.need_equal(edit self, left: Poly, right: Poly, subject: Str) {
     }
   }
 
+  claim every sizes: Sizes {
+    if fails and @admit(sizes) {
+      (old self).admit(sizes) and left.value(sizes) != right.value(sizes)
+    }
+  }
+
   @need(constraint.equal(left, right), "{subject}, {left} and {right}, must match")
 }
 

@@ -10,6 +10,10 @@ spec fn agree(first: [Poly], second: [Poly], skipped: Int?, sizes: Sizes) -> Boo
   }
 }
 
+spec fn all_agree(parts: [Shape], skipped: Int?, sizes: Sizes) -> Bool {
+  every part in parts { agree(parts[0], part, skipped, sizes) }
+}
+
 fn matched(edit findings: Findings, first: [Poly], second: [Poly], skipped: Size?) -> Shape {
   claim if succeeds { result.size == first.size == second.size }
   claim every sizes: Sizes {
@@ -17,6 +21,12 @@ fn matched(edit findings: Findings, first: [Poly], second: [Poly], skipped: Size
       (old findings).admit(sizes)
         and agree(result, first, skipped, sizes)
         and agree(result, second, skipped, sizes)
+    }
+  }
+
+  claim every sizes: Sizes {
+    if fails and findings.admit(sizes) {
+      (old findings).admit(sizes) and not agree(first, second, skipped, sizes)
     }
   }
 
@@ -49,15 +59,49 @@ fn common_shape(edit findings: Findings, parts: [Shape], skipped: Size?) -> Shap
     }
   }
 
+  claim every sizes: Sizes {
+    if fails and findings.admit(sizes) { not all_agree(parts, skipped, sizes) }
+  }
+
   var common = copy parts[0]
-  for part in parts { common = matched(edit findings, common, part, skipped) }
+  for at, part in parts {
+    invariant common.size == parts[0].size
+    invariant every sizes: Sizes {
+      if findings.admit(sizes) {
+        agree(common, parts[0], skipped, sizes)
+          and every done in parts[..at] { agree(common, done, skipped, sizes) }
+      }
+    }
+
+    common = matched(edit findings, common, part, skipped)
+  }
 
   common
+}
+
+spec fn length_along(parts: [Shape], axis: Int, sizes: Sizes) -> Int {
+  parts.sum(part => if part.get(axis) is some(length) { length.value(sizes) } else { 0 })
 }
 
 // Joins arrays end to end along one of their axes.
 pub fn concatenate(edit findings: Findings, parts: [Shape], number: Int) -> Shape {
   require parts.size > 0
+
+  // The joined axis is as long as the parts' together, and the others are as in every part.
+  claim every sizes: Sizes {
+    joined = if number < 0 { number + parts[0].size } else { number }
+    if succeeds and findings.admit(sizes) {
+      (every part in parts { agree(result, part, joined, sizes) })
+        and result[joined].value(sizes) == length_along(parts, joined, sizes)
+    }
+  }
+
+  claim every sizes: Sizes {
+    joined = if number < 0 { number + parts[0].size } else { number }
+    if fails and findings.admit(sizes) {
+      not (0 <= joined < parts[0].size and all_agree(parts, joined, sizes))
+    }
+  }
 
   axis = shapes.find_axis(parts[0], number)
   var shape = common_shape(edit findings, parts, skipped: axis), length = poly.int(0)
@@ -69,6 +113,22 @@ pub fn concatenate(edit findings: Findings, parts: [Shape], number: Int) -> Shap
 // Joins arrays along a new axis.
 pub fn stack(edit findings: Findings, parts: [Shape], number: Int) -> Shape {
   require parts.size > 0
+
+  // The new axis counts the parts, and the others are as in every part.
+  claim every sizes: Sizes {
+    added = if number < 0 { number + parts[0].size + 1 } else { number }
+    if succeeds and findings.admit(sizes) {
+      result[added].value(sizes) == parts.size
+        and every part in parts { agree(result.without(added), part, none, sizes) }
+    }
+  }
+
+  claim every sizes: Sizes {
+    added = if number < 0 { number + parts[0].size + 1 } else { number }
+    if fails and findings.admit(sizes) {
+      not (0 <= added <= parts[0].size and all_agree(parts, none, sizes))
+    }
+  }
 
   rank = parts[0].size + 1
   if not -rank <= number < rank {

@@ -30,6 +30,11 @@ pub fn need_declared(edit findings: Findings, shape: [Poly], declared: [Poly]) {
 
 // Returns the position of the axis with this number. A negative one counts from the end.
 pub fn find_axis(shape: [Poly], number: Int) -> Size {
+  claim succeeds == (-shape.size <= number < shape.size)
+  claim if succeeds {
+    result < shape.size and (result == number or result == number + shape.size)
+  }
+
   if not -shape.size <= number < shape.size {
     fail Misfit { problem: "there's no axis {number} in {show(shape)}" }
   }
