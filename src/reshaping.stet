@@ -57,6 +57,17 @@ pub fn reshape(edit findings: Findings, source: [Poly], given: [Poly], gap: Size
     if succeeds and findings.admit(sizes) { elements(result, sizes) == elements(source, sizes) }
   }
 
+  // The axes that were given are kept.
+  claim if succeeds {
+    given == if gap is some(at) { result.without(at) } else { result }
+  }
+
+  claim every sizes: Sizes {
+    if fails and gap is none and findings.admit(sizes) and elements(source, sizes) >= 1 {
+      elements(given, sizes) != elements(source, sizes)
+    }
+  }
+
   ratio = ratio_of(source, given)
   (top, bottom) =
     (quotients.recombined(findings, ratio.before), quotients.recombined(findings, ratio.after))
@@ -78,6 +89,7 @@ pub fn reshape(edit findings: Findings, source: [Poly], given: [Poly], gap: Size
 fn inserted(shape: [Poly], at: Size, length: Poly) -> Shape {
   require at <= shape.size
 
+  claim result.size == shape.size + 1 and result.without(at) == shape
   claim every sizes: Sizes {
     elements(result, sizes) == elements(shape, sizes) * length.value(sizes)
   } by {

@@ -1,7 +1,7 @@
 // What each operation does to a shape, and what it needs of its operands.
 import ./constraint
 import ./findings { Findings, Misfit }
-import ./poly { Poly }
+import ./poly { Poly, Sizes }
 
 // The length of each axis. The conditions make every one at least 1.
 pub type Shape = List<Poly>
@@ -14,11 +14,24 @@ pub fn plainer(first: Poly, second: Poly) -> Poly {
 }
 
 pub fn need_filled(edit findings: Findings, length: Poly) {
+  claim every sizes: Sizes {
+    if findings.admit(sizes) { succeeds == (length.value(sizes) >= 1) }
+  }
+
   findings.need(constraint.at_least(length, poly.int(1)), "an axis of {length} must not be empty")
+}
+
+spec fn are_equal(first: [Poly], second: [Poly], sizes: Sizes) -> Bool {
+  first.size == second.size
+    and every axis in 0..first.size { first[axis].value(sizes) == second[axis].value(sizes) }
 }
 
 // Checks a shape against the one that an assignment declares.
 pub fn need_declared(edit findings: Findings, shape: [Poly], declared: [Poly]) {
+  claim every sizes: Sizes {
+    if findings.admit(sizes) { succeeds == are_equal(shape, declared, sizes) }
+  }
+
   if shape.size != declared.size {
     fail Misfit { problem: "its shape is {show(shape)}, but {show(declared)} is declared" }
   }
