@@ -65,7 +65,6 @@ fn common_shape(edit findings: Findings, parts: [Shape], skipped: Size?) -> Shap
 
   var common = copy parts[0]
   for at, part in parts {
-    invariant common.size == parts[0].size
     invariant every sizes: Sizes {
       if findings.admit(sizes) {
         agree(common, parts[0], skipped, sizes)

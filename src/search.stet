@@ -50,7 +50,6 @@ fn root(limit: Integer, degree: Size) -> Integer {
   // The library's square root isn't proved, so the answer is checked.
   found = proposed_root(limit, degree)
   proof same_power(found.value(), degree)
-  proof same_power(found.value() + 1, degree)
   is_right = not found.negative
     and found.pow(degree).compare(limit) <= 0
     and found.add_int(1).pow(degree).compare(limit) > 0
@@ -129,7 +128,6 @@ fn narrow_unknown(
       }
     } by {
       prove unknown.value(sizes).power(degree) <= share.value()
-      power_grows_with_base(0, unknown.value(sizes), degree)
       smaller_base(unknown.value(sizes), high.value() + 1, degree)
     }
 
@@ -178,7 +176,6 @@ fn limits_of(terms: [Term], ranges: Ranges) -> Limits {
 
   var limits = Limits { each: [], unlimited: 0, total: Integer.from_int(0) }
   for at, term in terms {
-    invariant limits.unlimited >= 0
     invariant every sizes: Sizes {
       if within(ranges, sizes) { limits.cover(terms[..at], sizes) }
     }
@@ -219,10 +216,6 @@ fn narrow_by(edit ranges: Ranges, bound: Poly) -> Narrowing {
     if unlimited > (if limits[at] is none { 1 } else { 0 }) { continue }
     rest = if limits[at] is some(own) { total.sub(own) } else { copy total }
     for factor in term.factors {
-      invariant every sizes: Sizes {
-        if within(old ranges, sizes) and bound.value(sizes) >= 0 { within(ranges, sizes) }
-      }
-
       if narrow_unknown(edit ranges, factor, term, rest, max_low_bits) { outcome = :narrowed }
       if ranges[factor].is_empty() { return :emptied }
     }

@@ -41,14 +41,11 @@ proof fn term_at_most(term: Term, unknown: Unknown, weight: Int, sizes: Sizes) {
   }
 
   product_by_power(term.factors, unknown, sizes)
-  power_grows_with_base(0, unknown.value(sizes), term.factors.count(factor => factor == unknown))
 }
 
 // The smaller power has the smaller base.
 proof fn smaller_base(low: Int, high: Int, degree: Int) {
   claim if high >= 0 and low.power(degree) < high.power(degree) { low < high }
-
-  if 0 <= high <= low { power_grows_with_base(high, low, degree) }
 }
 
 // A term of lower degree adds no more than its coefficient times the power below the highest.
@@ -56,6 +53,4 @@ proof fn lower_term(coefficient: Int, base: Int, degree: Int, highest: Int) {
   claim if base >= 1 and 0 <= degree < highest {
     coefficient * base.power(degree) <= max(coefficient, -coefficient) * base.power(highest - 1)
   }
-
-  if base >= 1 and degree >= 0 { power_grows_with_exponent(base, degree, highest - 1) }
 }
