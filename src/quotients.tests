@@ -48,3 +48,9 @@ test "a long quotient gets a short name, which the report explains" {
     "size training_samples, test_samples; assume (training_samples + test_samples + 9) // 1000 == 5"
   expect report.write(analyze(without_arrays)).contains("where $1 = ")
 }
+
+test "rounding down is never blamed for conditions that were already impossible" {
+  // No `n` meets the first line's condition, though the checker can't show that.
+  analysis = analyze("input x: [(n + 4) / (4*n)]; size left_over = 4 % n")
+  expect analysis.verdict is :undecided
+}
