@@ -87,24 +87,48 @@ There's one statement on each line, though a line may break inside brackets. `#`
 - **It only works by stretching,** as in `x[1:] - x`, which needs exactly two rows.
 
 ## What's proved, and what's tested
+The proofs are about one operation at a time. "The conditions" are those that the checker has
+recorded by the end of that operation.
+
 Proved, for all sizes:
 - Adding, subtracting, multiplying and dividing polynomials is exact.
 - Whenever the checker concludes that two sizes are equal, or that one is at least another, that
-  follows from the conditions that it has recorded.
-- If a reshape is accepted, then under those conditions it keeps the element count.
-- If arithmetic on two arrays is accepted, then under those conditions each pair of axes is equal or
-  has a 1, and the result has NumPy's shape. Likewise a matrix product's inner axes are equal, and so
-  are the axes that a join doesn't add up.
+  follows from the conditions. Whenever it rules a condition out, no sizes meet it along with them.
+- If one of these is accepted, then under the conditions it runs, and gives what NumPy would:
+  - arithmetic on two arrays, `broadcast_to` and a matrix product, with its batch axes
+  - slices, indexes, `None` and `...`, on any axis, including the length of each slice
+  - `concat`, including the joined axis, and `stack`
+  - a reshape, which keeps the element count and the axes that it's given
+  - the quotient of two sizes, by `/` or `//`
+- If a declared shape is accepted, then under the conditions it's the array's shape.
+- If one of these is refused, it can't run for any sizes that meet the conditions: arithmetic,
+  `broadcast_to`, a matrix product, a slice or an index of one axis, `concat`, `stack`, a declared
+  shape, and a reshape without `-1` of an array that isn't empty.
+- Inputs that meet the conditions which the report lists meet all that were recorded, once each
+  quotient has the value of its formula. So the definitions of quotients, which the report leaves
+  out, ask nothing more of the inputs.
+- A listed `a % b == 0` says the same as the equation that was recorded for it, if `a` is 0 or more
+  and `b` is 1 or more. Moving a comparison's terms to the sides where they're printed doesn't
+  change what it says.
 
-Checked on every run: before it says that the shapes fit, the checker finds sizes that meet every
-recorded condition.
+Checked on every run, with a panic if it's false:
+- Before the checker says that the shapes fit, it finds inputs that meet every recorded condition.
+- Each quotient has a name of its own, and each root that the search takes is exact. The proofs
+  above rely on those two.
 
 Only tested:
-- That the printed report says what was recorded, that the remaining shapes are right, that an
-  operation which is refused really cannot work, and that the conditions ask no more than is needed.
-  Generated programs are run on small numbers by a separate model, and compared with the report.
-- That the order of terms and factors never matters, on generated polynomials.
-- The parser, the warnings and the command line, on examples.
+- All that joins the proved steps: that each operation is given the right operands, that no axis is
+  empty, and that the printed text says what was worked out.
+- The shapes of transposes, reductions and `squeeze`, and the values of `%`, `**` and `.shape`.
+- That any other refusal is right, such as that of a division or of a reshape with `-1`, and that
+  the conditions which an error lists do contradict each other.
+- That the conditions ask no more than is needed, apart from the choices about stretching and sign
+  that NOTES.md describes.
+- That a column with a row gets a warning, and that giving every size settles the answer.
+
+For all of those, a separate model runs generated programs on small numbers, and is compared with
+the printed report. That the order of terms and factors never matters is tested on generated
+polynomials. The parser, the other warnings and the command line are tested on examples.
 
 No method can settle every question about polynomials. If the checker can neither meet the
 conditions nor show that they contradict each other, it says "Undecided". Giving every size with
