@@ -55,3 +55,12 @@ test "arguments go by position or by name" {
   expect outcome("y = exp(1, array=2)") == "mistake: `array` is given twice"
   expect outcome("y = expo(1)") == "mistake: there's no function named `expo`"
 }
+
+test "a program that asks nothing of its sizes fits" {
+  expect analyze("size step, start; input x: [1000]; y = x[start % 10::step]").verdict is :fits(_)
+}
+
+test "two strided layers can feed a layer of a fixed width" {
+  layers = "size k0, k1, s0, s1; y = x[k0 - 1::s0, k0 - 1::s0][k1 - 1::s1, k1 - 1::s1]"
+  expect analyze("input x: [h, w]; {layers}; z = reshape(y, [49])").verdict is :fits(_)
+}
