@@ -251,6 +251,9 @@ pub fn Findings.need_equal(edit self, left: Poly, right: Poly, subject: Str) {
 pub fn Findings.example(self) -> Sizes? {
   claim if result is some(sizes) { @admit(sizes) and formulas.are_worked_out(@quotients, sizes) }
 
+  // A program that asks nothing of its inputs is never left undecided.
+  claim if @demands().is_empty() { result is not none }
+
   // The report's example leaves out the quotients, so the search's values for them don't count.
   sizes = formulas.work_out(@quotients, try @facts.example())
   for condition in @conditions {
