@@ -203,17 +203,45 @@ pub fn Facts.rule_out(self, asked: Constraint) -> Bool {
   @refute(asked) or search.find(@supposing(asked).bounds()) is :impossible
 }
 
-// Looks for sizes that meet all the facts.
-pub fn Facts.example(self) -> Sizes? {
+// Looks for sizes that meet all the facts. Where the search gives up, it tries again with a guess
+// for one of the `guessable` unknowns.
+pub fn Facts.example(self, guessable: [Unknown]) -> Sizes? {
   var sizes: Sizes = Map()
   for known in @open {
     // Groups that share no unknown are searched apart, and each just once.
     first = (try known.difference.terms.first()).factors
     if sizes.has((try first.first()).name) { continue }
-    :found(found) = search.find(@around(known.difference).bounds()) else return none
-    for name, size in found { sizes[name] = size }
+    group = @around(known.difference)
+    found = match search.find(group.bounds()) {
+      :found(values) => values
+      :undecided => try group.example_by_guessing(guessable)
+      :impossible => return none
+    }
+
+    for member in group.open {
+      for unknown in member.difference.unknowns() { sizes[unknown.name] = unknown.at(found) }
+    }
   }
 
   for unknown, size in @solved { sizes[unknown.name] = size.at(sizes) }
   sizes
+}
+
+const max_guess = 3
+
+// Products are what defeat the search, and fixing a size such as a stride takes some of them away.
+// A guess is never taken back, so this searches at most once more for each unknown.
+fn Facts.example_by_guessing(self, guessable: [Unknown]) -> Sizes? {
+  for at, unknown in guessable {
+    if not @open.any(known => known.difference.mentions(unknown)) { continue }
+    for value in 1..=max_guess {
+      guess = constraint.equal(unknown.poly(), poly.int(value))
+      if @rule_out(guess) { continue }
+      var guessed = copy self
+      guessed.add(guess)
+      return guessed.example(guessable[at + 1..])
+    }
+  }
+
+  none
 }

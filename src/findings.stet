@@ -254,13 +254,18 @@ pub fn Findings.example(self) -> Sizes? {
   // A program that asks nothing of its inputs is never left undecided.
   claim if @demands().is_empty() { result is not none }
 
-  // The report's example leaves out the quotients, so the search's values for them don't count.
-  sizes = formulas.work_out(@quotients, try @facts.example())
-  for condition in @conditions {
-    if not condition.constraint.is_met(sizes) { panic("the facts imply every condition") }
-  }
+  all_ones = formulas.work_out(@quotients, Map())
+  if @are_met_by(all_ones) { return all_ones }
 
-  sizes
+  // The report's example leaves out the quotients, so the search's values for them don't count.
+  sizes = formulas.work_out(@quotients, try @facts.example(guessable: @constrained_names()))
+  if @are_met_by(sizes) { sizes } else { panic("the facts imply every condition") }
+}
+
+fn Findings.are_met_by(self, sizes: Sizes) -> Bool {
+  claim result == @admit(sizes)
+
+  @conditions.all(condition => condition.constraint.is_met(sizes))
 }
 
 // Returns the program's own names for the sizes that the conditions are about.
