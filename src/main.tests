@@ -158,3 +158,22 @@ test "--size settles what's undecided, with numbers of any length" with scenario
     )
   })
 }
+
+test "a report for given sizes lists them among its conditions" with scenarios {
+  with_tool(() => {
+    stdout = """
+      Shapes
+        1  x      [3, 3]
+        2  y = x  [3, 3]
+
+      Conditions
+        1  m == 3  m: --size gives it
+        1  n == 3  n: --size gives it
+
+      The shapes fit for all sizes of 1 or more that meet the 2 conditions.
+        For example, m = 3, n = 3.
+
+      """
+    expect run_command("fits.shapes --size m=3 --size n=3") == CommandResult { stdout }
+  })
+}
