@@ -140,28 +140,37 @@ fn overridden(take values: Values, given: Values) -> Values {
   values
 }
 
-// Tries every size up to `largest` that isn't `given`. Returns whether the report says that the
-// program fits.
+fn Demand.is_given(self) -> Bool { @purpose.ends_with("--size gives it") }
+
+// Tries every size up to `largest`, and the ones that are `given`. Returns whether the report says
+// that the program fits.
 fn check_against_model(program: [Statement], largest: Int = 5, given: Values = Map()) -> Bool {
   reading = report_for(program, given)
   var tried = Set<List<Int>>()
   for choice in 0..largest.pow(3) {
     (a, b, c) = (choice % largest, choice / largest % largest, choice / largest / largest)
-    values = overridden(values_of(a + 1, b + 1, c + 1), given)
+    free = values_of(a + 1, b + 1, c + 1)
+    values = overridden(free, given)
+
+    // The report only speaks for the given sizes, so its conditions have to leave out all others.
+    if free != values {
+      expect reading.demands.any(demand => model.truth_of(demand.condition, free) == false)
+    }
+
     if tried.has(values.values()) { continue }
     tried.add(values.values())
     check_run(program, reading, values)
   }
 
-  // Giving every size settles the answer, and leaves nothing to ask.
+  // Giving every size settles the answer, and leaves nothing else to ask.
   if given.size == 3 {
-    expect reading.demands.is_empty()
+    expect reading.demands.all(demand => demand.is_given())
     expect (reading.example is none) == (reading.error_at is not none)
   }
 
   // Rule 6: the program runs on the report's own example.
   example = reading.example else return false
-  expect model.run(program, overridden(example, given)).size == program.size
+  expect model.run(program, example).size == program.size
   true
 }
 
