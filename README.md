@@ -10,9 +10,9 @@ work.
     out/shapes examples/attention.shapes --size width=768 --size heads=12
     echo 'input x: [m, n]' | out/shapes
 
-`--size NAME=N` gives a size its real value, and `--strict` makes a warning fail the check. The exit
-code is 0 if the shapes fit, 1 if they don't or that's undecided, 2 if the program or the command
-line can't be read, and 3 if the report can't be written.
+`--size NAME=N` gives a size its real value, which the report lists as a condition. `--strict` makes
+a warning fail the check. The exit code is 0 if the shapes fit, 1 if they don't or that's undecided,
+2 if the program or the command line can't be read, and 3 if the report can't be written.
 
 ## An example
 examples/regression.shapes has two mistakes:

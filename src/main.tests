@@ -87,8 +87,8 @@ test "the shapes are only said to fit if sizes were found that meet the conditio
 
 test "--size checks the program for the sizes that it will really have" with scenarios {
   with_tool(() => {
-    expect run_command("fits.shapes --size m=3 -s n=3").stdout
-      .contains("y = x  [3, 3]\n\nThe shapes fit")
+    both = run_command("fits.shapes --size m=3 -s n=3")
+    expect both.exit_code == 0 and both.stdout.contains("y = x  [3, 3]\n")
     expect run_command("fits.shapes --size m=3").stdout.contains("  2  n == 3  ")
     expect run_command("fits.shapes --size m=3 --size n=4").exit_code == 1
   })

@@ -6,9 +6,12 @@ const max_exponent = 64
 
 fn Checker.declare_free_size(edit self, name: Name) {
   @need_unused(name)
-  size = match @unused_given.swap_remove(name.text) {
-    some(number) => poly.constant(number)
-    none => Unknown { name: name.text }.poly()
+  var size = Unknown { name: name.text }.poly()
+  if @unused_given.swap_remove(name.text) is some(number) {
+    // The shapes show just the number, so the report needs a condition to say what it holds for.
+    @focus(name.span)
+    @findings.need(constraint.equal(size, poly.constant(number)), "--size gives it")
+    size = poly.constant(number)
   }
 
   @values[name.text] = :size(size)
