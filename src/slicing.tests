@@ -46,3 +46,9 @@ test "an index removes an axis, None adds one, and ... skips some" {
   expect sliced("[n]", ":, 0") == "x[:, 0]: it indexes more axes than there are in [n]"
   expect sliced("[n]", "..., ...") == "mistake: an index can have only one `...`"
 }
+
+test "an offset means the same with its factors or terms swapped" {
+  expect sliced("[n]", "(j - k)*-2:") == sliced("[n]", "-2*(j - k):")
+  expect sliced("[n]", "(-2)*(j - k):") == "[2*j - 2*k] if j >= k + 1, 2*k + n >= 2*j"
+  expect sliced("[n]", ":-k + n") == "[n - k] if n >= k, n >= k + 1"
+}
