@@ -52,3 +52,40 @@ test "an offset means the same with its factors or terms swapped" {
   expect sliced("[n]", "(-2)*(j - k):") == "[2*j - 2*k] if j >= k + 1, 2*k + n >= 2*j"
   expect sliced("[n]", ":-k + n") == "[n - k] if n >= k, n >= k + 1"
 }
+
+table Factor | code: Str {
+  two        | "2"
+  minus_two  | "-2"
+  named      | "k"
+  minus_name | "(-j)"
+  open       | "(j - k)"
+  minus_open | "-(k - 2)"
+}
+
+type Factors = List<Factor> where 1 <= it.size <= 3
+type Terms = List<(Bool, Factors)> where 1 <= it.size <= 3
+
+// Each term comes with whether it's subtracted.
+fn written(terms: Terms) -> Text {
+  var text = ""
+  for (is_subtracted, factors) in terms {
+    text.add(if is_subtracted { " - " } else if text.is_empty() { "" } else { " + " })
+    text.add(factors.map(factor => factor.code).join("*"))
+  }
+
+  text
+}
+
+// An error quotes the program, so this leaves that part out.
+fn meaning_of(subscript: Str) -> Text {
+  text = sliced("[n]", subscript)
+  text.cut_text("]: ").1 else text
+}
+
+test "the order of an offset's terms and factors never matters" (terms: Terms) {
+  set_time_limit(120s)
+  swapped: Terms = terms.reversed().map(term => (term.0, term.1.reversed()))
+  slice = each("#", "#:", ":#", "::#")
+  expect meaning_of(slice.replace("#", written(terms)))
+    == meaning_of(slice.replace("#", written(swapped)))
+}
