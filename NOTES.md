@@ -27,8 +27,8 @@
   stops counting once it's combined with one that no `None` made, or goes through anything but
   arithmetic and functions of each element.
 - A negative index or slice bound counts from the end. If its sign depends on the sizes, it's taken
-  as negative when it's written with a leading minus or can't be positive, and otherwise as 0 or
-  more. That choice is listed as a condition.
+  as negative when each of its terms is written with a minus, as in `-(k - 2)`, or when it can't be
+  positive. Otherwise, as in `-k + 2`, it's taken as 0 or more. The choice is listed as a condition.
 - In a size, a dividend has to be 0 or more and a divisor 1 or more, and those are conditions too.
 - A condition that follows from earlier ones isn't listed again, where the checker can show that.
 - Shapes keep the names that the program wrote, even if a condition says that two are equal.

@@ -1,8 +1,19 @@
 // Reads what's in the brackets of `x[...]`.
 part of checker
 
+// Goes by the minus signs alone, and doesn't depend on the order of terms or factors.
+fn is_written_negative(expr: Expr) -> Bool {
+  match expr.form {
+    :negation(inner) => not is_written_negative(inner)
+    :binary(:times, left, right) => is_written_negative(left) != is_written_negative(right)
+    :binary(:plus, left, right) => is_written_negative(left) and is_written_negative(right)
+    :binary(:minus, left, right) => is_written_negative(left) and not is_written_negative(right)
+    else => false
+  }
+}
+
 fn Checker.offset(edit self, expr: Expr) -> slicing.Offset {
-  slicing.Offset { size: @size(expr), is_written_negative: @source[expr.span.start] == '-' }
+  slicing.Offset { size: @size(expr), is_written_negative: is_written_negative(expr) }
 }
 
 fn Checker.bound(edit self, expr: Expr?) -> slicing.Offset? { @offset(try expr) }
