@@ -95,3 +95,12 @@ test "a sum that's lined up with the wrong axis gets a warning, even if the arra
     "To have it act as [n, 1], reduce with keepdims=True.",
   ]
 }
+
+test "a sum is still a sum on the right of another operand" {
+  expect warnings_for("square / (ones([k]) + sum(square, 1))").size == 1
+  expect warnings_for("square / (sum(square, 0) + sum(square, 1))").size == 1
+}
+
+test "a sum of a single row lines up either way" {
+  expect warnings_in("input x: [rows, n]; assume rows == 1; y = x / sum(x, 1)") == []
+}
