@@ -104,3 +104,32 @@ test "a sum is still a sum on the right of another operand" {
 test "a sum of a single row lines up either way" {
   expect warnings_in("input x: [rows, n]; assume rows == 1; y = x / sum(x, 1)") == []
 }
+
+// What a sum may be combined with before it's used.
+table Companion | code: Str   | is_row_sum: Bool {
+  number        | "2"         | false
+  single        | "ones([1])" | false
+  same_name     | "ones([n])" | false
+  other_name    | "ones([k])" | false
+  fixed         | "ones([3])" | false
+  column_sum    | "sum(x, 0)" | false
+  row_sum       | "sum(x, 1)" | true
+}
+
+type Companions = List<Companion> where 1 <= it.size <= 4
+
+test "a square is warned about exactly when what divides it holds its row sums" (
+  parts: Companions,
+) {
+  set_time_limit(120s)
+  divisor = parts.map(part => part.code).join(" + ")
+  program = "size k; input x: [n, n]; y = x / ({divisor})"
+  expect warnings_in(program).size == if parts.any(part => part.is_row_sum) { 1 } else { 0 }
+}
+
+test "a sum gets the same warnings whether a 1 is written or assumed" {
+  shape = each("[#, n]", "[n, #]", "[#, #]", "[#, n, n]", "[n, #, n]", "[#, #, n]")
+  use = "y = x / sum(x, {each(0, 1, -1)})"
+  expect warnings_in("size k; assume k == 1; input x: {shape.replace("#", "k")}; {use}")
+    == warnings_in("input x: {shape.replace("#", "1")}; {use}")
+}
