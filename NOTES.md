@@ -26,6 +26,8 @@
   that one side stretches, in the same statement, or every axis that both stretch, anywhere. An axis
   stops counting once it's combined with one that no `None` made, or goes through anything but
   arithmetic and functions of each element.
+- A sum that's lined up with the wrong axis is followed through arithmetic and functions of each
+  element. An array remembers the last 16 different sums that went into it.
 - A negative index or slice bound counts from the end. If its sign depends on the sizes, it's taken
   as negative when each of its terms is written with a minus, as in `-(k - 2)`, or when it can't be
   positive. Otherwise, as in `-k + 2`, it's taken as 0 or more. The choice is listed as a condition.

@@ -163,7 +163,7 @@ fn Checker.reduce(edit self, call: Call) -> Array {
   @focus(call.span)
   axes = shapes.find_axes(array, numbers)
   if keeps_axes { return Array { shape: shapes.collapsed(array, axes) } }
-  Array { shape: shapes.without_axes(array, axes), reduction: Reduction { source: array, axes } }
+  Array { shape: shapes.without_axes(array, axes), reductions: [Reduction { source: array, axes }] }
 }
 
 fn Checker.along_axis(edit self, call: Call) -> Shape {

@@ -8,8 +8,8 @@ import ./shapes { Shape, show }
 // An array's shape, and what its history says about how it's meant to line up with another.
 pub data Array {
   shape: Shape,
-  origins: List<Origin> = [],  // one for each axis, or none at all if they're all plain
-  reduction: Reduction? = none,
+  origins: List<Origin> = [],        // one for each axis, or none at all if they're all plain
+  reductions: List<Reduction> = [],  // the sums and the like that went into it
 }
 
 // Where an axis came from, in order of how clearly it shows that stretching it is meant.
@@ -47,6 +47,25 @@ fn joined_origins(left: Array, right: Array) -> List<Origin> {
   origins
 }
 
+// A running total may take in thousands of sums, and every step would hold a copy of them all.
+const max_reductions = 16
+
+// A sum is still a sum after `sqrt(total + 1e-6)`, as long as it isn't stretched to a larger shape.
+fn joined_reductions(
+  findings: Findings,
+  left: Array,
+  right: Array,
+  shape: [Poly],
+) -> List<Reduction> {
+  var reductions = List<Reduction>()
+  for side in [left, right] {
+    if side.reductions.is_empty() or not are_all_same(findings, side.shape, shape) { continue }
+    for reduction in side.reductions { reductions.push_unique(reduction) }
+  }
+
+  reductions.last_items(max_reductions)
+}
+
 // Broadcasts two arrays together, and warns if they line up in a suspicious way.
 pub fn combine(edit findings: Findings, left: Array, right: Array) -> Array {
   is_left_shorter = left.shape.size < right.shape.size
@@ -61,20 +80,24 @@ pub fn combine(edit findings: Findings, left: Array, right: Array) -> Array {
   shape = broadcasting.combine(edit findings, left.shape, right.shape)
   if advice is none { check_spread(edit findings, left, right) }
 
-  // A sum is still a sum after `sqrt(total + 1e-6)`.
-  reduction = if left.shape == shape and left.reduction is not none {
-    left.reduction
-  } else if right.shape == shape {
-    right.reduction
-  } else {
-    none
+  Array {
+    shape,
+    origins: joined_origins(left, right),
+    reductions: joined_reductions(findings, left, right, shape),
   }
-
-  Array { shape, origins: joined_origins(left, right), reduction }
 }
 
 fn are_same(findings: Findings, first: Poly, second: Poly) -> Bool {
   findings.know(constraint.equal(first, second))
+}
+
+fn are_all_same(findings: Findings, first: [Poly], second: [Poly]) -> Bool {
+  if first.size != second.size { return false }
+  for axis, length in first {
+    if not are_same(findings, length, second[axis]) { return false }
+  }
+
+  true
 }
 
 fn fits(findings: Findings, length: Poly, other: Poly) -> Bool {
@@ -92,15 +115,12 @@ fn fits_at(findings: Findings, short: [Poly], long: [Poly], start: Int) -> Bool 
 
 // Catches `x / sum(x, 1)`, which is wrong even when x is square and the shapes fit.
 fn reduction_advice(findings: Findings, short: Array, long: [Poly]) -> List<Text>? {
-  Reduction { source, axes } = try short.reduction
-  if source.size != long.size { return none }
-  for axis, length in source {
-    if not are_same(findings, length, long[axis]) { return none }
-  }
-
-  kept = shapes.collapsed(source, axes)
   used = padded(short.shape, long.size)
-  if kept == used { return none }
+  Reduction { source, axes } = try short.reductions.first_where(
+    each => are_all_same(findings, each.source, long)
+      and not are_all_same(findings, shapes.collapsed(each.source, each.axes), used)
+  )
+  kept = shapes.collapsed(source, axes)
   [
     "{show(short.shape)} was reduced from {show(source)}, and acts as {show(used)} here.",
     "To have it act as {show(kept)}, reduce with keepdims=True.",
