@@ -76,3 +76,9 @@ test "a stack of strided layers fits, whichever of its sizes are named" {
 
   expect analyze("{program}; y = reshape(x, [49])").verdict is :fits(_)
 }
+
+test "an assumption is quoted with its brackets" {
+  expect outcome("size n; assume (n + 1)*(n + 1) == (2)")
+    == "(n + 1)*(n + 1) == (2): the program assumes it"
+  expect outcome("size n; assume (n + 1) < n") == "(n + 1) < n: the program assumes it"
+}
