@@ -82,3 +82,11 @@ test "an assumption is quoted with its brackets" {
     == "(n + 1)*(n + 1) == (2): the program assumes it"
   expect outcome("size n; assume (n + 1) < n") == "(n + 1) < n: the program assumes it"
 }
+
+test "whatever is assumed is quoted as it's written" {
+  sides = ["#", "(#)", "((#))", "(# + 1)*2", "2*(# + 1)", "(# % 5)"]
+  left = each(sides).replace("#", "m")
+  right = each(sides).replace("#", "n")
+  assumed = "{left} {each("==", ">")} {right}"
+  expect analyze("size m, n; assume {assumed}").findings.site.text == assumed
+}
