@@ -83,7 +83,7 @@ fn Checker.follow(edit self, statement: Statement) {
     }
     :free_sizes(names) => for name in names { @declare_free_size(name) }
     :size(name, definition) => @declare(name, :size(@size(definition)))
-    :assume(left, comparison, right) => @assume(left, comparison, right)
+    :assume(left, comparison, right, span) => @assume(left, comparison, right, span)
     :assign(name, declared, value) => @assign(name, declared, value)
   }
 }
@@ -98,7 +98,7 @@ fn Checker.declare(edit self, name: Name, value: Value) {
   @steps.push(Step { site: @site(name.span), value })
 }
 
-fn Checker.assume(edit self, left: Expr, comparison: Comparison, right: Expr) {
+fn Checker.assume(edit self, left: Expr, comparison: Comparison, right: Expr, span: Span) {
   // Saying that a division is exact lets later shapes use `/`.
   if left.form is :binary(:remainder, dividend, divisor)
       and comparison is :equal
@@ -118,7 +118,7 @@ fn Checker.assume(edit self, left: Expr, comparison: Comparison, right: Expr) {
     :less => constraint.greater(second, first)
   }
 
-  @focus(Span { start: left.span.start, end: right.span.end })
+  @focus(span)
   @findings.need(assumed, "the program assumes it")
 }
 

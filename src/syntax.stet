@@ -48,7 +48,7 @@ pub type Statement =
   | input(Name, shape: Expr)
   | free_sizes(List<Name>)
   | size(Name, Expr)
-  | assume(Expr, Comparison, Expr)
+  | assume(Expr, Comparison, Expr, Span)
   | assign(Name, shape: Expr?, value: Expr)
 
 type Parser { tokens: List<Token>, at: Size = 0, depth: Int = 0 }
@@ -67,6 +67,9 @@ pub fn parse(source: Str) -> List<Statement> {
 fn Parser.next(self) -> read Token { @tokens[@at] }
 
 fn Parser.is_second(self, text: Str) -> Bool { @tokens.get(@at + 1)?.text == text }
+
+// Runs from `start` to the end of the last token that was eaten.
+fn Parser.span_from(self, start: Size) -> Span { Span { start, end: @tokens[@at - 1].span.end } }
 
 fn Parser.expected(self, wanted: Str) -> Mistake {
   found = if @next().kind is :line_end { "the end of the line" } else { "`{@next().text}`" }
@@ -121,11 +124,13 @@ fn Parser.size_declaration(edit self) -> Statement {
 }
 
 fn Parser.assumption(edit self) -> Statement {
+  start = @next().span.start
   left = @expression()
   comparison = Comparison.all.first_where(each => each.symbol == @next().text)
     else fail @expected("a comparison such as `==` or `>=`")
   @at += 1
-  :assume(left, comparison, @expression())
+  right = @expression()
+  :assume(left, comparison, right, @span_from(start))
 }
 
 fn too_deep(at: Size) -> Mistake {
@@ -154,7 +159,7 @@ fn Parser.node(self, start: Size, take form: Form) -> Expr {
   }
 
   if below > max_nesting { fail too_deep(start) }
-  Expr { form, span: Span { start, end: @tokens[@at - 1].span.end }, height: below + 1 }
+  Expr { form, span: @span_from(start), height: below + 1 }
 }
 
 // Reads operands that are joined by operators of at least `min_level`.

@@ -37,7 +37,7 @@ test "each kind of statement is read, and keywords can be names" {
     :input(_, _),
     :free_sizes([_, _]),
     :size(_, _),
-    :assume(_, :less, _),
+    :assume(_, :less, _, _),
     :assign(_, some(_), _),
   ]
 }
