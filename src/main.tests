@@ -177,3 +177,10 @@ test "a report for given sizes lists them among its conditions" with scenarios {
     expect run_command("fits.shapes --size m=3 --size n=3") == CommandResult { stdout }
   })
 }
+
+test "a comment can't hide the lines that follow a lone carriage return" with scenarios {
+  with_tool(() => {
+    expect run_command("", input: "# weights\rinput x: [3]\ry = x @ ones([4])\r")
+      == CommandResult { exit_code: 2, stderr: "shapes: -:1:10: unexpected character U+000D\n" }
+  })
+}
