@@ -90,3 +90,19 @@ test "whatever is assumed is quoted as it's written" {
   assumed = "{left} {each("==", ">")} {right}"
   expect analyze("size m, n; assume {assumed}").findings.site.text == assumed
 }
+
+test "no line is skipped, however the lines end" {
+  var source = "", is_standard = true
+  for line in ["# three", "input x: [3]  # rows", "y = x @ ones([4])"] {
+    ending = each("\n", "\r\n", "\r")
+    if ending == "\r" { is_standard = false }
+    source.add(line + ending)
+  }
+
+  analysis = check(source) catch Mistake(_) {
+    expect not is_standard
+    return
+  }
+
+  expect analysis.verdict is :cannot_work(_) and analysis.findings.site.line == 3
+}
