@@ -37,6 +37,7 @@
 - A quotient whose formula is over 40 characters is shown as `$1`, `$2` and so on, with a legend.
 - Only an `input` or a `size` statement introduces a name. Anywhere else, a new name is an error.
 - A size or a number can be used as an array with no axes, as in `x / sqrt(width)`.
+- A line ends with LF or CR LF. Any other carriage return is a syntax error, even in a comment.
 - A syntax error anywhere stops the whole check. Other mistakes, such as an undefined name, are only
   found up to the first operation that cannot work. So is a `--size` that names no unknown size.
 - An expression can be 1,000 operations deep, to stay within the stack. A size's exponent is a number

@@ -10,7 +10,8 @@ pub data Mistake { at: Size, message: Text }
 pub type Kind = name | whole | fraction | symbol | line_end
 pub data Token { kind: Kind, text: Str, span: Span }
 
-const blanks = ascii_set(" \t\r")
+const blanks = ascii_set(" \t")
+const line_breaks = ascii_set("\r\n")
 const digits = ascii_set("0123456789")
 const name_bytes = ascii_set_where(c => c is 'a'..='z' | 'A'..='Z' | '0'..='9' | '_')
 
@@ -26,7 +27,7 @@ pub fn split(source: Str) -> List<Token> {
   _ = input.eat("\u{feff}")
   loop {
     input.skip_while(blanks)
-    if input.eat("#") { _ = input.eat_until('\n') }
+    if input.eat("#") { _ = input.eat_until_one_of(line_breaks) }
 
     start = input.offset()
     kind = eat_token(edit input)
@@ -46,7 +47,7 @@ pub fn split(source: Str) -> List<Token> {
 
 fn eat_token(edit input: scan.Scanner) -> Kind {
   next = input.peek() else return :line_end
-  if input.eat("\n") { return :line_end }
+  if input.eat("\n") or input.eat("\r\n") { return :line_end }
   if next.is_digit() { return eat_number(edit input) }
   if not input.eat_while(name_bytes).is_empty() { return :name }
   for symbol in symbols {
