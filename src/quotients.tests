@@ -54,3 +54,9 @@ test "rounding down is never blamed for conditions that were already impossible"
   analysis = analyze("input x: [(n + 4) / (4*n)]; size left_over = 4 % n")
   expect analysis.verdict is :undecided
 }
+
+test "a high power is divided by a long sum without multiplying it out" {
+  (sizes, sum) = ("size a, b, c, d, e, f, g, h", "(a + b + c + d + e + f + g + h)")
+  expect outcome("{sizes}; size q = a**30*{sum} / {sum}") == "a" + "*a".repeat(29)
+  expect outcome("{sizes}; size q = a**30 // {sum}") == "$1"
+}
