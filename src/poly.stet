@@ -344,12 +344,18 @@ fn Term.divided_by(self, divisor: Term) -> Term? {
 
 pub data Division { quotient: Poly, remainder: Poly }
 
+// Dividing a high power by a long sum can give millions of terms, so division stops at this many
+// more than the dividend has.
+const max_extra_terms = 1000
+
 // Long division. No term of the remainder is a whole multiple of the divisor's first term.
 pub fn Poly.divide(self, divisor: Poly) -> Division {
   claim every sizes: Sizes {
     @value(sizes)
       == result.quotient.value(sizes) * divisor.value(sizes) + result.remainder.value(sizes)
   }
+
+  claim result.quotient.terms.size <= @terms.size + max_extra_terms
 
   var quotient = int(0), remainder = copy self
   lead = divisor.terms.first() else return Division { quotient, remainder }

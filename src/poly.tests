@@ -62,3 +62,22 @@ test "a common factor leaves out unknowns that may be 0" {
   sum = shared_part.times(name("n").times(int(6)).minus(int(4)))
   expect "{common_factor(sum.terms)}" == "2*n"
 }
+
+type Degree = Int where 0 <= it <= 40
+type Width = Int where 1 <= it <= 10
+
+test "a high power times a long sum divides exactly by the sum" (
+  degree: Degree,
+  width: Width,
+  weight: i8,
+  other: Sample,
+) {
+  var power = int(1), sum = int(weight)
+  for _ in 0..degree { power = power.times(name("a")) }
+  for at in 0..width {
+    sum = sum.plus(name(if at == 0 { "a" } else { "n{at}" }))
+  }
+
+  factor = power.times(build(other))
+  expect factor.times(sum).divide_exactly(sum) == factor
+}
