@@ -34,6 +34,7 @@
 - In a size, a dividend has to be 0 or more and a divisor 1 or more, and those are conditions too.
 - A condition that follows from earlier ones isn't listed again, where the checker can show that.
 - Shapes keep the names that the program wrote, even if a condition says that two are equal.
+- A quotient isn't multiplied out if it would have over 1,000 more terms than its dividend.
 - A quotient whose formula is over 40 characters is shown as `$1`, `$2` and so on, with a legend.
 - Only an `input` or a `size` statement introduces a name. Anywhere else, a new name is an error.
 - A size or a number can be used as an array with no axes, as in `x / sqrt(width)`.

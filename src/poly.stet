@@ -344,11 +344,22 @@ fn Term.divided_by(self, divisor: Term) -> Term? {
 
 pub data Division { quotient: Poly, remainder: Poly }
 
-// Dividing a high power by a long sum can give millions of terms, so division stops at this many
-// more than the dividend has.
+fn Term.overlap(self, other: Term) -> Int { @factors.count(factor => other.factors.has(factor)) }
+
+// Returns the next terms of a quotient. Those with the most of `lead`'s unknowns go first, since
+// subtracting their multiples may cancel the others.
+fn next_step(remainder: Poly, lead: Term) -> Poly {
+  var terms = remainder.terms.filter_map(term => term.divided_by(lead))
+  most = terms.map(term => term.overlap(lead)).max()
+  terms.retain(term => term.overlap(lead) == most)
+  sum_of(terms)
+}
+
+// Dividing a high power by a long sum can give millions of terms.
 const max_extra_terms = 1000
 
-// Long division. No term of the remainder is a whole multiple of the divisor's first term.
+// Long division. No term of the remainder is a whole multiple of the divisor's first term, unless
+// the quotient would be too long. Then nothing is divided.
 pub fn Poly.divide(self, divisor: Poly) -> Division {
   claim every sizes: Sizes {
     @value(sizes)
@@ -357,18 +368,23 @@ pub fn Poly.divide(self, divisor: Poly) -> Division {
 
   claim result.quotient.terms.size <= @terms.size + max_extra_terms
 
-  var quotient = int(0), remainder = copy self
+  zero = Poly { terms: [] }
+  var quotient = copy zero, remainder = copy self
   lead = divisor.terms.first() else return Division { quotient, remainder }
   loop {
     // Each round replaces terms with later ones in the standard order, so the loop ends.
-    step = sum_of(remainder.terms.filter_map(term => term.divided_by(lead)))
+    step = next_step(remainder, lead)
     if step.is_zero() { return Division { quotient, remainder } }
     quotient = quotient.plus(step)
+    if quotient.terms.size > @terms.size + max_extra_terms {
+      return Division { quotient: zero, remainder: copy self }
+    }
+
     remainder = remainder.minus(step.times(divisor))
   }
 }
 
-// Returns none unless the quotient is a polynomial.
+// Returns none unless the quotient is a polynomial, and not too long for `divide`.
 pub fn Poly.divide_exactly(self, divisor: Poly) -> Poly? {
   claim every sizes: Sizes {
     if result is some(quotient) {
