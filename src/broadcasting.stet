@@ -145,7 +145,9 @@ spec fn can_stretch(shape: [Poly], target: [Poly], sizes: Sizes) -> Bool {
 // Checks that a shape can be stretched to `target`, which itself stays as it is.
 pub fn stretch_to(edit findings: Findings, shape: [Poly], target: [Poly]) {
   claim every sizes: Sizes {
-    if findings.admit(sizes) { succeeds == can_stretch(shape, target, sizes) }
+    if findings.admit(sizes) {
+      (old findings).admit(sizes) and succeeds == can_stretch(shape, target, sizes)
+    }
   }
 
   if shape.size > target.size {

@@ -55,7 +55,7 @@ fn common_shape(edit findings: Findings, parts: [Shape], skipped: Size?) -> Shap
   claim if succeeds { result.size == parts[0].size }
   claim every sizes: Sizes {
     if succeeds and findings.admit(sizes) {
-      every part in parts { agree(result, part, skipped, sizes) }
+      (old findings).admit(sizes) and every part in parts { agree(result, part, skipped, sizes) }
     }
   }
 
@@ -90,7 +90,8 @@ pub fn concatenate(edit findings: Findings, parts: [Shape], number: Int) -> Shap
   claim every sizes: Sizes {
     joined = if number < 0 { number + parts[0].size } else { number }
     if succeeds and findings.admit(sizes) {
-      (every part in parts { agree(result, part, joined, sizes) })
+      (old findings).admit(sizes)
+        and (every part in parts { agree(result, part, joined, sizes) })
         and result[joined].value(sizes) == length_along(parts, joined, sizes)
     }
   }
@@ -117,7 +118,8 @@ pub fn stack(edit findings: Findings, parts: [Shape], number: Int) -> Shape {
   claim every sizes: Sizes {
     added = if number < 0 { number + parts[0].size + 1 } else { number }
     if succeeds and findings.admit(sizes) {
-      result[added].value(sizes) == parts.size
+      (old findings).admit(sizes)
+        and result[added].value(sizes) == parts.size
         and every part in parts { agree(result.without(added), part, none, sizes) }
     }
   }

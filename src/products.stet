@@ -31,7 +31,8 @@ pub fn multiply(edit findings: Findings, left: [Poly], right: [Poly]) -> Shape {
   claim every sizes: Sizes {
     if succeeds and findings.admit(sizes) {
       batch = without_last(result, outer_axes(left, right).size)
-      inner_axes_match(left, right, sizes)
+      (old findings).admit(sizes)
+        and inner_axes_match(left, right, sizes)
         and broadcasting.combine_to(without_last(left, 2), without_last(right, 2), batch, sizes)
         and result == batch + outer_axes(left, right)
     }

@@ -54,7 +54,9 @@ pub fn reshape(edit findings: Findings, source: [Poly], given: [Poly], gap: Size
 
   // No element is gained or lost, for any sizes that meet the conditions.
   claim every sizes: Sizes {
-    if succeeds and findings.admit(sizes) { elements(result, sizes) == elements(source, sizes) }
+    if succeeds and findings.admit(sizes) {
+      (old findings).admit(sizes) and elements(result, sizes) == elements(source, sizes)
+    }
   }
 
   // The axes that were given are kept.

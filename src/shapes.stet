@@ -15,7 +15,9 @@ pub fn plainer(first: Poly, second: Poly) -> Poly {
 
 pub fn need_filled(edit findings: Findings, length: Poly) {
   claim every sizes: Sizes {
-    if findings.admit(sizes) { succeeds == (length.value(sizes) >= 1) }
+    if findings.admit(sizes) {
+      (old findings).admit(sizes) and succeeds == (length.value(sizes) >= 1)
+    }
   }
 
   findings.need(constraint.at_least(length, poly.int(1)), "an axis of {length} must not be empty")
@@ -29,7 +31,9 @@ spec fn are_equal(first: [Poly], second: [Poly], sizes: Sizes) -> Bool {
 // Checks a shape against the one that an assignment declares.
 pub fn need_declared(edit findings: Findings, shape: [Poly], declared: [Poly]) {
   claim every sizes: Sizes {
-    if findings.admit(sizes) { succeeds == are_equal(shape, declared, sizes) }
+    if findings.admit(sizes) {
+      (old findings).admit(sizes) and succeeds == are_equal(shape, declared, sizes)
+    }
   }
 
   if shape.size != declared.size {
