@@ -8,6 +8,14 @@
   operations are judged under that condition, and an error that rests on it says so.
 - **What does a slice past the end do?** NumPy shortens it silently, which gives a size that isn't a
   polynomial. Here the bounds have to lie inside the axis, and that's reported as a condition.
+- **Should `[m, n] + [m]` get its warning when `m` and `n` are known to be equal?** Here it doesn't,
+  so `--size m=512 --size n=512` silences it, as does `assume m == n`. Yet that's just when the job
+  would run and be wrong. Going by the names would warn, but also where a square is meant.
+- **May a dividend be negative?** Here it can't, so `x[-n//2:]` and `-n % k` are said not to work,
+  though Python runs them. Rounding down as Python does would accept them.
+- **Should a check have a limit on its time?** There's none. `(a + b + c + d + e)**64` has 800,000
+  terms to multiply out, and takes too long to be of use. Conditions that share a size get slow too:
+  100 of them can take 5 s, and 400 can take 10 s or far more. A limit would refuse valid programs.
 
 ## Rules that must always hold
 1. If my inputs meet the conditions in the report, my program runs, and every array has the shape

@@ -101,6 +101,7 @@ Proved, for all sizes:
   - a reshape, which keeps the element count and the axes that it's given
   - the quotient of two sizes, by `/` or `//`
 - If a declared shape is accepted, then under the conditions it's the array's shape.
+- None of those operations, once accepted, has dropped or weakened an earlier condition.
 - If one of these is refused, it can't run for any sizes that meet the conditions: arithmetic,
   `broadcast_to`, a matrix product, a slice or an index of one axis, `concat`, `stack`, a declared
   shape, and a reshape without `-1` of an array that isn't empty.
@@ -110,6 +111,7 @@ Proved, for all sizes:
 - A listed `a % b == 0` says the same as the equation that was recorded for it, if `a` is 0 or more
   and `b` is 1 or more. Moving a comparison's terms to the sides where they're printed doesn't
   change what it says.
+- If there are no conditions to list, the answer is never "Undecided".
 
 Checked on every run, with a panic if it's false:
 - Before the checker says that the shapes fit, it finds inputs that meet every recorded condition.
@@ -118,18 +120,20 @@ Checked on every run, with a panic if it's false:
 
 Only tested:
 - All that joins the proved steps: that each operation is given the right operands, that no axis is
-  empty, and that the printed text says what was worked out.
+  empty, that the divisor of a `/` is positive, and that the printed text says what was worked out.
 - The shapes of transposes, reductions and `squeeze`, and the values of `%`, `**` and `.shape`.
 - That any other refusal is right, such as that of a division or of a reshape with `-1`, and that
   the conditions which an error lists do contradict each other.
 - That the conditions ask no more than is needed, apart from the choices about stretching and sign
   that NOTES.md describes.
-- That a column with a row gets a warning, and that giving every size settles the answer.
+- That a column with a row gets a warning, that giving every size settles the answer, and that the
+  conditions then allow no other sizes.
 
 For all of those, a separate model runs generated programs on small numbers, and is compared with
 the printed report. That the order of terms and factors never matters is tested on generated
-polynomials. The parser, the other warnings and the command line are tested on examples.
+polynomials and subscripts, and the warning for a misaligned sum on generated programs. The parser,
+the other warnings and the command line are tested on examples.
 
 No method can settle every question about polynomials. If the checker can neither meet the
-conditions nor show that they contradict each other, it says "Undecided". Giving every size with
-`--size` always settles it.
+conditions nor show that they contradict each other, it says "Undecided". That can happen to a
+program that does run. Giving every size with `--size` always settles it.
