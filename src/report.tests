@@ -128,9 +128,13 @@ fn check_run(program: [Statement], reading: Reading, inputs: Values) {
   }
 }
 
-fn report_for(program: [Statement], given: Values) -> Reading {
+fn text_for(program: [Statement], given: Values) -> Text {
   sizes = Map.of(given.keys(), name => (copy name, big.Integer.from_int(given[name])))
-  read_report(write(checker.check(model.source_of(program), sizes)))
+  write(checker.check(model.source_of(program), sizes))
+}
+
+fn report_for(program: [Statement], given: Values) -> Reading {
+  read_report(text_for(program, given))
 }
 
 fn values_of(a: Int, b: Int, c: Int) -> Values { Map.of_pairs([("a", a), ("b", b), ("c", c)]) }
@@ -306,4 +310,69 @@ test "every pair of small shapes is combined and warned about as the model says"
   // The left side has met a `None` on the way.
   detour: List<Statement> = [:input([:named(:a)]), :assign(:widen(0)), :assign(:add(3, 0))]
   expect check_against_model(inputs + detour + [:assign(:add(0, 3))], largest: 3)
+}
+
+// Returns the lines of each warning about a statement.
+fn warnings_about(at: Int, text: Str) -> List<Text> {
+  text.split_text("\n\n")
+    .filter(section => section.starts_with("Warning on line {at + first_line}: "))
+    .map(section => copy section)
+}
+
+// Rule 8. A generated statement has at most one operation that can be warned about.
+fn check_warnings_kept(program: [Statement], given: Values) {
+  (named, sized) = (text_for(program, Map()), text_for(program, given))
+  stop = read_report(sized).error_at else program.size
+  for at in 0..program.size {
+    (before, after) = (warnings_about(at, named), warnings_about(at, sized))
+    expect Set.of(after).size == after.size
+    if at > stop { expect after.is_empty() }
+    if at < stop and not before.is_empty() { expect not after.is_empty() }
+  }
+
+  // The statement that cannot work may have failed before it got to that operation.
+  (_, some(error)) = sized.cut_text("\nError on ") else return
+  heading = "Warning on {error.cut_text(" cannot work").0} "
+  if named.contains(heading) { expect sized.contains(heading) }
+}
+
+fn some_of(sizes: [model.Small?; 3]) -> Values {
+  var given: Values = Map()
+  for letter in model.Letter.all {
+    if sizes[Int(letter)] is some(size) { given[letter.name] = size }
+  }
+
+  given
+}
+
+test "no sizes that are given silence an operation" (
+  sizes: [model.Small?; 3],
+  operations: Operations,
+) {
+  set_time_limit(120s)
+  var program: List<Statement> = [:input([:named(:a)]), :input([:named(:c), :number(1)])]
+  for generated in operations {
+    // Adding its result to the arrays before it is what draws the warnings.
+    for operation in [generated, :add(0, 1), :add(1, 3)] {
+      program.push(:assign(operation))
+      check_warnings_kept(program, some_of(sizes))
+      if report_for(program, Map()).error_at is not none { _ = program.pop() }
+    }
+  }
+}
+
+test "no small sizes silence a pair of small shapes" {
+  set_time_limit(120s)
+  shapes = lists_of<Length>([:number(1), :named(:a), :named(:b), :more(:a, 1)], max_size: 2)
+  (left, right) = (each(shapes), each(shapes))
+  program: List<Statement> = [
+    :input(left),
+    :input(right),
+    :assign(:add(1, 0)),
+    :assign(:broadcast(2, right)),
+  ]
+  for (a, b) in [(1, 1), (1, 2), (2, 1), (2, 2)] {
+    check_warnings_kept(program, Map.of_pairs([("a", a), ("b", b)]))
+    check_warnings_kept(program, Map.of_pairs([("a", a)]))
+  }
 }
