@@ -9,8 +9,8 @@
 - **What does a slice past the end do?** NumPy shortens it silently, which gives a size that isn't a
   polynomial. Here the bounds have to lie inside the axis, and that's reported as a condition.
 - **Should `[m, n] + [m]` get its warning when `m` and `n` are known to be equal?** Here it doesn't,
-  so `--size m=512 --size n=512` silences it, as does `assume m == n`. Yet that's just when the job
-  would run and be wrong. Going by the names would warn, but also where a square is meant.
+  so `assume m == n` silences it. Yet that's just when the job would run and be wrong.
+  Going by the names would warn, but also where a square is meant.
 - **May a dividend be negative?** Here it can't, so `x[-n//2:]` and `-n % k` are said not to work,
   though Python runs them. Rounding down as Python does would accept them.
 - **Should a check have a limit on its time?** There's none. `(a + b + c + d + e)**64` has 800,000
@@ -28,8 +28,13 @@
    past it.
 6. I'm never told that all is well when no inputs can meet the conditions.
 7. A column combined with a row by accident, as in `[n, 1] - [n]`, never passes without a warning.
+8. Giving sizes with `--size` never leaves an operation without a warning if the check reaches it and
+   it had one without them.
 
 ## Other rules
+- With `--size`, an operation keeps the warnings that its numbers give it. If there are none, it gets
+  those of a check without `--size`, as far as that check gets. An error there, or a size that it
+  needs as a fixed number, isn't reported.
 - Stretching both sides counts as meant only if they have as many axes, and a `None` made every axis
   that one side stretches, in the same statement, or every axis that both stretch, anywhere. An axis
   stops counting once it's combined with one that no `None` made, or goes through anything but

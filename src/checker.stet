@@ -5,7 +5,7 @@ import big { Integer }
 import scan
 import ./broadcasting
 import ./constraint
-import ./findings { Findings, Misfit, Site }
+import ./findings { Findings, Misfit, Site, Warning }
 import ./joining
 import ./poly { Poly, Sizes, Unknown }
 import ./products
@@ -42,18 +42,38 @@ pub data NoSuchSize { name: Text }
 
 // The `given` sizes are numbers from the start. Fails with a Mistake if the text isn't a program.
 pub fn check(source: Str, given: Sizes = Map()) -> Analysis {
-  var checker = Checker { source, lines: scan.LineIndex.new(source), unused_given: given }
-  for statement in syntax.parse(source) {
-    checker.follow(statement) catch Misfit(misfit) { return checker.finish(:cannot_work(misfit)) }
+  statements = syntax.parse(source)
+  var checker = Checker.new(source, given)
+  verdict = checker.judge(statements)
+  if not given.is_empty() {
+    checker.findings.adopt_warnings(warnings_by_name(source, statements))
   }
 
-  if checker.unused_given.keys().first() is some(name) { fail NoSuchSize { name } }
-  example = checker.findings.example() else return checker.finish(:undecided)
-  checker.finish(:fits(example))
+  Analysis { steps: checker.steps, findings: checker.findings, verdict }
 }
 
-fn Checker.finish(take self, take verdict: Verdict) -> Analysis {
-  Analysis { steps: @steps, findings: @findings, verdict }
+fn Checker.new(source: Str, given: Sizes) -> Checker {
+  Checker { source, lines: scan.LineIndex.new(source), unused_given: given }
+}
+
+fn Checker.judge(edit self, statements: [Statement]) -> Verdict {
+  for statement in statements {
+    @follow(statement) catch Misfit(misfit) { return :cannot_work(misfit) }
+  }
+
+  if @unused_given.keys().first() is some(name) { fail NoSuchSize { name } }
+  :fits(@findings.example() else return :undecided)
+}
+
+// Numbers that happen to be equal, or 1, hide the mistakes that their names show.
+fn warnings_by_name(source: Str, statements: [Statement]) -> List<Warning> {
+  var checker = Checker.new(source, Map())
+  for statement in statements {
+    // What stops this check, such as an exponent that isn't fixed, needn't stop one with sizes.
+    checker.follow(statement) catch _ { break }
+  }
+
+  checker.findings.warnings
 }
 
 fn mistake(span: Span, message: Str) -> Mistake { Mistake { at: span.start, message } }
@@ -72,8 +92,12 @@ fn Checker.site(self, span: Span) -> Site {
   Site { line: @lines.line_at(span.start), text: @quote(span) }
 }
 
-// Says which operation the next conditions belong to.
-fn Checker.focus(edit self, span: Span) { @findings.site = @site(span) }
+// Begins the operation that the next conditions and warnings belong to. Two checks of a program are
+// matched up by counting these calls, so none may depend on a size.
+fn Checker.focus(edit self, span: Span) {
+  @findings.site = @site(span)
+  @findings.operation += 1
+}
 
 fn Checker.follow(edit self, statement: Statement) {
   match statement {

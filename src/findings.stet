@@ -32,13 +32,14 @@ pub Condition is Shown {
 }
 
 // An operation that can run, but probably isn't what was meant.
-pub data Warning { site: Site, summary: Text, details: List<Text> }
+pub data Warning { operation: Int, site: Site, summary: Text, details: List<Text> }
 
 // The current operation can't work. If that's because of a condition on the sizes, it's `unmet`.
 pub data Misfit { problem: Text, unmet: Condition? = none }
 
 pub type Findings {
   pub site: Site = Site { line: 1, text: "" },  // the operation that's being checked
+  pub operation: Int = 0,  // its number, which is the same whatever sizes are given
   pub readonly conditions: List<Condition> = [],
   pub readonly warnings: List<Warning> = [],
   pub readonly quotients: List<Quotient> = [],
@@ -134,7 +135,30 @@ pub fn Findings.rule_out(self, asked: Constraint) -> Bool {
 }
 
 pub fn Findings.warn(edit self, summary: Str, details: [Text]) {
-  @warnings.push(Warning { site: @site, summary, details })
+  @warnings.push(Warning { operation: @operation, site: @site, summary, details })
+}
+
+// Takes over the warnings of another check of the same program, for the operations that this one
+// has reached and has none for.
+pub fn Findings.adopt_warnings(edit self, others: [Warning]) {
+  claim every other in others {
+    if other.operation <= @operation { @warnings.any(each => each.operation == other.operation) }
+  }
+
+  // No warning is lost, and an operation that had one gets no more.
+  claim every own in old @warnings { @warnings.has(own) }
+  claim every warning in @warnings {
+    (old @warnings).has(warning)
+      or others.has(warning)
+        and warning.operation <= @operation
+        and (old @warnings).all(own => own.operation != warning.operation)
+  }
+
+  warned = Set.of(@warnings.map(own => own.operation))
+  missing =
+    others.filter(other => other.operation <= @operation and not warned.has(other.operation))
+  @warnings.append(missing)
+  @warnings.sort_by(warning => warning.operation)
 }
 
 // Restates a bound on a rounded quotient as one on its dividend, so `n // 2 >= 3` becomes `n >= 6`.

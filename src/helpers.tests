@@ -1,9 +1,13 @@
 // Ways to look at one part of an analysis. In their programs, `;` stands for a line break.
+import big
 import ./checker { Analysis }
 import ./shapes
 import ./tokens { Mistake }
 
-pub fn analyze(program: Str) -> Analysis { checker.check(program.replace(";", "\n")) }
+pub fn analyze(program: Str, given: [(Str, Int)] = []) -> Analysis {
+  sizes = Map.of(given, ((name, size)) => (copy name, big.Integer.from_int(size)))
+  checker.check(program.replace(";", "\n"), sizes)
+}
 
 // Returns the last value, and after `if` any conditions. For a misfit, returns what's wrong.
 pub fn outcome(program: Str) -> Text {
@@ -21,6 +25,6 @@ pub fn outcome(program: Str) -> Text {
   if conditions.is_empty() { value } else { "{value} if {conditions.join(", ")}" }
 }
 
-pub fn warnings_in(program: Str) -> List<Text> {
-  analyze(program).findings.warnings.map(warning => "{warning.site.text} {warning.summary}")
+pub fn warnings_in(program: Str, given: [(Str, Int)] = []) -> List<Text> {
+  analyze(program, given).findings.warnings.map(warning => "{warning.site.text} {warning.summary}")
 }

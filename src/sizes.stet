@@ -9,7 +9,7 @@ fn Checker.declare_free_size(edit self, name: Name) {
   var size = Unknown { name: name.text }.poly()
   if @unused_given.swap_remove(name.text) is some(number) {
     // The shapes show just the number, so the report needs a condition to say what it holds for.
-    @focus(name.span)
+    @findings.site = @site(name.span)
     @findings.need(constraint.equal(size, poly.constant(number)), "--size gives it")
     size = poly.constant(number)
   }
