@@ -283,3 +283,29 @@ test "equal sizes add no warning where the names line up" with scenarios {
       == CommandResult { stdout }
   })
 }
+
+test "assuming that two sizes are equal keeps the warning for the wrong axes" with scenarios {
+  with_tool(() => {
+    input = "input x: [m, n]\ninput b: [m]\nassume m == n\ny = x + b\nz = x + b[None, :]"
+    stdout = """
+      Shapes
+        1  x                   [m, n]
+        2  b                   [m]
+        4  y = x + b           [m, n]
+        5    b[None, :]        [1, m]
+        5  z = x + b[None, :]  [m, n]
+
+      Conditions
+        3  m == n  m == n: the program assumes it
+
+      Warning on line 4: x + b may line up the wrong axes
+        [m] lines up with the end of [m, n], but matches it from axis 0.
+        To line it up there, index it with [..., None].
+
+      The shapes fit for all sizes of 1 or more that meet the condition, with 1 warning.
+        For example, m = 1, n = 1.
+
+      """
+    expect run_command("", input: input) == CommandResult { stdout }
+  })
+}

@@ -133,3 +133,9 @@ test "a sum gets the same warnings whether a 1 is written or assumed" {
   expect warnings_in("size k; assume k == 1; input x: {shape.replace("#", "k")}; {use}")
     == warnings_in("input x: {shape.replace("#", "1")}; {use}")
 }
+
+test "a vector that matches another axis by name is warned about after the two are made equal" {
+  expect warnings_for("x @ x; z = x + v") == ["x + v may line up the wrong axes"]
+  expect warnings_for("x + v; z = x - v")
+    == ["x + v may line up the wrong axes", "x - v may line up the wrong axes"]
+}
