@@ -139,3 +139,51 @@ test "a vector that matches another axis by name is warned about after the two a
   expect warnings_for("x + v; z = x - v")
     == ["x + v may line up the wrong axes", "x - v may line up the wrong axes"]
 }
+
+// `u` is known to be 1.
+table Length | code: Str {
+  m          | "m"
+  n          | "n"
+  three      | "3"
+  one        | "1"
+  unit       | "u"
+}
+
+type Lengths = List<Length> where 1 <= it.size <= 4
+
+fn Length.is_one(self) -> Bool { self is :one | :unit }
+
+// Returns the last axis before the end from which `short` matches `long`, unless it matches the
+// end.
+fn earlier_match(short: [Length], long: [Length]) -> Int? {
+  end = long.size - short.size
+  axes = List.filled_by(short.size, axis => axis)
+  if axes.all(at => short[at] == long[end + at] or short[at].is_one() or long[end + at].is_one()) {
+    return none
+  }
+
+  List
+    .filled_by(end, start => Int(start))
+    .last_where(start => axes.all(at => short[at] == long[start + at] or short[at].is_one()))
+}
+
+test "the wrong axes are warned about as they're written, whatever makes the sizes equal" (
+  long: Lengths,
+  short: Lengths,
+) {
+  set_time_limit(120s)
+  if short.size > long.size { return }
+  (x, b) = (long.map(each => each.code).join(", "), short.map(each => each.code).join(", "))
+  declared = "size m, n, u; assume u == 1; input x: [{x}]; input b: [{b}]"
+  equating = each(
+    "assume m == n; assume n == 3",
+    "assume m >= n; assume m <= 3; assume n >= 3",
+    "s = ones([m, n]) @ ones([3, m]) @ ones([n])",
+  )
+  advice = analyze("{declared}; {equating}; y = {each("x + b", "b + x")}").findings.warnings
+    .filter(warning => warning.summary == "may line up the wrong axes")
+    .map(warning => copy warning.details[0])
+  expected = earlier_match(short, long)
+    .map(start => "[{b}] lines up with the end of [{x}], but matches it from axis {start}.")
+  expect advice.size <= 1 and advice.first() == expected
+}
