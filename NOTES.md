@@ -8,9 +8,6 @@
   operations are judged under that condition, and an error that rests on it says so.
 - **What does a slice past the end do?** NumPy shortens it silently, which gives a size that isn't a
   polynomial. Here the bounds have to lie inside the axis, and that's reported as a condition.
-- **Should `[m, n] + [m]` get its warning when `m` and `n` are known to be equal?** Here it doesn't,
-  so `assume m == n` silences it. Yet that's just when the job would run and be wrong.
-  Going by the names would warn, but also where a square is meant.
 - **May a dividend be negative?** Here it can't, so `x[-n//2:]` and `-n % k` are said not to work,
   though Python runs them. Rounding down as Python does would accept them.
 - **Should a check have a limit on its time?** There's none. `(a + b + c + d + e)**64` has 800,000
@@ -35,6 +32,11 @@
 - With `--size`, an operation keeps the warnings that its numbers give it. If there are none, it gets
   those of a check without `--size`, as far as that check gets. An error there, or a size that it
   needs as a fixed number, isn't reported.
+- The wrong axes line up if the shorter shape doesn't match the end of the longer, and does match it
+  from an earlier axis. Lengths are compared by what's known of them, and then as the report writes
+  them without `--size`. An axis that's known to be 1 can stretch either way.
+- If only the way they're written shows the wrong axes, and both sides are stretched too, the
+  operation gets both warnings.
 - Stretching both sides counts as meant only if they have as many axes, and a `None` made every axis
   that one side stretches, in the same statement, or every axis that both stretch, anywhere. An axis
   stops counting once it's combined with one that no `None` made, or goes through anything but

@@ -32,6 +32,7 @@ type Checker {
   source: Str,
   lines: scan.LineIndex,
   unused_given: Sizes,
+  has_names: Bool,  // no size is given
   values: Map<Text, Value> = Map(),
   steps: List<Step> = [],
   findings: Findings = Findings.new(),
@@ -53,7 +54,12 @@ pub fn check(source: Str, given: Sizes = Map()) -> Analysis {
 }
 
 fn Checker.new(source: Str, given: Sizes) -> Checker {
-  Checker { source, lines: scan.LineIndex.new(source), unused_given: given }
+  Checker {
+    source,
+    lines: scan.LineIndex.new(source),
+    unused_given: given,
+    has_names: given.is_empty(),
+  }
 }
 
 fn Checker.judge(edit self, statements: [Statement]) -> Verdict {
@@ -212,7 +218,7 @@ fn Checker.combine(edit self, left: Expr, right: Expr, span: Span) -> Array {
   first = @operand(left)
   second = @operand(right)
   @focus(span)
-  stretching.combine(edit @findings, first, second)
+  stretching.combine(edit @findings, first, second, @has_names)
 }
 
 fn Checker.multiply(edit self, left: Expr, right: Expr, span: Span) -> Array {

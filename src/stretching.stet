@@ -66,17 +66,23 @@ fn joined_reductions(
   reductions.last_items(max_reductions)
 }
 
-// Broadcasts two arrays together, and warns if they line up in a suspicious way.
-pub fn combine(edit findings: Findings, left: Array, right: Array) -> Array {
+// Broadcasts two arrays together, and warns if they line up in a suspicious way. `has_names` says
+// that no size was replaced by a given number, so two lengths only look alike if they're meant to.
+pub fn combine(edit findings: Findings, left: Array, right: Array, has_names: Bool) -> Array {
   is_left_shorter = left.shape.size < right.shape.size
   short = if is_left_shorter { left } else { right }
   long = if is_left_shorter { right } else { left }
 
   // This comes first, because the conditions that broadcasting adds would make it all fit.
   advice = reduction_advice(findings, short, long.shape)
-    else alignment_advice(findings, short.shape, long.shape)
-  if advice is some(details) { findings.warn("may line up the wrong axes", details) }
+    else alignment_advice(findings, short.shape, long.shape, :known)
+  by_name = if has_names and advice is none {
+    alignment_advice(findings, short.shape, long.shape, :written)
+  } else {
+    none
+  }
 
+  if (advice else by_name) is some(details) { findings.warn("may line up the wrong axes", details) }
   shape = broadcasting.combine(edit findings, left.shape, right.shape)
   if advice is none { check_spread(edit findings, left, right) }
 
@@ -100,14 +106,17 @@ fn are_all_same(findings: Findings, first: [Poly], second: [Poly]) -> Bool {
   true
 }
 
-fn fits(findings: Findings, length: Poly, other: Poly) -> Bool {
-  are_same(findings, length, other) or is_one(findings, length)
+// Two lengths match if they're known to be equal, or only if they're written the same.
+type Match = known | written
+
+fn fits(findings: Findings, length: Poly, other: Poly, by: Match) -> Bool {
+  length == other or by is :known and are_same(findings, length, other) or is_one(findings, length)
 }
 
-// Returns whether `short` needs no condition to stretch to the axes of `long` from `start` on.
-fn fits_at(findings: Findings, short: [Poly], long: [Poly], start: Int) -> Bool {
+// Returns whether `short` matches or stretches to the axes of `long` from `start` on.
+fn fits_at(findings: Findings, short: [Poly], long: [Poly], start: Int, by: Match) -> Bool {
   for axis, length in short {
-    if not fits(findings, length, long[start + axis]) { return false }
+    if not fits(findings, length, long[start + axis], by) { return false }
   }
 
   true
@@ -127,18 +136,18 @@ fn reduction_advice(findings: Findings, short: Array, long: [Poly]) -> List<Text
   ]
 }
 
-// Catches `[m, n] + [m]`, which would only work by the accident that `m == n`.
-fn alignment_advice(findings: Findings, short: [Poly], long: [Poly]) -> List<Text>? {
+// Catches `[m, n] + [m]`, which only works by the accident that `m == n`.
+fn alignment_advice(findings: Findings, short: [Poly], long: [Poly], by: Match) -> List<Text>? {
   last_start = long.size - short.size
   var has_doubt = false
   for axis, length in short {
     other = long[last_start + axis]
-    if not (is_one(findings, other) or fits(findings, length, other)) { has_doubt = true }
+    if not (fits(findings, length, other, by) or is_one(findings, other)) { has_doubt = true }
   }
 
   if not has_doubt { return none }
   for start in reverse 0..last_start {
-    if fits_at(findings, short, long, start) {
+    if fits_at(findings, short, long, start, by) {
       return [
         "{show(short)} lines up with the end of {show(long)}, but matches it from axis {start}.",
         "To line it up there, index it with [...{", None".repeat(last_start - start)}].",

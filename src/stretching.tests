@@ -187,3 +187,26 @@ test "the wrong axes are warned about as they're written, whatever makes the siz
     .map(start => "[{b}] lines up with the end of [{x}], but matches it from axis {start}.")
   expect advice.size <= 1 and advice.first() == expected
 }
+
+test "equal sizes aren't warned about if they're written to line up" {
+  expression = each("square + v", "x + ones([k])", "x + v[None, :]", "x + v[:, None]")
+  expect warnings_for("x @ x; z = {expression}") == []
+}
+
+test "a given size that makes two lengths look alike adds no warning" {
+  program = "input x: [m, n]; input b: [k]; assume n == k; y = x + b"
+  expect warnings_in(program, [("m", 3), ("k", 3)]) == []
+}
+
+test "given sizes keep the warning for sizes that are assumed to be equal" {
+  program = "input x: [m, n]; input b: [m]; assume m == n; y = x + b"
+  expect analyze(program, [(each("m", "n"), 3)]).findings.warnings
+    == analyze(program).findings.warnings
+}
+
+test "the warning for the wrong axes doesn't replace another, or repeat it" {
+  expect warnings_for("x @ x; z = x[..., None] + x")
+    == ["may line up the wrong axes", "stretches both sides"].map(each => "x[..., None] + x {each}")
+  expect advice_for("x @ x; z = x / sum(x, 1)")[0].contains("was reduced from")
+  expect warnings_for("x @ x; z = x / sum(x, 1)").size == 1
+}
