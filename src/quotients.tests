@@ -60,3 +60,11 @@ test "a high power is divided by a long sum without multiplying it out" {
   expect outcome("{sizes}; size q = a**30*{sum} / {sum}") == "a" + "*a".repeat(29)
   expect outcome("{sizes}; size q = a**30 // {sum}") == "$1"
 }
+
+const padding = "input x: [n]; size k; size pad = -n % k; size blocks = -(-n // k)"
+
+test "rounding up by a negative dividend needs no condition" {
+  expect outcome("{padding}; y = x[-n//2:]") == "[(n + 1) // 2]"
+  expect outcome("{padding}; y = ones([blocks, k])") == "[(k + n - 1) // k, k]"
+  expect outcome("{padding}; y = reshape(zeros([n + pad]), [-1, k])") == "[(k + n - 1) // k, k]"
+}
