@@ -50,11 +50,12 @@ test "a formula and a divisibility read as what they stand for" (
   values: model.Values = Map.of_pairs([("a", Int(a)), ("b", Int(b))])
   answer = model.value_of("{formula}", values)
   divides = model.truth_of(formula.divisibility(), values)
-  if dividend < 0 or divisor < 1 {
+  if divisor < 1 {
     expect answer is none and divides is none
   } else {
     expect divides == (dividend % divisor == 0)
-    expect answer == if formula.is_exact and divides == false { none } else { dividend / divisor }
+    expect answer
+      == if formula.is_exact and divides == false { none } else { dividend.floor_div(divisor) }
   }
 }
 

@@ -12,6 +12,7 @@ pub type Exponent = Int where 0 <= it <= 3
 pub type Length =
   | number(Small)
   | named(Letter)
+  | negative(Letter)
   | more(Letter, Small)
   | less(Letter, Small)
   | multiple(Letter, Small)
@@ -96,6 +97,7 @@ fn Length.code(self, count: Int) -> Text {
   match self {
     :number(n) => "{n}"
     :named(letter) => letter.name
+    :negative(letter) => "-{letter.name}"
     :more(letter, n) => "{letter.name} + {n}"
     :less(letter, n) => "{letter.name} - {n}"
     :multiple(letter, n) => "{n}*{letter.name}"
@@ -225,7 +227,7 @@ fn read_product(edit input: scan.Scanner, values: Values) -> Int? {
   loop {
     operator = ["*", "//", "/", "%"].first_where(each => input.eat_token(each)) else return value
     other = try read_factor(edit input, values)
-    if operator != "*" and (value < 0 or other < 1) { return none }
+    if operator != "*" and other < 1 { return none }
     if operator == "/" and value % other != 0 { return none }
     value = match operator {
       "*" => value * other
@@ -275,14 +277,13 @@ data State {
 fn State.array(self, pick: Pick) -> List<Int> { @arrays[picked(pick, @arrays.size)] }
 
 fn Operator.apply(self, left: Int, right: Int) -> Int? {
-  is_divisible = left >= 0 and right >= 1
   match self {
     :plus => left + right
     :minus => left - right
     :times => left * right
-    :divide if is_divisible and left % right == 0 => left / right
-    :floor_divide if is_divisible => left / right
-    :remainder if is_divisible => left % right
+    :divide if right >= 1 and left % right == 0 => left / right
+    :floor_divide if right >= 1 => left.floor_div(right)
+    :remainder if right >= 1 => left.floor_mod(right)
     else => none
   }
 }
@@ -293,6 +294,7 @@ fn Length.value(self, state: State) -> Int? {
   match self {
     :number(n) => n
     :named(letter) => values[letter.name]
+    :negative(letter) => -values[letter.name]
     :more(letter, n) => values[letter.name] + n
     :less(letter, n) => values[letter.name] - n
     :multiple(letter, n) => n * values[letter.name]

@@ -295,6 +295,46 @@ test "every division of a few sizes agrees with the model" {
   _ = check_against_model([:input([length])])
 }
 
+// Dividends that are negative for some sizes, or for all.
+const signed_parts: List<model.Part> = [
+  :negative(:a),
+  :less(:a, 3),
+  :compound(:named(:a), :minus, :named(:b)),
+  :compound(:number(2), :minus, :product(:a, :b)),
+]
+
+test "every use of a division whose dividend can be negative agrees with the model" {
+  set_time_limit(120s)
+  operator = each(model.Operator.divide, :floor_divide, :remainder)
+  divisor = each(model.Length.number(2), :named(:c), :named(:a))
+  division = Length.compound(each(signed_parts), operator, divisor)
+  for use in [
+    Statement.input([division]),
+    :assign(:slice(0, :forward(division), none, none)),
+    :assign(:slice(0, :backward(division), none, none)),
+    :assume(division, :equal, :negative(:b)),
+    :assume(division, :less, :number(1)),
+    :assume(division, :at_least, :less(:b, 3)),
+  ] {
+    _ = check_against_model([use])
+  }
+}
+
+type Simple = Length where it is not :compound(_, _, _)
+type Divider = model.Operator where it is :divide | :floor_divide | :remainder
+data Division { added: Simple, subtracted: Simple, operator: Divider, divisor: Simple }
+
+fn Division.length(self) -> Length {
+  :compound(:compound(@added, :minus, @subtracted), @operator, @divisor)
+}
+
+type Comparisons = List<(Division, model.Comparison, Length)> where it.size <= 4
+
+test "the report agrees with running a program that divides differences" (assumed: Comparisons) {
+  set_time_limit(120s)
+  check_growing(assumed.map(((division, sign, other)) => :assume(division.length(), sign, other)))
+}
+
 test "every pair of small shapes is combined and warned about as the model says" {
   set_time_limit(120s)
   shapes = lists_of<Length>([:number(1), :named(:a), :named(:b)], max_size: 2)
