@@ -33,6 +33,7 @@ pub fn tightened(bound: Poly) -> Poly {
 }
 
 // Returns what's known of the products in these bounds: each is at least 1, or 0, and `m*n >= n`.
+// Nothing is known of one that has a signed unknown.
 fn product_bounds(bounds: [Poly]) -> List<Poly> {
   claim every sizes: Sizes { all_hold(result, sizes) }
 
@@ -46,6 +47,7 @@ fn product_bounds(bounds: [Poly]) -> List<Poly> {
   for whole in products {
     invariant every sizes: Sizes { all_hold(known, sizes) }
 
+    if whole.any(factor => factor.is_signed) { continue }
     if whole.size == 1 {
       known.push(growth_bound([], whole))
       continue
@@ -65,9 +67,9 @@ fn product_bounds(bounds: [Poly]) -> List<Poly> {
 fn growth_bound(part: [Unknown], rest: [Unknown]) -> Poly {
   claim every sizes: Sizes { result.value(sizes) >= 0 }
 
-  multiplier = poly.product_of(rest)
-  least = multiplier.least() else panic("a product subtracts nothing")
-  poly.product_of(part).times(multiplier.minus(poly.constant(least)))
+  (base, multiplier) = (poly.product_of(part), poly.product_of(rest))
+  least = multiplier.least() else panic("no factor is signed")
+  base.times(multiplier.minus(poly.constant(least)))
 }
 
 // Keeps only the strongest of the bounds that differ in just their constant.

@@ -3,6 +3,7 @@ import ./constraint { Constraint }
 import ./elimination
 import ./poly { Poly, Replacements, Sizes, Unknown }
 import ./search
+import ./signs
 
 pub type Facts {
   // Equations that were solved for an unknown, which then appears nowhere else in the facts.
@@ -81,7 +82,10 @@ fn Facts.replace(edit self, unknown: Unknown, size: Poly) -> List<Constraint> {
   @solved[unknown] = size
   var affected = @open.filter(known => known.difference.mentions(unknown))
   @open.retain(known => not known.difference.mentions(unknown))
-  affected.push(constraint.at_least(size, poly.int(unknown.least)))
+  if not unknown.is_signed {
+    affected.push(constraint.at_least(size, poly.int(unknown.least)))
+  }
+
   affected
 }
 
@@ -150,7 +154,7 @@ fn Facts.bounds(self) -> List<Poly> {
     }
   }
 
-  bounds
+  signs.applied(bounds)
 }
 
 // Returns the facts that bear on a constraint, with that constraint added.

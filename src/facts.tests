@@ -51,3 +51,18 @@ test "constraints are printed with nothing subtracted" {
   expect "{greater(int(5), n)}" == "n <= 4"
   expect "{equal(int(5), n)}" == "n == 5"
 }
+
+test "a signed unknown's products are only bounded once its sign is known" {
+  (q, n) = (poly.signed("q").poly(), name("n"))
+  (growing, shrinking) = (at_least(q.times(n), q), at_least(n.negated(), q.times(n)))
+  expect not knowing([]).imply(growing) and not knowing([]).imply(shrinking)
+  expect knowing([at_least(q, int(0))]).imply(growing)
+  expect knowing([greater(int(0), q)]).imply(shrinking)
+  expect not knowing([at_least(int(0), q)]).imply(shrinking)
+}
+
+test "an example can make a signed unknown negative" {
+  (q, n) = (poly.signed("q").poly(), name("n"))
+  sizes = knowing([equal(q.times(n), int(-7)), greater(n, int(1))]).example([])
+  expect sizes?.map((unknown, size) => "{unknown}={size}").sorted() == ["n=7", "q=-1"]
+}

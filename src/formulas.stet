@@ -35,8 +35,8 @@ pub spec fn Quotient.is_right(self, sizes: Sizes) -> Bool {
 // one. No unknown is below its least value, so a `least` that's too high makes the quotient wrong.
 pub spec fn Quotient.is_worked_out(self, sizes: Sizes) -> Bool {
   if @formula.has_signs(sizes) {
-    @unknown.value(sizes)
-      == max(@formula.dividend.value(sizes) / @formula.divisor.value(sizes), @unknown.least)
+    answer = @formula.dividend.value(sizes).floor_div(@formula.divisor.value(sizes))
+    @unknown.value(sizes) == if @unknown.is_signed { answer } else { max(answer, @unknown.least) }
   }
 }
 

@@ -2,10 +2,18 @@
 import big { Integer }
 
 // A size that isn't known until the program runs. It's a whole number, and at least `least`.
-pub data Unknown { name: Text, least: Least = 1 }
+pub data Unknown {
+  name: Text,
+  least: Least = 1,
+  is_signed: Bool = false,   // it can be negative, so `least` doesn't apply
+  is_negated: Bool = false,  // it stands for minus the value of its name
+} where least == 0 or not is_signed
+
 pub type Least = Int where 0 <= it <= 1
 
 Unknown is Ordered
+
+pub fn signed(name: Str) -> Unknown { Unknown { name, least: 0, is_signed: true } }
 
 // A coefficient times some unknowns, which are sorted. A square lists its unknown twice.
 pub data Term { coefficient: Integer, factors: List<Unknown> }
@@ -17,15 +25,17 @@ pub type Poly { pub readonly terms: List<Term> }
 // A value for each unknown, by its name.
 pub type Sizes = Map<Text, Integer>
 
-// An unknown that's missing or too small has its least value, so that any Map is a valid choice.
+// A missing name is 0, and a value that's too small is raised, so that any Map is a valid choice.
 pub spec fn Unknown.value(self, sizes: Sizes) -> Int {
-  claim result >= @least
+  claim @is_signed or result >= @least
 
-  if sizes.get(@name) is some(given) { max(given.value(), @least) } else { @least }
+  named = if sizes.get(@name) is some(given) { given.value() } else { 0 }
+  number = if @is_negated { -named } else { named }
+  if @is_signed { number } else { max(number, @least) }
 }
 
 pub spec fn product(factors: [Unknown], sizes: Sizes) -> Int {
-  claim result >= 0
+  claim if every factor in factors { not factor.is_signed } { result >= 0 }
 
   last = factors.last() else return 1
   product(factors[..factors.size - 1], sizes) * last.value(sizes)
@@ -188,8 +198,10 @@ pub fn Poly.minus(take self, other: Poly) -> Poly {
 pub fn Unknown.at(self, sizes: Sizes) -> Integer {
   claim result.value() == @value(sizes)
 
+  named = sizes.get(@name) else Integer.from_int(0)
+  number = if @is_negated { named.neg() } else { named }
   least = Integer.from_int(@least)
-  if sizes.get(@name) is some(given) and given.compare(least) > 0 { given } else { least }
+  if @is_signed or number.compare(least) > 0 { number } else { least }
 }
 
 fn Term.at(self, sizes: Sizes) -> Integer {
@@ -224,7 +236,8 @@ pub fn Poly.as_number(self) -> Integer? {
   }
 }
 
-// Returns the least value that this can have, or none if it subtracts an unknown.
+// Returns the least value that this can have, or none if it subtracts an unknown or has a signed
+// one.
 pub fn Poly.least(self) -> Integer? {
   claim every sizes: Sizes {
     if result is some(least) { least.value() <= @value(sizes) }
@@ -246,7 +259,7 @@ fn Term.least(self) -> Integer? {
   }
 
   if @factors.is_empty() { return @coefficient }
-  if @coefficient.negative { return none }
+  if @coefficient.negative or @factors.any(factor => factor.is_signed) { return none }
   if @factors.all(factor => factor.least == 1) { @coefficient } else { Integer.from_int(0) }
 }
 
@@ -267,6 +280,14 @@ pub fn Poly.constant_term(self) -> Integer {
 pub fn Poly.is_zero(self) -> Bool { @terms.is_empty() }
 
 pub fn Poly.unknowns(self) -> Set<Unknown> { Set.of(@terms.flat_map(term => copy term.factors)) }
+
+pub fn Poly.first_signed(self) -> Unknown? {
+  for term in @terms {
+    if term.factors.first_where(factor => factor.is_signed) is some(unknown) { return unknown }
+  }
+
+  none
+}
 
 pub fn Poly.mentions(self, unknown: Unknown) -> Bool {
   @terms.any(term => term.factors.has(unknown))

@@ -5,6 +5,7 @@ part proofs/search
 import big { Integer }
 import ./elimination { all_hold }
 import ./poly { Poly, Sizes, Term, Unknown }
+import ./signs
 
 pub type Outcome = found(Sizes) | impossible | undecided
 
@@ -287,6 +288,7 @@ fn starting_ranges(bounds: [Poly]) -> Ranges {
     }
 
     for unknown in bound.unknowns() {
+      if unknown.is_signed { panic("every sign was chosen") }
       edit range = ranges.get_or_insert(unknown, Interval { low: Integer.from_int(unknown.least) })
       if ceiling(bound, unknown) is some(high) { range.high = high }
     }
@@ -295,7 +297,7 @@ fn starting_ranges(bounds: [Poly]) -> Ranges {
   ranges
 }
 
-type Search { bounds: [Poly], visits_left: Int = max_visits }
+type Search { bounds: [Poly], visits_left: Int }
 
 // Returns false if some unknown has no value left.
 fn Search.narrow(edit self, edit ranges: Ranges) -> Bool {
@@ -336,7 +338,10 @@ fn Search.explore(edit self, take ranges: Ranges, tries: Int) -> Outcome {
 
   if not @narrow(edit ranges) { return :impossible }
   var lowest: Sizes = Map()
-  for unknown, range in ranges { lowest[unknown.name] = range.low }
+  for unknown, range in ranges {
+    lowest[unknown.name] = if unknown.is_negated { range.low.neg() } else { range.low }
+  }
+
   broken = @bounds.first_where(bound => bound.at(lowest).negative) else return :found(lowest)
 
   // If the bound's unknowns have one value each, narrowing by it settles the matter.
@@ -370,18 +375,48 @@ fn Search.explore(edit self, take ranges: Ranges, tries: Int) -> Outcome {
   :undecided
 }
 
+// A range has no negative values, so a signed unknown is first taken as 0 or more, and then as
+// less.
+fn explore_signs(bounds: [Poly], tries: Int, edit visits_left: Int) -> Outcome {
+  claim every sizes: Sizes {
+    if result is :impossible { not all_hold(bounds, sizes) }
+  }
+
+  signed = bounds.filter_map(bound => bound.first_signed())
+  if signed.is_empty() {
+    var search = Search { bounds, visits_left }
+    outcome = search.explore(starting_ranges(bounds), tries)
+    visits_left = search.visits_left
+    return outcome
+  }
+
+  var outcome = Outcome.impossible
+  for side in [signed[0].poly(), poly.int(-1).minus(signed[0].poly())] {
+    if visits_left <= 0 { return :undecided }
+    visits_left -= bounds.size
+    chosen = signs.applied(bounds + [side])
+    if elimination.are_contradictory(chosen) { continue }
+    match explore_signs(chosen, tries, edit visits_left) {
+      :found(sizes) => return :found(sizes)
+      :undecided => outcome = :undecided
+      :impossible => {}
+    }
+  }
+
+  outcome
+}
+
 pub fn find(bounds: [Poly]) -> Outcome {
   // The search may give up, but it never overlooks a solution and calls the bounds impossible.
   claim every sizes: Sizes {
     if result is :impossible { not all_hold(bounds, sizes) }
   }
 
-  var search = Search { bounds }
-  ranges = starting_ranges(bounds)
+  var visits_left = max_visits
 
   // Few tries come first, so that one hopeless value can't use up all the work.
   for tries in [3, 12, 100, max_visits] {
-    outcome = search.explore(copy ranges, tries)
+    outcome = explore_signs(bounds, tries, edit visits_left)
     if outcome is not :undecided { return outcome }
   }
 

@@ -37,8 +37,10 @@ type Small = Int where -6 <= it <= 6
 type Bounds = List<[Small; 6]> where it.size <= 4
 
 test "agrees with trying every value in a small square" (rows: Bounds) {
-  (m, n) = (Unknown { name: "m", least: 0 }.poly(), name("n"))
-  var bounds: List<Poly> = [int(7).minus(m), int(7).minus(n)]
+  (least_m, least_n) = each((0, 1), (-7, 1), (-7, -7))
+  m = Unknown { name: "m", least: 0, is_signed: least_m < 0 }.poly()
+  n = if least_n < 0 { poly.signed("n").poly() } else { name("n") }
+  var bounds: List<Poly> = [int(7).minus(m), int(7).minus(n), int(7).plus(m), int(7).plus(n)]
   for row in rows {
     var bound = int(row[0] * 5)
     for at, product in [m, n, m.times(m), m.times(n), n.times(n)] {
@@ -49,8 +51,8 @@ test "agrees with trying every value in a small square" (rows: Bounds) {
   }
 
   var solutions = List<(Int?, Int?)>()
-  for x in 0..=7 {
-    for y in 1..=7 {
+  for x in least_m..=7 {
+    for y in least_n..=7 {
       if rows.all(
         c => c[0] * 5 + c[1] * x + c[2] * y + c[3] * x * x + c[4] * x * y + c[5] * y * y >= 0
       ) {
