@@ -8,8 +8,6 @@
   operations are judged under that condition, and an error that rests on it says so.
 - **What does a slice past the end do?** NumPy shortens it silently, which gives a size that isn't a
   polynomial. Here the bounds have to lie inside the axis, and that's reported as a condition.
-- **May a dividend be negative?** Here it can't, so `x[-n//2:]` and `-n % k` are said not to work,
-  though Python runs them. Rounding down as Python does would accept them.
 - **Should a check have a limit on its time?** There's none. `(a + b + c + d + e)**64` has 800,000
   terms to multiply out, and takes too long to be of use. Conditions that share a size get slow too:
   100 of them can take 5 s, and 400 can take 10 s or far more. A limit would refuse valid programs.
@@ -27,6 +25,8 @@
 7. A column combined with a row by accident, as in `[n, 1] - [n]`, never passes without a warning.
 8. Giving sizes with `--size` never leaves an operation without a warning if the check reaches it and
    it had one without them.
+9. `//` and `%` round down whatever the dividend's sign, and inputs that meet the report's conditions
+   still run, with the shapes that it gives.
 
 ## Other rules
 - With `--size`, an operation keeps the warnings that its numbers give it. If there are none, it gets
@@ -46,7 +46,11 @@
 - A negative index or slice bound counts from the end. If its sign depends on the sizes, it's taken
   as negative when each of its terms is written with a minus, as in `-(k - 2)`, or when it can't be
   positive. Otherwise, as in `-k + 2`, it's taken as 0 or more. The choice is listed as a condition.
-- In a size, a dividend has to be 0 or more and a divisor 1 or more, and those are conditions too.
+  A quotient is written with a minus if its dividend is, as in `-(k - j)//2`.
+- In a size, a divisor has to be 1 or more, which is a condition too. A dividend's sign never is.
+- A dividend that can't be positive is turned around, so `-n // k` is shown as `-((k + n - 1) // k)`.
+- If a dividend could be negative, comparing its quotient with a number is listed as a condition on
+  the dividend. So an axis of `(n - k) // s + 1` lists `n >= k`.
 - A condition that follows from earlier ones isn't listed again, where the checker can show that.
 - Shapes keep the names that the program wrote, even if a condition says that two are equal.
 - A quotient isn't multiplied out if it would have over 1,000 more terms than its dividend.

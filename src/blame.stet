@@ -7,13 +7,15 @@ import ./poly { Replacements, Unknown }
 // Each trial adds up the facts again. Stopping early only makes the answer longer than it need be.
 const max_trials = 100
 
-// A quotient that was known to be positive carries that with it. These replacements forget it, so
-// that the conditions which made it positive are listed if they matter.
+// A quotient that was known to be positive, or not negative, carries that with it. These
+// replacements forget it, so that the conditions which made it so are listed if they matter.
 fn without_least_values(findings: Findings, unmet: Condition) -> Replacements {
   var quotients = copy findings.quotients, replacements: Replacements = Map()
   if unmet.kind is :divisibility(refused) { quotients.push(refused) }
   for quotient in quotients {
-    replacements[quotient.unknown] = Unknown { ..quotient.unknown, least: 0 }.poly()
+    least = quotient.formula.dividend.replaced(replacements).least()
+    is_signed = least?.negative != false
+    replacements[quotient.unknown] = Unknown { ..quotient.unknown, least: 0, is_signed }.poly()
   }
 
   replacements
@@ -68,8 +70,8 @@ pub fn conflicts(findings: Findings, unmet: Condition) -> List<Condition> {
   var kept = conditions.filter(each => each.constraint.difference.mentions_any(linked))
   trial = Trial { unmet, replacements: without_least_values(findings, unmet) }
 
-  // What's recorded for a division implies the signs of its operands, though it isn't printed that
-  // way. So it goes first, or it could stand in for the conditions that say so.
+  // What's recorded for a division implies the sign of its divisor, though it isn't printed that
+  // way. So it goes first, or it could stand in for the condition that says so.
   thin_out(edit kept, trial, each => each.kind is :comparison | :unstretched)
   thin_out(edit kept, trial, _ => false)
   kept.filter(each => each.kind is not :definition)

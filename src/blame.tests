@@ -38,11 +38,11 @@ test "an error says when an earlier line could have stretched instead" {
 }
 
 test "a quotient's definition doesn't take the place of the condition on its dividend" {
-  expect error_in("size n; size half = (n - 3) // 2; assume n < 2") == """
+  expect error_in("size n; input x: [(n - 3) // 2 + 1]; assume n < 2") == """
     line 3: n < 2 cannot work
       The program assumes it.
       That needs n <= 1, which contradicts:
-        n >= 3  from line 2: (n - 3) // 2
+        n >= 3  from line 2: (n - 3) // 2 + 1
 
     """
 }
@@ -65,4 +65,10 @@ test "a divisibility doesn't take the place of the condition on its divisor" {
 test "a refused division lists the condition that keeps its dividend above 0" {
   expect error_in("size n; assume n > 1; assume n < 4; size m = (n - 1) / 4")
     .ends_with("    n >= 2  from line 2: n > 1\n    n <= 3  from line 3: n < 4\n")
+}
+
+test "an error lists the condition that keeps a quotient from being negative, if it rests on that" {
+  divisor = each("2", "s")
+  expect error_in("size n, k, s; assume n >= k; assume (n - k) // {divisor} == -1")
+    .ends_with("contradicts:\n    n >= k  from line 2: n >= k\n")
 }

@@ -6,6 +6,7 @@ import scan
 import ./broadcasting
 import ./constraint
 import ./findings { Findings, Misfit, Site, Warning }
+import ./formulas { Formula }
 import ./joining
 import ./poly { Poly, Sizes, Unknown }
 import ./products

@@ -122,6 +122,27 @@ pub fn Facts.add(edit self, added: Constraint) {
   }
 }
 
+// Adds the signs that a size's signed unknowns can be shown to have, which later questions rely on.
+pub fn Facts.settle_signs(edit self, size: Poly) {
+  claim every sizes: Sizes {
+    if (old self).hold(sizes) { @hold(sizes) }
+  }
+
+  for unknown in @simplified(size).unknowns() {
+    invariant every sizes: Sizes {
+      if (old self).hold(sizes) { @hold(sizes) }
+    }
+
+    if not unknown.is_signed or @open.any(known => signs.given_by(known.difference)?.0 == unknown) {
+      continue
+    }
+
+    (value, zero) = (unknown.poly(), poly.int(0))
+    sides = [constraint.at_least(value, zero), constraint.at_least(zero, value)]
+    if sides.first_where(side => @imply(side)) is some(side) { @add(side) }
+  }
+}
+
 // `n >= 2` is weaker than `n >= 3`.
 fn is_weaker(known: Constraint, other: Constraint) -> Bool {
   known.relation is :at_least
@@ -169,7 +190,8 @@ fn Facts.supposing(self, supposed: Constraint) -> Facts {
   near
 }
 
-fn Facts.refute(self, supposed: Constraint) -> Bool {
+// A quicker `rule_out`, with no search.
+pub fn Facts.refute(self, supposed: Constraint) -> Bool {
   claim every sizes: Sizes {
     if result and @hold(sizes) { not supposed.holds(sizes) }
   }

@@ -3,6 +3,8 @@ import ./poly { int }
 
 fn name(text: Str) -> Poly { Unknown { name: text }.poly() }
 
+fn signed(text: Str) -> Poly { Unknown { name: text, least: 0, is_signed: true }.poly() }
+
 fn knowing(constraints: [Constraint]) -> Facts {
   var facts = Facts.new()
   for known in constraints { facts.add(known) }
@@ -53,7 +55,7 @@ test "constraints are printed with nothing subtracted" {
 }
 
 test "a signed unknown's products are only bounded once its sign is known" {
-  (q, n) = (poly.signed("q").poly(), name("n"))
+  (q, n) = (signed("q"), name("n"))
   (growing, shrinking) = (at_least(q.times(n), q), at_least(n.negated(), q.times(n)))
   expect not knowing([]).imply(growing) and not knowing([]).imply(shrinking)
   expect knowing([at_least(q, int(0))]).imply(growing)
@@ -62,7 +64,7 @@ test "a signed unknown's products are only bounded once its sign is known" {
 }
 
 test "an example can make a signed unknown negative" {
-  (q, n) = (poly.signed("q").poly(), name("n"))
+  (q, n) = (signed("q"), name("n"))
   sizes = knowing([equal(q.times(n), int(-7)), greater(n, int(1))]).example([])
   expect sizes?.map((unknown, size) => "{unknown}={size}").sorted() == ["n=7", "q=-1"]
 }

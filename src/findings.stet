@@ -20,7 +20,7 @@ pub type Kind =
 pub spec fn Condition.holds_as_printed(self, sizes: Sizes) -> Bool {
   match @kind {
     :comparison | :unstretched => @constraint.holds(sizes)
-    :divisibility(quotient) => quotient.formula.divides(sizes)
+    :divisibility(quotient) => quotient.formula.divides(quotient.unknown.is_signed, sizes)
     :definition => true
   }
 }
@@ -43,6 +43,8 @@ pub type Findings {
   pub readonly conditions: List<Condition> = [],
   pub readonly warnings: List<Warning> = [],
   pub readonly quotients: List<Quotient> = [],
+  // each signed quotient, before it's simplified
+  pub readonly written: Map<Unknown, Formula> = Map(),
   facts: Facts = Facts.new(),
 }
   // Nothing is known but what follows from the listed conditions.
@@ -57,6 +59,15 @@ pub type Findings {
   claim every sizes: Sizes {
     if are_met(@conditions, sizes) {
       every quotient in @quotients { quotient.is_right(sizes) }
+    }
+  }
+
+  // A signed quotient also answers the division that the program wrote.
+  claim every sizes: Sizes {
+    if are_met(@conditions, sizes) {
+      every unknown, formula in @written {
+        formula.divisor.value(sizes) >= 1 and formula.gives(unknown.value(sizes), sizes)
+      }
     }
   }
 
@@ -102,7 +113,8 @@ pub fn Findings.demands(self) -> List<Condition> {
     if @admit(sizes) {
       every demand in result {
         demand.holds_as_printed(sizes)
-          or demand.kind is :divisibility(quotient) and not quotient.formula.has_signs(sizes)
+          or demand.kind is :divisibility(quotient)
+            and not quotient.formula.has_signs(quotient.unknown.is_signed, sizes)
       }
     }
   }
@@ -123,7 +135,7 @@ pub fn Findings.know(self, asked: Constraint) -> Bool {
     if result and @admit(sizes) { asked.holds(sizes) }
   }
 
-  @facts.imply(asked)
+  @facts.imply(asked) or @on_dividend(asked) is some(other) and @facts.imply(other)
 }
 
 pub fn Findings.rule_out(self, asked: Constraint) -> Bool {
@@ -131,7 +143,7 @@ pub fn Findings.rule_out(self, asked: Constraint) -> Bool {
     if result and @admit(sizes) { not asked.holds(sizes) }
   }
 
-  @facts.rule_out(asked)
+  @facts.rule_out(asked) or @on_dividend(asked) is some(other) and @facts.refute(other)
 }
 
 pub fn Findings.warn(edit self, summary: Str, details: [Text]) {
@@ -159,6 +171,33 @@ pub fn Findings.adopt_warnings(edit self, others: [Warning]) {
     others.filter(other => other.operation <= @operation and not warned.has(other.operation))
   @warnings.append(missing)
   @warnings.sort_by(warning => warning.operation)
+}
+
+// If a bound compares a signed quotient with a number, returns what that asks of its dividend.
+fn Findings.on_dividend(self, stated: Constraint) -> Constraint? {
+  claim every sizes: Sizes {
+    if result is some(other) and @admit(sizes) { other.holds(sizes) == stated.holds(sizes) }
+  }
+
+  unknown = try stated.difference.first_signed()
+  if stated.relation is :equal or stated.difference.unknowns().size > 1 { return none }
+  Quotient { unknown, formula: try @written.get(unknown) }.unrounded(stated.difference)
+}
+
+// Restates a bound on a signed quotient as one on its dividend, so `(n - k) // s >= 0` becomes
+// `n >= k`.
+fn Findings.unsigned(self, stated: Constraint) -> Constraint {
+  claim every sizes: Sizes {
+    if @admit(sizes) { result.holds(sizes) == stated.holds(sizes) }
+  }
+
+  if @on_dividend(stated) is some(other) { return other }
+
+  // An axis of `c*(q + 1)` asks no more than one of `q + 1`.
+  unknown = stated.difference.first_signed() else return stated
+  plain = constraint.at_least(unknown.poly(), poly.int(0))
+  if stated.relation is :equal or not @facts.equate(stated, plain) { return stated }
+  @on_dividend(plain) else stated
 }
 
 // Restates a bound on a rounded quotient as one on its dividend, so `n // 2 >= 3` becomes `n >= 6`.
@@ -191,43 +230,58 @@ pub fn Findings.need(edit self, needed: Constraint, purpose: Str, could_stretch:
     if fails and @admit(sizes) { not needed.holds(sizes) }
   }
 
-  if @know(needed) { return }
-  condition = Condition {
-    constraint: @unrounded(needed),
-    site: @site,
-    purpose,
-    kind: if could_stretch { :unstretched } else { :comparison },
+  has_signed = needed.difference.first_signed() is not none
+  if not @know(needed) {
+    condition = Condition {
+      constraint: @unrounded(@unsigned(needed)),
+      site: @site,
+      purpose,
+      kind: if could_stretch { :unstretched } else { :comparison },
+    }
+
+    if @rule_out(needed) { fail Misfit { problem: purpose, unmet: condition } }
+    @conditions.push(condition)
+    @facts.add(condition.constraint)
+
+    // The facts can't always work their way back from a dividend to its quotient.
+    if has_signed and condition.constraint != needed { @facts.add(needed) }
   }
 
-  if @rule_out(needed) { fail Misfit { problem: purpose, unmet: condition } }
-  @conditions.push(condition)
-  @facts.add(condition.constraint)
+  if has_signed { @facts.settle_signs(needed.difference) }
 }
 
 // Returns a quotient that isn't listed yet.
-fn Findings.new_quotient(self, formula: Formula) -> Quotient {
-  claim result.formula == formula and result.can_follow(@quotients)
+fn Findings.new_quotient(self, formula: Formula, is_signed: Bool) -> Quotient {
+  claim result.formula == formula
+    and result.unknown.is_signed == is_signed
+    and result.can_follow(@quotients)
   claim every sizes: Sizes {
     if @admit(sizes)
         and result.is_worked_out(sizes)
-        and formula.has_signs(sizes)
-        and (not formula.is_exact or formula.divides(sizes)) {
+        and formula.has_signs(is_signed, sizes)
+        and (not formula.is_exact or formula.divides(is_signed, sizes)) {
       result.is_right(sizes)
     }
   }
 
   smallest = if formula.is_exact { poly.int(1) } else { formula.divisor }
-  least = if @know(constraint.at_least(formula.dividend, smallest)) { 1 } else { 0 }
-  quotient = Quotient { unknown: Unknown { name: formula.name(@quotients.size), least }, formula }
+  least = if not is_signed and @know(constraint.at_least(formula.dividend, smallest)) {
+    1
+  } else {
+    0
+  }
+
+  unknown = Unknown { name: formula.name(@quotients.size), least, is_signed }
+  quotient = Quotient { unknown, formula }
   if quotient.can_follow(@quotients) { quotient } else { panic("each formula has its own name") }
 }
 
-// Returns the unknown that stands for a quotient, which is the same one each time. `purpose` is
-// for the condition that an exact one needs.
-pub fn Findings.quotient(edit self, formula: Formula, purpose: Str = "") -> Poly {
+// Returns the unknown that stands for a quotient, which is the same one each time. `is_signed` says
+// that the dividend may be negative, and `purpose` is for the condition that an exact one needs.
+pub fn Findings.quotient(edit self, formula: Formula, is_signed: Bool, purpose: Str = "") -> Poly {
   // A definition implies these signs, and isn't printed. So they have to be listed already.
   proved require formula.is_exact or every sizes: Sizes {
-    if @admit(sizes) { formula.has_signs(sizes) }
+    if @admit(sizes) { formula.has_signs(is_signed, sizes) }
   }
 
   claim succeeds or formula.is_exact
@@ -241,7 +295,7 @@ pub fn Findings.quotient(edit self, formula: Formula, purpose: Str = "") -> Poly
     return earlier.unknown.poly()
   }
 
-  quotient = @new_quotient(formula)
+  quotient = @new_quotient(formula, is_signed)
   kind: Kind = if formula.is_exact { :divisibility(quotient) } else { :definition }
   conditions =
     quotient.constraints().map(constraint => Condition { constraint, site: @site, purpose, kind })
@@ -253,6 +307,18 @@ pub fn Findings.quotient(edit self, formula: Formula, purpose: Str = "") -> Poly
   @conditions.append(conditions)
   @quotients.push(quotient)
   quotient.unknown.poly()
+}
+
+// If a division's answer is a new signed quotient, keeps its formula to word conditions with.
+pub fn Findings.note_written(edit self, answer: Poly, formula: Formula) {
+  proved require every sizes: Sizes {
+    if @admit(sizes) {
+      formula.divisor.value(sizes) >= 1 and formula.gives(answer.value(sizes), sizes)
+    }
+  }
+
+  unknown = answer.first_signed() else return
+  if answer == unknown.poly() and not @written.has(unknown) { @written[unknown] = formula }
 }
 
 pub fn Findings.need_equal(edit self, left: Poly, right: Poly, subject: Str) {

@@ -16,9 +16,9 @@ pub spec fn is_floor(quotient: Int, dividend: Int, divisor: Int) -> Bool {
   0 <= dividend - divisor * quotient < divisor
 }
 
-// Sizes are only divided where every language agrees on the answer.
-pub spec fn Formula.has_signs(self, sizes: Sizes) -> Bool {
-  @dividend.value(sizes) >= 0 and @divisor.value(sizes) >= 1
+// A divisor is positive, and only a signed unknown can stand for a negative dividend's quotient.
+pub spec fn Formula.has_signs(self, is_signed: Bool, sizes: Sizes) -> Bool {
+  @divisor.value(sizes) >= 1 and (is_signed or @dividend.value(sizes) >= 0)
 }
 
 // Says that a number is the formula's answer.
@@ -34,7 +34,7 @@ pub spec fn Quotient.is_right(self, sizes: Sizes) -> Bool {
 // Says that the unknown has the value that a reader would work out from its formula, if that has
 // one. No unknown is below its least value, so a `least` that's too high makes the quotient wrong.
 pub spec fn Quotient.is_worked_out(self, sizes: Sizes) -> Bool {
-  if @formula.has_signs(sizes) {
+  if @formula.divisor.value(sizes) >= 1 {
     answer = @formula.dividend.value(sizes).floor_div(@formula.divisor.value(sizes))
     @unknown.value(sizes) == if @unknown.is_signed { answer } else { max(answer, @unknown.least) }
   }
@@ -106,8 +106,14 @@ pub fn Quotient.constraints(self) -> List<Constraint> {
   [constraint.at_least(remainder, poly.int(0)), constraint.greater(divisor, remainder)]
 }
 
-// Proposes another way to say `bound >= 0`, if the bound just adds or subtracts this quotient.
+// Returns another way to say `bound >= 0`, if the bound just adds or subtracts this quotient.
 pub fn Quotient.unrounded(self, bound: Poly) -> Constraint? {
+  claim every sizes: Sizes {
+    if result is some(other) and @is_right(sizes) and @formula.divisor.value(sizes) >= 1 {
+      other.holds(sizes) == (bound.value(sizes) >= 0)
+    }
+  }
+
   Formula { dividend, divisor, .. } = @formula
   parts = bound.divide(@unknown.poly())
   match try (try parts.quotient.as_number()).to_int() {
@@ -124,8 +130,8 @@ pub fn Formula.name(self, count: Size) -> Text {
 }
 
 // What `divisibility` says.
-pub spec fn Formula.divides(self, sizes: Sizes) -> Bool {
-  @has_signs(sizes) and @dividend.value(sizes) % @divisor.value(sizes) == 0
+pub spec fn Formula.divides(self, is_signed: Bool, sizes: Sizes) -> Bool {
+  @has_signs(is_signed, sizes) and @dividend.value(sizes) % @divisor.value(sizes) == 0
 }
 
 pub fn Formula.divisibility(self) -> Text {

@@ -13,8 +13,6 @@ pub type Least = Int where 0 <= it <= 1
 
 Unknown is Ordered
 
-pub fn signed(name: Str) -> Unknown { Unknown { name, least: 0, is_signed: true } }
-
 // A coefficient times some unknowns, which are sorted. A square lists its unknown twice.
 pub data Term { coefficient: Integer, factors: List<Unknown> }
 

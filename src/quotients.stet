@@ -37,29 +37,62 @@ pub fn recombined(findings: Findings, size: Poly) -> Poly {
   simple
 }
 
-// Sizes are only divided where every language agrees on the answer.
-pub spec fn have_signs(findings: Findings, dividend: Poly, divisor: Poly) -> Bool {
+pub spec fn have_signs(findings: Findings, dividend: Poly, divisor: Poly, is_signed: Bool) -> Bool {
   every sizes: Sizes {
-    if findings.admit(sizes) { dividend.value(sizes) >= 0 and divisor.value(sizes) >= 1 }
+    if findings.admit(sizes) {
+      divisor.value(sizes) >= 1 and (is_signed or dividend.value(sizes) >= 0)
+    }
   }
 }
 
-pub fn need_divisible_signs(edit findings: Findings, dividend: Poly, divisor: Poly) {
-  claim if succeeds { have_signs(findings, dividend, divisor) }
+// Works out a program's `/` or `//`, whose dividend can have any sign.
+pub fn divide(edit findings: Findings, formula: Formula) -> Poly {
+  claim every sizes: Sizes {
+    if succeeds and findings.admit(sizes) {
+      (old findings).admit(sizes)
+        and formula.divisor.value(sizes) >= 1
+        and formula.gives(result.value(sizes), sizes)
+    }
+  }
 
-  findings.need(
-    constraint.at_least(divisor, poly.int(1)),
-    "the divisor, {divisor}, must be positive",
-  )
-  findings.need(
-    constraint.at_least(dividend, poly.int(0)),
-    "the dividend, {dividend}, must not be negative",
-  )
+  // Rounding down is only refused for its divisor.
+  claim every sizes: Sizes {
+    if fails and not formula.is_exact and (old findings).admit(sizes) {
+      formula.divisor.value(sizes) < 1
+    }
+  }
+
+  Formula { dividend, divisor, is_exact } = formula
+  (zero, one) = (poly.int(0), poly.int(1))
+  findings.need(constraint.at_least(divisor, one), "the divisor, {divisor}, must be positive")
+  is_signed = not findings.know(constraint.at_least(dividend, zero))
+
+  // `-n // k` is `-((n + k - 1) // k)`, which matches the length of `x[::k]`. But a formula that
+  // was met while its sign was open keeps its unknown.
+  is_mirrored = is_signed
+    and findings.know(constraint.at_least(zero, dividend))
+    and not findings.written.any((_, earlier) => earlier == formula)
+  purpose = "the dividend, {dividend}, must be a multiple of {divisor}"
+  quotient = match (is_exact, is_mirrored) {
+    (true, true) => exact(edit findings, dividend.negated(), divisor, purpose).negated()
+    (true, false) => exact(edit findings, dividend, divisor, purpose, is_signed)
+    (false, true) => floor(edit findings, divisor.minus(one).minus(dividend), divisor).negated()
+    (false, false) => floor(edit findings, dividend, divisor, is_signed)
+  }
+
+  findings.note_written(quotient, formula)
+  quotient
 }
 
 // Divides, on the condition that nothing is left over. The divisor has to be positive, and the
-// dividend 0 or more.
-pub fn exact(edit findings: Findings, dividend: Poly, divisor: Poly, purpose: Str) -> Poly {
+// dividend 0 or more unless it `is_signed`.
+pub fn exact(
+  edit findings: Findings,
+  dividend: Poly,
+  divisor: Poly,
+  purpose: Str,
+  is_signed: Bool = false,
+) -> Poly {
   claim every sizes: Sizes {
     if succeeds and findings.admit(sizes) {
       (old findings).admit(sizes)
@@ -75,7 +108,7 @@ pub fn exact(edit findings: Findings, dividend: Poly, divisor: Poly, purpose: St
   common = poly.common_factor(dividend.terms + divisor.terms)
   (some(top), some(bottom)) = (dividend.divide_exactly(common), divisor.divide_exactly(common))
     else panic("a common factor divides both")
-  findings.quotient(Formula { dividend: top, divisor: bottom, is_exact: true }, purpose)
+  findings.quotient(Formula { dividend: top, divisor: bottom, is_exact: true }, is_signed, purpose)
 }
 
 // Returns the quotient, rounded down, if it can be shown to be a polynomial.
@@ -105,8 +138,13 @@ fn polynomial_floor(findings: Findings, dividend: Poly, divisor: Poly) -> Poly? 
 }
 
 // Divides and rounds down.
-pub fn floor(edit findings: Findings, dividend: Poly, divisor: Poly) -> Poly {
-  proved require have_signs(findings, dividend, divisor)
+pub fn floor(
+  edit findings: Findings,
+  dividend: Poly,
+  divisor: Poly,
+  is_signed: Bool = false,
+) -> Poly {
+  proved require have_signs(findings, dividend, divisor, is_signed)
 
   claim succeeds
   claim every sizes: Sizes {
@@ -127,15 +165,20 @@ pub fn floor(edit findings: Findings, dividend: Poly, divisor: Poly) -> Poly {
     rest = dividend.minus(inner.unknown.poly())
     if not rest.mentions(inner.unknown) {
       flat_dividend = inner.formula.divisor.times(rest).plus(inner.formula.dividend)
-      return define_floor(edit findings, flat_dividend, inner.formula.divisor.times(divisor))
+      return define_floor(
+        edit findings,
+        flat_dividend,
+        inner.formula.divisor.times(divisor),
+        is_signed,
+      )
     }
   }
 
-  define_floor(edit findings, dividend, divisor)
+  define_floor(edit findings, dividend, divisor, is_signed)
 }
 
-fn define_floor(edit findings: Findings, dividend: Poly, divisor: Poly) -> Poly {
-  proved require have_signs(findings, dividend, divisor)
+fn define_floor(edit findings: Findings, dividend: Poly, divisor: Poly, is_signed: Bool) -> Poly {
+  proved require have_signs(findings, dividend, divisor, is_signed)
 
-  findings.quotient(Formula { dividend, divisor, is_exact: false })
+  findings.quotient(Formula { dividend, divisor, is_exact: false }, is_signed)
 }

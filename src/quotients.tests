@@ -27,8 +27,8 @@ test "rounding down twice is one division" {
   expect size_of("((n + 1) // 2 + 1) // 2") == "(n + 3) // 4"
 }
 
-test "only sizes that aren't negative are divided, and never by 0" {
-  expect size_of("(n - 3) // 2 + 1") == "((n - 3) // 2) + 1 if n >= 3"
+test "a dividend can have any sign, but a divisor is positive" {
+  expect size_of("(n - 3) // 2 + 1") == "((n - 3) // 2) + 1"
   expect size_of("n // (h - 1)") == "n // (h - 1) if h >= 2"
   expect size_of("n / 0") == "n / 0: the divisor, 0, must be positive"
 }
@@ -67,4 +67,44 @@ test "rounding up by a negative dividend needs no condition" {
   expect outcome("{padding}; y = x[-n//2:]") == "[(n + 1) // 2]"
   expect outcome("{padding}; y = ones([blocks, k])") == "[(k + n - 1) // k, k]"
   expect outcome("{padding}; y = reshape(zeros([n + pad]), [-1, k])") == "[(k + n - 1) // k, k]"
+}
+
+fn conditions_for(program: Str) -> Text {
+  outcome("size c, k, n, s; {program}").cut_text(" if ").1 else ""
+}
+
+test "a quotient that becomes an axis asks for just what its dividend needs" {
+  expect outcome("size k, n, s; y = ones([(n - k) // s + 1])") == "[((n - k) // s) + 1] if n >= k"
+  expect conditions_for("size out = (n - k) // s + 1; y = ones([out, out])") == "n >= k"
+  expect conditions_for("y = ones([c*((n - k) // s + 1)])") == "n >= k"
+  expect conditions_for("y = ones([(n - k) / s + 1])") == "(n - k) % s == 0, n >= k"
+  expect conditions_for("y = ones([(n - k) // s])") == "n >= k + s"
+  expect conditions_for("y = ones([(n - k) // s + 2])") == "n + s >= k"
+  expect conditions_for("y = ones([-((k - n) // s) + 1])") == "n + s >= k + 1"
+  expect conditions_for("y = ones([(n - k) % s + 1])") == ""
+}
+
+test "what's learned of a dividend later holds for its quotient" {
+  open = "size q = (n - k) // s"
+  expect conditions_for("{open}; assume n >= k; y = ones([q + 1]); z = ones([(q + 1)**2])")
+    == "n >= k"
+  expect conditions_for("{open}; assume n >= k + 3*s; y = ones([q - 2])") == "n >= k + 3*s"
+  expect conditions_for("{open}; assume n < k; y = ones([-q]) + ones([-((n - k) // s)])")
+    == "k >= n + 1"
+  expect analyze("size k, n, s; {open}; assume n < k + 3*s; y = ones([q - 2])").verdict
+    is :cannot_work(_)
+}
+
+test "sizes are found that make a quotient negative" {
+  program = "size k, n, s; assume k > 100; assume s > 10; assume (n - k) // s == -7"
+  expect analyze(program).verdict is :fits(_)
+}
+
+test "the blocks of an axis are as many as a slice picks from it" {
+  expect outcome("{padding}; y: [blocks] = x[::k]") == "[(k + n - 1) // k]"
+}
+
+test "each layer's condition is about the layer before it" {
+  expect conditions_for("x = ones([(n - k) // s + 1]); y = ones([(x.shape[0] - c) // s + 1])")
+    == "n >= k, ((n - k) // s) + 1 >= c"
 }

@@ -391,11 +391,16 @@ fn explore_signs(bounds: [Poly], tries: Int, edit visits_left: Int) -> Outcome {
   }
 
   var outcome = Outcome.impossible
-  for side in [signed[0].poly(), poly.int(-1).minus(signed[0].poly())] {
+  for attempt, side in [signed[0].poly(), poly.int(-1).minus(signed[0].poly())] {
     if visits_left <= 0 { return :undecided }
-    visits_left -= bounds.size
     chosen = signs.applied(bounds + [side])
-    if elimination.are_contradictory(chosen) { continue }
+
+    // The first signs usually work, so they're only put to the test once all have been chosen.
+    if attempt > 0 or signed.all(each => each == signed[0]) {
+      visits_left -= bounds.size
+      if elimination.are_contradictory(chosen) { continue }
+    }
+
     match explore_signs(chosen, tries, edit visits_left) {
       :found(sizes) => return :found(sizes)
       :undecided => outcome = :undecided

@@ -39,7 +39,7 @@ type Bounds = List<[Small; 6]> where it.size <= 4
 test "agrees with trying every value in a small square" (rows: Bounds) {
   (least_m, least_n) = each((0, 1), (-7, 1), (-7, -7))
   m = Unknown { name: "m", least: 0, is_signed: least_m < 0 }.poly()
-  n = if least_n < 0 { poly.signed("n").poly() } else { name("n") }
+  n = Unknown { name: "n", least: max(least_n, 0), is_signed: least_n < 0 }.poly()
   var bounds: List<Poly> = [int(7).minus(m), int(7).minus(n), int(7).plus(m), int(7).plus(n)]
   for row in rows {
     var bound = int(row[0] * 5)

@@ -43,5 +43,10 @@ pub fn applied(take bounds: List<Poly>) -> List<Poly> {
     if given_by(bound) is some((unknown, size)) { replacements[unknown] = size }
   }
 
-  if replacements.is_empty() { bounds } else { bounds.map(bound => bound.replaced(replacements)) }
+  if replacements.is_empty() { return bounds }
+  bounds.map(bound => if bound.first_signed() is none {
+    bound
+  } else {
+    bound.replaced(replacements)
+  })
 }

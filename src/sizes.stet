@@ -61,13 +61,8 @@ fn Checker.divide(edit self, operator: Operator, left: Expr, right: Expr, span: 
   dividend = @size(left)
   divisor = @size(right)
   @focus(span)
-  quotients.need_divisible_signs(edit @findings, dividend, divisor)
-  if operator is :divide {
-    purpose = "the dividend, {dividend}, must be a multiple of {divisor}"
-    return quotients.exact(edit @findings, dividend, divisor, purpose)
-  }
-
-  quotient = quotients.floor(edit @findings, dividend, divisor)
+  quotient =
+    quotients.divide(edit @findings, Formula { dividend, divisor, is_exact: operator is :divide })
   if operator is :remainder { dividend.minus(divisor.times(quotient)) } else { quotient }
 }
 

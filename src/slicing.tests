@@ -89,3 +89,8 @@ test "the order of an offset's terms and factors never matters" (terms: Terms) {
   expect meaning_of(slice.replace("#", written(terms)))
     == meaning_of(slice.replace("#", written(swapped)))
 }
+
+test "a quotient whose sign is open counts the way that its dividend is written" {
+  expect sliced("[n]", "-(k - j)//2:") == "[-((j - k) // 2)] if k >= j + 1, j + 2*n >= k"
+  expect sliced("[n]", ":(k - j)//2") == "[(k - j) // 2] if k >= j, k >= j + 2, j + 2*n + 1 >= k"
+}

@@ -6,6 +6,7 @@ fn is_written_negative(expr: Expr) -> Bool {
   match expr.form {
     :negation(inner) => not is_written_negative(inner)
     :binary(:times, left, right) => is_written_negative(left) != is_written_negative(right)
+    :binary(:divide | :floor_divide, dividend, _) => is_written_negative(dividend)
     :binary(:plus, left, right) => is_written_negative(left) and is_written_negative(right)
     :binary(:minus, left, right) => is_written_negative(left) and not is_written_negative(right)
     else => false
