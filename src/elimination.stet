@@ -65,11 +65,13 @@ fn product_bounds(bounds: [Poly]) -> List<Poly> {
 
 // Returns the bound that `part * rest` is at least `part` times the least that `rest` can be.
 fn growth_bound(part: [Unknown], rest: [Unknown]) -> Poly {
+  require part.all(factor => not factor.is_signed)
+
   claim every sizes: Sizes { result.value(sizes) >= 0 }
 
-  (base, multiplier) = (poly.product_of(part), poly.product_of(rest))
+  multiplier = poly.product_of(rest)
   least = multiplier.least() else panic("no factor is signed")
-  base.times(multiplier.minus(poly.constant(least)))
+  poly.product_of(part).times(multiplier.minus(poly.constant(least)))
 }
 
 // Keeps only the strongest of the bounds that differ in just their constant.

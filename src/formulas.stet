@@ -10,7 +10,7 @@ const max_name_bytes = 40
 // `dividend / divisor` if it's exact, and otherwise `dividend // divisor`.
 pub data Formula { dividend: Poly, divisor: Poly, is_exact: Bool }
 
-pub data Quotient { unknown: Unknown, formula: Formula }
+pub data Quotient { unknown: Unknown, formula: Formula } where not unknown.is_negated
 
 pub spec fn is_floor(quotient: Int, dividend: Int, divisor: Int) -> Bool {
   0 <= dividend - divisor * quotient < divisor

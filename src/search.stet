@@ -29,7 +29,6 @@ spec fn within(ranges: Ranges, sizes: Sizes) -> Bool {
 
 // The product of the factors, leaving out every copy of one.
 spec fn product_without(factors: [Unknown], without: Unknown?, sizes: Sizes) -> Int {
-  claim result >= 0
   claim if without is none { result == poly.product(factors, sizes) }
 
   last = factors.last() else return 1
@@ -79,6 +78,10 @@ fn most(term: Term, ranges: Ranges, without: Unknown? = none) -> Integer? {
   var product = term.coefficient
   for at, factor in term.factors {
     invariant every sizes: Sizes {
+      if within(ranges, sizes) { product_without(term.factors[..at], without, sizes) >= 0 }
+    }
+
+    invariant every sizes: Sizes {
       if within(ranges, sizes) {
         term.coefficient.value() * product_without(term.factors[..at], without, sizes)
             <= product.value()
@@ -111,7 +114,7 @@ fn narrow_unknown(
   share = (rest.div_rem_floor(weight.abs()) else return false).quotient
   degree = term.factors.count(factor => factor == unknown)
   prove every sizes: Sizes {
-    if within(ranges, sizes) {
+    if within(ranges, sizes) and ranges.has(unknown) {
       term.value(sizes) <= weight.value() * unknown.value(sizes).power(degree)
     }
   } by {

@@ -35,7 +35,8 @@ proof fn product_of_copies(factors: [Unknown], unknown: Unknown, sizes: Sizes) {
 }
 
 proof fn term_at_most(term: Term, unknown: Unknown, weight: Int, sizes: Sizes) {
-  claim if term.coefficient.value() * product_without(term.factors, unknown, sizes) <= weight {
+  claim if unknown.value(sizes) >= 0
+      and term.coefficient.value() * product_without(term.factors, unknown, sizes) <= weight {
     term.value(sizes)
       <= weight * unknown.value(sizes).power(term.factors.count(factor => factor == unknown))
   }
