@@ -97,6 +97,11 @@ pub spec fn are_met(conditions: [Condition], sizes: Sizes) -> Bool {
 
 pub spec fn Findings.admit(self, sizes: Sizes) -> Bool { are_met(@conditions, sizes) }
 
+// Says that sizes which met the earlier conditions meet these, once each quotient has its value.
+pub spec fn Findings.ask_no_more_than(self, earlier: Findings, sizes: Sizes) -> Bool {
+  if earlier.admit(sizes) and formulas.are_worked_out(@quotients, sizes) { @admit(sizes) }
+}
+
 pub fn Findings.new() -> Findings { Findings {} }
 
 // Returns the conditions that the report lists.
@@ -285,6 +290,7 @@ pub fn Findings.quotient(edit self, formula: Formula, is_signed: Bool, purpose: 
   }
 
   claim succeeds or formula.is_exact
+  claim every sizes: Sizes { formula.is_exact or @ask_no_more_than(old self, sizes) }
   claim every sizes: Sizes {
     if succeeds and @admit(sizes) {
       (old self).admit(sizes) and formula.gives(result.value(sizes), sizes)

@@ -55,10 +55,10 @@ pub fn divide(edit findings: Findings, formula: Formula) -> Poly {
     }
   }
 
-  // Rounding down is only refused for its divisor.
+  // Rounding down asks for a positive divisor, and nothing else.
   claim every sizes: Sizes {
-    if fails and not formula.is_exact and (old findings).admit(sizes) {
-      formula.divisor.value(sizes) < 1
+    if not formula.is_exact and (old findings).admit(sizes) and formula.divisor.value(sizes) >= 1 {
+      succeeds and findings.ask_no_more_than(old findings, sizes)
     }
   }
 
@@ -147,6 +147,7 @@ pub fn floor(
   proved require have_signs(findings, dividend, divisor, is_signed)
 
   claim succeeds
+  claim every sizes: Sizes { findings.ask_no_more_than(old findings, sizes) }
   claim every sizes: Sizes {
     if succeeds and findings.admit(sizes) {
       (old findings).admit(sizes)
