@@ -39,3 +39,20 @@ code=0
 nested 100000 | "$PROGRAM" 2> err || code=$?
 test "$code" = 2
 grep -qF 'more than 1000 operations deep' err
+
+# Every line of a long job keeps its warning when the sizes are given, and gets it once.
+awk 'BEGIN {
+  print "input x: [m, n]\ninput b: [m]"
+  for (i = 1; i <= 20000; i++) print "x = x + b"
+}' > warned.shapes
+"$PROGRAM" --size m=512 --size n=512 warned.shapes > out
+grep -qF 'with 20,000 warnings' out
+
+# Hundreds of dividends whose signs are open, and a search that has to choose them all.
+awk 'BEGIN {
+  for (i = 1; i <= 300; i++) {
+    printf "size n%d, k%d\nassume (n%d - k%d) %% 8 == 3\n", i, i, i, i
+  }
+}' > signs.shapes
+"$PROGRAM" signs.shapes > out
+grep -qF 'that meet the 300 conditions' out
