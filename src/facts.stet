@@ -229,6 +229,13 @@ pub fn Facts.rule_out(self, asked: Constraint) -> Bool {
   @refute(asked) or search.find(@supposing(asked).bounds()) is :impossible
 }
 
+pub fn Facts.without(self, unknowns: Set<Unknown>) -> Facts {
+  Facts {
+    solved: @solved,
+    open: @open.filter(known => not known.difference.mentions_any(unknowns)),
+  }
+}
+
 // Looks for sizes that meet all the facts. Where the search gives up, it tries again with a guess
 // for one of the `guessable` unknowns.
 pub fn Facts.example(self, guessable: [Unknown]) -> Sizes? {

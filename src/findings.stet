@@ -354,8 +354,26 @@ pub fn Findings.example(self) -> Sizes? {
   if @are_met_by(all_ones) { return all_ones }
 
   // The report's example leaves out the quotients, so the search's values for them don't count.
-  sizes = formulas.work_out(@quotients, try @facts.example(guessable: @constrained_names()))
+  found = try @facts.without(@idle_quotients()).example(guessable: @constrained_names())
+  sizes = formulas.work_out(@quotients, found)
   if @are_met_by(sizes) { sizes } else { panic("the facts imply every condition") }
+}
+
+// Returns the signed quotients that no listed condition depends on. Any inputs give them a value,
+// so a search needn't choose their signs.
+fn Findings.idle_quotients(self) -> Set<Unknown> {
+  var used = Set<Unknown>(), idle = Set<Unknown>()
+  for demand in @demands() { used.add_all(demand.constraint.difference.unknowns()) }
+  for quotient in reverse @quotients {
+    if used.has(quotient.unknown) {
+      used.add_all(quotient.formula.dividend.unknowns())
+      used.add_all(quotient.formula.divisor.unknowns())
+    } else if quotient.unknown.is_signed {
+      idle.add(quotient.unknown)
+    }
+  }
+
+  idle
 }
 
 fn Findings.are_met_by(self, sizes: Sizes) -> Bool {

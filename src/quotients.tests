@@ -108,3 +108,14 @@ test "each layer's condition is about the layer before it" {
   expect conditions_for("x = ones([(n - k) // s + 1]); y = ones([(x.shape[0] - c) // s + 1])")
     == "n >= k, ((n - k) // s) + 1 >= c"
 }
+
+test "quotients that no condition depends on never leave a program undecided" {
+  var program = "size k, n; assume n > 100; assume k > 100"
+  for i in 1..=6 {
+    program.add(
+      "; size s#; size r# = (n - k - #) % s#; size t# = (k - n - #) // s#".replace("#", "{i}")
+    )
+  }
+
+  expect analyze(program).verdict is :fits(_)
+}
