@@ -43,8 +43,7 @@ pub type Findings {
   pub readonly conditions: List<Condition> = [],
   pub readonly warnings: List<Warning> = [],
   pub readonly quotients: List<Quotient> = [],
-  // each signed quotient, before it's simplified
-  pub readonly written: Map<Unknown, Formula> = Map(),
+  pub readonly written: Map<Unknown, Formula> = Map(),  // the signed quotients, unsimplified
   facts: Facts = Facts.new(),
 }
   // Nothing is known but what follows from the listed conditions.
