@@ -1,17 +1,5 @@
 # Notes
 
-## Open questions about the spec
-- **Can an axis be empty?** The spec doesn't say. Here it can't: every named size and every axis is
-  1 or more, so `x[1:]` needs two rows. An empty array in a long job is nearly always a mistake.
-- **May a named size be stretched?** `[n] + [m]` also runs when `n` or `m` happens to be 1. The
-  checker asks for `n == m`, and only asks for a 1, with a warning, if they can't be equal. Later
-  operations are judged under that condition, and an error that rests on it says so.
-- **What does a slice past the end do?** NumPy shortens it silently, which gives a size that isn't a
-  polynomial. Here the bounds have to lie inside the axis, and that's reported as a condition.
-- **Should a check have a limit on its time?** There's none. `(a + b + c + d + e)**64` has 800,000
-  terms to multiply out, and takes too long to be of use. Conditions that share a size get slow too:
-  100 of them can take 5 s, and 400 can take 10 s or far more. A limit would refuse valid programs.
-
 ## Rules that must always hold
 1. If my inputs meet the conditions in the report, my program runs, and every array has the shape
    that the report gives.
@@ -23,15 +11,21 @@
    past it.
 6. I'm never told that all is well when no inputs can meet the conditions.
 7. A column combined with a row by accident, as in `[n, 1] - [n]`, never passes without a warning.
-8. Giving sizes with `--size` never leaves an operation without a warning if the check reaches it and
-   it had one without them.
-9. `//` and `%` round down whatever the dividend's sign, and inputs that meet the report's conditions
-   still run, with the shapes that it gives.
+8. Giving sizes with `--size` never leaves an operation without a warning if the check reaches it
+   and it had one without them.
+9. `//` and `%` round down whatever the dividend's sign, and inputs that meet the report's
+   conditions still run, with the shapes that it gives.
 
 ## Other rules
-- With `--size`, an operation keeps the warnings that its numbers give it. If there are none, it gets
-  those of a check without `--size`, as far as that check gets. An error there, or a size that it
-  needs as a fixed number, isn't reported.
+- No axis is empty. Every named size and every axis is 1 or more, so `x[1:]` needs two rows.
+- `[m] + [n]` asks for `m == n`, though it also runs if either is 1. The checker only asks for a 1,
+  with a warning, if they can't be equal. Later operations are judged under that condition, and an
+  error that rests on it says so.
+- A slice lies inside its axis, which is listed as a condition. NumPy would shorten it silently.
+- A check has no time limit, since one would refuse valid programs.
+- With `--size`, an operation keeps the warnings that its numbers give it. If there are none, it
+  gets those of a check without `--size`, as far as that check gets. An error there, or a size that
+  it needs as a fixed number, isn't reported.
 - The wrong axes line up if the shorter shape doesn't match the end of the longer, and does match it
   from an earlier axis. Lengths are compared by what's known of them, and then as the report writes
   them without `--size`. An axis that's known to be 1 can stretch either way.
@@ -48,9 +42,10 @@
   positive. Otherwise, as in `-k + 2`, it's taken as 0 or more. The choice is listed as a condition.
   A quotient is written with a minus if its dividend is, as in `-(k - j)//2`.
 - In a size, a divisor has to be 1 or more, which is a condition too. A dividend's sign never is.
-- A dividend that can't be positive is turned around, so `-n // k` is shown as `-((k + n - 1) // k)`.
-- If a dividend could be negative, comparing its quotient with a number is listed as a condition on
-  the dividend. So an axis of `(n - k) // s + 1` lists `n >= k`.
+- A dividend that can't be positive is turned around, so `-n // k` is shown as
+  `-((k + n - 1) // k)`.
+- If a dividend could be negative, a fixed limit on its quotient is listed as a condition on the
+  dividend. So an axis of `(n - k) // s + 1` lists `n >= k`.
 - A condition that follows from earlier ones isn't listed again, where the checker can show that.
 - Shapes keep the names that the program wrote, even if a condition says that two are equal.
 - A quotient isn't multiplied out if it would have over 1,000 more terms than its dividend.
@@ -60,5 +55,5 @@
 - A line ends with LF or CR LF. Any other carriage return is a syntax error, even in a comment.
 - A syntax error anywhere stops the whole check. Other mistakes, such as an undefined name, are only
   found up to the first operation that cannot work. So is a `--size` that names no unknown size.
-- An expression can be 1,000 operations deep, to stay within the stack. A size's exponent is a number
-  from 0 to 64, since powers are multiplied out. The number of an axis has to be fixed.
+- An expression can be 1,000 operations deep, to stay within the stack. A size's exponent is a
+  number from 0 to 64, since powers are multiplied out. The number of an axis has to be fixed.

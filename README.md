@@ -63,7 +63,9 @@ There's one statement on each line, though a line may break inside brackets. `#`
 | `y: [rows, rows] = x @ x.T` | The same, with its shape checked |
 
 **Sizes** use `+ - * **`, `/` (which has to come out exactly), `//`, `%` and `x.shape[axis]`. A
-**shape** is a list of sizes, or `x.shape`.
+divisor is 1 or more, and a dividend can have any sign. As in Python, `//` rounds down, `%` is from
+0 to one less than the divisor, and `-n // 2` means `(-n) // 2`. A **shape** is a list of sizes, or
+`x.shape`.
 
 **Arrays** follow NumPy, except that no axis is empty and a slice has to lie inside its axis.
 
@@ -83,8 +85,23 @@ There's one statement on each line, though a line may break inside brackets. `#`
 ## Warnings
 - **Both sides are stretched,** as in `[n, 1] - [n]`, which gives `[n, n]`. To show that it's meant,
   spell out the axes, as in `a[:, None] * b[None, :]`.
-- **The wrong axes line up,** as in `[m, n] + [m]`, or in `x / sum(x, 1)` even if `x` is square.
+- **The wrong axes line up,** as in `[m, n] + [m]`, or in `x / sum(x, 1)` even if `x` is square. The
+  first is still warned about if `m` and `n` are known to be equal. To show that the last axis is
+  meant, write `x + b[None, :]`.
 - **It only works by stretching,** as in `x[1:] - x`, which needs exactly two rows.
+
+An operation that's warned about without `--size` is warned about with it too, if the check gets
+that far.
+
+## Slow programs
+A check has no time limit. Most take well under a second, but these kinds are slow:
+- **High powers of long sums,** which are multiplied out. `(a + b + c + d + e)**64` has 800,000
+  terms, and takes too long to be of use.
+- **Many conditions or quotients that share a size.** 100 of them can take 15 s, and 400 far longer.
+- **Long chains of strided slices or layers,** above all if the strides are named. Ten such layers
+  take about 3 s, and 100 slices by `[1::2]` about 5 s.
+
+`--size` doesn't speed these up, since the program is also checked without it, for its warnings.
 
 ## What's proved, and what's tested
 The proofs are about one operation at a time. "The conditions" are those that the checker has
@@ -99,7 +116,8 @@ Proved, for all sizes:
   - slices, indexes, `None` and `...`, on any axis, including the length of each slice
   - `concat`, including the joined axis, and `stack`
   - a reshape, which keeps the element count and the axes that it's given
-  - the quotient of two sizes, by `/` or `//`
+  - the quotient of two sizes, by `/` or `//`, whatever the dividend's sign
+- `//` asks nothing of the inputs but a divisor of 1 or more.
 - If a declared shape is accepted, then under the conditions it's the array's shape.
 - None of those operations, once accepted, has dropped or weakened an earlier condition.
 - If one of these is refused, it can't run for any sizes that meet the conditions: arithmetic,
@@ -108,10 +126,13 @@ Proved, for all sizes:
 - Inputs that meet the conditions which the report lists meet all that were recorded, once each
   quotient has the value of its formula. So the definitions of quotients, which the report leaves
   out, ask nothing more of the inputs.
-- A listed `a % b == 0` says the same as the equation that was recorded for it, if `a` is 0 or more
-  and `b` is 1 or more. Moving a comparison's terms to the sides where they're printed doesn't
-  change what it says.
+- A listed `a % b == 0` says the same as the equation that was recorded for it, if `b` is 1 or more,
+  and `a` isn't negative where the checker took it not to be. Moving a comparison's terms to the
+  sides where they're printed doesn't change what it says.
 - If there are no conditions to list, the answer is never "Undecided".
+- Merging the warnings of the checks with and without `--size` loses none of the first's, and leaves
+  a warning on each operation that the first reached and the second warned about. That the two
+  number their operations alike is only tested.
 
 Checked on every run, with a panic if it's false:
 - Before the checker says that the shapes fit, it finds inputs that meet every recorded condition.
@@ -120,7 +141,8 @@ Checked on every run, with a panic if it's false:
 
 Only tested:
 - All that joins the proved steps: that each operation is given the right operands, that no axis is
-  empty, that the divisor of a `/` is positive, and that the printed text says what was worked out.
+  empty, that the dividend of a `/` is only taken to be 0 or more if it is, and that the printed
+  text says what was worked out.
 - The shapes of transposes, reductions and `squeeze`, and the values of `%`, `**` and `.shape`.
 - That any other refusal is right, such as that of a division or of a reshape with `-1`, and that
   the conditions which an error lists do contradict each other.
@@ -131,8 +153,8 @@ Only tested:
 
 For all of those, a separate model runs generated programs on small numbers, and is compared with
 the printed report. That the order of terms and factors never matters is tested on generated
-polynomials and subscripts, and the warning for a misaligned sum on generated programs. The parser,
-the other warnings and the command line are tested on examples.
+polynomials and subscripts, and the warnings for the wrong axes, and those that `--size` keeps, on
+generated programs. The parser, the other warnings and the command line are tested on examples.
 
 No method can settle every question about polynomials. If the checker can neither meet the
 conditions nor show that they contradict each other, it says "Undecided". That can happen to a
