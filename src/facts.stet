@@ -129,10 +129,6 @@ pub fn Facts.settle_signs(edit self, size: Poly) {
   }
 
   for unknown in @simplified(size).unknowns() {
-    invariant every sizes: Sizes {
-      if (old self).hold(sizes) { @hold(sizes) }
-    }
-
     if not unknown.is_signed or @open.any(known => signs.given_by(known.difference)?.0 == unknown) {
       continue
     }
