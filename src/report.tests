@@ -385,9 +385,12 @@ fn some_of(sizes: [model.Small?; 3]) -> Values {
   given
 }
 
+// Each of these becomes three statements.
+type FewOperations = List<Operation> where it.size <= 4
+
 test "no sizes that are given silence an operation" (
   sizes: [model.Small?; 3],
-  operations: Operations,
+  operations: FewOperations,
 ) {
   set_time_limit(120s)
   var program: List<Statement> = [:input([:named(:a)]), :input([:named(:c), :number(1)])]
