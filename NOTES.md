@@ -1,5 +1,12 @@
 # Notes
 
+## Open questions
+- Should `-> x.shape` mean the argument's shape, if the body assigns `x` again? For now a result's
+  shape is read at the `return`, as it would be if the results were assigned there.
+- Should a condition of working out a declared length, such as the divisor's in `[t // k]`, quote
+  the parameter's or the result's row? For now it quotes `t // k`, as it does in an assignment, and
+  only the comparison with the array's shape quotes the row.
+
 ## Rules that must always hold
 1. If my inputs meet the conditions in the report, my program runs, and every array has the shape
    that the report gives.
@@ -15,6 +22,9 @@
    and it had one without them.
 9. `//` and `%` round down whatever the dividend's sign, and inputs that meet the report's
    conditions still run, with the shapes that it gives.
+10. A call gives the shapes, conditions, warnings and verdict that I'd get by assigning its
+    arguments, body and results in its place, under fresh names.
+11. All of these rules hold inside and across calls, with or without `--size`.
 
 ## Other rules
 - No axis is empty. Every named size and every axis is 1 or more, so `x[1:]` needs two rows.
@@ -50,10 +60,24 @@
 - Shapes keep the names that the program wrote, even if a condition says that two are equal.
 - A quotient isn't multiplied out if it would have over 1,000 more terms than its dividend.
 - A quotient whose formula is over 40 characters is shown as `$1`, `$2` and so on, with a legend.
-- Only an `input` or a `size` statement introduces a name. Anywhere else, a new name is an error.
+- Only an `input`, a `size` statement or a whole axis of a parameter introduces a size's name.
+  Anywhere else, a new name is an error.
 - A size or a number can be used as an array with no axes, as in `x / sqrt(width)`.
 - A line ends with LF or CR LF. Any other carriage return is a syntax error, even in a comment.
 - A syntax error anywhere stops the whole check. Other mistakes, such as an undefined name, are only
   found up to the first operation that cannot work. So is a `--size` that names no unknown size.
-- An expression can be 1,000 operations deep, to stay within the stack. A size's exponent is a
-  number from 0 to 64, since powers are multiplied out. The number of an axis has to be fixed.
+- A mistake in how a function is laid out is a syntax error, even if it's never called: a name that
+  two functions or two parameters have, a missing or stray `return`, a statement that a body can't
+  have, or more or fewer shapes after `->` than results.
+- An expression can be 1,000 operations deep, to stay within the stack. A call is one operation
+  deeper than its arguments, and than every expression in its function.
+- A size's exponent is a number from 0 to 64, since powers are multiplied out. The number of an axis
+  has to be fixed.
+- A call's arguments are matched as a built-in one's are, and worked out in the parameters' order.
+  Each result is worked out, listed and checked before the next.
+- Passing or returning an array assigns it, so a `None` in it then counts as an earlier statement's.
+- A name that a body defines is the program's until that line. Functions have names of their own, so
+  an array or a size can share one.
+- An axis that follows `...` is reported by its number in the array.
+- A parameter's shape that has to be worked out, such as `(x @ w).shape`, may need the own sizes. So
+  its number of axes is checked along with its lengths. That of `x.shape` is checked first, as usual.
