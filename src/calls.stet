@@ -1,4 +1,4 @@
-// The functions that a program can call.
+// The built-in functions.
 part of checker
 
 // Functions that take the same arguments and treat shapes the same way.
@@ -25,8 +25,8 @@ fn Call.get(self, parameter: Str) -> read Expr {
   @arguments.get(parameter) else panic("required arguments were checked")
 }
 
-fn bind(function: Function, name: Str, arguments: [Argument], span: Span) -> Call {
-  parameters = function.parameters.words().list()
+// The first `required` parameters have to be given.
+fn bind(name: Str, parameters: [Str], required: Int, arguments: [Argument], span: Span) -> Call {
   usage = "`{name}({parameters.join(", ")})`"
   var call = Call { span, arguments: Map() }
   for at, argument in arguments {
@@ -38,7 +38,7 @@ fn bind(function: Function, name: Str, arguments: [Argument], span: Span) -> Cal
     call.arguments[parameter] = argument.value
   }
 
-  for parameter in parameters[..function.required] {
+  for parameter in parameters[..required] {
     if not call.arguments.has(parameter) { fail mistake(span, "{usage} needs `{parameter}`") }
   }
 
@@ -46,9 +46,10 @@ fn bind(function: Function, name: Str, arguments: [Argument], span: Span) -> Cal
 }
 
 fn Checker.call(edit self, name: Str, arguments: [Argument], span: Span) -> Array {
+  if @defined(name, span) is some(own) { return @follow_call(own, arguments, span) }
   function = Function.all.first_where(each => each.names.words().has(name))
     else fail mistake(span, "there's no function named `{name}`")
-  call = bind(function, name, arguments, span)
+  call = bind(name, function.parameters.words().list(), function.required, arguments, span)
   shape = match function {
     :each_element => return @operand(call.get("array"))
     :each_pair => return @combine(call.get("left"), call.get("right"), span)

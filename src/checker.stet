@@ -1,5 +1,5 @@
 // Follows a program from top to bottom, and works out the shape of each array.
-part calls, sizes, subscripts
+part calls, functions, sizes, subscripts
 
 import big { Integer }
 import scan
@@ -15,7 +15,7 @@ import ./reshaping
 import ./shapes { Shape }
 import ./slicing
 import ./stretching { Array, Origin, Reduction }
-import ./syntax { Argument, Comparison, Expr, Name, Operator, Statement }
+import ./syntax { Argument, Comparison, Definition, Expr, Name, Operator, Program, Statement }
 import ./tokens { Mistake, Span }
 
 // A value that the program works out. It's `intermediate` if it has no name.
@@ -32,9 +32,11 @@ pub data Analysis { steps: List<Step>, findings: Findings, verdict: Verdict }
 type Checker {
   source: Str,
   lines: scan.LineIndex,
+  definitions: syntax.Definitions,
   unused_given: Sizes,
-  has_names: Bool,  // no size is given
-  values: Map<Text, Value> = Map(),
+  has_names: Bool,                   // no size is given
+  values: Map<Text, Value> = Map(),  // the current call's names, or outside any, the program's
+  callers: List<Caller> = [],        // the program comes first
   steps: List<Step> = [],
   findings: Findings = Findings.new(),
 }
@@ -44,20 +46,21 @@ pub data NoSuchSize { name: Text }
 
 // The `given` sizes are numbers from the start. Fails with a Mistake if the text isn't a program.
 pub fn check(source: Str, given: Sizes = Map()) -> Analysis {
-  statements = syntax.parse(source)
-  var checker = Checker.new(source, given)
-  verdict = checker.judge(statements)
+  program = syntax.parse(source)
+  var checker = Checker.new(source, program.definitions, given)
+  verdict = checker.judge(program.statements)
   if not given.is_empty() {
-    checker.findings.adopt_warnings(warnings_by_name(source, statements))
+    checker.findings.adopt_warnings(warnings_by_name(source, program))
   }
 
   Analysis { steps: checker.steps, findings: checker.findings, verdict }
 }
 
-fn Checker.new(source: Str, given: Sizes) -> Checker {
+fn Checker.new(source: Str, definitions: syntax.Definitions, given: Sizes) -> Checker {
   Checker {
     source,
     lines: scan.LineIndex.new(source),
+    definitions,
     unused_given: given,
     has_names: given.is_empty(),
   }
@@ -73,9 +76,9 @@ fn Checker.judge(edit self, statements: [Statement]) -> Verdict {
 }
 
 // Numbers that happen to be equal, or 1, hide the mistakes that their names show.
-fn warnings_by_name(source: Str, statements: [Statement]) -> List<Warning> {
-  var checker = Checker.new(source, Map())
-  for statement in statements {
+fn warnings_by_name(source: Str, program: Program) -> List<Warning> {
+  var checker = Checker.new(source, program.definitions, Map())
+  for statement in program.statements {
     // What stops this check, such as an exponent that isn't fixed, needn't stop one with sizes.
     checker.follow(statement) catch _ { break }
   }
@@ -96,7 +99,12 @@ fn Checker.quote(self, span: Span) -> Text {
 }
 
 fn Checker.site(self, span: Span) -> Site {
-  Site { line: @lines.line_at(span.start), text: @quote(span) }
+  calls = @callers.map(caller => caller.line)
+  Site { line: @lines.line_at(span.start), text: @quote(span), calls }
+}
+
+fn Checker.assignment_site(self, name: Name, value: Span) -> Site {
+  Site { ..@site(name.span), text: "{name.text} = {@quote(value)}" }
 }
 
 // Begins the operation that the next conditions and warnings belong to. Two checks of a program are
@@ -159,7 +167,7 @@ fn Checker.assign(edit self, name: Name, declared: Expr?, value: Expr) {
   }
 
   array = @evaluate(value)
-  site = Site { ..@site(name.span), text: "{name.text} = {@quote(value.span)}" }
+  site = @assignment_site(name, value.span)
   @steps.push(Step { site, value: :array(array) })
   if declared is some(expr) {
     declared_shape = @shape(expr)
@@ -170,8 +178,11 @@ fn Checker.assign(edit self, name: Name, declared: Expr?, value: Expr) {
   @values[name.text] = :array(array.stored())
 }
 
+// A call sees its own names and then the program's, but never those of a function that called it.
 fn Checker.look_up(self, name: Str, span: Span) -> Value {
-  @values.get(name) else fail mistake(span, "`{name}` isn't defined")
+  if @values.get(name) is some(value) { return value }
+  if @callers.first() is some(program) and program.values.get(name) is some(value) { return value }
+  fail mistake(span, "`{name}` isn't defined")
 }
 
 // Works out an array's shape. A number or a size is an array with no axes.

@@ -1,4 +1,5 @@
 import ./helpers { analyze, outcome, warnings_in }
+import ./report
 
 test "an input's shape declares its names" {
   expect outcome("input x: [rows, 2*(n + 1)**2]") == "[rows, 2*n*n + 4*n + 2]"
@@ -137,4 +138,78 @@ test "a program that only works with its sizes still fits, and keeps its earlier
   last = each("z = ones([2**k])", "z = ones([k]) + ones([3]) + ones([k]) @ ones([1, 3])")
   analysis = analyze("{misaligned}; size k; y = x + b; {last}", [("m", 2), ("n", 2), ("k", 1)])
   expect analysis.verdict is :fits(_) and analysis.findings.warnings.size == 1
+}
+
+// Returns the path and the text of each row after the first `skipped`.
+fn rows_of(program: Str, skipped: Size = 0) -> List<Text> {
+  analyze(program).steps[skipped..].map(step => "{step.site.path()} {step.site.text}")
+}
+
+test "a function that's never called is only checked for syntax" {
+  expect rows_of("def f(x):; y = nothing(z) @ 1; return y; input x: [n]") == ["4 x"]
+}
+
+test "a call means the function above the line where it's written, or else the built-in one" {
+  defined = "input x: [m, n]; def early(x):; return sum(x); def sum(x):; return sum(x, 0)"
+  expect outcome("{defined}; y = sum(x)") == "[n]"
+  expect outcome("{defined}; y = early(x)") == "[]"
+  expect outcome("{defined}; sum = x; y = sum(sum)") == "[n]"
+  expect outcome("y = f(); def f():; return 1") == "mistake: there's no function named `f`"
+  expect outcome("def f():; return g(); def g():; return 1; y = f()")
+    == "mistake: there's no function named `g`"
+}
+
+test "a function's arguments go by position or by name" {
+  defined = "def f(a, b):; return a @ b; input x: [m, n]; input v: [n]; y = "
+  expect outcome(defined + each("f(x, v)", "f(x, b=v)", "f(b=v, a=x)")) == "[m]"
+  expect outcome(defined + "f(x)") == "mistake: `f(a, b)` needs `b`"
+  expect outcome(defined + "f(x, v, v)") == "mistake: too many arguments for `f(a, b)`"
+  expect outcome(defined + "f(x, a=v)") == "mistake: `a` is given twice"
+  expect outcome(defined + "f(x, c=v)") == "mistake: `f(a, b)` has no `c`"
+}
+
+test "a call's rows follow its parameters' order, and are on the lines where they're written" {
+  expect rows_of("def f(a,; b):; return (; -a + b); y = (1 +; f(b=exp(2),; a=abs(3)))") == [
+    "7 abs(3)",
+    "6 exp(2)",
+    "6>1 a = abs(3)",
+    "6>2 b = exp(2)",
+    "6>4 -a",
+    "6>3 return -a + b",
+    "6 f(b=exp(2), a=abs(3))",
+    "5 y = 1 + f(b=exp(2), a=abs(3))",
+  ]
+}
+
+test "a call's names hide the program's, of either kind, until it ends" {
+  defined = "input x: [m, n]; def f(m):; n = m.T; size x = 3; return n[..., None] * ones([x])"
+  expect outcome("{defined}; y = f(x)") == "[n, m, 3]"
+  expect outcome("{defined}; y = f(x); z: [m, n] = x") == "[m, n]"
+  expect outcome("input x: [m, n]; def f():; x = x.T; return x; y = f() @ x") == "[n, n]"
+  expect outcome("def f(a):; b = a; return b; y = f(1) + b") == "mistake: `b` isn't defined"
+  expect outcome("def f(a):; size a = 2; return a; y = f(1)") == "mistake: `a` is already defined"
+}
+
+test "any other name is the program's as it stands at the call, and never a caller's" {
+  defined = "def inner():; return w; def outer(w):; return inner()"
+  expect outcome("{defined}; input w: [m, n]; y = outer(1); w = w.T; y = outer(1)") == "[n, m]"
+  expect outcome("{defined}; y = outer(1)") == "mistake: `w` isn't defined"
+}
+
+test "arguments are worked out before any parameter hides a name" {
+  expect outcome("def f(a, b):; return b; input a: [m]; input b: [n]; y = f(b, a)") == "[m]"
+}
+
+test "a None that's passed or returned counts as an earlier statement's" {
+  defined =
+    "input v: [n]; input row: [1, n]; def f(a):; return a - row; def g(a):; return a[:, None]"
+  expect warnings_in("{defined}; y = f(v[:, None])") == ["a - row stretches both sides"]
+  expect warnings_in("{defined}; y = g(v) - row") == ["g(v) - row stretches both sides"]
+  expect warnings_in("{defined}; y = g(v) - v[None]") == []
+  expect warnings_in("{defined}; y = v[:, None] - f(row)") == []
+}
+
+test "the advice to assume a 1 gives the path too" {
+  program = "def f(a, b):; return a + b; input x: [m]; input y: [n]; z = f(x, y); assume m > n"
+  expect report.write(analyze(program)).contains("Line 5>2 could also stretch")
 }

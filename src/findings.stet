@@ -5,8 +5,11 @@ import ./facts { Facts }
 import ./formulas { Formula, Quotient }
 import ./poly { Poly, Sizes, Unknown }
 
-// An operation in the program.
-pub data Site { line: Int, text: Text }
+// An operation in the program, and the lines of the calls that led to it, outermost first.
+pub data Site { line: Int, text: Text, calls: List<Int> = [] }
+
+// Returns `9>5>2` for line 2, called from line 5, called from line 9.
+pub fn Site.path(self) -> Text { "{@calls.map(line => "{line}>").join("")}{@line}" }
 
 pub data Condition { constraint: Constraint, site: Site, purpose: Text, kind: Kind }
 

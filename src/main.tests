@@ -363,3 +363,113 @@ test "a negative divisor is refused" with scenarios {
     expect run_command("", input: input) == CommandResult { exit_code: 1, stdout }
   })
 }
+
+test "an error inside a call gives the path of lines that led to it" with scenarios {
+  with_tool(() => {
+    input = """
+      def dense(x, w):
+          return x @ w
+
+      def block(x, w):
+          y = dense(x, w)
+          return x + y
+
+      input x: [rows, d]
+      input w: [k, k]
+      h = block(x, w)
+      h = block(concat([h, ones([rows, 1])], 1), w)
+      """
+    stdout = """
+      Shapes
+             8  x                                    [rows, d]
+             9  w                                    [k, k]
+          10>4  x = x                                [rows, d]
+          10>4  w = w                                [k, k]
+        10>5>1  x = x                                [rows, d]
+        10>5>1  w = w                                [k, k]
+        10>5>2  return x @ w                         [rows, k]
+          10>5  y = dense(x, w)                      [rows, k]
+          10>6  return x + y                         [rows, d]
+            10  h = block(x, w)                      [rows, d]
+            11    ones([rows, 1])                    [rows, 1]
+            11    concat([h, ones([rows, 1])], 1)    [rows, d + 1]
+          11>4  x = concat([h, ones([rows, 1])], 1)  [rows, d + 1]
+          11>4  w = w                                [k, k]
+        11>5>1  x = x                                [rows, d + 1]
+        11>5>1  w = w                                [k, k]
+
+      Conditions
+        10>5>2  d == k  x @ w: the inner axes, d and k, must match
+
+      Error on line 11>5>2: x @ w cannot work
+        The inner axes, d + 1 and k, must match.
+        That needs d + 1 == k, which contradicts:
+          d == k  from line 10>5>2: x @ w
+
+      """
+    expect run_command("", input: input) == CommandResult { exit_code: 1, stdout }
+  })
+}
+
+test "each call gets its own warnings, and --size keeps them" with scenarios {
+  with_tool(() => {
+    input = """
+      def error(guess, truth):
+          return guess - truth
+
+      def total(x):
+          return sum(x, 1)
+
+      input p: [n, 1]
+      input t: [n]
+      input s: [m, m]
+      a = error(p[:, 0], t)
+      b = error(p, t)
+      c = s / total(s)
+      """
+    stdout = """
+      Shapes
+           7  p                      [1, 1]
+           8  t                      [1]
+           9  s                      [m, m]
+          10    p[:, 0]              [1]
+        10>1  guess = p[:, 0]        [1]
+        10>1  truth = t              [1]
+        10>2  return guess - truth   [1]
+          10  a = error(p[:, 0], t)  [1]
+        11>1  guess = p              [1, 1]
+        11>1  truth = t              [1]
+        11>2  return guess - truth   [1, 1]
+          11  b = error(p, t)        [1, 1]
+        12>4  x = s                  [m, m]
+        12>5  return sum(x, 1)       [m]
+          12    total(s)             [m]
+          12  c = s / total(s)       [m, m]
+
+      Conditions
+        7  n == 1  n: --size gives it
+
+      Warning on line 11>2: guess - truth stretches both sides
+        [n, 1] and [n] are both repeated to fill a larger array.
+        If that's meant, give both sides as many axes by using None, as in a[:, None] * b[None, :].
+
+      Warning on line 12: s / total(s) may line up the wrong axes
+        [m] was reduced from [m, m], and acts as [1, m] here.
+        To have it act as [m, 1], reduce with keepdims=True.
+
+      The shapes fit for all sizes of 1 or more that meet the condition, with 2 warnings.
+        For example, n = 1.
+
+      """
+    expect run_command("--strict --size n=1", input: input)
+      == CommandResult { exit_code: 1, stdout }
+  })
+}
+
+test "a function can't call itself" with scenarios {
+  with_tool(() => {
+    input = "def again(x):\n    return again(x[1:])\n\ninput x: [n]\ny = again(x)\n"
+    stderr = "shapes: -:2:12: there's no function named `again`\n"
+    expect run_command("", input: input) == CommandResult { exit_code: 2, stderr }
+  })
+}

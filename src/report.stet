@@ -30,7 +30,7 @@ fn indented(rows: [List<Text>], indent: Str, alignments: [unicode.Align]) -> Tex
   unicode.format_table(rows, alignments).lines().map(line => "{indent}{line}\n").join("")
 }
 
-// Each row starts with a line number.
+// Each row starts with a line number, or a path of them.
 fn aligned(rows: [List<Text>]) -> Text { indented(rows, "  ", [:right]) }
 
 fn step_row(step: Step) -> List<Text> {
@@ -39,7 +39,7 @@ fn step_row(step: Step) -> List<Text> {
     :array(array) => shapes.show(array.shape)
   }
 
-  ["{step.site.line}", "{if step.is_intermediate { "  " } else { "" }}{step.site.text}", value]
+  [step.site.path(), "{if step.is_intermediate { "  " } else { "" }}{step.site.text}", value]
 }
 
 // Explains the quotients that were too long to write out.
@@ -57,17 +57,17 @@ fn legend(findings: Findings) -> Text {
 
 fn condition_row(condition: Condition) -> List<Text> {
   site = condition.site
-  ["{site.line}", "{condition}", "{site.text}: {condition.purpose}"]
+  [site.path(), "{condition}", "{site.text}: {condition.purpose}"]
 }
 
 fn warning_section(warning: Warning) -> Text {
-  "Warning on line {warning.site.line}: {warning.site.text} {warning.summary}\n"
+  "Warning on line {warning.site.path()}: {warning.site.text} {warning.summary}\n"
     + warning.details.map(detail => "  {detail}\n").join("")
 }
 
 fn misfit_section(findings: Findings, misfit: Misfit) -> Text {
   site = findings.site
-  var text = "Error on line {site.line}: {site.text} cannot work\n  {sentence(misfit.problem)}\n"
+  var text = "Error on line {site.path()}: {site.text} cannot work\n  {sentence(misfit.problem)}\n"
   unmet = misfit.unmet else return text
   conflicts = blame.conflicts(findings, unmet)
   if conflicts.is_empty() { return text }
@@ -75,7 +75,7 @@ fn misfit_section(findings: Findings, misfit: Misfit) -> Text {
   text.add("  That needs {unmet}, which contradicts:\n")
   text.add(indented(conflicts.map(each => conflict_row(each)), "    ", []))
   if conflicts.last_where(each => each.kind is :unstretched) is some(choice) {
-    text.add("  Line {choice.site.line} could also stretch an axis, if it were 1.")
+    text.add("  Line {choice.site.path()} could also stretch an axis, if it were 1.")
     text.add(" If it is, say so with `assume` first.\n")
   }
 
@@ -83,7 +83,7 @@ fn misfit_section(findings: Findings, misfit: Misfit) -> Text {
 }
 
 fn conflict_row(conflict: Condition) -> List<Text> {
-  ["{conflict}", "from line {conflict.site.line}: {conflict.site.text}"]
+  ["{conflict}", "from line {conflict.site.path()}: {conflict.site.text}"]
 }
 
 fn sentence(clause: Str) -> Text { "{clause[..1].upper_ascii()}{clause[1..]}." }

@@ -1,4 +1,6 @@
 // The array language's grammar. Sizes, shapes and arrays share one kind of expression.
+part definitions
+
 import big { Integer }
 import ./tokens { Mistake, Span, Token }
 
@@ -51,17 +53,27 @@ pub type Statement =
   | assume(Expr, Comparison, Expr, Span)
   | assign(Name, shape: Expr?, value: Expr)
 
-type Parser { tokens: List<Token>, at: Size = 0, depth: Int = 0 }
+pub type Definitions = Map<Text, Frozen<Definition>>
+pub data Program { statements: List<Statement>, definitions: Definitions }
 
-pub fn parse(source: Str) -> List<Statement> {
+type Parser { tokens: List<Token>, at: Size = 0, depth: Int = 0, definitions: Definitions = Map() }
+
+pub fn parse(source: Str) -> Program {
   var parser = Parser { tokens: tokens.split(source) }, statements = List<Statement>()
   while parser.at < parser.tokens.size {
-    if parser.next().kind is not :line_end { statements.push(parser.statement()) }
-    if parser.next().kind is not :line_end { fail parser.expected("the end of the line") }
-    parser.at += 1
+    at = parser.next().span.start
+    if parser.eat_keyword("return") {
+      fail Mistake { at, message: "this `return` is outside a function" }
+    } else if parser.eat_keyword("def") {
+      parser.define()
+    } else if parser.next().kind is not :line_end {
+      statements.push(parser.statement())
+    }
+
+    parser.end_line()
   }
 
-  statements
+  Program { statements, definitions: parser.definitions }
 }
 
 fn Parser.next(self) -> read Token { @tokens[@at] }
@@ -86,6 +98,18 @@ fn Parser.demand(edit self, text: Str) {
   if not @eat(text) { fail @expected("`{text}`") }
 }
 
+fn Parser.end_line(edit self) {
+  if @next().kind is not :line_end { fail @expected("the end of the line") }
+  @at += 1
+}
+
+// The keywords aren't reserved, since `input` and `size` are natural names.
+fn Parser.is_assignment(self) -> Bool { @is_second("=") or @is_second(":") }
+
+fn Parser.eat_keyword(edit self, keyword: Str) -> Bool {
+  @next().text == keyword and not @is_assignment() and @eat(keyword)
+}
+
 fn Parser.name(edit self) -> Name {
   if @next().kind is not :name or @next().text is "None" | "True" | "False" {
     fail @expected("a name")
@@ -97,8 +121,7 @@ fn Parser.name(edit self) -> Name {
 }
 
 fn Parser.statement(edit self) -> Statement {
-  // The keywords aren't reserved, since `input` and `size` are natural names.
-  if @is_second("=") or @is_second(":") { return @assignment() }
+  if @is_assignment() { return @assignment() }
   if @eat("size") { return @size_declaration() }
   if @eat("assume") { return @assumption() }
   if not @eat("input") { fail @expected("`input`, `size`, `assume` or `name = ...`") }

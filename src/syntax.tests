@@ -15,7 +15,7 @@ fn grouped(expr: Expr) -> Text {
 }
 
 fn reading_of(text: Str) -> Text {
-  [:assign(_, _, value)] = parse("y = {text}") else panic("it's one assignment")
+  [:assign(_, _, value)] = parse("y = {text}").statements else panic("it's one assignment")
   grouped(value)
 }
 
@@ -32,7 +32,8 @@ test "operators group as they do in Python" {
 }
 
 test "each kind of statement is read, and keywords can be names" {
-  statements = parse("input x: [n]\n\nsize a, b\nsize c = 2\nassume a < b\ninput: [n] = x")
+  statements =
+    parse("input x: [n]\n\nsize a, b\nsize c = 2\nassume a < b\ninput: [n] = x").statements
   expect statements is [
     :input(_, _),
     :free_sizes([_, _]),
@@ -55,5 +56,30 @@ test "an expression that's too deep for the stack is refused" {
   expect mistake_in("y = x" + " + x".repeat(1000)) == "none"
   for deep in ["x" + " + x".repeat(5000), "(".repeat(5000) + "x" + ")".repeat(5000)] {
     expect mistake_in("y = {deep}").ends_with("is more than 1000 operations deep")
+  }
+}
+
+test "`def` and `return` can be names" {
+  program = parse("def = 1\nreturn: [] = 2\ndef def(return):\n\nreturn = def\nreturn return")
+  expect program.statements is [:assign(_, none, _), :assign(_, some(_), _)]
+  expect program.definitions["def"].body is [:assign(_, _, _)]
+}
+
+test "a function that's laid out wrongly is refused, though it's never called" {
+  expect mistake_in("def f(x):\ny = x\n") == "4: `f` has no `return`"
+  expect mistake_in("def f(x):") == "4: `f` has no `return`"
+  expect mistake_in("def f(x):\nreturn")
+    == "16: expected an expression, but found the end of the line"
+  expect mistake_in("def f(x): return x") == "10: expected the end of the line, but found `return`"
+  expect mistake_in("def f(x):\nreturn x\nreturn x") == "19: this `return` is outside a function"
+  expect mistake_in("def f(x, x):\nreturn x") == "9: two parameters are named `x`"
+  expect mistake_in("def f():\nreturn 1\n".repeat(2)) == "22: there's already a function named `f`"
+  for (line, what) in [
+    ("input y: [n]", "an `input`"),
+    ("size n", "an unknown `size`"),
+    ("def g():", "a `def`"),
+  ] {
+    expect mistake_in("def f(x):\n{line}\nreturn x")
+      == "10: {what} can't be inside a function, and `f` has had no `return`"
   }
 }

@@ -1,0 +1,72 @@
+// The grammar of a function, from its `def` to its `return`.
+part of syntax
+
+pub data Definition {
+  name: Name,
+  parameters: List<Name>,
+  body: List<Statement>,
+  return_span: Span,
+  result: Expr,
+  end: Size,  // only the calls from here on mean this function
+}
+
+// Reads what follows `def`.
+fn Parser.define(edit self) {
+  name = @name()
+  if @definitions.has(name.text) {
+    fail Mistake { at: name.span.start, message: "there's already a function named `{name.text}`" }
+  }
+
+  parameters = @parameters()
+  @demand(":")
+  @end_line()
+  body = @body(name)
+  return_span = @span_from(@tokens[@at - 1].span.start)
+  result = @expression()
+  end = @next().span.start
+  @definitions[name.text] =
+    Frozen.of(Definition { name, parameters, body, return_span, result, end })
+}
+
+fn Parser.parameters(edit self) -> List<Name> {
+  @demand("(")
+  var parameters = List<Name>(), taken = Set<Text>()
+  if @eat(")") { return parameters }
+  loop {
+    name = @name()
+    if taken.has(name.text) {
+      fail Mistake { at: name.span.start, message: "two parameters are named `{name.text}`" }
+    }
+
+    taken.add(name.text)
+    parameters.push(name)
+    if not @has_more(")") { return parameters }
+  }
+}
+
+// Reads a function's statements, and the word `return` that ends them.
+fn Parser.body(edit self, function: Name) -> List<Statement> {
+  var body = List<Statement>()
+  while @at < @tokens.size {
+    start = @next().span.start
+    if @eat_keyword("return") { return body }
+    if @eat_keyword("def") { fail misplaced("a `def`", start, function) }
+    if @next().kind is not :line_end {
+      statement = @statement()
+      if statement is :input(_, _) { fail misplaced("an `input`", start, function) }
+      if statement is :free_sizes(_) { fail misplaced("an unknown `size`", start, function) }
+      body.push(statement)
+    }
+
+    @end_line()
+  }
+
+  fail Mistake { at: function.span.start, message: "`{function.text}` has no `return`" }
+}
+
+fn misplaced(what: Str, at: Size, function: Name) -> Mistake {
+  Mistake {
+    at,
+    message: "{what} can't be inside a function, and `{function.text}` has had no `return`",
+  }
+}
