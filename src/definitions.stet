@@ -7,7 +7,8 @@ pub data Definition {
   body: List<Statement>,
   return_span: Span,
   result: Expr,
-  end: Size,  // only the calls from here on mean this function
+  height: Int,  // the greatest `full_height` of its expressions
+  end: Size,    // only the calls from here on mean this function
 }
 
 // Reads what follows `def`.
@@ -17,15 +18,17 @@ fn Parser.define(edit self) {
     fail Mistake { at: name.span.start, message: "there's already a function named `{name.text}`" }
   }
 
+  @function_height = 0
   parameters = @parameters()
   @demand(":")
   @end_line()
   body = @body(name)
   return_span = @span_from(@tokens[@at - 1].span.start)
   result = @expression()
+  height = @function_height.take() else panic("functions don't nest")
   end = @next().span.start
   @definitions[name.text] =
-    Frozen.of(Definition { name, parameters, body, return_span, result, end })
+    Frozen.of(Definition { name, parameters, body, return_span, result, height, end })
 }
 
 fn Parser.parameters(edit self) -> List<Name> {

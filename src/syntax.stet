@@ -28,7 +28,8 @@ pub table Comparison | symbol: Str {
   less               | "<"
 }
 
-pub data Expr { form: Form, span: Span, height: Int }
+// `full_height` counts through the functions that it calls, and `height` is just as it's written.
+pub data Expr { form: Form, span: Span, height: Int, full_height: Int }
 
 pub type Form =
   | whole(Integer)
@@ -56,7 +57,13 @@ pub type Statement =
 pub type Definitions = Map<Text, Frozen<Definition>>
 pub data Program { statements: List<Statement>, definitions: Definitions }
 
-type Parser { tokens: List<Token>, at: Size = 0, depth: Int = 0, definitions: Definitions = Map() }
+type Parser {
+  tokens: List<Token>,
+  at: Size = 0,
+  depth: Int = 0,
+  definitions: Definitions = Map(),
+  function_height: Int? = none,  // inside a function, the greatest `full_height` so far
+}
 
 pub fn parse(source: Str) -> Program {
   var parser = Parser { tokens: tokens.split(source) }, statements = List<Statement>()
@@ -160,29 +167,45 @@ fn too_deep(at: Size) -> Mistake {
   Mistake { at, message: "this expression is more than {max_nesting} operations deep" }
 }
 
-fn Subscript.height(self) -> Int {
+fn Subscript.tallest(self, measure: fn(Expr) -> Int) -> Int {
   match self {
-    :position(position) => position.height
-    :range(range) =>
-      max(range.start?.height else 0, max(range.stop?.height else 0, range.step?.height else 0))
+    :position(position) => measure(position)
+    :range(range) => max(
+      range.start.map(measure) else 0,
+      max(range.stop.map(measure) else 0, range.step.map(measure) else 0),
+    )
     :new_axis | :ellipsis => 0
   }
 }
 
-// Makes an expression of the tokens from `start` to the last one that was eaten.
-fn Parser.node(self, start: Size, take form: Form) -> Expr {
-  below = match form {
+// Returns the measure of the tallest expression that's directly inside this one.
+fn Form.tallest(self, measure: fn(Expr) -> Int) -> Int {
+  match self {
     :whole(_) | :fraction | :name(_) => 0
-    :list(items) => items.map(item => item.height).max() else 0
-    :negation(inner) | :attribute(inner, _) => inner.height
-    :binary(_, left, right) => max(left.height, right.height)
-    :call(_, arguments) => arguments.map(argument => argument.value.height).max() else 0
+    :list(items) => items.map(measure).max() else 0
+    :negation(inner) | :attribute(inner, _) => measure(inner)
+    :binary(_, left, right) => max(measure(left), measure(right))
+    :call(_, arguments) => arguments.map(argument => measure(argument.value)).max() else 0
     :index(inner, subscripts) =>
-      max(inner.height, subscripts.map(each => each.height()).max() else 0)
+      max(measure(inner), subscripts.map(each => each.tallest(measure)).max() else 0)
+  }
+}
+
+// Makes an expression of the tokens from `start` to the last one that was eaten.
+fn Parser.node(edit self, start: Size, take form: Form) -> Expr {
+  below = form.tallest(part => part.height)
+  if below > max_nesting { fail too_deep(start) }
+
+  called = if form is :call(name, _) { @definitions.get(name)?.height else 0 } else { 0 }
+  full_height = max(called, form.tallest(part => part.full_height)) + 1
+  if @function_height is some(height) {
+    // A function may never be called, so it's only the call that's refused.
+    @function_height = max(height, full_height)
+  } else if full_height - 1 > max_nesting {
+    fail too_deep(start)
   }
 
-  if below > max_nesting { fail too_deep(start) }
-  Expr { form, span: @span_from(start), height: below + 1 }
+  Expr { form, span: @span_from(start), height: below + 1, full_height }
 }
 
 // Reads operands that are joined by operators of at least `min_level`.

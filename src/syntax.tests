@@ -83,3 +83,24 @@ test "a function that's laid out wrongly is refused, though it's never called" {
       == "10: {what} can't be inside a function, and `f` has had no `return`"
   }
 }
+
+// Defines f1 to f`count`, each of which calls the one before.
+fn chain(count: Int) -> Text {
+  var source = "def f1(x):\nreturn x\n"
+  for at in 2..=count { source.add("def f{at}(x):\ny = f{at - 1}(x)\nreturn y\n") }
+  source
+}
+
+test "the depth counts through calls, and only a call is refused for it" {
+  defined = chain(1001) + "def g(x):\nreturn x{" + x".repeat(600)}\n"
+  refusal = "{defined.size + 4}: this expression is more than 1000 operations deep"
+  for value in ["f1000(x)", "-f999(x)", "f1000(f999(x))", "g(x)" + " + x".repeat(399)] {
+    expect mistake_in("{defined}y = {value}") == "none"
+  }
+
+  for value in ["f1001(x)", "-f1000(x)", "x[:f1000(x)]", "g(x)" + " + x".repeat(400)] {
+    expect mistake_in("{defined}y = {value}") == refusal
+  }
+
+  expect mistake_in("def f(x):\nreturn x" + " + x".repeat(5000)).ends_with("operations deep")
+}

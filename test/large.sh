@@ -56,3 +56,18 @@ awk 'BEGIN {
 }' > signs.shapes
 "$PROGRAM" signs.shapes > out
 grep -qF 'that meet the 300 conditions' out
+
+# The longest chain of calls that's allowed is followed, and a longer one is refused.
+chain() {
+  awk -v depth="$1" 'BEGIN {
+    print "def f1(x):\nreturn x"
+    for (i = 2; i <= depth; i++) printf "def f%d(x):\ny = f%d(x)\nreturn y\n", i, i - 1
+    printf "input x: [n]\ny = f%d(x)\n", depth
+  }'
+}
+chain 1000 | "$PROGRAM" --size n=2 > out
+grep -qF '>7>4>2  return x ' out
+code=0
+chain 100000 | "$PROGRAM" 2> err || code=$?
+test "$code" = 2
+grep -qF 'more than 1000 operations deep' err
