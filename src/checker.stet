@@ -15,7 +15,9 @@ import ./reshaping
 import ./shapes { Shape }
 import ./slicing
 import ./stretching { Array, Origin, Reduction }
-import ./syntax { Argument, Comparison, Definition, Expr, Name, Operator, Program, Statement }
+import ./syntax {
+  Argument, Comparison, Definition, Expr, Name, Operator, Parameter, Program, Statement,
+}
 import ./tokens { Mistake, Span }
 
 // A value that the program works out. It's `intermediate` if it has no name.
@@ -169,13 +171,14 @@ fn Checker.assign(edit self, name: Name, declared: Expr?, value: Expr) {
   array = @evaluate(value)
   site = @assignment_site(name, value.span)
   @steps.push(Step { site, value: :array(array) })
-  if declared is some(expr) {
-    declared_shape = @shape(expr)
-    @findings.site = site
-    shapes.need_declared(edit @findings, array.shape, declared_shape)
-  }
-
+  if declared is some(expr) { @check_declared(array.shape, expr, site) }
   @values[name.text] = :array(array.stored())
+}
+
+fn Checker.check_declared(edit self, shape: [Poly], declared: Expr, row: Site) {
+  lengths = @shape(declared)
+  @findings.site = row
+  shapes.need_declared(edit @findings, shape, lengths)
 }
 
 // A call sees its own names and then the program's, but never those of a function that called it.

@@ -213,3 +213,80 @@ test "the advice to assume a 1 gives the path too" {
   program = "def f(a, b):; return a + b; input x: [m]; input y: [n]; z = f(x, y); assume m > n"
   expect report.write(analyze(program)).contains("Line 5>2 could also stretch")
 }
+
+test "a size parameter takes any size, and no array" {
+  defined = "def f(x, k: size):; return sum(x[k:], k); input x: [m, 5]; y = "
+  expect outcome(defined + "f(x, 0)") == "[5]"
+  expect outcome(defined + "f(x, k=m - m - 1)") == "[1]"
+  expect outcome(defined + "f(x, x)") == "mistake: `x` is an array, but a size is needed here"
+  expect outcome(defined + "f(x, x.T)") == "mistake: expected a size, such as `2*n + 1`"
+  expect outcome("def f(size: size):; return ones([2 - size]); size n; y = f(-n)") == "[n + 2]"
+}
+
+test "a size that's passed for an array has no axes, and is no longer a size" {
+  expect outcome("def f(x: []):; return x; size n; y = f(n)") == "[]"
+  expect outcome("def f(x):; return ones([x]); size n; y = f(n)")
+    == "mistake: `x` is an array, but a size is needed here"
+}
+
+test "a parameter's shape doesn't stretch, and the array keeps its own" {
+  defined = "def f(a: [n], b: [n]):; return b; input x: [j]; input z: [k]; y = "
+  expect outcome(defined + "f(x, z)") == "[k] if k == j"
+  expect outcome(defined + "f(x, ones([1]))") == "[1] if j == 1"
+  expect outcome(defined + "f(ones([2]), ones([1]))")
+    == "b = ones([1]): axis 0 and its declared length, 1 and 2, must match"
+}
+
+test "an own size is the length of its first whole axis, anew at each call" {
+  defined = "input x: [m, d]; def f(a: [2*d, d]):; return ones([d])"
+  expect outcome("{defined}; y = f(x.T)") == "[m] if d == 2*m"
+  expect outcome("{defined}; y = f(ones([6, 3])); y = f(ones([8, 4]))") == "[4]"
+  expect outcome("input x: [m, k]; def f(a: [x, x]):; return ones([x]); y = f(x)")
+    == "[m] if k == m"
+  expect outcome("def f(a: [n]):; n = a; return n; y = f(ones([2]))")
+    == "mistake: `n` is a size, so it can't be assigned an array"
+}
+
+test "a parameter, or a name that's only part of an axis, isn't an own size" {
+  expect outcome("def f(a: [k], k: size):; return a; input x: [n]; y = f(x, 3)") == "[n] if n == 3"
+  expect outcome("def f(a: [2*k]):; return a; size k; input x: [n]; y = f(x)") == "[n] if n == 2*k"
+  expect outcome("def f(a: [2*k]):; return a; y = f(ones([2]))") == "mistake: `k` isn't defined"
+  expect outcome("def f(a) -> [k]:; return a; y = f(ones([2]))") == "mistake: `k` isn't defined"
+}
+
+test "an own size can't be given, and a given size doesn't reach one of its name" {
+  program = "def f(a: [n]):; return ones([n]); input x: [m]; y: [m] = f(x)"
+  expect analyze(program, [("n", 2)]) fails NoSuchSize { name: "n" }
+  expect analyze("size n; {program}", [("n", 2), ("m", 3)]).verdict is :fits(_)
+}
+
+test "every parameter's number of axes is checked before any length" {
+  call = "return a; input x: [2]; y = f(x, x)"
+  expect outcome("def f(a: [3], b: [n,  2 * n]):; {call}")
+    == "b = x: its shape is [2], but [n, 2 * n] is declared"
+  expect outcome("input w: [2, 2]; def f(a: [3], b: w.shape):; {call}")
+    == "b = x: its shape is [2], but w.shape is declared"
+  expect outcome("def f(a: [3], b: [4]):; {call}")
+    == "a = x: axis 0 and its declared length, 2 and 3, must match"
+}
+
+test "a declared shape can be another array's" {
+  inputs = "input x: [j]; input z: [k]; y = f(x, z)"
+  expect outcome("def f(a, b: a.shape) -> b.shape:; return a; {inputs}") == "[j] if k == j"
+  expect outcome("def f(a: ones([n]).shape, b: [n]):; return a; {inputs}") == "[j] if j == k"
+  expect outcome("def f(a: x.shape, b: [x]):; return a; {inputs}")
+    == "a = x: its shape is [j], but [] is declared"
+}
+
+test "a result's shape is read at the `return`, and shown in the program's sizes" {
+  call = "input x: [m, n]; y = f(x)"
+  expect outcome("def f(a: [p, q]) -> [h]:; size h = p*q; return flatten(a); {call}") == "[m*n]"
+  expect outcome("def f(a) -> a.shape:; a = a.T; return a; {call}") == "[n, m]"
+  expect outcome("def f(a: [p, q]) -> [q]:; return a; {call}")
+    == "return a: its shape is [m, n], but [n] is declared"
+}
+
+test "working out a declared length is an operation of its own, as in an assignment" {
+  expect outcome("def f(a: [4 // k], k: size):; return a; y = f(ones([2]), 0)")
+    == "4 // k: the divisor, 0, must be positive"
+}

@@ -1,12 +1,15 @@
 // The grammar of a function, from its `def` to its `return`.
 part of syntax
 
+pub data Parameter { name: Name, is_size: Bool = false, shape: Expr? = none }
+
 pub data Definition {
   name: Name,
-  parameters: List<Name>,
+  parameters: List<Parameter>,
   body: List<Statement>,
   return_span: Span,
   result: Expr,
+  result_shape: Expr?,
   height: Int,  // the greatest `full_height` of its expressions
   end: Size,    // only the calls from here on mean this function
 }
@@ -20,6 +23,7 @@ fn Parser.define(edit self) {
 
   @function_height = 0
   parameters = @parameters()
+  result_shape: Expr? = if @eat_arrow() { @expression() } else { none }
   @demand(":")
   @end_line()
   body = @body(name)
@@ -28,12 +32,12 @@ fn Parser.define(edit self) {
   height = @function_height.take() else panic("functions don't nest")
   end = @next().span.start
   @definitions[name.text] =
-    Frozen.of(Definition { name, parameters, body, return_span, result, height, end })
+    Frozen.of(Definition { name, parameters, body, return_span, result, result_shape, height, end })
 }
 
-fn Parser.parameters(edit self) -> List<Name> {
+fn Parser.parameters(edit self) -> List<Parameter> {
   @demand("(")
-  var parameters = List<Name>(), taken = Set<Text>()
+  var parameters = List<Parameter>(), taken = Set<Text>()
   if @eat(")") { return parameters }
   loop {
     name = @name()
@@ -42,9 +46,28 @@ fn Parser.parameters(edit self) -> List<Name> {
     }
 
     taken.add(name.text)
-    parameters.push(name)
+    parameters.push(@parameter(name))
     if not @has_more(")") { return parameters }
   }
+}
+
+// Reads what follows a parameter's name.
+fn Parser.parameter(edit self, name: Name) -> Parameter {
+  if not @eat(":") { return Parameter { name } }
+  shape = @expression()
+  if shape.form is :name("size") {
+    Parameter { name, is_size: true }
+  } else {
+    Parameter { name, shape }
+  }
+}
+
+// `->` isn't a token, since it only means something here.
+fn Parser.eat_arrow(edit self) -> Bool {
+  is_arrow =
+    @next().text == "-" and @is_second(">") and @next().span.end == @tokens[@at + 1].span.start
+  if is_arrow { @at += 2 }
+  is_arrow
 }
 
 // Reads a function's statements, and the word `return` that ends them.

@@ -17,26 +17,94 @@ fn Checker.follow_call(
   arguments: [Argument],
   span: Span,
 ) -> Array {
-  names = function.parameters.map(parameter => parameter.text[..])
+  names = function.parameters.map(parameter => parameter.name.text[..])
   call = bind(function.name.text, names, names.size, arguments, span)
-  passed = names.map(name => @operand(call.get(name)))
+  values = function.parameters.map(parameter => @argument(parameter, call.get(parameter.name.text)))
 
   @callers.push(Caller { line: @lines.line_at(span.start), values: replace(edit @values, Map()) })
-  for at, parameter in function.parameters {
-    site = @assignment_site(parameter, call.get(parameter.text).span)
-    @steps.push(Step { site, value: :array(passed[at]) })
-    @values[parameter.text] = :array(passed[at].stored())
-  }
-
+  @check_arguments(@pass(function.parameters, values, call))
   for statement in function.body { @follow(statement) }
-  array = @give(function.result, function.return_span)
+  array = @give(function.result, function.result_shape, function.return_span)
   @values = (@callers.pop() else panic("this call pushed one")).values
   array
 }
 
-fn Checker.give(edit self, value: Expr, return_span: Span) -> Array {
+fn Checker.argument(edit self, parameter: Parameter, expr: Expr) -> Value {
+  if parameter.is_size { :size(@size(expr)) } else { :array(@operand(expr)) }
+}
+
+// An argument whose parameter declares a shape. The site is the parameter's row.
+data Passed { shape: Shape, declared: Expr, site: Site }
+
+// Gives the parameters their values and their rows, and returns the arguments that need a check.
+fn Checker.pass(edit self, parameters: [Parameter], values: [Value], call: Call) -> List<Passed> {
+  var passed = List<Passed>()
+  for at, parameter in parameters {
+    name = parameter.name
+    :array(array) = values[at] else {
+      @declare(name, values[at])
+      continue
+    }
+
+    site = @assignment_site(name, call.get(name.text).span)
+    @steps.push(Step { site, value: :array(array) })
+    @values[name.text] = :array(array.stored())
+    if parameter.shape is some(declared) {
+      passed.push(Passed { shape: array.shape, declared, site })
+    }
+  }
+
+  passed
+}
+
+fn Checker.check_arguments(edit self, passed: [Passed]) {
+  for argument in passed { @check_rank(argument, passed) }
+  for argument in passed { @take_own_sizes(argument) }
+  for argument in passed {
+    @check_declared(argument.shape, argument.declared, argument.site)
+  }
+}
+
+// Returns the names that are a whole axis, with the position of each.
+fn named_axes(declared: Expr) -> List<(Int, Text)> {
+  var named = List<(Int, Text)>()
+  :list(items) = declared.form else return named
+  for axis, item in items {
+    if item.form is :name(name) { named.push((axis, name)) }
+  }
+
+  named
+}
+
+// Returns none for a shape that has to be worked out, or that's an own size's, since those have no
+// values yet.
+fn Checker.declared_rank(edit self, declared: Expr, passed: [Passed]) -> Int? {
+  if declared.form is :list(items) { return items.size }
+  :attribute(array, "shape") = declared.form else return none
+  :name(name) = array.form else return none
+  is_own_size = not @values.has(name)
+    and passed.any(argument => named_axes(argument.declared).any(((_, axis)) => axis == name))
+  if is_own_size { none } else { @evaluate(array).shape.size }
+}
+
+fn Checker.check_rank(edit self, argument: Passed, passed: [Passed]) {
+  rank = @declared_rank(argument.declared, passed) else return
+  if argument.shape.size == rank { return }
+  @findings.site = argument.site
+  fail shapes.not_as_declared(argument.shape, @quote(argument.declared.span))
+}
+
+// A name that has a value already is a parameter, or was an earlier axis.
+fn Checker.take_own_sizes(edit self, argument: Passed) {
+  for (axis, name) in named_axes(argument.declared) {
+    if not @values.has(name) { @values[name] = :size(argument.shape[axis]) }
+  }
+}
+
+fn Checker.give(edit self, value: Expr, declared: Expr?, return_span: Span) -> Array {
   array = @evaluate(value)
   site = Site { ..@site(return_span), text: "return {@quote(value.span)}" }
   @steps.push(Step { site, value: :array(array) })
+  if declared is some(expr) { @check_declared(array.shape, expr, site) }
   array.stored()
 }

@@ -473,3 +473,66 @@ test "a function can't call itself" with scenarios {
     expect run_command("", input: input) == CommandResult { exit_code: 2, stderr }
   })
 }
+
+test "a function hides the program's names and the built-in functions" with scenarios {
+  with_tool(() => {
+    input = """
+      def project(x):
+          return x @ w
+
+      def norm(w: [n, d]):
+          x = project(w.T)
+          return x / norm(x)
+
+      input x: [n, d]
+      input w: [d, 3]
+      y = norm(x.T)
+      z = x @ w
+      """
+    stdout = """
+      Shapes
+             8  x                   [n, d]
+             9  w                   [d, 3]
+            10    x.T               [d, n]
+          10>4  w = x.T             [d, n]
+          10>5    w.T               [n, d]
+        10>5>1  x = w.T             [n, d]
+        10>5>2  return x @ w        [n, 3]
+          10>5  x = project(w.T)    [n, 3]
+          10>6    norm(x)           []
+          10>6  return x / norm(x)  [n, 3]
+            10  y = norm(x.T)       [n, 3]
+            11  z = x @ w           [n, 3]
+
+      The shapes fit for all sizes of 1 or more.
+
+      """
+    expect run_command("", input: input) == CommandResult { stdout }
+  })
+}
+
+test "a result is checked against its declared shape" with scenarios {
+  with_tool(() => {
+    input = """
+      def pool(x: [b, t], k: size) -> [b, t // k]:
+          windows = reshape(x, [b, -1, k])
+          return max(windows, axis=1)
+
+      input x: [rows, 12]
+      y = pool(x, 4)
+      """
+    stdout = """
+      Shapes
+          5  x                                 [rows, 12]
+        6>1  x = x                             [rows, 12]
+        6>1  k                                 = 4
+        6>2  windows = reshape(x, [b, -1, k])  [rows, 3, 4]
+        6>3  return max(windows, axis=1)       [rows, 4]
+
+      Error on line 6>3: return max(windows, axis=1) cannot work
+        Axis 1 and its declared length, 4 and 3, must match.
+
+      """
+    expect run_command("", input: input) == CommandResult { exit_code: 1, stdout }
+  })
+}

@@ -28,7 +28,11 @@ spec fn are_equal(first: [Poly], second: [Poly], sizes: Sizes) -> Bool {
     and every axis in 0..first.size { first[axis].value(sizes) == second[axis].value(sizes) }
 }
 
-// Checks a shape against the one that an assignment declares.
+pub fn not_as_declared(shape: [Poly], declared: Str) -> Misfit {
+  Misfit { problem: "its shape is {show(shape)}, but {declared} is declared" }
+}
+
+// Checks a shape against the one that an assignment, a parameter or a result declares.
 pub fn need_declared(edit findings: Findings, shape: [Poly], declared: [Poly]) {
   claim every sizes: Sizes {
     if findings.admit(sizes) {
@@ -36,9 +40,7 @@ pub fn need_declared(edit findings: Findings, shape: [Poly], declared: [Poly]) {
     }
   }
 
-  if shape.size != declared.size {
-    fail Misfit { problem: "its shape is {show(shape)}, but {show(declared)} is declared" }
-  }
+  if shape.size != declared.size { fail not_as_declared(shape, show(declared)) }
 
   for axis, length in shape {
     findings.need_equal(length, declared[axis], "axis {axis} and its declared length")

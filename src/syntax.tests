@@ -104,3 +104,8 @@ test "the depth counts through calls, and only a call is refused for it" {
 
   expect mistake_in("def f(x):\nreturn x" + " + x".repeat(5000)).ends_with("operations deep")
 }
+
+test "an arrow is written in one piece, and only in a `def`" {
+  expect mistake_in("def f() - > []:\nreturn 1") == "8: expected `:`, but found `-`"
+  expect mistake_in("assume a->b") == "9: expected an expression, but found `>`"
+}
