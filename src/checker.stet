@@ -16,7 +16,7 @@ import ./shapes { Shape }
 import ./slicing
 import ./stretching { Array, Origin, Reduction }
 import ./syntax {
-  Argument, Comparison, Definition, Expr, Name, Operator, Parameter, Program, Statement,
+  Argument, Comparison, Declared, Definition, Expr, Name, Operator, Parameter, Program, Statement,
 }
 import ./tokens { Mistake, Span }
 
@@ -171,14 +171,14 @@ fn Checker.assign(edit self, name: Name, declared: Expr?, value: Expr) {
   array = @evaluate(value)
   site = @assignment_site(name, value.span)
   @steps.push(Step { site, value: :array(array) })
-  if declared is some(expr) { @check_declared(array.shape, expr, site) }
+  if declared is some(shape) { @check_declared(array.shape, Declared { shape }, site) }
   @values[name.text] = :array(array.stored())
 }
 
-fn Checker.check_declared(edit self, shape: [Poly], declared: Expr, row: Site) {
-  lengths = @shape(declared)
+fn Checker.check_declared(edit self, shape: [Poly], declared: Declared, row: Site) {
+  lengths = @shape(declared.shape)
   @findings.site = row
-  shapes.need_declared(edit @findings, shape, lengths)
+  shapes.need_declared(edit @findings, shape, lengths, declared.is_open)
 }
 
 // A call sees its own names and then the program's, but never those of a function that called it.

@@ -290,3 +290,26 @@ test "working out a declared length is an operation of its own, as in an assignm
   expect outcome("def f(a: [4 // k], k: size):; return a; y = f(ones([2]), 0)")
     == "4 // k: the divisor, 0, must be positive"
 }
+
+test "a leading `...` stands for any axes or none, and asks nothing of them" {
+  defined = "def f(a: [..., n], b: [..., n]) -> [...]:; return b; input x: [j]; input z: [p, q, k]"
+  expect outcome("{defined}; y = f(x, z)") == "[p, q, k] if k == j"
+  expect outcome("{defined}; y = f(z, ones([2, k]))") == "[2, k]"
+  expect outcome("{defined}; y = f(x, 1)") == "b = 1: its shape is [], but [..., n] is declared"
+  expect outcome("{defined}; y = f(ones([2]), ones([2, 3]))")
+    == "b = ones([2, 3]): axis 1 and its declared length, 3 and 2, must match"
+  expect outcome("def f(a: [...,]):; return a; y = f(1)") == "[]"
+  expect outcome("def f(a: [n]) -> [..., n, 2]:; return a; input x: [m]; y = f(x)")
+    == "return a: its shape is [m], but [..., m, 2] is declared"
+}
+
+test "`...` can only lead a parameter's or a result's shape" {
+  for program in [
+    "def f(a: [n, ...]):; return a",
+    "def f(a) -> [..., ...]:; return a",
+    "def f(a):; b: [..., 2] = a; return b",
+    "input x: [..., n]",
+  ] {
+    expect outcome(program) == "mistake: expected an expression, but found `...`"
+  }
+}

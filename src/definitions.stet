@@ -1,7 +1,11 @@
 // The grammar of a function, from its `def` to its `return`.
 part of syntax
 
-pub data Parameter { name: Name, is_size: Bool = false, shape: Expr? = none }
+// A parameter's or a result's shape. If it starts with `...` it `is_open`, and `shape` lists the
+// rest.
+pub data Declared { shape: Expr, is_open: Bool = false }
+
+pub data Parameter { name: Name, is_size: Bool = false, declared: Declared? = none }
 
 pub data Definition {
   name: Name,
@@ -9,7 +13,7 @@ pub data Definition {
   body: List<Statement>,
   return_span: Span,
   result: Expr,
-  result_shape: Expr?,
+  result_shape: Declared?,
   height: Int,  // the greatest `full_height` of its expressions
   end: Size,    // only the calls from here on mean this function
 }
@@ -23,7 +27,7 @@ fn Parser.define(edit self) {
 
   @function_height = 0
   parameters = @parameters()
-  result_shape: Expr? = if @eat_arrow() { @expression() } else { none }
+  result_shape: Declared? = if @eat_arrow() { @declared() } else { none }
   @demand(":")
   @end_line()
   body = @body(name)
@@ -54,12 +58,21 @@ fn Parser.parameters(edit self) -> List<Parameter> {
 // Reads what follows a parameter's name.
 fn Parser.parameter(edit self, name: Name) -> Parameter {
   if not @eat(":") { return Parameter { name } }
-  shape = @expression()
-  if shape.form is :name("size") {
+  declared = @declared()
+  if declared.shape.form is :name("size") {
     Parameter { name, is_size: true }
   } else {
-    Parameter { name, shape }
+    Parameter { name, declared }
   }
+}
+
+fn Parser.declared(edit self) -> Declared {
+  if not (@next().text == "[" and @is_second("...")) { return Declared { shape: @expression() } }
+  start = @next().span.start
+  @at += 2
+  var items = List<Expr>()
+  while @has_more("]") { items.push(@expression()) }
+  Declared { shape: @node(start, :list(items)), is_open: true }
 }
 
 // `->` isn't a token, since it only means something here.

@@ -34,7 +34,7 @@ fn Checker.argument(edit self, parameter: Parameter, expr: Expr) -> Value {
 }
 
 // An argument whose parameter declares a shape. The site is the parameter's row.
-data Passed { shape: Shape, declared: Expr, site: Site }
+data Passed { shape: Shape, declared: Declared, site: Site }
 
 // Gives the parameters their values and their rows, and returns the arguments that need a check.
 fn Checker.pass(edit self, parameters: [Parameter], values: [Value], call: Call) -> List<Passed> {
@@ -49,7 +49,7 @@ fn Checker.pass(edit self, parameters: [Parameter], values: [Value], call: Call)
     site = @assignment_site(name, call.get(name.text).span)
     @steps.push(Step { site, value: :array(array) })
     @values[name.text] = :array(array.stored())
-    if parameter.shape is some(declared) {
+    if parameter.declared is some(declared) {
       passed.push(Passed { shape: array.shape, declared, site })
     }
   }
@@ -65,12 +65,12 @@ fn Checker.check_arguments(edit self, passed: [Passed]) {
   }
 }
 
-// Returns the names that are a whole axis, with the position of each.
-fn named_axes(declared: Expr) -> List<(Int, Text)> {
+// Returns the names that are a whole axis, each with its place from the end, where the last is 1.
+fn named_axes(declared: Declared) -> List<(Int, Text)> {
   var named = List<(Int, Text)>()
-  :list(items) = declared.form else return named
-  for axis, item in items {
-    if item.form is :name(name) { named.push((axis, name)) }
+  :list(items) = declared.shape.form else return named
+  for at, item in items {
+    if item.form is :name(name) { named.push((items.size - at, name)) }
   }
 
   named
@@ -88,23 +88,25 @@ fn Checker.declared_rank(edit self, declared: Expr, passed: [Passed]) -> Int? {
 }
 
 fn Checker.check_rank(edit self, argument: Passed, passed: [Passed]) {
-  rank = @declared_rank(argument.declared, passed) else return
-  if argument.shape.size == rank { return }
+  rank = @declared_rank(argument.declared.shape, passed) else return
+  if shapes.has_rank(argument.shape, rank, argument.declared.is_open) { return }
   @findings.site = argument.site
-  fail shapes.not_as_declared(argument.shape, @quote(argument.declared.span))
+  fail shapes.not_as_declared(argument.shape, @quote(argument.declared.shape.span))
 }
 
 // A name that has a value already is a parameter, or was an earlier axis.
 fn Checker.take_own_sizes(edit self, argument: Passed) {
-  for (axis, name) in named_axes(argument.declared) {
-    if not @values.has(name) { @values[name] = :size(argument.shape[axis]) }
+  for (back, name) in named_axes(argument.declared) {
+    if not @values.has(name) {
+      @values[name] = :size(argument.shape[argument.shape.size - back])
+    }
   }
 }
 
-fn Checker.give(edit self, value: Expr, declared: Expr?, return_span: Span) -> Array {
+fn Checker.give(edit self, value: Expr, declared: Declared?, return_span: Span) -> Array {
   array = @evaluate(value)
   site = Site { ..@site(return_span), text: "return {@quote(value.span)}" }
   @steps.push(Step { site, value: :array(array) })
-  if declared is some(expr) { @check_declared(array.shape, expr, site) }
+  if declared is some(shape) { @check_declared(array.shape, shape, site) }
   array.stored()
 }

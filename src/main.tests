@@ -536,3 +536,63 @@ test "a result is checked against its declared shape" with scenarios {
     expect run_command("", input: input) == CommandResult { exit_code: 1, stdout }
   })
 }
+
+test "a call lists its arguments, its parameters, its body and its result" with scenarios {
+  with_tool(() => {
+    input = """
+      def dense(x: [..., n], w: [n, m]) -> [..., m]:
+          return x @ w
+
+      input x: [batch, time, features]
+      input w1: [inputs, hidden]
+      input w2: [hidden, classes]
+      y = dense(relu(dense(x, w1)), w2)
+      """
+    stdout = """
+      Shapes
+          4  x                                  [batch, time, features]
+          5  w1                                 [inputs, hidden]
+          6  w2                                 [hidden, classes]
+        7>1  x = x                              [batch, time, features]
+        7>1  w = w1                             [inputs, hidden]
+        7>2  return x @ w                       [batch, time, hidden]
+          7    dense(x, w1)                     [batch, time, hidden]
+          7    relu(dense(x, w1))               [batch, time, hidden]
+        7>1  x = relu(dense(x, w1))             [batch, time, hidden]
+        7>1  w = w2                             [hidden, classes]
+        7>2  return x @ w                       [batch, time, classes]
+          7  y = dense(relu(dense(x, w1)), w2)  [batch, time, classes]
+
+      Conditions
+        7>1  inputs == features  w = w1: axis 0 and its declared length, inputs and features, must match
+
+      The shapes fit for all sizes of 1 or more that meet the condition.
+        For example, features = 1, inputs = 1.
+
+      """
+    expect run_command("", input: input) == CommandResult { stdout }
+  })
+}
+
+test "an argument with too few axes is refused with the shape as it's written" with scenarios {
+  with_tool(() => {
+    input = """
+      def scale(x: [..., h, w], g: [w]):
+          return x * g
+
+      input v: [n]
+      y = scale(v, v)
+      """
+    stdout = """
+      Shapes
+          4  v      [n]
+        5>1  x = v  [n]
+        5>1  g = v  [n]
+
+      Error on line 5>1: x = v cannot work
+        Its shape is [n], but [..., h, w] is declared.
+
+      """
+    expect run_command("", input: input) == CommandResult { exit_code: 1, stdout }
+  })
+}

@@ -28,22 +28,51 @@ spec fn are_equal(first: [Poly], second: [Poly], sizes: Sizes) -> Bool {
     and every axis in 0..first.size { first[axis].value(sizes) == second[axis].value(sizes) }
 }
 
+spec fn ends_with(shape: [Poly], end: [Poly], sizes: Sizes) -> Bool {
+  end.size <= shape.size and every at in 0..end.size {
+    shape[shape.size - end.size + at].value(sizes) == end[at].value(sizes)
+  }
+}
+
+// A declared shape `is_open` if it starts with `...`, which stands for any axes or none.
+pub fn has_rank(shape: [Poly], declared: Int, is_open: Bool) -> Bool {
+  shape.size == declared or is_open and shape.size > declared
+}
+
 pub fn not_as_declared(shape: [Poly], declared: Str) -> Misfit {
   Misfit { problem: "its shape is {show(shape)}, but {declared} is declared" }
 }
 
+fn show_open(end: [Poly]) -> Text { "[...{end.map(length => ", {length}").join("")}]" }
+
 // Checks a shape against the one that an assignment, a parameter or a result declares.
-pub fn need_declared(edit findings: Findings, shape: [Poly], declared: [Poly]) {
+pub fn need_declared(edit findings: Findings, shape: [Poly], declared: [Poly], is_open: Bool) {
   claim every sizes: Sizes {
-    if findings.admit(sizes) {
+    if findings.admit(sizes) and not is_open {
       (old findings).admit(sizes) and succeeds == are_equal(shape, declared, sizes)
     }
   }
 
-  if shape.size != declared.size { fail not_as_declared(shape, show(declared)) }
+  claim every sizes: Sizes {
+    if findings.admit(sizes) and is_open {
+      (old findings).admit(sizes) and succeeds == ends_with(shape, declared, sizes)
+    }
+  }
 
-  for axis, length in shape {
-    findings.need_equal(length, declared[axis], "axis {axis} and its declared length")
+  // It asks for nothing more, so the axes that `...` stands for can have any lengths.
+  claim every sizes: Sizes {
+    if is_open and (old findings).admit(sizes) and ends_with(shape, declared, sizes) {
+      succeeds and findings.admit(sizes)
+    }
+  }
+
+  if not has_rank(shape, declared.size, is_open) {
+    fail not_as_declared(shape, if is_open { show_open(declared) } else { show(declared) })
+  }
+
+  skipped = shape.size - declared.size
+  for at, length in declared {
+    findings.need_equal(shape[skipped + at], length, "axis {skipped + at} and its declared length")
   }
 }
 
