@@ -46,7 +46,7 @@ fn bind(name: Str, parameters: [Str], required: Int, arguments: [Argument], span
 }
 
 fn Checker.call(edit self, name: Str, arguments: [Argument], span: Span) -> Array {
-  if @defined(name, span) is some(own) { return @follow_call(own, arguments, span) }
+  if @defined(name, span) is some(own) { return @follow_call(own, arguments, span, wanted: 1)[0] }
   function = Function.all.first_where(each => each.names.words().has(name))
     else fail mistake(span, "there's no function named `{name}`")
   call = bind(name, function.parameters.words().list(), function.required, arguments, span)

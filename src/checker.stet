@@ -16,7 +16,8 @@ import ./shapes { Shape }
 import ./slicing
 import ./stretching { Array, Origin, Reduction }
 import ./syntax {
-  Argument, Comparison, Declared, Definition, Expr, Name, Operator, Parameter, Program, Statement,
+  Argument, Comparison, Declared, Definition, Expr, Name, Operator, Parameter, Program, Returned,
+  Statement,
 }
 import ./tokens { Mistake, Span }
 
@@ -126,6 +127,7 @@ fn Checker.follow(edit self, statement: Statement) {
     :size(name, definition) => @declare(name, :size(@size(definition)))
     :assume(left, comparison, right, span) => @assume(left, comparison, right, span)
     :assign(name, declared, value) => @assign(name, declared, value)
+    :unpack(names, call) => @unpack(names, call)
   }
 }
 
@@ -163,11 +165,14 @@ fn Checker.assume(edit self, left: Expr, comparison: Comparison, right: Expr, sp
   @findings.need(assumed, "the program assumes it")
 }
 
-fn Checker.assign(edit self, name: Name, declared: Expr?, value: Expr) {
+fn Checker.need_assignable(self, name: Name) {
   if @values.get(name.text) is some(:size(_)) {
     fail mistake(name.span, "`{name.text}` is a size, so it can't be assigned an array")
   }
+}
 
+fn Checker.assign(edit self, name: Name, declared: Expr?, value: Expr) {
+  @need_assignable(name)
   array = @evaluate(value)
   site = @assignment_site(name, value.span)
   @steps.push(Step { site, value: :array(array) })

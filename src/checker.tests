@@ -313,3 +313,30 @@ test "`...` can only lead a parameter's or a result's shape" {
     expect outcome(program) == "mistake: expected an expression, but found `...`"
   }
 }
+
+test "results are worked out in turn, and all before any is assigned" {
+  expect rows_of("def f(a):; return -a + 1, exp(-a); p, q = f(1)") == [
+    "3>1 a = 1", "3>2 -a", "3>2 return -a + 1", "3>2 -a", "3>2 return exp(-a)", "3 p = f(1)",
+    "3 q = f(1)",
+  ]
+  swapped = "input p: [m]; input q: [n]; def f():; return q, p; p, q = f()"
+  expect outcome("{swapped}; y = p[:, None] * q[None]") == "[n, m]"
+  expect outcome("def f() -> [2], [3]:; return ones([2]), ones([4]); p, q = f()")
+    == "return ones([4]): axis 0 and its declared length, 4 and 3, must match"
+}
+
+test "a call has to give as many results as are taken" {
+  defined = "def one():; return 1; def two():; return 1, 2; size n"
+  several = "mistake: only a function that's defined above gives several results, and"
+  expect outcome(
+    "{defined}; {each("y = two()", "y = 1 + two()", "def f():; return two(); y = f()")}"
+  ) == "mistake: `two` gives 2 results, but this takes 1"
+  expect outcome("{defined}; p, q = one()") == "mistake: `one` gives 1 result, but this takes 2"
+  expect outcome("{defined}; p, q, r = two()") == "mistake: `two` gives 2 results, but this takes 3"
+  expect outcome("{defined}; p, q = exp(1)") == "{several} `exp` isn't one"
+  expect outcome("{defined}; p, q = two() + 1") == "{several} this isn't a call"
+  expect outcome("{defined}; p, n = two()")
+    == "mistake: `n` is a size, so it can't be assigned an array"
+  expect outcome("{defined}; def, return = two()") == "[]"
+  expect outcome("def f():; p, q = exp(1); return p; y = 1") == "[]"
+}

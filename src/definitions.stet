@@ -7,13 +7,14 @@ pub data Declared { shape: Expr, is_open: Bool = false }
 
 pub data Parameter { name: Name, is_size: Bool = false, declared: Declared? = none }
 
+pub data Returned { value: Expr, declared: Declared? }
+
 pub data Definition {
   name: Name,
   parameters: List<Parameter>,
   body: List<Statement>,
   return_span: Span,
-  result: Expr,
-  result_shape: Declared?,
+  results: List<Returned>,
   height: Int,  // the greatest `full_height` of its expressions
   end: Size,    // only the calls from here on mean this function
 }
@@ -27,16 +28,16 @@ fn Parser.define(edit self) {
 
   @function_height = 0
   parameters = @parameters()
-  result_shape: Declared? = if @eat_arrow() { @declared() } else { none }
+  shapes = @result_shapes()
   @demand(":")
   @end_line()
   body = @body(name)
   return_span = @span_from(@tokens[@at - 1].span.start)
-  result = @expression()
+  results = @results(shapes, return_span)
   height = @function_height.take() else panic("functions don't nest")
   end = @next().span.start
   @definitions[name.text] =
-    Frozen.of(Definition { name, parameters, body, return_span, result, result_shape, height, end })
+    Frozen.of(Definition { name, parameters, body, return_span, results, height, end })
 }
 
 fn Parser.parameters(edit self) -> List<Parameter> {
@@ -75,6 +76,13 @@ fn Parser.declared(edit self) -> Declared {
   Declared { shape: @node(start, :list(items)), is_open: true }
 }
 
+fn Parser.result_shapes(edit self) -> List<Declared> {
+  if not @eat_arrow() { return [] }
+  var shapes: List<Declared> = [@declared()]
+  while @eat(",") { shapes.push(@declared()) }
+  shapes
+}
+
 // `->` isn't a token, since it only means something here.
 fn Parser.eat_arrow(edit self) -> Bool {
   is_arrow =
@@ -101,6 +109,21 @@ fn Parser.body(edit self, function: Name) -> List<Statement> {
   }
 
   fail Mistake { at: function.span.start, message: "`{function.text}` has no `return`" }
+}
+
+// Reads what follows `return`, and pairs it with the shapes after `->`, if there are any.
+fn Parser.results(edit self, shapes: [Declared], return_span: Span) -> List<Returned> {
+  var values: List<Expr> = [@expression()]
+  while @eat(",") { values.push(@expression()) }
+  if not shapes.is_empty() and shapes.size != values.size {
+    given = values.size.with_noun("result", "results")
+    fail Mistake {
+      at: return_span.start,
+      message: "this `return` gives {given}, but `->` declares {shapes.size}",
+    }
+  }
+
+  List.filled_by(values.size, at => Returned { value: values[at], declared: shapes.get(at) })
 }
 
 fn misplaced(what: Str, at: Size, function: Name) -> Mistake {

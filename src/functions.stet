@@ -11,12 +11,37 @@ fn Checker.defined(self, name: Str, span: Span) -> Frozen<Definition>? {
   if function.end <= span.start { function } else { none }
 }
 
+// Follows `p, q = f(x)`.
+fn Checker.unpack(edit self, names: [Name], call: Expr) {
+  for name in names { @need_assignable(name) }
+  :call(called, arguments) = call.form else fail syntax.not_several(call)
+  function = @defined(called, call.span) else fail syntax.not_several(call)
+  for at, array in @follow_call(function, arguments, call.span, wanted: names.size) {
+    _ = @store(names[at], array, call.span)
+  }
+}
+
+// Gives a name its array and its row, and returns the row's site.
+fn Checker.store(edit self, name: Name, array: Array, value: Span) -> Site {
+  site = @assignment_site(name, value)
+  @steps.push(Step { site, value: :array(array) })
+  @values[name.text] = :array(array.stored())
+  site
+}
+
+// Returns the function's results, of which the caller takes `wanted`.
 fn Checker.follow_call(
   edit self,
   function: Definition,
   arguments: [Argument],
   span: Span,
-) -> Array {
+  wanted: Int,
+) -> List<Array> {
+  if function.results.size != wanted {
+    given = function.results.size.with_noun("result", "results")
+    fail mistake(span, "`{function.name.text}` gives {given}, but this takes {wanted}")
+  }
+
   names = function.parameters.map(parameter => parameter.name.text[..])
   call = bind(function.name.text, names, names.size, arguments, span)
   values = function.parameters.map(parameter => @argument(parameter, call.get(parameter.name.text)))
@@ -24,9 +49,9 @@ fn Checker.follow_call(
   @callers.push(Caller { line: @lines.line_at(span.start), values: replace(edit @values, Map()) })
   @check_arguments(@pass(function.parameters, values, call))
   for statement in function.body { @follow(statement) }
-  array = @give(function.result, function.result_shape, function.return_span)
+  results = function.results.map(returned => @give(returned, function.return_span))
   @values = (@callers.pop() else panic("this call pushed one")).values
-  array
+  results
 }
 
 fn Checker.argument(edit self, parameter: Parameter, expr: Expr) -> Value {
@@ -46,9 +71,7 @@ fn Checker.pass(edit self, parameters: [Parameter], values: [Value], call: Call)
       continue
     }
 
-    site = @assignment_site(name, call.get(name.text).span)
-    @steps.push(Step { site, value: :array(array) })
-    @values[name.text] = :array(array.stored())
+    site = @store(name, array, call.get(name.text).span)
     if parameter.declared is some(declared) {
       passed.push(Passed { shape: array.shape, declared, site })
     }
@@ -103,10 +126,10 @@ fn Checker.take_own_sizes(edit self, argument: Passed) {
   }
 }
 
-fn Checker.give(edit self, value: Expr, declared: Declared?, return_span: Span) -> Array {
-  array = @evaluate(value)
-  site = Site { ..@site(return_span), text: "return {@quote(value.span)}" }
+fn Checker.give(edit self, returned: Returned, return_span: Span) -> Array {
+  array = @evaluate(returned.value)
+  site = Site { ..@site(return_span), text: "return {@quote(returned.value.span)}" }
   @steps.push(Step { site, value: :array(array) })
-  if declared is some(shape) { @check_declared(array.shape, shape, site) }
+  if returned.declared is some(declared) { @check_declared(array.shape, declared, site) }
   array.stored()
 }

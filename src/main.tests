@@ -596,3 +596,37 @@ test "an argument with too few axes is refused with the shape as it's written" w
     expect run_command("", input: input) == CommandResult { exit_code: 1, stdout }
   })
 }
+
+test "a function can give several results" with scenarios {
+  with_tool(() => {
+    input = """
+      def gates(w: [2*d, d], x: [d]) -> [d], [d]:
+          z = w @ x
+          return z[:d], z[d:]
+
+      input weights: [rows, width]
+      input v: [width]
+      a, b = gates(x=v, w=weights)
+      """
+    stdout = """
+      Shapes
+          5  weights                    [rows, width]
+          6  v                          [width]
+        7>1  w = weights                [rows, width]
+        7>1  x = v                      [width]
+        7>2  z = w @ x                  [rows]
+        7>3  return z[:d]               [width]
+        7>3  return z[d:]               [rows - width]
+          7  a = gates(x=v, w=weights)  [width]
+          7  b = gates(x=v, w=weights)  [rows - width]
+
+      Conditions
+        7>1  rows == 2*width  w = weights: axis 0 and its declared length, rows and 2*width, must match
+
+      The shapes fit for all sizes of 1 or more that meet the condition.
+        For example, rows = 2, width = 1.
+
+      """
+    expect run_command("", input: input) == CommandResult { stdout }
+  })
+}

@@ -53,6 +53,7 @@ pub type Statement =
   | size(Name, Expr)
   | assume(Expr, Comparison, Expr, Span)
   | assign(Name, shape: Expr?, value: Expr)
+  | unpack(List<Name>, call: Expr)
 
 pub type Definitions = Map<Text, Frozen<Definition>>
 pub data Program { statements: List<Statement>, definitions: Definitions }
@@ -111,7 +112,7 @@ fn Parser.end_line(edit self) {
 }
 
 // The keywords aren't reserved, since `input` and `size` are natural names.
-fn Parser.is_assignment(self) -> Bool { @is_second("=") or @is_second(":") }
+fn Parser.is_assignment(self) -> Bool { @is_second("=") or @is_second(":") or @is_second(",") }
 
 fn Parser.eat_keyword(edit self, keyword: Str) -> Bool {
   @next().text == keyword and not @is_assignment() and @eat(keyword)
@@ -139,10 +140,30 @@ fn Parser.statement(edit self) -> Statement {
 }
 
 fn Parser.assignment(edit self) -> Statement {
+  if @is_second(",") { return @unpacking() }
   name = @name()
   shape: Expr? = if @eat(":") { @expression() } else { none }
   @demand("=")
   :assign(name, shape, @expression())
+}
+
+fn Parser.unpacking(edit self) -> Statement {
+  var names: List<Name> = [@name()]
+  while @eat(",") { names.push(@name()) }
+  @demand("=")
+  call = @expression()
+
+  // Until a function is begun, nothing could give several results.
+  if @definitions.is_empty() and @function_height is none { fail not_several(call) }
+  :unpack(names, call)
+}
+
+pub fn not_several(value: Expr) -> Mistake {
+  problem = if value.form is :call(name, _) { "`{name}` isn't one" } else { "this isn't a call" }
+  Mistake {
+    at: value.span.start,
+    message: "only a function that's defined above gives several results, and {problem}",
+  }
 }
 
 fn Parser.size_declaration(edit self) -> Statement {

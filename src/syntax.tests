@@ -109,3 +109,15 @@ test "an arrow is written in one piece, and only in a `def`" {
   expect mistake_in("def f() - > []:\nreturn 1") == "8: expected `:`, but found `-`"
   expect mistake_in("assume a->b") == "9: expected an expression, but found `>`"
 }
+
+test "`->` declares a shape for each result" {
+  expect mistake_in("def f() -> [], []:\nreturn 1")
+    == "19: this `return` gives 1 result, but `->` declares 2"
+  expect mistake_in("def f() -> []:\nreturn 1, 2")
+    == "15: this `return` gives 2 results, but `->` declares 1"
+}
+
+test "in a program without functions, assigning several names is still a syntax error" {
+  expect mistake_in("p, q = f(x)")
+    == "7: only a function that's defined above gives several results, and `f` isn't one"
+}
