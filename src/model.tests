@@ -85,6 +85,36 @@ pub type Statement =
   | declared(Lengths, Operation)
   | assume(Length, Comparison, Length)
   | assume_multiple(Length, Length)
+  | call(Call)
+
+// An argument or a result.
+pub type Value = array(Pick) | worked_out(Operation)
+
+// An axis of a parameter or a result. A whole name has a case of its own, to be drawn more often.
+pub type Extent = whole(Letter) | other(Length)
+pub type Extents = List<Extent> where it.size <= 3
+pub data Declared { has_dots: Bool, extents: Extents }
+
+pub data Passed { value: Value, declared: Declared? = none }
+pub type Body = List<Statement> where it.size <= 3
+
+// A function, and its only call. Its arrays are named from x0 again, and hide the program's.
+pub data Call {
+  arguments: [Passed; 2],
+  size: (Letter, Length)? = none,  // a last parameter that's a size, and its argument
+  body: Body = [],
+  spare: Pick? = none,  // a first result, which the caller doesn't use
+  result: Passed = Passed { value: :array(0) },
+}
+
+fn Statement.makes_array(self) -> Bool { self is not :assume(_, _, _) | :assume_multiple(_, _) }
+
+fn Declared.lengths(self) -> List<Length> {
+  @extents.map(extent => match extent {
+    :whole(letter) => Length.named(letter)
+    :other(length) => length
+  })
+}
 
 fn Length.depth(self) -> Int {
   if self is :compound(left, _, right) { 1 + max(left.depth(), right.depth()) } else { 1 }
@@ -184,26 +214,81 @@ fn Operation.code(self, count: Int) -> Text {
   }
 }
 
-// Every program starts with these lines.
+fn Value.code(self, count: Int) -> Text {
+  match self {
+    :array(pick) => "x{picked(pick, count)}"
+    :worked_out(operation) => operation.code(count)
+  }
+}
+
+fn Declared.code(self, count: Int) -> Text {
+  "[{if @has_dots { "..., " } else { "" }}{listed(@lengths(), count)}]"
+}
+
+// Adds the function's definition, after those of the functions that it calls, and returns the call.
+fn Call.code(self, count: Int, edit definitions: List<Text>) -> Text {
+  var parameters = List<Text>(), arguments = List<Text>()
+  for at, argument in @arguments {
+    parameters.push(
+      "x{at}{argument.declared.map(each => ": {each.code(@arguments.size)}") else ""}"
+    )
+    arguments.push(argument.value.code(count))
+  }
+
+  if @size is some((letter, length)) {
+    parameters.push("{letter.name}: size")
+    arguments.push("{letter.name}={length.code(count)}")
+  }
+
+  var body = "", inner: Int = @arguments.size
+  for statement in @body {
+    body.add(statement.in_body().code(inner, edit definitions))
+    if statement.makes_array() { inner += 1 }
+  }
+
+  (taken, shape, value) = if @spare is some(pick) {
+    ("spare, ", "[...], ", "x{picked(pick, inner)}, ")
+  } else {
+    ("", "", "")
+  }
+
+  arrow = @result.declared.map(each => " -> {shape}{each.code(inner)}") else ""
+  name = "f{definitions.size}"
+  definitions.push(
+    "def {name}({parameters.join(", ")}){arrow}:\n{body}return {value}{@result.value.code(inner)}\n"
+  )
+  "{taken}x{count} = {name}({arguments.join(", ")})\n"
+}
+
+// A function can't have an input, so it makes an array of that shape.
+fn Statement.in_body(self) -> Statement {
+  if self is :input(lengths) { :assign(:ones(lengths)) } else { self }
+}
+
+fn Statement.code(self, count: Int, edit definitions: List<Text>) -> Text {
+  match self {
+    :assign(operation) => "x{count} = {operation.code(count)}\n"
+    :input(lengths) => "input x{count}: [{listed(lengths, count)}]\n"
+    :declared(lengths, operation) =>
+      "x{count}: [{listed(lengths, count)}] = {operation.code(count)}\n"
+    :assume(left, comparison, right) =>
+      "assume {left.code(count)} {comparison.symbol} {right.code(count)}\n"
+    :assume_multiple(left, right) => "assume ({left.code(count)}) % ({right.code(count)}) == 0\n"
+    :call(call) => call.code(count, edit definitions)
+  }
+}
+
+// Every program has these lines first, after any definitions.
 const opening = "size c\ninput x0: [a, b]\n"
 
 pub fn source_of(program: [Statement]) -> Text {
-  var source: Text = opening, count = 1
+  var source: Text = opening, count = 1, definitions = List<Text>()
   for statement in program {
-    source.add(match statement {
-      :assign(operation) => "x{count} = {operation.code(count)}\n"
-      :input(lengths) => "input x{count}: [{listed(lengths, count)}]\n"
-      :declared(lengths, operation) =>
-        "x{count}: [{listed(lengths, count)}] = {operation.code(count)}\n"
-      :assume(left, comparison, right) =>
-        "assume {left.code(count)} {comparison.symbol} {right.code(count)}\n"
-      :assume_multiple(left, right) => "assume ({left.code(count)}) % ({right.code(count)}) == 0\n"
-    })
-
-    if statement is not :assume(_, _, _) | :assume_multiple(_, _) { count += 1 }
+    source.add(statement.code(count, edit definitions))
+    if statement.makes_array() { count += 1 }
   }
 
-  source
+  definitions.join("") + source
 }
 
 // The values of a, b and c, and of any other names that a report defines.
@@ -271,6 +356,7 @@ pub fn truth_of(condition: Str, values: Values) -> Bool? {
 data State {
   values: Values,
   arrays: List<List<Int>>,
+  inputs: Values,             // the same as `values`, but for the names that a call hides
   widened: Set<Int> = Set(),  // the arrays that may have an axis which only a `None` made
 }
 
@@ -299,7 +385,7 @@ fn Length.value(self, state: State) -> Int? {
     :less(letter, n) => values[letter.name] - n
     :multiple(letter, n) => n * values[letter.name]
     :product(first, second) => values[first.name] * values[second.name]
-    :half(letter) => values[letter.name] / 2
+    :half(letter) => values[letter.name].floor_div(2)
     :power(letter, n) => values[letter.name].pow(n)
     :of_axis(p, number) => state.array(p)[try axis_of(number, state.array(p).size)]
     :compound(left, operator, right) =>
@@ -576,16 +662,79 @@ fn Statement.run(self, state: State) -> Step? {
       left_over = try Operator.remainder.apply(try left.value(state), try right.value(state))
       if left_over == 0 { Step {} } else { none }
     }
+    :call(call) => call.run(state)
+  }
+}
+
+fn State.add(edit self, step: Step) {
+  if step.widens { @widened.add(@arrays.size) }
+  if step.shape is some(shape) { @arrays.push(shape) }
+}
+
+fn Value.step(self, state: State) -> Step? {
+  match self {
+    :array(pick) => Step { shape: state.array(pick), widens: state.is_widened(pick) }
+    :worked_out(operation) => operation.step(state)
+  }
+}
+
+// Returns the axes that are listed, or none if there are too few or too many.
+fn Declared.end_of(self, shape: [Int]) -> List<Int>? {
+  spare = shape.size - @extents.size
+  if spare == 0 or spare > 0 and @has_dots { shape[spare..] } else { none }
+}
+
+fn Passed.fits(self, shape: [Int], state: State) -> Bool {
+  declared = @declared else return true
+  declared.end_of(shape) is some(end) and shape_of(declared.lengths(), state) == end
+}
+
+fn Call.run(self, caller: State) -> Step? {
+  var state = State { values: caller.inputs, inputs: caller.inputs, arrays: [] }
+  var steps = List<Step>(), hidden: Values = Map()
+  if @size is some((letter, length)) { hidden[letter.name] = try length.value(caller) }
+  for argument in @arguments {
+    step = try argument.value.step(caller)
+    state.add(step)
+    steps.push(step)
+    declared = argument.declared else continue
+    end = try declared.end_of(state.array(0))
+    for axis, length in declared.lengths() {
+      if length is :named(letter) and not hidden.has(letter.name) {
+        hidden[letter.name] = end[axis]
+      }
+    }
+  }
+
+  for name, value in hidden { state.values[name] = value }
+  for at, argument in @arguments {
+    if not argument.fits(state.arrays[at], state) { return none }
+  }
+
+  for statement in @body {
+    step = try statement.run(state)
+    state.add(step)
+    steps.push(step)
+  }
+
+  last = try @result.value.step(state)
+  if not @result.fits(last.shape else panic("it's an array"), state) { return none }
+  steps.push(last)
+  Step {
+    ..last,
+    stretches: steps.any(step => step.stretches),
+    has_doubtful_sign: steps.any(step => step.has_doubtful_sign),
+    spreads_by_accident: steps.any(step => step.spreads_by_accident),
   }
 }
 
 // Runs a program until it fails, and returns a step for each statement that it got past.
 pub fn run(program: [Statement], values: Values) -> List<Step> {
-  var state = State { values, arrays: [[values["a"], values["b"]]] }, steps = List<Step>()
+  var state = State { values, inputs: values, arrays: [[values["a"], values["b"]]] }
+  var steps = List<Step>()
   for statement in program {
     step = statement.run(state) else break
-    if step.widens { state.widened.add(state.arrays.size) }
-    if step.shape is some(shape) { state.arrays.push(shape) }
+    state.add(step)
     steps.push(step)
   }
 

@@ -1,7 +1,9 @@
 // Holds the printed report against the model, for all small values of a, b and c.
 import big
 import ./checker
-import ./model { Axis, Length, Lengths, Offset, Operation, Statement, Subscript, Values }
+import ./model {
+  Axis, Call, Length, Lengths, Offset, Operation, Passed, Statement, Subscript, Values,
+}
 
 // Returns the cells of the rows under a heading.
 fn rows_under(heading: Str, text: Str) -> List<List<Text>> {
@@ -28,13 +30,16 @@ fn numbers_in(shape: Str, values: Values) -> List<Int?> {
     .map(length => model.value_of(length, values))
 }
 
-// The first generated statement is on this line, after the model's opening.
-const first_line = 3
+// The generated statements follow the model's input, which has the first row.
+fn first_line_in(text: Str) -> Int {
+  (rows_under("Shapes", text)[0][0].to_int() else panic("lines are numbered")) + 1
+}
 
 data Demand { at: Int, condition: Text, purpose: Text }
 
 // What a report says, read back from its text. Statements are numbered from 0.
 data Reading {
+  first_line: Int,
   shape_rows: List<List<Text>>,
   demands: List<Demand>,
   warned_at: List<Int>,
@@ -43,8 +48,8 @@ data Reading {
   example: Values?,       // none unless the shapes are said to fit
 }
 
-fn statement_on(line: Str) -> Int {
-  (line.to_int() else panic("lines are numbered")) - first_line
+fn statement_on(path: Str, first_line: Int) -> Int {
+  (path.cut('>').0.to_int() else panic("lines are numbered")) - first_line
 }
 
 fn conflicts_in(text: Str) -> List<Text> {
@@ -72,14 +77,20 @@ fn example_in(text: Str) -> Values? {
 }
 
 fn read_report(text: Str) -> Reading {
+  first_line = first_line_in(text)
   Reading {
+    first_line,
     shape_rows: rows_under("Shapes", text),
-    demands: rows_under("Conditions", text)
-      .map(row => Demand { at: statement_on(row[0]), condition: row[1], purpose: row[2] }),
+    demands: rows_under("Conditions", text).map(row => Demand {
+      at: statement_on(row[0], first_line),
+      condition: row[1],
+      purpose: row[2],
+    }),
     warned_at: text.lines()
       .filter_map(line => line.strip_prefix("Warning on line "))
-      .map(rest => statement_on(rest.cut(':').0)),
-    error_at: text.cut_text("Error on line ").1.map(rest => statement_on(rest.cut(':').0)),
+      .map(rest => statement_on(rest.cut(':').0, first_line)),
+    error_at: text.cut_text("Error on line ").1
+      .map(rest => statement_on(rest.cut(':').0, first_line)),
     conflicts: conflicts_in(text),
     example: example_in(text),
   }
@@ -87,7 +98,7 @@ fn read_report(text: Str) -> Reading {
 
 // Returns the shape that's printed for a statement's result.
 fn Reading.shape(self, at: Int) -> Text {
-  line = "{at + first_line}"
+  line = "{at + @first_line}"
   (@shape_rows.last_where(row => row[0] == line) else panic("it's listed"))[2]
 }
 
@@ -355,7 +366,7 @@ test "every pair of small shapes is combined and warned about as the model says"
 // Returns the lines of each warning about a statement.
 fn warnings_about(at: Int, text: Str) -> List<Text> {
   text.split_text("\n\n")
-    .filter(section => section.starts_with("Warning on line {at + first_line}: "))
+    .filter(section => section.starts_with("Warning on line {at + first_line_in(text)}: "))
     .map(section => copy section)
 }
 
@@ -418,4 +429,54 @@ test "no small sizes silence a pair of small shapes" {
     check_warnings_kept(program, Map.of_pairs([("a", a), ("b", b)]))
     check_warnings_kept(program, Map.of_pairs([("a", a)]))
   }
+}
+
+// Few generated calls work as a whole. So this adds one part at a time, and keeps those that `fit`.
+fn grown(wanted: Call, fits: fn(Call) -> Bool) -> Call {
+  var call = Call { arguments: [Passed { value: :array(1) }, Passed { value: :array(0) }] }
+  keep_if(edit call, Call { ..call, size: wanted.size, spare: wanted.spare }, fits)
+  for at, argument in wanted.arguments {
+    var arguments = copy call.arguments
+    arguments[at].value = argument.value
+    keep_if(edit call, Call { ..call, arguments }, fits)
+    arguments = call.arguments
+    arguments[at].declared = argument.declared
+    keep_if(edit call, Call { ..call, arguments }, fits)
+  }
+
+  for statement in wanted.body {
+    keep_if(edit call, Call { ..call, body: call.body + [statement] }, fits)
+  }
+
+  keep_if(edit call, Call { ..call, result: Passed { value: wanted.result.value } }, fits)
+  keep_if(
+    edit call,
+    Call { ..call, result: Passed { ..wanted.result, value: call.result.value } },
+    fits,
+  )
+  call
+}
+
+fn keep_if(edit call: Call, take changed: Call, fits: fn(Call) -> Bool) {
+  if changed != call and fits(changed) { call = changed }
+}
+
+// A vector, a column and a cube, after the model's matrix.
+const operands: List<Statement> = [:input([:named(:b)]), :input([:named(:c), :number(1)]), cube]
+
+// Checks a call as it grows, and then a second one whose body starts with the first.
+fn check_calls(inner: Call, outer: Call, check: fn([Statement]) -> Bool) {
+  first = grown(inner, call => check(operands + [:call(call)]))
+  body = [Statement.call(first)] + outer.body.first_items(2)
+  _ = grown(Call { ..outer, body }, call => check(operands + [:call(call), :assign(:add(0, 2))]))
+}
+
+test "the report agrees with running a program that calls functions" (
+  inner: Call,
+  outer: Call,
+  sizes: [model.Small?; 3],
+) {
+  set_time_limit(120s)
+  given = if each(false, true) { some_of(sizes) } else { Map() }
+  check_calls(inner, outer, program => check_against_model(program, largest: 3, given: given))
 }
