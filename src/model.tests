@@ -740,3 +740,119 @@ pub fn run(program: [Statement], values: Values) -> List<Step> {
 
   steps
 }
+
+// The fresh names of one call: its arrays and its `own` sizes get the suffix.
+data Renaming { suffix: Text = "", own: List<Text> = [] }
+
+const name_bytes = ascii_set_where(c => c is 'a'..='z' | '0'..='9' | '_')
+
+fn Renaming.apply(self, code: Str) -> Text {
+  var input = scan.new(code), renamed = ""
+  while input.peek() is not none {
+    word = input.eat_while(name_bytes)
+    renamed.add(word)
+    if word.starts_with("x") or @own.has(word) { renamed.add(@suffix) }
+    renamed.add(input.eat_until_one_of(name_bytes))
+  }
+
+  renamed
+}
+
+// Checks an array's lengths without a function. No assignment can declare `...`.
+fn Declared.check_code(self, array: Str, count: Int) -> Text {
+  lengths = "[{listed(@lengths(), count)}]"
+  if not @has_dots { return "helper: {lengths} = {array}  # helper\n" }
+  var code = "helper = ones({lengths})  # helper\n{@rank_code(array)}"
+  for back in reverse 1..=@extents.size {
+    code.add("assume {array}.shape[-{back}] == helper.shape[-{back}]\n")
+  }
+
+  code
+}
+
+// An operation that only works if the array has the declared number of axes.
+fn Declared.rank_code(self, array: Str) -> Text {
+  axes = List.filled_by(@extents.size, axis => axis)
+  "ranked = {if @has_dots { "sum" } else { "transpose" }}({array}, {axes})  # helper\n"
+}
+
+// Assigns the arguments, and gives the function's own sizes their values. Returns its names.
+fn Call.inline_arguments(self, count: Int, caller: Renaming, edit source: Text) -> Renaming {
+  var names = Renaming { suffix: "_{source.size}" }
+  for at, argument in @arguments {
+    source.add("helper{at}{names.suffix} = {caller.apply(argument.value.code(count))}  # helper\n")
+  }
+
+  if @size is some((_, length)) {
+    source.add("size helper{names.suffix} = {caller.apply(length.code(count))}  # helper\n")
+  }
+
+  for at, _ in @arguments {
+    source.add("x{at}{names.suffix} = helper{at}{names.suffix}\n")
+  }
+
+  if @size is some((letter, _)) {
+    source.add("size {letter.name}{names.suffix} = helper{names.suffix}\n")
+    names.own.push(letter.name)
+  }
+
+  for at, argument in @arguments {
+    source.add(names.apply((argument.declared else continue).rank_code("x{at}")))
+  }
+
+  for at, argument in @arguments {
+    lengths = (argument.declared else continue).lengths()
+    for axis, length in lengths {
+      if length is :named(letter) and not names.own.has(letter.name) {
+        names.own.push(letter.name)
+        source.add(
+          names.apply("size {letter.name} = x{at}.shape[{axis - lengths.size}]  # helper\n")
+        )
+      }
+    }
+  }
+
+  names
+}
+
+// Assigns a call's arguments, body and results in its place, under fresh names.
+fn Call.inline(self, count: Int, caller: Renaming, edit source: Text) {
+  names = @inline_arguments(count, caller, edit source)
+  for at, argument in @arguments {
+    source.add(names.apply((argument.declared else continue).check_code("x{at}", @arguments.size)))
+  }
+
+  inner = inline_all(@body.map(each => each.in_body()), @arguments.size, names, edit source)
+  if @spare is some(pick) { source.add(names.apply("xspare = x{picked(pick, inner)}\n")) }
+  source.add(names.apply("xresult = {@result.value.code(inner)}\n"))
+  if @result.declared is some(declared) {
+    source.add(names.apply(declared.check_code("xresult", inner)))
+  }
+
+  if @spare is not none { source.add("spare = xspare{names.suffix}\n") }
+  source.add("x{count}{caller.suffix} = xresult{names.suffix}\n")
+}
+
+// Returns how many arrays there are afterward.
+fn inline_all(statements: [Statement], before: Int, names: Renaming, edit source: Text) -> Int {
+  var count = before, no_definitions = List<Text>()
+  for statement in statements {
+    if statement is :call(call) {
+      call.inline(count, names, edit source)
+    } else {
+      source.add(names.apply(statement.code(count, edit no_definitions)))
+    }
+
+    if statement.makes_array() { count += 1 }
+  }
+
+  count
+}
+
+// Writes the program without functions. A line that ends with `# helper` stands for no row of the
+// original.
+pub fn inlined_source_of(program: [Statement]) -> Text {
+  var source: Text = opening
+  _ = inline_all(program, 1, Renaming {}, edit source)
+  source
+}

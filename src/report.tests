@@ -139,9 +139,12 @@ fn check_run(program: [Statement], reading: Reading, inputs: Values) {
   }
 }
 
+fn sizes_of(given: Values) -> Sizes {
+  Map.of(given.keys(), name => (copy name, big.Integer.from_int(given[name])))
+}
+
 fn text_for(program: [Statement], given: Values) -> Text {
-  sizes = Map.of(given.keys(), name => (copy name, big.Integer.from_int(given[name])))
-  write(checker.check(model.source_of(program), sizes))
+  write(checker.check(model.source_of(program), sizes_of(given)))
 }
 
 fn report_for(program: [Statement], given: Values) -> Reading {
@@ -479,4 +482,93 @@ test "the report agrees with running a program that calls functions" (
   set_time_limit(120s)
   given = if each(false, true) { some_of(sizes) } else { Map() }
   check_calls(inner, outer, program => check_against_model(program, largest: 3, given: given))
+}
+
+// What a check finds, apart from the lines and the text that it quotes.
+data Found { values: List<Text>, conditions: List<Text>, warnings: List<List<Text>>, verdict: Text }
+
+fn found_in(source: Str, given: Values) -> Found {
+  analysis = checker.check(source, sizes_of(given))
+  lines = source.lines()
+  Found {
+    values: analysis.steps
+      .filter(
+        step => not step.is_intermediate and not lines[step.site.line - 1].ends_with("# helper")
+      )
+      .map(step => copy step_row(step)[2]),
+    conditions: analysis.findings.demands().map(condition => "{condition}"),
+    warnings: analysis.findings.warnings.map(warning => [copy warning.summary] + warning.details),
+    verdict: match analysis.verdict {
+      :fits(example) => fitting_section(analysis.findings, example)
+      :cannot_work(misfit) => "cannot work: {misfit.unmet.map(unmet => "{unmet}") else ""}"
+      :undecided => "undecided"
+    },
+  }
+}
+
+// Rule 10. Returns whether the program fits.
+fn check_inlined(program: [Statement], given: Values) -> Bool {
+  found = found_in(model.source_of(program), given)
+  expect found == found_in(model.inlined_source_of(program), given)
+  found.verdict.starts_with("The shapes fit")
+}
+
+test "a call gives what assigning its arguments, body and results in its place would" (
+  inner: Call,
+  outer: Call,
+  sizes: [model.Small?; 3],
+) {
+  set_time_limit(120s)
+  given = if each(false, true) { some_of(sizes) } else { Map() }
+  check_calls(inner, outer, program => check_inlined(program, given))
+}
+
+// Generated shapes seldom fit their arguments, so these two tests try all the small ones.
+
+test "every short declared shape agrees with the model, and with assigning in the call's place" {
+  set_time_limit(120s)
+  extents = lists_of<model.Extent>([:whole(:a), :whole(:c), :other(:multiple(:a, 2))], max_size: 2)
+  declared = model.Declared { has_dots: each(false, true), extents: each(extents) }
+  for pick in 0..4 {
+    other = Passed {
+      value: :array(1),
+      declared: model.Declared { has_dots: true, extents: [:whole(:a)] },
+    }
+
+    checked = Passed { value: :array(pick), declared }
+    for call in [
+      Call {
+        arguments: [checked, other],
+        result: Passed { value: :worked_out(:ones([:named(:a), :named(:c)])) },
+      },
+      Call { arguments: [other, checked], size: (:c, :less(:b, 1)) },
+      Call {
+        arguments: [other, Passed { value: :array(pick) }],
+        result: Passed { value: :array(0), declared },
+      },
+    ] {
+      program = [Statement.input([:named(:b)]), :input([]), cube, :call(call)]
+      expect check_against_model(program, largest: 3) == check_inlined(program, Map())
+    }
+  }
+}
+
+test "every pair of small arguments is warned about as it would be in the call's place" {
+  set_time_limit(120s)
+  values: List<model.Value> = [
+    :array(1),
+    :array(2),
+    :array(3),
+    :worked_out(:widen(2)),
+    :worked_out(:subscript(2, [:new_axis])),
+    :worked_out(:sum(3, 1, false)),
+  ]
+  arguments = [Passed { value: each(values) }, Passed { value: each(values) }]
+  for result in [model.Value.array(0), :worked_out(:add(0, 1)), :worked_out(:widen(0))] {
+    call = Call { arguments, result: Passed { value: result } }
+    program = operands + [:call(call), :assign(:add(0, 2)), :call(call)]
+    for given in [Map(), values_of(1, 1, 1), values_of(2, 2, 2)] {
+      expect check_against_model(program, largest: 2, given: given) == check_inlined(program, given)
+    }
+  }
 }
