@@ -527,11 +527,12 @@ test "a call gives what assigning its arguments, body and results in its place w
 
 test "every short declared shape agrees with the model, and with assigning in the call's place" {
   set_time_limit(120s)
-  extents = lists_of<model.Extent>([:whole(:a), :whole(:c), :other(:multiple(:a, 2))], max_size: 2)
+  extents = lists_of<model.Extent>([:whole(:a), :whole(:c), :other(:multiple(:c, 2))], max_size: 2)
   declared = model.Declared { has_dots: each(false, true), extents: each(extents) }
+  var fitting = 0
   for pick in 0..4 {
     other = Passed {
-      value: :array(1),
+      value: :array(2),
       declared: model.Declared { has_dots: true, extents: [:whole(:a)] },
     }
 
@@ -548,9 +549,13 @@ test "every short declared shape agrees with the model, and with assigning in th
       },
     ] {
       program = [Statement.input([:named(:b)]), :input([]), cube, :call(call)]
-      expect check_against_model(program, largest: 3) == check_inlined(program, Map())
+      fits = check_against_model(program, largest: 3)
+      expect fits == check_inlined(program, Map())
+      if fits { fitting += 1 }
     }
   }
+
+  expect fitting > 0
 }
 
 test "every pair of small arguments is warned about as it would be in the call's place" {
