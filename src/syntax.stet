@@ -112,7 +112,14 @@ fn Parser.end_line(edit self) {
 }
 
 // The keywords aren't reserved, since `input` and `size` are natural names.
-fn Parser.is_assignment(self) -> Bool { @is_second("=") or @is_second(":") or @is_second(",") }
+fn Parser.is_assignment(self) -> Bool { @is_second("=") or @is_second(":") or @is_unpacking() }
+
+// Returns whether the line starts like `p, q =`.
+fn Parser.is_unpacking(self) -> Bool {
+  var at = @at + 1
+  while @tokens.get(at)?.text == "," and @tokens[at + 1].kind is :name { at += 2 }
+  at > @at + 1 and @tokens[at].text == "="
+}
 
 fn Parser.eat_keyword(edit self, keyword: Str) -> Bool {
   @next().text == keyword and not @is_assignment() and @eat(keyword)
@@ -140,7 +147,7 @@ fn Parser.statement(edit self) -> Statement {
 }
 
 fn Parser.assignment(edit self) -> Statement {
-  if @is_second(",") { return @unpacking() }
+  if @is_unpacking() { return @unpacking() }
   name = @name()
   shape: Expr? = if @eat(":") { @expression() } else { none }
   @demand("=")

@@ -121,3 +121,9 @@ test "in a program without functions, assigning several names is still a syntax 
   expect mistake_in("p, q = f(x)")
     == "7: only a function that's defined above gives several results, and `f` isn't one"
 }
+
+test "a stray comma doesn't make a line an assignment" {
+  expect mistake_in(each("x,", "x, y", "x, y[0] = z", "x, = z", "x,, y = z"))
+    == "0: expected `input`, `size`, `assume` or `name = ...`, but found `x`"
+  expect mistake_in("size, n") == "4: expected a name, but found `,`"
+}
