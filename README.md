@@ -61,6 +61,8 @@ There's one statement on each line, though a line may break inside brackets. `#`
 | `assume rows >= window` | A condition, with `==`, `<`, `<=`, `>` or `>=` |
 | `y = x @ x.T` | An array. A name can be assigned again |
 | `y: [rows, rows] = x @ x.T` | The same, with its shape checked |
+| `def f(x):` … `return x` | A function, as described below |
+| `p, q = f(x)` | The results of a function that gives several |
 
 **Sizes** use `+ - * **`, `/` (which has to come out exactly), `//`, `%` and `x.shape[axis]`. A
 divisor is 1 or more, and a dividend can have any sign. As in Python, `//` rounds down, `%` is from
@@ -82,6 +84,61 @@ divisor is 1 or more, and a dividend can have any sign. As in Python, `//` round
 | Along an axis | `softmax(x, axis)`, `cumsum`, `sort` |
 | New arrays | `zeros(shape)`, `ones(shape)` |
 
+## Functions
+
+    def pool(x: [..., t], k: size) -> [..., t / k]:
+        return x[..., ::k]
+
+    def dense(x: [..., n], w: [n, m]) -> [..., m]:
+        return x @ w
+
+    input x: [rows, 12]
+    input w: [inputs, classes]
+    y = dense(pool(x, k=4), w)
+
+In the report, a call has a row for each parameter, for its body and for each result. A line inside
+a call is given as a path, so `9>5>2` would be line 2, called from line 5, called from line 9.
+
+    Shapes
+        7  x                           [rows, 12]
+        8  w                           [inputs, classes]
+      9>1  x = x                       [rows, 12]
+      9>1  k                           = 4
+      9>2  return x[..., ::k]          [rows, 3]
+        9    pool(x, k=4)              [rows, 3]
+      9>4  x = pool(x, k=4)            [rows, 3]
+      9>4  w = w                       [inputs, classes]
+      9>5  return x @ w                [rows, classes]
+        9  y = dense(pool(x, k=4), w)  [rows, classes]
+
+    Conditions
+      9>4  inputs == 3  w = w: axis 0 and its declared length, inputs and 3, must match
+
+    The shapes fit for all sizes of 1 or more that meet the condition.
+      For example, inputs = 3.
+
+A call gives the shapes, conditions and warnings that you'd get by assigning its arguments, body and
+results in its place. examples/transformer.shapes is a longer example.
+
+- **The body** has any assignments, `assume` and `size name = …`, and ends at its one `return`.
+  Indentation doesn't matter. A function that's never called is only checked for syntax.
+- **Results** are arrays. `return a, b` gives several, which only `p, q = f(x)` can take. A call with
+  one result can stand wherever an array can.
+- **A call** means the function defined above the line where it's written, or else the built-in one.
+  So you can define your own `softmax`, and nothing can call itself.
+- **Arguments** go by position, then by name. A parameter is an array, unless it's written
+  `k: size`, which takes any size, even 0 or less.
+- **Shapes** are optional, on a parameter and after `->`, where there's one for each result. They're
+  checked like an assignment's, so nothing stretches. In these shapes only, a leading `...` stands
+  for any axes or none.
+- **Own sizes.** A name that's a whole axis of a parameter, and isn't itself a parameter, is the
+  function's own size. A call first checks every parameter's number of axes. Then each own size takes
+  the length of its first such axis, so `[2*d, d]` works, and then the lengths are checked in order.
+  `--size` can't name an own size.
+- **Names.** Parameters, own sizes and whatever the body defines last for that call, and hide the
+  program's names. Any other name is the program's, as it stands at the call, and never a calling
+  function's.
+
 ## Warnings
 - **Both sides are stretched,** as in `[n, 1] - [n]`, which gives `[n, n]`. To show that it's meant,
   spell out the axes, as in `a[:, None] * b[None, :]`.
@@ -100,6 +157,8 @@ A check has no time limit. Most take well under a second, but these kinds are sl
 - **Many conditions or quotients that share a size.** 100 of them can take 15 s, and 400 far longer.
 - **Long chains of strided slices or layers,** above all if the strides are named. Ten such layers
   take about 3 s, and 100 slices by `[1::2]` about 5 s.
+- **Calls that multiply,** since each one is followed and listed. 18 functions that each call the
+  one before twice take 2 s, and give a report of 100 MB. Each one more doubles that.
 
 `--size` doesn't speed these up, since the program is also checked without it, for its warnings.
 
@@ -118,7 +177,8 @@ Proved, for all sizes:
   - a reshape, which keeps the element count and the axes that it's given
   - the quotient of two sizes, by `/` or `//`, whatever the dividend's sign
 - `//` asks nothing of the inputs but a divisor of 1 or more.
-- If a declared shape is accepted, then under the conditions it's the array's shape.
+- If a declared shape is accepted, then under the conditions it's the array's shape, or after a
+  leading `...`, its last axes. Comparing those asks nothing of the axes before them.
 - None of those operations, once accepted, has dropped or weakened an earlier condition.
 - If one of these is refused, it can't run for any sizes that meet the conditions: arithmetic,
   `broadcast_to`, a matrix product, a slice or an index of one axis, `concat`, `stack`, a declared
@@ -143,6 +203,9 @@ Only tested:
 - All that joins the proved steps: that each operation is given the right operands, that no axis is
   empty, that the dividend of a `/` is only taken to be 0 or more if it is, and that the printed
   text says what was worked out.
+- All the rest of a call: which function and which value a name means, the lengths that own sizes
+  take, the first check of each parameter's number of axes, and that it gives what assigning it in
+  place would.
 - The shapes of transposes, reductions and `squeeze`, and the values of `%`, `**` and `.shape`.
 - That any other refusal is right, such as that of a division or of a reshape with `-1`, and that
   the conditions which an error lists do contradict each other.
@@ -154,7 +217,9 @@ Only tested:
 For all of those, a separate model runs generated programs on small numbers, and is compared with
 the printed report. That the order of terms and factors never matters is tested on generated
 polynomials and subscripts, and the warnings for the wrong axes, and those that `--size` keeps, on
-generated programs. The parser, the other warnings and the command line are tested on examples.
+generated programs. Generated calls are also written out in place, and the two checks compared. The
+parser, the other warnings, the rows and paths of calls, which function a name means, a body's use of
+the program's arrays, and the command line are tested on examples.
 
 No method can settle every question about polynomials. If the checker can neither meet the
 conditions nor show that they contradict each other, it says "Undecided". That can happen to a

@@ -112,9 +112,15 @@ test "--size refuses what it can't use" with scenarios {
 const attention: [u8] = embed "../examples/attention.shapes"
 const images: [u8] = embed "../examples/images.shapes"
 const regression: [u8] = embed "../examples/regression.shapes"
+const transformer: [u8] = embed "../examples/transformer.shapes"
 
 test "the examples" with scenarios {
-  files = [("attention", attention), ("images", images), ("regression", regression)]
+  files = [
+    ("attention", attention),
+    ("images", images),
+    ("regression", regression),
+    ("transformer", transformer),
+  ]
   scenarios.run(main, autostart: false, files: files, () => {
     fitting = run_command("--strict attention")
     expect fitting.exit_code == 0 and fitting.stdout.contains("  7  width % heads == 0  ")
@@ -122,6 +128,11 @@ test "the examples" with scenarios {
       .contains("[batch, 12, time, 64]")
     expect run_command("attention -s width=768 -s heads=10").exit_code == 1
     expect run_command("images").stdout.ends_with("For example, side = 27.\n")
+
+    layers = run_command("--strict transformer")
+    expect layers.exit_code == 0 and layers.stdout.contains("  22>14>6  width % heads == 0  ")
+    expect run_command("transformer -s width=768 -s heads=10").stdout
+      .contains("Error on line 22>14>6: ")
 
     failing = run_command("regression")
     expect failing.exit_code == 1 and failing.stdout.contains("Error on line 7: padded @ w")
@@ -132,7 +143,7 @@ test "the examples" with scenarios {
 type Edit = delete(at: u16) | change(at: u16, byte: u8) | repeat(at: u16, from: u16)
 
 test "a damaged program is checked or refused, and never crashes the tool" (edits: [Edit; 2]) {
-  var input = copy each(attention, images, regression)
+  var input = copy each(attention, images, regression, transformer)
   for damage in edits {
     match damage {
       :delete(at) => _ = input.remove(Int(at) % input.size)

@@ -71,3 +71,12 @@ code=0
 chain 100000 | "$PROGRAM" 2> err || code=$?
 test "$code" = 2
 grep -qF 'more than 1000 operations deep' err
+
+# Thousands of calls, each of which gets its own warning, with the sizes given too.
+awk 'BEGIN {
+  print "def shift(x: [..., n], b) -> [..., n]:\nreturn x + b\ninput x: [m, n]\ninput b: [m]"
+  for (i = 1; i <= 10000; i++) print "x = shift(x, b)"
+}' > calls.shapes
+"$PROGRAM" --size m=512 --size n=512 calls.shapes > out
+grep -qF 'Warning on line 10004>2: x + b' out
+grep -qF 'with 10,000 warnings' out
