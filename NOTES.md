@@ -80,4 +80,4 @@
   an array or a size can share one.
 - An axis that follows `...` is reported by its number in the array.
 - A parameter's shape that has to be worked out, such as `(x @ w).shape`, may need the own sizes. So
-  its number of axes is checked along with its lengths. That of `x.shape` is checked first, as usual.
+  its number of axes is checked along with its lengths. That of `x.shape` is checked first.

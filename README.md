@@ -122,8 +122,8 @@ results in its place. examples/transformer.shapes is a longer example.
 
 - **The body** has any assignments, `assume` and `size name = …`, and ends at its one `return`.
   Indentation doesn't matter. A function that's never called is only checked for syntax.
-- **Results** are arrays. `return a, b` gives several, which only `p, q = f(x)` can take. A call with
-  one result can stand wherever an array can.
+- **Results** are arrays. `return a, b` gives several, which only `p, q = f(x)` can take. A call
+  with one result can stand wherever an array can.
 - **A call** means the function defined above the line where it's written, or else the built-in one.
   So you can define your own `softmax`, and nothing can call itself.
 - **Arguments** go by position, then by name. A parameter is an array, unless it's written
@@ -132,9 +132,9 @@ results in its place. examples/transformer.shapes is a longer example.
   checked like an assignment's, so nothing stretches. In these shapes only, a leading `...` stands
   for any axes or none.
 - **Own sizes.** A name that's a whole axis of a parameter, and isn't itself a parameter, is the
-  function's own size. A call first checks every parameter's number of axes. Then each own size takes
-  the length of its first such axis, so `[2*d, d]` works, and then the lengths are checked in order.
-  `--size` can't name an own size.
+  function's own size. A call first checks every parameter's number of axes. Then each own size
+  takes the length of its first such axis, so `[2*d, d]` works, and then the lengths are checked in
+  order. `--size` can't name an own size.
 - **Names.** Parameters, own sizes and whatever the body defines last for that call, and hide the
   program's names. Any other name is the program's, as it stands at the call, and never a calling
   function's.
@@ -218,8 +218,8 @@ For all of those, a separate model runs generated programs on small numbers, and
 the printed report. That the order of terms and factors never matters is tested on generated
 polynomials and subscripts, and the warnings for the wrong axes, and those that `--size` keeps, on
 generated programs. Generated calls are also written out in place, and the two checks compared. The
-parser, the other warnings, the rows and paths of calls, which function a name means, a body's use of
-the program's arrays, and the command line are tested on examples.
+parser, the other warnings, the rows and paths of calls, which function a name means, a body's use
+of the program's arrays, and the command line are tested on examples.
 
 No method can settle every question about polynomials. If the checker can neither meet the
 conditions nor show that they contradict each other, it says "Undecided". That can happen to a
