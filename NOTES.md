@@ -1,11 +1,10 @@
 # Notes
 
 ## Open questions
-- Should `-> x.shape` mean the argument's shape, if the body assigns `x` again? For now a result's
-  shape is read at the `return`, as it would be if the results were assigned there.
-- Should a condition of working out a declared length, such as the divisor's in `[t // k]`, quote
-  the parameter's or the result's row? For now it quotes `t // k`, as it does in an assignment, and
-  only the comparison with the array's shape quotes the row.
+- What should `squeeze(x)` do with an axis that's 1 for some inputs and not for others, as in
+  `[n, 1]`? No one shape is right for all of them, so by rule 1 the report has to list a condition.
+  For now it keeps the axis and lists `n >= 2`, with no warning. To check the other case, say
+  `assume n == 1` first, or give `--size n=1`.
 
 ## Rules that must always hold
 1. If my inputs meet the conditions in the report, my program runs, and every array has the shape
@@ -25,12 +24,16 @@
 10. A call gives the shapes, conditions, warnings and verdict that I'd get by assigning its
     arguments, body and results in its place, under fresh names.
 11. All of these rules hold inside and across calls, with or without `--size`.
+12. `squeeze` never changes the number of elements, or the order of the axes that remain.
 
 ## Other rules
 - No axis is empty. Every named size and every axis is 1 or more, so `x[1:]` needs two rows.
 - `[m] + [n]` asks for `m == n`, though it also runs if either is 1. The checker only asks for a 1,
   with a warning, if they can't be equal. Later operations are judged under that condition, and an
   error that rests on it says so.
+- `squeeze(x)` removes each axis that the conditions so far make 1. One that could go either way is
+  kept, on the condition that it's 2 or more, and later operations are judged under that condition.
+  Axes are settled from the first, so if `m + n == 3`, then `[m, n]` gives `[m]` and lists `m >= 2`.
 - A slice lies inside its axis, which is listed as a condition. NumPy would shorten it silently.
 - A check has no time limit, since one would refuse valid programs.
 - With `--size`, an operation keeps the warnings that its numbers give it. If there are none, it
@@ -78,6 +81,11 @@
 - Passing or returning an array assigns it, so a `None` in it then counts as an earlier statement's.
 - A name that a body defines is the program's until that line. Functions have names of their own, so
   an array or a size can share one.
+- In a shape after `->`, a parameter's name means its argument, even if the body assigns that name
+  again. So for rule 10, the argument keeps a fresh name of its own. Any other name there is read at
+  the `return`.
+- A condition of working out a declared length, such as the divisor's in `[t // k]`, quotes that
+  length. Only the comparison with the array's shape quotes the parameter's or the result's row.
 - An axis that follows `...` is reported by its number in the array.
 - A parameter's shape that has to be worked out, such as `(x @ w).shape`, may need the own sizes. So
   its number of axes is checked along with its lengths. That of `x.shape` is checked first.
