@@ -130,7 +130,8 @@ results in its place. examples/transformer.shapes is a longer example.
   `k: size`, which takes any size, even 0 or less.
 - **Shapes** are optional, on a parameter and after `->`, where there's one for each result. They're
   checked like an assignment's, so nothing stretches. In these shapes only, a leading `...` stands
-  for any axes or none.
+  for any axes or none. After `->`, a parameter's name means its argument, even if the body assigns
+  it again, and any other name is read at the `return`.
 - **Own sizes.** A name that's a whole axis of a parameter, and isn't itself a parameter, is the
   function's own size. A call first checks every parameter's number of axes. Then each own size
   takes the length of its first such axis, so `[2*d, d]` works, and then the lengths are checked in

@@ -281,9 +281,34 @@ test "a declared shape can be another array's" {
 test "a result's shape is read at the `return`, and shown in the program's sizes" {
   call = "input x: [m, n]; y = f(x)"
   expect outcome("def f(a: [p, q]) -> [h]:; size h = p*q; return flatten(a); {call}") == "[m*n]"
-  expect outcome("def f(a) -> a.shape:; a = a.T; return a; {call}") == "[n, m]"
+  expect outcome("def f(a) -> b.shape:; b = a; b = b.T; return b; {call}") == "[n, m]"
+  expect outcome("def f(a) -> x.shape:; x = a.T; return x; {call}") == "[n, m]"
   expect outcome("def f(a: [p, q]) -> [q]:; return a; {call}")
     == "return a: its shape is [m, n], but [n] is declared"
+}
+
+test "in a result's shape, a parameter's name means its argument" {
+  call = "input x: [m, n]; y = f(x)"
+  expect outcome("def f(a) -> a.shape:; a = a.T; return a; {call}") == "[n, m] if n == m"
+  expect outcome("def f(a) -> a.T.shape:; a = a.T; return a; {call}") == "[n, m]"
+  expect outcome("def f(a) -> [h, a.shape[0]]:; a = a.T; size h = a.shape[0]; return a; {call}")
+    == "[n, m]"
+
+  // However the body assigns it, and whatever the shape calls.
+  defined = "def two(a):; return a[0], a; def same(a) -> a.shape:; return a"
+  expect outcome("{defined}; def f(a) -> same(a).shape:; a, b = two(a); return a; {call}")
+    == "return a: its shape is [n], but [m, n] is declared"
+}
+
+test "each result is the body's last array, and each one's shape sees the argument" {
+  defined = "def f(a) -> [a.shape[1]], [a.shape[1]]:; a = a[0]; return a, a"
+  expect outcome("{defined}; input x: [m, n]; p, q = f(x)") == "[n]"
+}
+
+test "a None in an argument counts as an earlier statement's in a result's shape too" {
+  defined = "input v: [n]; input row: [1, n]; def f(a) -> (a - row).shape:; a = 1"
+  expect warnings_in("{defined}; return ones([n, n]); y = f(v[:, None])")
+    == ["a - row stretches both sides"]
 }
 
 test "working out a declared length is an operation of its own, as in an assignment" {

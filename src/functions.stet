@@ -48,8 +48,9 @@ fn Checker.follow_call(
 
   @callers.push(Caller { line: @lines.line_at(span.start), values: replace(edit @values, Map()) })
   @check_arguments(@pass(function.parameters, values, call))
+  var on_entry = copy @values
   for statement in function.body { @follow(statement) }
-  results = function.results.map(returned => @give(returned, function.return_span))
+  results = function.results.map(returned => @give(returned, function.return_span, edit on_entry))
   @values = (@callers.pop() else panic("this call pushed one")).values
   results
 }
@@ -126,10 +127,26 @@ fn Checker.take_own_sizes(edit self, argument: Passed) {
   }
 }
 
-fn Checker.give(edit self, returned: Returned, return_span: Span) -> Array {
+// `on_entry` has the call's names as they were before its body, and is left as it was.
+fn Checker.give(
+  edit self,
+  returned: Returned,
+  return_span: Span,
+  edit on_entry: Map<Text, Value>,
+) -> Array {
   array = @evaluate(returned.value)
   site = Site { ..@site(return_span), text: "return {@quote(returned.value.span)}" }
   @steps.push(Step { site, value: :array(array) })
-  if returned.declared is some(declared) { @check_declared(array.shape, declared, site) }
+  if returned.declared is some(declared) {
+    // In this shape a parameter's name means its argument, but in the next result it doesn't.
+    @swap_values(edit on_entry)
+    @check_declared(array.shape, declared, site)
+    @swap_values(edit on_entry)
+  }
+
   array.stored()
+}
+
+fn Checker.swap_values(edit self, edit others: Map<Text, Value>) {
+  for name, edit other in others { swap(edit @values[name], edit other) }
 }

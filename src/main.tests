@@ -641,3 +641,52 @@ test "a function can give several results" with scenarios {
     expect run_command("", input: input) == CommandResult { stdout }
   })
 }
+
+test "a function that assigns its parameter still promises the argument's shape" with scenarios {
+  with_tool(() => {
+    input = """
+      def trim(x) -> x.shape:
+          x = x[1:]
+          return x
+      input a: [5, 3]
+      y = trim(a)
+      """
+    stdout = """
+      Shapes
+          4  a          [5, 3]
+        5>1  x = a      [5, 3]
+        5>2  x = x[1:]  [4, 3]
+        5>3  return x   [4, 3]
+
+      Error on line 5>3: return x cannot work
+        Axis 0 and its declared length, 4 and 5, must match.
+
+      """
+    expect run_command("", input: input) == CommandResult { exit_code: 1, stdout }
+  })
+}
+
+test "a result's length can be worked out from the argument's" with scenarios {
+  with_tool(() => {
+    input = """
+      def grow(x) -> [x.shape[0] + 1, 3]:
+          x = concat([x, x[:1]])
+          return x
+      input a: [n, 3]
+      y = grow(a)
+      """
+    stdout = """
+      Shapes
+          4  a                       [n, 3]
+        5>1  x = a                   [n, 3]
+        5>2    x[:1]                 [1, 3]
+        5>2  x = concat([x, x[:1]])  [n + 1, 3]
+        5>3  return x                [n + 1, 3]
+          5  y = grow(a)             [n + 1, 3]
+
+      The shapes fit for all sizes of 1 or more.
+
+      """
+    expect run_command("", input: input) == CommandResult { stdout }
+  })
+}

@@ -103,7 +103,8 @@ pub data Call {
   arguments: [Passed; 2],
   size: (Letter, Length)? = none,  // a last parameter that's a size, and its argument
   body: Body = [],
-  spare: Pick? = none,  // a first result, which the caller doesn't use
+  reassigned: (Pick, Value)? = none,  // after the body, one of its arrays or parameters is assigned
+  spare: Pick? = none,                // a first result, which the caller doesn't use
   result: Passed = Passed { value: :array(0) },
 }
 
@@ -225,6 +226,11 @@ fn Declared.code(self, count: Int) -> Text {
   "[{if @has_dots { "..., " } else { "" }}{listed(@lengths(), count)}]"
 }
 
+fn Call.reassignment_code(self, count: Int) -> Text {
+  (pick, value) = @reassigned else return ""
+  "x{picked(pick, count)} = {value.code(count)}\n"
+}
+
 // Adds the function's definition, after those of the functions that it calls, and returns the call.
 fn Call.code(self, count: Int, edit definitions: List<Text>) -> Text {
   var parameters = List<Text>(), arguments = List<Text>()
@@ -246,6 +252,7 @@ fn Call.code(self, count: Int, edit definitions: List<Text>) -> Text {
     if statement.makes_array() { inner += 1 }
   }
 
+  body.add(@reassignment_code(inner))
   (taken, shape, value) = if @spare is some(pick) {
     ("spare, ", "[...], ", "x{picked(pick, inner)}, ")
   } else {
@@ -671,6 +678,12 @@ fn State.add(edit self, step: Step) {
   if step.shape is some(shape) { @arrays.push(shape) }
 }
 
+fn State.reassign(edit self, pick: Pick, step: Step) {
+  at = picked(pick, @arrays.size)
+  if step.widens { @widened.add(at) } else { _ = @widened.swap_remove(at) }
+  @arrays[at] = step.shape else panic("it's an array")
+}
+
 fn Value.step(self, state: State) -> Step? {
   match self {
     :array(pick) => Step { shape: state.array(pick), widens: state.is_widened(pick) }
@@ -717,7 +730,19 @@ fn Call.run(self, caller: State) -> Step? {
     steps.push(step)
   }
 
+  if @reassigned is some((pick, value)) {
+    step = try value.step(state)
+    state.reassign(pick, step)
+    steps.push(step)
+  }
+
   last = try @result.value.step(state)
+
+  // After `->`, a parameter's name means its argument.
+  for at, _ in @arguments {
+    state.arrays[at] = steps[at].shape else panic("it's an array")
+  }
+
   if not @result.fits(last.shape else panic("it's an array"), state) { return none }
   steps.push(last)
   Step {
@@ -823,9 +848,14 @@ fn Call.inline(self, count: Int, caller: Renaming, edit source: Text) {
   }
 
   inner = inline_all(@body.map(each => each.in_body()), @arguments.size, names, edit source)
+  source.add(names.apply(@reassignment_code(inner)))
   if @spare is some(pick) { source.add(names.apply("xspare = x{picked(pick, inner)}\n")) }
   source.add(names.apply("xresult = {@result.value.code(inner)}\n"))
   if @result.declared is some(declared) {
+    for at, _ in @arguments {
+      source.add("x{at}{names.suffix} = helper{at}{names.suffix}  # helper\n")
+    }
+
     source.add(names.apply(declared.check_code("xresult", inner)))
   }
 

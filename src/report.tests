@@ -451,6 +451,7 @@ fn grown(wanted: Call, fits: fn(Call) -> Bool) -> Call {
     keep_if(edit call, Call { ..call, body: call.body + [statement] }, fits)
   }
 
+  keep_if(edit call, Call { ..call, reassigned: wanted.reassigned }, fits)
   keep_if(edit call, Call { ..call, result: Passed { value: wanted.result.value } }, fits)
   keep_if(
     edit call,
@@ -523,7 +524,7 @@ test "a call gives what assigning its arguments, body and results in its place w
   check_calls(inner, outer, program => check_inlined(program, given))
 }
 
-// Generated shapes seldom fit their arguments, so these two tests try all the small ones.
+// Generated shapes seldom fit their arguments, so these tests try all the small ones.
 
 test "every short declared shape agrees with the model, and with assigning in the call's place" {
   set_time_limit(120s)
@@ -556,6 +557,22 @@ test "every short declared shape agrees with the model, and with assigning in th
   }
 
   expect fitting > 0
+}
+
+test "a result's shape agrees with the model, whichever array is assigned again" {
+  set_time_limit(120s)
+  (assigned, returned, named) = (each(0..3), each(0..3), each(0..3))
+  call = Call {
+    arguments: [Passed { value: :array(0) }, Passed { value: :array(0) }],
+    body: [:assign(:softmax(0, 0))],
+    reassigned: (assigned, :worked_out(:transpose(assigned))),
+    result: Passed {
+      value: :array(returned),
+      declared: model.Declared { has_dots: true, extents: [:other(:of_axis(named, 1))] },
+    },
+  }
+
+  expect check_against_model([:call(call)], largest: 3) and check_inlined([:call(call)], Map())
 }
 
 test "every pair of small arguments is warned about as it would be in the call's place" {
