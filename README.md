@@ -78,11 +78,17 @@ divisor is 1 or more, and a dividend can have any sign. As in Python, `//` round
 | Matrix products | `a @ b`, for vectors, matrices and batches of them |
 | Slices | `x[1:-1, ::2]`, `x[..., 0]`, `x[:, None]` |
 | Transposes | `x.T`, `transpose(x, [2, 0, 1])`, `swapaxes(x, 1, 2)` |
-| Reshaping | `reshape(x, [rows, -1])`, `flatten(x)`, `squeeze(x, axis)` |
+| Reshaping | `reshape(x, [rows, -1])`, `flatten(x)`, `squeeze(x)`, `squeeze(x, axis)` |
 | Joining | `concat([a, b], axis=0)` or `concatenate`, `stack([a, b], axis=0)` |
 | Reducing | `sum(x)`, `sum(x, axis=[0, 1], keepdims=True)`, and so `mean min max prod std var norm argmin argmax` |
 | Along an axis | `softmax(x, axis)`, `cumsum`, `sort` |
 | New arrays | `zeros(shape)`, `ones(shape)` |
+
+`squeeze(x)` removes every axis of length 1 and keeps the others in order, so `[1, 3, 1, 4]` gives
+`[3, 4]`, and `[1, 1]` gives `[]`. That includes a length that the conditions so far make 1. An axis
+that may or may not be 1 is kept, with a condition, so `[n, 1]` gives `[n]` if `n >= 2`. To check
+the other case, say `assume n == 1` first, or give `--size n=1`. `squeeze(x, axis)` removes just
+that axis, or a list of them, and asks nothing of the others.
 
 ## Functions
 

@@ -23,7 +23,7 @@ fn force_stretch(edit findings: Findings, length: Poly, other: Poly) {
   ])
 }
 
-fn could_be_one(findings: Findings, length: Poly) -> Bool {
+pub fn could_be_one(findings: Findings, length: Poly) -> Bool {
   not findings.rule_out(constraint.equal(length, poly.int(1)))
 }
 

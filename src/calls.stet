@@ -11,7 +11,7 @@ table Function | names: Str            | parameters: Str                     | r
   swap_axes    | "swapaxes"            | "array axis1 axis2"                 | 3
   reshape      | "reshape"             | "array shape"                       | 2
   flatten      | "flatten"             | "array"                             | 1
-  squeeze      | "squeeze"             | "array axis"                        | 2
+  squeeze      | "squeeze"             | "array axis"                        | 1
   concatenate  | "concat concatenate"  | "arrays axis"                       | 1
   stack        | "stack"               | "arrays axis"                       | 1
   reduce       | "argmax argmin max mean min norm prod std sum var" | "array axis keepdims" | 1
@@ -125,9 +125,12 @@ fn Checker.flatten(edit self, call: Call) -> Shape {
 
 fn Checker.squeeze(edit self, call: Call) -> Shape {
   array = @operand(call.get("array")).shape
-  axes = @numbers(call.get("axis"))
+  axes = call.arguments.get("axis").map(given => @numbers(given))
   @focus(call.span)
-  reshaping.squeeze(edit @findings, array, axes)
+  match axes {
+    some(numbers) => reshaping.squeeze(edit @findings, array, numbers)
+    none => reshaping.squeeze_all(edit @findings, array)
+  }
 }
 
 fn Checker.join(edit self, function: Function, call: Call) -> Shape {

@@ -690,3 +690,132 @@ test "a result's length can be worked out from the argument's" with scenarios {
     expect run_command("", input: input) == CommandResult { stdout }
   })
 }
+
+test "squeeze removes every axis of 1, or only those that are named" with scenarios {
+  with_tool(() => {
+    input = """
+      input x: [1, 3, 1, 4]
+      y = squeeze(x)
+      z = squeeze(x, 0)
+      v = squeeze(x, [])
+      """
+    stdout = """
+      Shapes
+        1  x                   [1, 3, 1, 4]
+        2  y = squeeze(x)      [3, 4]
+        3  z = squeeze(x, 0)   [3, 1, 4]
+        4  v = squeeze(x, [])  [1, 3, 1, 4]
+
+      The shapes fit for all sizes of 1 or more.
+
+      """
+    expect run_command("", input: input) == CommandResult { stdout }
+  })
+}
+
+test "squeeze can leave no axes, or all of them" with scenarios {
+  with_tool(() => {
+    input = """
+      input a: [1, 1, 1]
+      input b: [2, 5]
+      p = squeeze(a)
+      q = squeeze(p)
+      r = squeeze(array=b)
+      """
+    stdout = """
+      Shapes
+        1  a                     [1, 1, 1]
+        2  b                     [2, 5]
+        3  p = squeeze(a)        []
+        4  q = squeeze(p)        []
+        5  r = squeeze(array=b)  [2, 5]
+
+      The shapes fit for all sizes of 1 or more.
+
+      """
+    expect run_command("", input: input) == CommandResult { stdout }
+  })
+}
+
+test "squeeze turns a column of predictions into a vector" with scenarios {
+  with_tool(() => {
+    input = """
+      input x: [32, features]
+      input w: [features, 1]
+      input truth: [32]
+      loss = mean((squeeze(x @ w) - truth)**2)
+      """
+    stdout = """
+      Shapes
+        1  x                                         [32, features]
+        2  w                                         [features, 1]
+        3  truth                                     [32]
+        4    x @ w                                   [32, 1]
+        4    squeeze(x @ w)                          [32]
+        4    squeeze(x @ w) - truth                  [32]
+        4    (squeeze(x @ w) - truth)**2             [32]
+        4  loss = mean((squeeze(x @ w) - truth)**2)  []
+
+      The shapes fit for all sizes of 1 or more.
+
+      """
+    expect run_command("--strict", input: input) == CommandResult { stdout }
+  })
+}
+
+test "squeeze asks nothing of a length that can't be 1" with scenarios {
+  with_tool(() => {
+    input = """
+      input a: [n, 1]
+      b = squeeze(concat([a, a]))
+      c = squeeze(sum(a, 0, keepdims=True))
+      """
+    stdout = """
+      Shapes
+        1  a                                      [n, 1]
+        2    concat([a, a])                       [2*n, 1]
+        2  b = squeeze(concat([a, a]))            [2*n]
+        3    sum(a, 0, keepdims=True)             [1, 1]
+        3  c = squeeze(sum(a, 0, keepdims=True))  []
+
+      The shapes fit for all sizes of 1 or more.
+
+      """
+    expect run_command("", input: input) == CommandResult { stdout }
+  })
+}
+
+test "squeeze in a function goes by each call's shape" with scenarios {
+  with_tool(() => {
+    input = """
+      def pool(x):
+          m = mean(x, [-2, -1], keepdims=True)
+          return squeeze(m)
+
+      input one: [1, 16, h, w]
+      input many: [8, 16, h, w]
+      input head: [10, 16]
+      a = pool(one)
+      b = pool(many) @ head
+      """
+    stdout = """
+      Shapes
+          5  one                                   [1, 16, h, w]
+          6  many                                  [8, 16, h, w]
+          7  head                                  [10, 16]
+        8>1  x = one                               [1, 16, h, w]
+        8>2  m = mean(x, [-2, -1], keepdims=True)  [1, 16, 1, 1]
+        8>3  return squeeze(m)                     [16]
+          8  a = pool(one)                         [16]
+        9>1  x = many                              [8, 16, h, w]
+        9>2  m = mean(x, [-2, -1], keepdims=True)  [8, 16, 1, 1]
+        9>3  return squeeze(m)                     [8, 16]
+          9    pool(many)                          [8, 16]
+
+      Error on line 9: pool(many) @ head cannot work
+        The inner axes, 16 and 10, must match.
+
+      """
+    expect run_command("", input: input) == CommandResult { exit_code: 1, stdout }
+  })
+}

@@ -66,6 +66,7 @@ pub type Operation =
   | swap(Pick, Axis, Axis)
   | subscript(Pick, Subscripts)
   | squeeze_axes(Pick, Axes)
+  | squeeze_all(Pick)
   | sum_axes(Pick, Axes?, keeps: Bool)
   | infer_last(Pick, Lengths)
   | flatten(Pick)
@@ -204,6 +205,7 @@ fn Operation.code(self, count: Int) -> Text {
     :permute(p, axes) => "transpose({x[p]}, {axes})"
     :swap(p, first, second) => "swapaxes({x[p]}, {first}, {second})"
     :squeeze_axes(p, axes) => "squeeze({x[p]}, {axes})"
+    :squeeze_all(p) => "squeeze({x[p]})"
     :sum_axes(p, axes, keeps) => {
       argument = if axes is some(numbers) { ", axis={numbers}" } else { "" }
       "mean({x[p]}{argument}{if keeps { ", keepdims=True" } else { "" }})"
@@ -540,6 +542,7 @@ fn Operation.run(self, state: State) -> List<Int>? {
       subscripted(x[p], @subscripts(), state)
     :squeeze(p, number) => squeezed(x[p], [number])
     :squeeze_axes(p, numbers) => squeezed(x[p], numbers)
+    :squeeze_all(p) => x[p].filter(length => length != 1)
     :sum(p, number, keeps) => summed(x[p], [try axis_of(number, x[p].size)], keeps)
     :sum_axes(p, some(numbers), keeps) => summed(x[p], try axes_of(numbers, x[p].size), keeps)
     :sum_axes(p, none, keeps) => if keeps { x[p].map(_ => 1) } else { [] }
@@ -635,6 +638,7 @@ pub data Step {
   shape: List<Int>? = none,
   stretches: Bool = false,
   has_doubtful_sign: Bool = false,
+  finds_ones: Bool = false,  // a `squeeze` without an axis removes some
   widens: Bool = false,
   spreads_by_accident: Bool = false,
 }
@@ -644,6 +648,7 @@ fn Operation.step(self, state: State) -> Step? {
     shape: try @run(state),
     stretches: @stretches(state),
     has_doubtful_sign: @has_doubtful_sign(state),
+    finds_ones: self is :squeeze_all(p) and state.array(p).has(1),
     widens: @widens(state),
     spreads_by_accident: @spreads_by_accident(state),
   }
@@ -749,6 +754,7 @@ fn Call.run(self, caller: State) -> Step? {
     ..last,
     stretches: steps.any(step => step.stretches),
     has_doubtful_sign: steps.any(step => step.has_doubtful_sign),
+    finds_ones: steps.any(step => step.finds_ones),
     spreads_by_accident: steps.any(step => step.spreads_by_accident),
   }
 }

@@ -106,6 +106,7 @@ fn Reading.shape(self, at: Int) -> Text {
 // the choices that NOTES.md lists.
 fn is_other_choice(broken: Demand, step: model.Step) -> Bool {
   if broken.purpose.contains(" to count ") { return step.has_doubtful_sign }
+  if broken.purpose.ends_with(" to be kept") { return step.finds_ones }
   (broken.purpose.contains("the lined-up axes") or broken.purpose.contains(" to stretch "))
     and step.stretches
 }
@@ -264,6 +265,24 @@ test "every short list of axes agrees with the model" {
     if axes is [first, second] {
       expect check_against_model([cube, :assign(:swap(0, first, second))], largest: 2)
     }
+  }
+}
+
+test "squeezing every small shape agrees with the model, whatever is assumed or given" {
+  set_time_limit(120s)
+  shape = each(lists_of<Length>([:number(1), :named(:a), :less(:b, 1), :half(:a)], max_size: 3))
+  squeezing: List<Statement> = [:input(shape), :assign(:squeeze_all(0)), :assign(:add(0, 1))]
+  for assumed in [
+    Statement.assume(:named(:a), :at_most, :named(:b)),
+    :assume(:named(:a), :at_most, :number(3)),
+    :assume(:product(:a, :b), :equal, :number(4)),
+  ] {
+    expect check_against_model([assumed] + squeezing[..2], largest: 4)
+  }
+
+  for given in [Map(), some_of([2, none, none]), values_of(1, 2, 1)] {
+    _ = check_against_model(squeezing, largest: 4, given: given)
+    check_warnings_kept(squeezing, given)
   }
 }
 

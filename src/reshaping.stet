@@ -1,4 +1,5 @@
 // Operations that regroup an array's elements into other axes.
+import ./broadcasting { could_be_one, is_one }
 import ./constraint
 import ./findings { Findings }
 import ./poly { Poly, Sizes }
@@ -111,4 +112,24 @@ pub fn squeeze(edit findings: Findings, shape: [Poly], numbers: [Int]) -> Shape 
   }
 
   shapes.without_axes(shape, axes)
+}
+
+// Removes every axis of length 1. No one shape is right for an axis that's 1 for only some inputs,
+// so that's kept, on the condition that it's longer.
+pub fn squeeze_all(edit findings: Findings, shape: [Poly]) -> Shape {
+  var kept: Shape = []
+  for axis, length in shape {
+    if stays(edit findings, axis, length) { kept.push(length) }
+  }
+
+  kept
+}
+
+fn stays(edit findings: Findings, axis: Size, length: Poly) -> Bool {
+  if is_one(findings, length) { return false }
+  if not could_be_one(findings, length) { return true }
+  longer = constraint.at_least(length, poly.int(2))
+  if findings.rule_out(longer) { return false }
+  findings.need(longer, "axis {axis}, of length {length}, must be 2 or more to be kept")
+  true
 }

@@ -1,4 +1,4 @@
-import ./helpers { outcome }
+import ./helpers { analyze, outcome, warnings_in }
 
 fn reshaped(source: Str, target: Str) -> Text {
   outcome("size b, d, h, m, n; input x: {source}; y = reshape(x, {target})")
@@ -42,6 +42,46 @@ test "flatten merges all axes, and squeeze removes axes of 1" {
   expect outcome("input x: [1, m, n]; y = squeeze(x, [0, -1])") == "[m] if n == 1"
   expect outcome("input x: [2]; y = squeeze(x, 0)")
     == "squeeze(x, 0): axis 0, of length 2, must be 1 to be removed"
+}
+
+fn squeezed(shape: Str, assumed: Str = "") -> Text {
+  outcome("size m, n; {assumed}; input x: {shape}; y = squeeze(x)")
+}
+
+test "squeeze without an axis keeps an axis that could be 1, on the condition that it isn't" {
+  expect squeezed("[n, 1]") == "[n] if n >= 2"
+  expect squeezed("[n, 1, m, n]") == "[n, m, n] if n >= 2, m >= 2"
+  expect squeezed("[m*n]") == "[m*n] if m*n >= 2"
+  expect squeezed("[n - 2]") == "[n - 2] if n >= 3, n >= 4"
+  expect squeezed("[n // 2]") == "[n // 2] if n >= 2, n >= 4"
+}
+
+test "squeeze without an axis asks nothing of an axis that the conditions settle" {
+  expect squeezed("[n + 1, 1, m + n]") == "[n + 1, m + n]"
+  expect squeezed("[n*n - 3*n + 4]") == outcome("input x: [n*n - 3*n + 4]")
+  expect squeezed("[n, 3]", "assume n > 4") == "[n, 3] if n >= 5"
+  expect squeezed("[n, 3]", "assume n == 1") == "[3] if n == 1"
+  expect squeezed("[n, 3]", "assume n < 2") == "[3] if n <= 1"
+  expect squeezed("[n - m, 3]", "assume n == m + 1") == "[3] if n == m + 1"
+  expect squeezed("[m, 3, n]", "assume m*n == 1") == "[3] if m*n == 1"
+  expect squeezed("[m, n]", "assume m + n == 3") == "[m] if m + n == 3, m >= 2"
+}
+
+test "squeeze without an axis still needs its array" {
+  expect outcome("y = squeeze({each("", "axis=0")})")
+    == "mistake: `squeeze(array, axis)` needs `array`"
+}
+
+test "squeeze without an axis can be part of a size or a declared shape" {
+  expect outcome("input x: [1, 3]; size k = squeeze(x).shape[0]") == "3"
+  expect outcome("def f(a) -> squeeze(a).shape:; a = a[0]; return a; y = f(ones([1, 3]))") == "[3]"
+}
+
+test "given sizes keep the warnings after a squeeze, though they change its number of axes" {
+  program = "input c: [n, 1]; y = squeeze(c) - c"
+  expect warnings_in(program, each([], [("n", 1)], [("n", 2)]))
+    == ["squeeze(c) - c stretches both sides"]
+  expect analyze(program, [("n", 1)]).verdict is :fits(_)
 }
 
 test "a count that isn't a square can't fill one" {
