@@ -33,7 +33,8 @@
   error that rests on it says so.
 - `squeeze(x)` removes each axis that the conditions so far make 1. One that could go either way is
   kept, on the condition that it's 2 or more, and later operations are judged under that condition.
-  Axes are settled from the first, so if `m + n == 3`, then `[m, n]` gives `[m]` and lists `m >= 2`.
+  An error that contradicts it says how to check the other case. Axes are settled from the first, so
+  if `m + n == 3`, then `[m, n]` gives `[m]` and lists `m >= 2`.
 - A slice lies inside its axis, which is listed as a condition. NumPy would shorten it silently.
 - A check has no time limit, since one would refuse valid programs.
 - With `--size`, an operation keeps the warnings that its numbers give it. If there are none, it

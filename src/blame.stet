@@ -72,7 +72,7 @@ pub fn conflicts(findings: Findings, unmet: Condition) -> List<Condition> {
 
   // What's recorded for a division implies the sign of its divisor, though it isn't printed that
   // way. So it goes first, or it could stand in for the condition that says so.
-  thin_out(edit kept, trial, each => each.kind is :comparison | :unstretched)
+  thin_out(edit kept, trial, each => each.kind is :comparison | :chosen(_))
   thin_out(edit kept, trial, _ => false)
   kept.filter(each => each.kind is not :definition)
 }

@@ -31,7 +31,7 @@ fn need_same(edit findings: Findings, left: Poly, right: Poly, could_stretch: Bo
   findings.need(
     constraint.equal(left, right),
     "the lined-up axes, {left} and {right}, must match",
-    could_stretch,
+    choice: if could_stretch { :unstretched } else { none },
   )
 }
 

@@ -15,14 +15,20 @@ pub data Condition { constraint: Constraint, site: Site, purpose: Text, kind: Ki
 
 pub type Kind =
   | comparison
-  | unstretched  // makes two axes equal, though it would also do if one were 1
+  | chosen(Choice)
   | divisibility(Quotient)
   | definition  // says what a rounded quotient is, and so asks nothing of the inputs
+
+// The operation asks for the condition, though it would also work if an axis were 1.
+pub table Choice | other_way: Str {
+  unstretched    | "stretch an axis"
+  unsqueezed     | "remove an axis"
+}
 
 // What a condition asks of someone who reads the report.
 pub spec fn Condition.holds_as_printed(self, sizes: Sizes) -> Bool {
   match @kind {
-    :comparison | :unstretched => @constraint.holds(sizes)
+    :comparison | :chosen(_) => @constraint.holds(sizes)
     :divisibility(quotient) => quotient.formula.divides(quotient.unknown.is_signed, sizes)
     :definition => true
   }
@@ -224,7 +230,7 @@ fn Findings.unrounded(self, stated: Constraint) -> Constraint {
 }
 
 // Lists a condition, unless it follows from the earlier ones. Fails if it contradicts them.
-pub fn Findings.need(edit self, needed: Constraint, purpose: Str, could_stretch: Bool = false) {
+pub fn Findings.need(edit self, needed: Constraint, purpose: Str, choice: Choice? = none) {
   claim every sizes: Sizes {
     if succeeds {
       @admit(sizes) == ((old self).admit(sizes) and needed.holds(sizes))
@@ -243,7 +249,7 @@ pub fn Findings.need(edit self, needed: Constraint, purpose: Str, could_stretch:
       constraint: @unrounded(@unsigned(needed)),
       site: @site,
       purpose,
-      kind: if could_stretch { :unstretched } else { :comparison },
+      kind: if choice is some(made) { :chosen(made) } else { :comparison },
     }
 
     if @rule_out(needed) { fail Misfit { problem: purpose, unmet: condition } }

@@ -819,3 +819,33 @@ test "squeeze in a function goes by each call's shape" with scenarios {
     expect run_command("", input: input) == CommandResult { exit_code: 1, stdout }
   })
 }
+
+test "an error that contradicts an axis that squeeze kept says how to remove it" with scenarios {
+  with_tool(() => {
+    input = "input x: [n, 1]\ny = squeeze(x)\nz: [1, 1] = x\n"
+    stdout = """
+      Shapes
+        1  x               [n, 1]
+        2  y = squeeze(x)  [n]
+        3  z = x           [n, 1]
+
+      Conditions
+        2  n >= 2  squeeze(x): axis 0, of length n, must be 2 or more to be kept
+
+      Error on line 3: z = x cannot work
+        Axis 0 and its declared length, n and 1, must match.
+        That needs n == 1, which contradicts:
+          n >= 2  from line 2: squeeze(x)
+        Line 2 could also remove an axis, if it were 1. If it is, say so with `assume` first.
+
+      """
+    expect run_command("", input: input) == CommandResult { exit_code: 1, stdout }
+
+    for settled in [
+      run_command("", input: "size n\nassume n == 1\n{input}"),
+      run_command("--size n=1", input: input),
+    ] {
+      expect settled.exit_code == 0 and settled.stdout.contains("y = squeeze(x)  []\n")
+    }
+  })
+}

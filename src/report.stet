@@ -74,8 +74,9 @@ fn misfit_section(findings: Findings, misfit: Misfit) -> Text {
 
   text.add("  That needs {unmet}, which contradicts:\n")
   text.add(indented(conflicts.map(each => conflict_row(each)), "    ", []))
-  if conflicts.last_where(each => each.kind is :unstretched) is some(choice) {
-    text.add("  Line {choice.site.path()} could also stretch an axis, if it were 1.")
+  if conflicts.last_where(each => each.kind is :chosen(_)) is some(last)
+      and last.kind is :chosen(choice) {
+    text.add("  Line {last.site.path()} could also {choice.other_way}, if it were 1.")
     text.add(" If it is, say so with `assume` first.\n")
   }
 

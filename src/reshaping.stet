@@ -130,6 +130,10 @@ fn stays(edit findings: Findings, axis: Size, length: Poly) -> Bool {
   if not could_be_one(findings, length) { return true }
   longer = constraint.at_least(length, poly.int(2))
   if findings.rule_out(longer) { return false }
-  findings.need(longer, "axis {axis}, of length {length}, must be 2 or more to be kept")
+  findings.need(
+    longer,
+    "axis {axis}, of length {length}, must be 2 or more to be kept",
+    :unsqueezed,
+  )
   true
 }
