@@ -183,6 +183,10 @@ Proved, for all sizes:
   - `concat`, including the joined axis, and `stack`
   - a reshape, which keeps the element count and the axes that it's given
   - the quotient of two sizes, by `/` or `//`, whatever the dividend's sign
+  - `squeeze(x)`, as long as no axis of `x` is empty
+- `squeeze` keeps the remaining axes in their order. Under the conditions it keeps the element
+  count, which without an axis also rests on no axis being empty.
+- `squeeze(x)` is never refused, and asks nothing but that each axis that it keeps is 2 or more.
 - `//` asks nothing of the inputs but a divisor of 1 or more.
 - If a declared shape is accepted, then under the conditions it's the array's shape, or after a
   leading `...`, its last axes. Comparing those asks nothing of the axes before them.
@@ -213,11 +217,12 @@ Only tested:
 - All the rest of a call: which function and which value a name means, the lengths that own sizes
   take, the first check of each parameter's number of axes, and that it gives what assigning it in
   place would.
-- The shapes of transposes, reductions and `squeeze`, and the values of `%`, `**` and `.shape`.
+- The shapes of transposes and reductions, which axes `squeeze(x, axis)` removes, and the values of
+  `%`, `**` and `.shape`.
 - That any other refusal is right, such as that of a division or of a reshape with `-1`, and that
   the conditions which an error lists do contradict each other.
-- That the conditions ask no more than is needed, apart from the choices about stretching and sign
-  that NOTES.md describes.
+- That the conditions ask no more than is needed, apart from the choices about stretching, signs
+  and `squeeze` that NOTES.md describes.
 - That a column with a row gets a warning, that giving every size settles the answer, and that the
   conditions then allow no other sizes.
 

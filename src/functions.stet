@@ -48,9 +48,11 @@ fn Checker.follow_call(
 
   @callers.push(Caller { line: @lines.line_at(span.start), values: replace(edit @values, Map()) })
   @check_arguments(@pass(function.parameters, values, call))
-  var on_entry = copy @values
+  has_shapes = function.results.any(returned => returned.declared is not none)
+  var replaced = if has_shapes { copy @values } else { Map<Text, Value>() }
   for statement in function.body { @follow(statement) }
-  results = function.results.map(returned => @give(returned, function.return_span, edit on_entry))
+  replaced.retain((name, argument) => @values[name] != argument)
+  results = function.results.map(returned => @give(returned, function.return_span, edit replaced))
   @values = (@callers.pop() else panic("this call pushed one")).values
   results
 }
@@ -127,21 +129,21 @@ fn Checker.take_own_sizes(edit self, argument: Passed) {
   }
 }
 
-// `on_entry` has the call's names as they were before its body, and is left as it was.
+// `replaced` has the arguments whose parameters the body assigned again, and is left as it was.
 fn Checker.give(
   edit self,
   returned: Returned,
   return_span: Span,
-  edit on_entry: Map<Text, Value>,
+  edit replaced: Map<Text, Value>,
 ) -> Array {
   array = @evaluate(returned.value)
   site = Site { ..@site(return_span), text: "return {@quote(returned.value.span)}" }
   @steps.push(Step { site, value: :array(array) })
   if returned.declared is some(declared) {
     // In this shape a parameter's name means its argument, but in the next result it doesn't.
-    @swap_values(edit on_entry)
+    @swap_values(edit replaced)
     @check_declared(array.shape, declared, site)
-    @swap_values(edit on_entry)
+    @swap_values(edit replaced)
   }
 
   array.stored()

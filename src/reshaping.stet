@@ -103,20 +103,96 @@ fn inserted(shape: [Poly], at: Size, length: Poly) -> Shape {
   shape[..at] + [length] + shape[at..]
 }
 
+// Says that `kept` is `shape` without some of its axes, and has the others in their order.
+spec fn keeps_order(kept: [Poly], shape: [Poly]) -> Bool {
+  if kept.size == 0 { return true }
+  last = shape.last() else return false
+  keeps_order(kept, shape[..shape.size - 1])
+    or kept.last() == last and keeps_order(kept[..kept.size - 1], shape[..shape.size - 1])
+}
+
+proof fn order_of_others(shape: [Poly], axes: [Size]) {
+  claim keeps_order(shapes.other_axes(shape, axes), shape)
+
+  if shape.size > 0 { order_of_others(shape[..shape.size - 1], axes) }
+}
+
+proof fn elements_of_others(shape: [Poly], axes: [Size], sizes: Sizes) {
+  require every axis in axes {
+    if axis < shape.size { shape[axis].value(sizes) == 1 }
+  }
+
+  claim elements(shapes.other_axes(shape, axes), sizes) == elements(shape, sizes)
+
+  if shape.size > 0 { elements_of_others(shape[..shape.size - 1], axes, sizes) }
+}
+
 // Removes axes that have to have length 1.
 pub fn squeeze(edit findings: Findings, shape: [Poly], numbers: [Int]) -> Shape {
+  claim if succeeds { keeps_order(result, shape) }
+  claim every sizes: Sizes {
+    if succeeds and findings.admit(sizes) {
+      (old findings).admit(sizes) and elements(result, sizes) == elements(shape, sizes)
+    }
+  }
+
   axes = shapes.find_axes(shape, numbers)
-  for axis in axes {
+  for at, axis in axes {
+    invariant every sizes: Sizes {
+      if findings.admit(sizes) {
+        (old findings).admit(sizes)
+          and every done in axes[..at] { done < shape.size and shape[done].value(sizes) == 1 }
+      }
+    }
+
     needed = constraint.equal(shape[axis], poly.int(1))
     findings.need(needed, "axis {axis}, of length {shape[axis]}, must be 1 to be removed")
   }
 
+  prove every sizes: Sizes {
+    if findings.admit(sizes) {
+      elements(shapes.other_axes(shape, axes), sizes) == elements(shape, sizes)
+    }
+  } by {
+    elements_of_others(shape, axes, sizes)
+  }
+
+  proof order_of_others(shape, axes)
   shapes.without_axes(shape, axes)
+}
+
+spec fn has_no_empty_axis(shape: [Poly], sizes: Sizes) -> Bool {
+  every length in shape { length.value(sizes) >= 1 }
+}
+
+spec fn without_ones(shape: [Poly], sizes: Sizes) -> [Poly] {
+  last = shape.last() else return []
+  earlier = without_ones(shape[..shape.size - 1], sizes)
+  if last.value(sizes) == 1 { earlier } else { earlier + [last] }
 }
 
 // Removes every axis of length 1. No one shape is right for an axis that's 1 for only some inputs,
 // so that's kept, on the condition that it's longer.
 pub fn squeeze_all(edit findings: Findings, shape: [Poly]) -> Shape {
+  claim succeeds and keeps_order(result, shape)
+  claim every sizes: Sizes {
+    if findings.admit(sizes) { (old findings).admit(sizes) }
+  }
+
+  // It's the right shape for all sizes that meet the conditions, and no element is gained or lost.
+  claim every sizes: Sizes {
+    if succeeds and findings.admit(sizes) and has_no_empty_axis(shape, sizes) {
+      result == without_ones(shape, sizes) and elements(result, sizes) == elements(shape, sizes)
+    }
+  }
+
+  // It asks nothing of sizes for which it's the right shape.
+  claim every sizes: Sizes {
+    if succeeds and (old findings).admit(sizes) and result.all(length => length.value(sizes) >= 2) {
+      findings.admit(sizes)
+    }
+  }
+
   var kept: Shape = []
   for axis, length in shape {
     if stays(edit findings, axis, length) { kept.push(length) }

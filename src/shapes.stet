@@ -116,7 +116,15 @@ pub fn swap_axes(shape: [Poly], first: Int, second: Int) -> Shape {
   swapped
 }
 
+pub spec fn other_axes(shape: [Poly], axes: [Size]) -> [Poly] {
+  last = shape.last() else return []
+  earlier = other_axes(shape[..shape.size - 1], axes)
+  if axes.has(shape.size - 1) { earlier } else { earlier + [last] }
+}
+
 pub fn without_axes(shape: [Poly], axes: [Size]) -> Shape {
+  claim result == other_axes(shape, axes)
+
   var kept: Shape = []
   for axis, length in shape {
     if not axes.has(axis) { kept.push(length) }

@@ -80,3 +80,13 @@ awk 'BEGIN {
 "$PROGRAM" --size m=512 --size n=512 calls.shapes > out
 grep -qF 'Warning on line 10004>2: x + b' out
 grep -qF 'with 10,000 warnings' out
+
+# Hundreds of squeezes that each list a condition, and one of an array with thousands of axes.
+awk 'BEGIN {
+  for (i = 1; i <= 500; i++) printf "input x%d: [n%d, 1]\ny = squeeze(x%d)\n", i, i, i
+  printf "input wide: [3"
+  for (i = 1; i <= 10000; i++) printf ", 1"
+  print ", n1]\ny: [3, n1] = squeeze(wide)"
+}' > squeezes.shapes
+"$PROGRAM" squeezes.shapes > out
+grep -qF 'that meet the 500 conditions' out
