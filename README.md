@@ -170,8 +170,10 @@ A check has no time limit. Most take well under a second, but these kinds are sl
 `--size` doesn't speed these up, since the program is also checked without it, for its warnings.
 
 ## What's proved, and what's tested
-The proofs are about one operation at a time. "The conditions" are those that the checker has
-recorded by the end of that operation.
+The proofs are about one operation at a time, and only about sizes that meet "the conditions": those
+that the checker has recorded by the end of that operation. Some of these are the checker's own
+choices, such as `m == n` for `[m] + [n]`, or `n >= 2` for an axis that `squeeze(x)` keeps. So a
+program that "cannot work" may still run with other sizes.
 
 Proved, for all sizes:
 - Adding, subtracting, multiplying and dividing polynomials is exact.
@@ -184,26 +186,28 @@ Proved, for all sizes:
   - a reshape, which keeps the element count and the axes that it's given
   - the quotient of two sizes, by `/` or `//`, whatever the dividend's sign
   - `squeeze(x)`, as long as no axis of `x` is empty
-- `squeeze` keeps the remaining axes in their order. Under the conditions it keeps the element
-  count, which without an axis also rests on no axis being empty.
-- `squeeze(x)` is never refused, and asks nothing but that each axis that it keeps is 2 or more.
+- `squeeze` keeps the remaining axes in their order, and under the conditions it keeps the element
+  count. For `squeeze(x)`, the count is proved as long as no axis is empty.
+- `squeeze(x)` itself is never refused, and asks nothing but that each axis that it keeps is 2 or
+  more. It isn't proved to notice every axis that the conditions make 1, and it can miss one, such
+  as `n // k` when `n < 2*k`. It then lists a condition that no input can meet, so a program that
+  runs ends in "Undecided" or in a later error.
 - `//` asks nothing of the inputs but a divisor of 1 or more.
 - If a declared shape is accepted, then under the conditions it's the array's shape, or after a
   leading `...`, its last axes. Comparing those asks nothing of the axes before them.
 - None of those operations, once accepted, has dropped or weakened an earlier condition.
 - If one of these is refused, it can't run for any sizes that meet the conditions: arithmetic,
   `broadcast_to`, a matrix product, a slice or an index of one axis, `concat`, `stack`, a declared
-  shape, and a reshape without `-1` of an array that isn't empty.
-- Inputs that meet the conditions which the report lists meet all that were recorded, once each
-  quotient has the value of its formula. So the definitions of quotients, which the report leaves
-  out, ask nothing more of the inputs.
-- A listed `a % b == 0` says the same as the equation that was recorded for it, if `b` is 1 or more,
-  and `a` isn't negative where the checker took it not to be. Moving a comparison's terms to the
-  sides where they're printed doesn't change what it says.
+  shape, and a reshape without `-1` of an array that isn't empty. Here a slice that's empty or
+  leaves its axis counts as unable to run, though NumPy allows it.
+- There are no hidden conditions: inputs that meet those that the report lists meet all that the
+  checker recorded.
+- Rearranging a condition for the report doesn't change what it says. For `a % b == 0`, that rests
+  on `b` being 1 or more, and on the checker being right about the sign of `a`.
 - If there are no conditions to list, the answer is never "Undecided".
-- Merging the warnings of the checks with and without `--size` loses none of the first's, and leaves
-  a warning on each operation that the first reached and the second warned about. That the two
-  number their operations alike is only tested.
+- With `--size`, a program is checked both with the sizes and without them. If the check with them
+  reaches an operation, and either check warns about it, it keeps a warning. Matching up the two
+  checks' operations is only tested.
 
 Checked on every run, with a panic if it's false:
 - Before the checker says that the shapes fit, it finds inputs that meet every recorded condition.
