@@ -849,3 +849,13 @@ test "an error that contradicts an axis that squeeze kept says how to remove it"
     }
   })
 }
+
+test "`None` isn't a size, even in a function that's never called" with scenarios {
+  with_tool(() => {
+    message = "`None` can't name a size, so give each unknown length a name, as in `[h, w, 3]`"
+    expect run_command("", input: "input img: [None, None, 3]\ny = img + swapaxes(img, 0, 1)\n")
+      == CommandResult { exit_code: 2, stderr: "shapes: -:1:13: {message}\n" }
+    expect run_command("", input: "def flip(x: [None, 3]):\n    return x.T\n\ninput x: [n, 3]\n")
+      == CommandResult { exit_code: 2, stderr: "shapes: -:1:14: {message}\n" }
+  })
+}
