@@ -127,3 +127,43 @@ test "a stray comma doesn't make a line an assignment" {
     == "0: expected `input`, `size`, `assume` or `name = ...`, but found `x`"
   expect mistake_in("size, n") == "4: expected a name, but found `,`"
 }
+
+// Ways to put the size `#` inside a larger one. A bare `None` that starts a subscript is a new
+// axis.
+table Nesting | code: Str {
+  sum         | "2*n + #"
+  negation    | "-(#)"
+  divisor     | "n // (#)"
+  axis        | "x.shape[(#)]"
+  argument    | "ones([#]).shape[0]"
+  reduced     | "sum(x, axis=#, keepdims=True).shape[0]"
+  passed      | "g(x, 1, #).shape[0]"
+  labeled     | "g(x, 1, keepdims=#).shape[0]"
+  slice_start | "x[(#):, None].shape[0]"
+  slice_stop  | "x[:#].T.shape[0]"
+  slice_step  | "x[::#].shape[0]"
+}
+
+type Nestings = List<Nesting> where it.size <= 3
+
+test "an input's or a parameter's shape takes a name anywhere, and Python's constants nowhere" (
+  nestings: Nestings,
+) {
+  var length: Text = "#"
+  for nesting in nestings { length = nesting.code.replace("#", length) }
+  program = "def g(x, k: size, keepdims: size):\nreturn x\n" + each(
+    "input y: [{length}, 3]",
+    "def f(y: [3, {length}]):\nreturn y",
+    "def f(k: size, y: [..., {length}]):\nreturn y",
+  )
+
+  for word in ["None", "True", "False"] {
+    expect mistake_in(program.replace("#", word)).contains("`{word}` can't name a size")
+    expect mistake_in(program.replace("#", "{word}_")) == "none"
+  }
+}
+
+test "an input's or a parameter's shape can still add an axis, and keep a reduced one" {
+  shape = each("x[:, None].shape", "sum(x, 0, False).shape", "[max(x, keepdims=True).shape[0]]")
+  expect mistake_in("input y: {shape}\ndef f(y: {shape}):\nreturn y") == "none"
+}
