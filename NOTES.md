@@ -66,6 +66,8 @@
 - A quotient whose formula is over 40 characters is shown as `$1`, `$2` and so on, with a legend.
 - Only an `input`, a `size` statement or a whole axis of a parameter introduces a size's name.
   Anywhere else, a new name is an error.
+- `None`, `True` and `False` never name a size. In the shape of an input or a parameter, each is a
+  syntax error, even if the function is never called. `x[:, None]` and `keepdims=True` work there.
 - A size or a number can be used as an array with no axes, as in `x / sqrt(width)`.
 - A line ends with LF or CR LF. Any other carriage return is a syntax error, even in a comment.
 - A syntax error anywhere stops the whole check. Other mistakes, such as an undefined name, are only

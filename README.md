@@ -67,7 +67,8 @@ There's one statement on each line, though a line may break inside brackets. `#`
 **Sizes** use `+ - * **`, `/` (which has to come out exactly), `//`, `%` and `x.shape[axis]`. A
 divisor is 1 or more, and a dividend can have any sign. As in Python, `//` rounds down, `%` is from
 0 to one less than the divisor, and `-n // 2` means `(-n) // 2`. A **shape** is a list of sizes, or
-`x.shape`.
+`x.shape`. `None`, `True` and `False` can't name a size, so for Keras's `[None, None, 3]`, write
+`[h, w, 3]`.
 
 **Arrays** follow NumPy, except that no axis is empty and a slice has to lie inside its axis.
 

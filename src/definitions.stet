@@ -60,6 +60,7 @@ fn Parser.parameters(edit self) -> List<Parameter> {
 fn Parser.parameter(edit self, name: Name) -> Parameter {
   if not @eat(":") { return Parameter { name } }
   declared = @declared()
+  @refuse_constants(declared.shape)
   if declared.shape.form is :name("size") {
     Parameter { name, is_size: true }
   } else {

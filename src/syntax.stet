@@ -125,11 +125,10 @@ fn Parser.eat_keyword(edit self, keyword: Str) -> Bool {
   @next().text == keyword and not @is_assignment() and @eat(keyword)
 }
 
-fn Parser.name(edit self) -> Name {
-  if @next().kind is not :name or @next().text is "None" | "True" | "False" {
-    fail @expected("a name")
-  }
+fn is_constant(word: Str) -> Bool { word is "None" | "True" | "False" }
 
+fn Parser.name(edit self) -> Name {
+  if @next().kind is not :name or is_constant(@next().text) { fail @expected("a name") }
   name = Name { text: @next().text, span: @next().span }
   @at += 1
   name
@@ -143,7 +142,43 @@ fn Parser.statement(edit self) -> Statement {
 
   name = @name()
   @demand(":")
-  :input(name, @expression())
+  shape = @expression()
+  @refuse_constants(shape)
+  :input(name, shape)
+}
+
+// Checks the shape of an input or a parameter, where a new name would become a size.
+fn Parser.refuse_constants(self, expr: Expr) {
+  match expr.form {
+    :whole(_) | :fraction => {}
+    :name(word) => if is_constant(word) {
+      fail Mistake {
+        at: expr.span.start,
+        message: "`{word}` can't name a size, so give each unknown length a name, as in `[h, w, 3]`",
+      }
+    }
+    :list(items) => for item in items { @refuse_constants(item) }
+    :negation(inner) | :attribute(inner, _) => @refuse_constants(inner)
+    :binary(_, left, right) => {
+      @refuse_constants(left)
+      @refuse_constants(right)
+    }
+    :call(name, arguments) => for at, argument in arguments {
+      if @definitions.has(name) or not argument.is_keepdims(at) {
+        @refuse_constants(argument.value)
+      }
+    }
+    :index(inner, subscripts) => {
+      @refuse_constants(inner)
+      for part in subscripts.flat_map(each => each.parts()) { @refuse_constants(part) }
+    }
+  }
+}
+
+// Returns whether a built-in function's argument is the flag in `sum(x, 0, True)`.
+fn Argument.is_keepdims(self, position: Size) -> Bool {
+  @value.form is :name("True" | "False")
+    and (@label == "keepdims" or @label is none and position == 2)
 }
 
 fn Parser.assignment(edit self) -> Statement {
@@ -195,15 +230,19 @@ fn too_deep(at: Size) -> Mistake {
   Mistake { at, message: "this expression is more than {max_nesting} operations deep" }
 }
 
-fn Subscript.tallest(self, measure: fn(Expr) -> Int) -> Int {
+fn Subscript.parts(self) -> List<read Expr> {
+  var parts = List<read Expr>()
   match self {
-    :position(position) => measure(position)
-    :range(range) => max(
-      range.start.map(measure) else 0,
-      max(range.stop.map(measure) else 0, range.step.map(measure) else 0),
-    )
-    :new_axis | :ellipsis => 0
+    :position(position) => parts.push(position)
+    :range(range) => {
+      if range.start is some(start) { parts.push(start) }
+      if range.stop is some(stop) { parts.push(stop) }
+      if range.step is some(step) { parts.push(step) }
+    }
+    :new_axis | :ellipsis => {}
   }
+
+  parts
 }
 
 // Returns the measure of the tallest expression that's directly inside this one.
@@ -215,7 +254,7 @@ fn Form.tallest(self, measure: fn(Expr) -> Int) -> Int {
     :binary(_, left, right) => max(measure(left), measure(right))
     :call(_, arguments) => arguments.map(argument => measure(argument.value)).max() else 0
     :index(inner, subscripts) =>
-      max(measure(inner), subscripts.map(each => each.tallest(measure)).max() else 0)
+      max(measure(inner), subscripts.flat_map(each => each.parts()).map(measure).max() else 0)
   }
 }
 
