@@ -859,3 +859,66 @@ test "`None` isn't a size, even in a function that's never called" with scenario
       == CommandResult { exit_code: 2, stderr: "shapes: -:1:14: {message}\n" }
   })
 }
+
+test "a batched `@` is warned about for the wrong axes, though the given sizes are equal"
+    with scenarios {
+  with_tool(() => {
+    input = """
+      input q: [batch, heads, t, d]
+      input w: [batch, d, e]
+      y = q @ w
+      z = q @ w[..., None, :, :]
+      """
+    stdout = """
+      Shapes
+        1  q                           [8, 8, t, d]
+        2  w                           [8, d, e]
+        3  y = q @ w                   [8, 8, t, e]
+        4    w[..., None, :, :]        [8, 1, d, e]
+        4  z = q @ w[..., None, :, :]  [8, 8, t, e]
+
+      Conditions
+        1  batch == 8  batch: --size gives it
+        1  heads == 8  heads: --size gives it
+
+      Warning on line 3: q @ w may line up the wrong axes
+        [batch] lines up with the end of [batch, heads], but matches it from axis 0.
+        To line it up there, index it with [..., None, :, :].
+
+      The shapes fit for all sizes of 1 or more that meet the 2 conditions, with 1 warning.
+        For example, batch = 8, heads = 8.
+
+      """
+    expect run_command("--strict --size batch=8 --size heads=8", input: input)
+      == CommandResult { exit_code: 1, stdout }
+  })
+}
+
+test "`broadcast_to` is warned about for a sum that it lines up with the wrong axis"
+    with scenarios {
+  with_tool(() => {
+    input = """
+      input x: [n, n]
+      y = x / broadcast_to(sum(x, 1), x.shape)
+      z = x / broadcast_to(sum(x, 0), x.shape)
+      """
+    stdout = """
+      Shapes
+        1  x                                         [n, n]
+        2    sum(x, 1)                               [n]
+        2    broadcast_to(sum(x, 1), x.shape)        [n, n]
+        2  y = x / broadcast_to(sum(x, 1), x.shape)  [n, n]
+        3    sum(x, 0)                               [n]
+        3    broadcast_to(sum(x, 0), x.shape)        [n, n]
+        3  z = x / broadcast_to(sum(x, 0), x.shape)  [n, n]
+
+      Warning on line 2: broadcast_to(sum(x, 1), x.shape) may line up the wrong axes
+        [n] was reduced from [n, n], and acts as [1, n] here.
+        To have it act as [n, 1], reduce with keepdims=True.
+
+      The shapes fit for all sizes of 1 or more, with 1 warning.
+
+      """
+    expect run_command("--strict", input: input) == CommandResult { exit_code: 1, stdout }
+  })
+}
