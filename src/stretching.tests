@@ -210,3 +210,65 @@ test "the warning for the wrong axes doesn't replace another, or repeat it" {
   expect advice_for("x @ x; z = x / sum(x, 1)")[0].contains("was reduced from")
   expect warnings_for("x @ x; z = x / sum(x, 1)").size == 1
 }
+
+// Returns the details of the warnings for the wrong axes.
+fn misalignments_in(program: Str, given: [(Str, Int)]) -> List<List<Text>> {
+  analyze(program, given).findings.warnings
+    .filter(warning => warning.summary == "may line up the wrong axes")
+    .map(warning => copy warning.details)
+}
+
+// What's said of the sizes before an operation. Some of these leave it unable to work.
+table Setting | assumed: Str    | m: Int? | n: Int? {
+  unrelated   | ""              | none    | none
+  equal       | "assume m == n" | none    | none
+  unequal     | "assume m > n"  | none    | none
+  given_equal | ""              | 3       | 3
+  given_apart | ""              | 2       | 5
+  given_one   | ""              | 1       | none
+}
+
+fn Setting.misalignments_in(self, program: Str) -> List<List<Text>> {
+  var given = List<(Str, Int)>()
+  if @m is some(size) { given.push(("m", size)) }
+  if @n is some(size) { given.push(("n", size)) }
+  misalignments_in("size m, n, u; assume u == 1; {@assumed}; {program}", given)
+}
+
+fn listed(lengths: [Length]) -> Text { lengths.map(each => each.code).join(", ") }
+
+test "`@` is warned about for the wrong axes just as adding its batches is" (
+  first: Lengths,
+  middle: Lengths,
+  last: Lengths,
+) {
+  set_time_limit(120s)
+
+  // Shapes that are drawn apart seldom match anywhere, so one may be a part of the other.
+  long = listed(first[1..] + middle + last.first_items(2))
+  short = listed(each(middle, first))
+  (a, b) = each((long, short), (short, long))
+  setting = each(Setting.all)
+  adding = setting.misalignments_in("input a: [{a}]; input b: [{b}]; y = a + b")
+
+  // The inner axes match, add a condition, or cannot work.
+  inner = each("n", "m", "n + 1")
+  expect setting.misalignments_in("input a: [{a}, 2, n]; input b: [{b}, {inner}, 4]; y = a @ b")
+    == adding.map(details => details.map(line => line.replace("None].", "None, :, :].")))
+}
+
+test "`broadcast_to` is warned about for the wrong axes just as adding zeros to its array is" (
+  source: Lengths,
+  other: Lengths,
+) {
+  set_time_limit(120s)
+  setting = each(Setting.all)
+  (array, lost) = each(("x", 0), ("sum(x, 0)", 1), ("1 + sum(x, -1)", 1), ("x[..., 0]", 1))
+  target = each(source, other)
+  declared = "input x: [{listed(source)}]; a = {array}"
+  adding = setting.misalignments_in("{declared}; y = a + zeros([{listed(target)}])")
+
+  // With fewer axes than the array, it's the zeros that would be lined up.
+  expect setting.misalignments_in("{declared}; y = broadcast_to(a, [{listed(target)}])")
+    == if target.size < source.size - lost { [] } else { adding }
+}
