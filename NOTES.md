@@ -25,6 +25,7 @@
     arguments, body and results in its place, under fresh names.
 11. All of these rules hold inside and across calls, with or without `--size`.
 12. `squeeze` never changes the number of elements, or the order of the axes that remain.
+13. Lining up the wrong axes is warned about in `@` and `broadcast_to` as it is in arithmetic.
 
 ## Other rules
 - No axis is empty. Every named size and every axis is 1 or more, so `x[1:]` needs two rows.
@@ -44,7 +45,9 @@
   from an earlier axis. Lengths are compared by what's known of them, and then as the report writes
   them without `--size`. An axis that's known to be 1 can stretch either way.
 - If only the way they're written shows the wrong axes, and both sides are stretched too, the
-  operation gets both warnings.
+  operation gets both warnings. An `@` gets both, whatever shows the wrong axes.
+- An `@` is judged for the wrong axes by its batches' shapes alone, and not by any sum that went
+  into them. `broadcast_to(a, shape)` is judged as `a + zeros(shape)` is, if `a` has fewer axes.
 - Stretching both sides counts as meant only if they have as many axes, and a `None` made every axis
   that one side stretches, in the same statement, or every axis that both stretch, anywhere. An axis
   stops counting once it's combined with one that no `None` made, or goes through anything but

@@ -152,7 +152,8 @@ results in its place. examples/transformer.shapes is a longer example.
   spell out the axes, as in `a[:, None] * b[None, :]`.
 - **The wrong axes line up,** as in `[m, n] + [m]`, or in `x / sum(x, 1)` even if `x` is square. The
   first is still warned about if `m` and `n` are known to be equal. To show that the last axis is
-  meant, write `x + b[None, :]`.
+  meant, write `x + b[None, :]`. `broadcast_to` gets this warning too, and so do the batch axes of
+  `@`, as in `[batch, heads, t, d] @ [batch, d, e]`, which needs `w[..., None, :, :]`.
 - **It only works by stretching,** as in `x[1:] - x`, which needs exactly two rows.
 
 An operation that's warned about without `--size` is warned about with it too, if the check gets

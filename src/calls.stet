@@ -69,10 +69,16 @@ fn Checker.call(edit self, name: Str, arguments: [Argument], span: Span) -> Arra
 }
 
 fn Checker.broadcast_to(edit self, call: Call) -> Shape {
-  array = @operand(call.get("array")).shape
+  array = @operand(call.get("array"))
   target = @shape(call.get("shape"))
   @focus(call.span)
-  broadcasting.stretch_to(edit @findings, array, target)
+
+  // Only the array stretches, so there's nothing to say of how a shorter target lines up.
+  if array.shape.size < target.size {
+    _ = stretching.check_alignment(edit @findings, array, Array { shape: target }, @has_names)
+  }
+
+  broadcasting.stretch_to(edit @findings, array.shape, target)
   target
 }
 

@@ -245,8 +245,10 @@ fn Checker.multiply(edit self, left: Expr, right: Expr, span: Span) -> Array {
   first = @operand(left)
   second = @operand(right)
   @focus(span)
+  (first_batch, second_batch) = (batch_of(first), batch_of(second))
+  _ = stretching.check_alignment(edit @findings, first_batch, second_batch, @has_names, ", :, :")
   shape = products.multiply(edit @findings, first.shape, second.shape)
-  stretching.check_spread(edit @findings, batch_of(first), batch_of(second))
+  stretching.check_spread(edit @findings, first_batch, second_batch)
   Array { shape }
 }
 

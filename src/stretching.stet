@@ -66,25 +66,38 @@ fn joined_reductions(
   reductions.last_items(max_reductions)
 }
 
-// Broadcasts two arrays together, and warns if they line up in a suspicious way. `has_names` says
-// that no size was replaced by a given number, so two lengths only look alike if they're meant to.
-pub fn combine(edit findings: Findings, left: Array, right: Array, has_names: Bool) -> Array {
+// Warns if two arrays line up the wrong axes, and returns whether what's known of them shows that.
+// It has to come before the operation, which may fail, and whose conditions would make it all fit.
+//
+// `has_names` says that no size was replaced by a given number, so two lengths only look alike if
+// they're meant to. The advice ends with `later_axes`, for any that follow these and don't stretch.
+pub fn check_alignment(
+  edit findings: Findings,
+  left: Array,
+  right: Array,
+  has_names: Bool,
+  later_axes: Str = "",
+) -> Bool {
   is_left_shorter = left.shape.size < right.shape.size
   short = if is_left_shorter { left } else { right }
   long = if is_left_shorter { right } else { left }
-
-  // This comes first, because the conditions that broadcasting adds would make it all fit.
   advice = reduction_advice(findings, short, long.shape)
-    else alignment_advice(findings, short.shape, long.shape, :known)
+    else alignment_advice(findings, short.shape, long.shape, :known, later_axes)
   by_name = if has_names and advice is none {
-    alignment_advice(findings, short.shape, long.shape, :written)
+    alignment_advice(findings, short.shape, long.shape, :written, later_axes)
   } else {
     none
   }
 
   if (advice else by_name) is some(details) { findings.warn("may line up the wrong axes", details) }
+  advice is not none
+}
+
+// Broadcasts two arrays together, and warns if they line up in a suspicious way.
+pub fn combine(edit findings: Findings, left: Array, right: Array, has_names: Bool) -> Array {
+  is_misaligned = check_alignment(edit findings, left, right, has_names)
   shape = broadcasting.combine(edit findings, left.shape, right.shape)
-  if advice is none { check_spread(edit findings, left, right) }
+  if not is_misaligned { check_spread(edit findings, left, right) }
 
   Array {
     shape,
@@ -137,7 +150,13 @@ fn reduction_advice(findings: Findings, short: Array, long: [Poly]) -> List<Text
 }
 
 // Catches `[m, n] + [m]`, which only works by the accident that `m == n`.
-fn alignment_advice(findings: Findings, short: [Poly], long: [Poly], by: Match) -> List<Text>? {
+fn alignment_advice(
+  findings: Findings,
+  short: [Poly],
+  long: [Poly],
+  by: Match,
+  later_axes: Str,
+) -> List<Text>? {
   last_start = long.size - short.size
   var has_doubt = false
   for axis, length in short {
@@ -150,7 +169,7 @@ fn alignment_advice(findings: Findings, short: [Poly], long: [Poly], by: Match) 
     if fits_at(findings, short, long, start, by) {
       return [
         "{show(short)} lines up with the end of {show(long)}, but matches it from axis {start}.",
-        "To line it up there, index it with [...{", None".repeat(last_start - start)}].",
+        "To line it up there, index it with [...{", None".repeat(last_start - start)}{later_axes}].",
       ]
     }
   }

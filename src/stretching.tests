@@ -1,3 +1,4 @@
+import ./findings { Warning }
 import ./helpers { analyze, warnings_in }
 
 const inputs = "input column: [n, 1]; input v: [n]; input x: [n, k]; input square: [n, n]; y = "
@@ -211,13 +212,6 @@ test "the warning for the wrong axes doesn't replace another, or repeat it" {
   expect warnings_for("x @ x; z = x / sum(x, 1)").size == 1
 }
 
-// Returns the details of the warnings for the wrong axes.
-fn misalignments_in(program: Str, given: [(Str, Int)]) -> List<List<Text>> {
-  analyze(program, given).findings.warnings
-    .filter(warning => warning.summary == "may line up the wrong axes")
-    .map(warning => copy warning.details)
-}
-
 // What's said of the sizes before an operation. Some of these leave it unable to work.
 table Setting | assumed: Str    | m: Int? | n: Int? {
   unrelated   | ""              | none    | none
@@ -228,11 +222,32 @@ table Setting | assumed: Str    | m: Int? | n: Int? {
   given_one   | ""              | 1       | none
 }
 
-fn Setting.misalignments_in(self, program: Str) -> List<List<Text>> {
+fn Setting.warnings_in(self, program: Str) -> List<Warning> {
   var given = List<(Str, Int)>()
   if @m is some(size) { given.push(("m", size)) }
   if @n is some(size) { given.push(("n", size)) }
-  misalignments_in("size m, n, u; assume u == 1; {@assumed}; {program}", given)
+  analyze("size m, n, u; assume u == 1; {@assumed}; {program}", given).findings.warnings
+}
+
+// Returns the details of the warnings for the wrong axes.
+fn misalignments(warnings: [Warning]) -> List<List<Text>> {
+  warnings
+    .filter(warning => warning.summary == "may line up the wrong axes")
+    .map(warning => copy warning.details)
+}
+
+// Returns what an operation says of the wrong axes, and what the addition that's like it says.
+fn Setting.compare(self, operation: Str, addition: Str) -> (List<List<Text>>, List<List<Text>>) {
+  own = @warnings_in(operation)
+  adding = misalignments(@warnings_in(addition))
+
+  // Given sizes can swap the addition's warning for another, while the operation gets none from
+  // them. By rule 8 it then keeps those that it has without them.
+  if adding.is_empty() and @m is not none and own == Setting.unrelated.warnings_in(operation) {
+    return Setting.unrelated.compare(operation, addition)
+  }
+
+  (misalignments(own), adding)
 }
 
 fn listed(lengths: [Length]) -> Text { lengths.map(each => each.code).join(", ") }
@@ -241,6 +256,7 @@ test "`@` is warned about for the wrong axes just as adding its batches is" (
   first: Lengths,
   middle: Lengths,
   last: Lengths,
+  setting: Setting,
 ) {
   set_time_limit(120s)
 
@@ -248,13 +264,14 @@ test "`@` is warned about for the wrong axes just as adding its batches is" (
   long = listed(first[1..] + middle + last.first_items(2))
   short = listed(each(middle, first))
   (a, b) = each((long, short), (short, long))
-  setting = each(Setting.all)
-  adding = setting.misalignments_in("input a: [{a}]; input b: [{b}]; y = a + b")
 
   // The inner axes match, add a condition, or cannot work.
   inner = each("n", "m", "n + 1")
-  expect setting.misalignments_in("input a: [{a}, 2, n]; input b: [{b}, {inner}, 4]; y = a @ b")
-    == adding.map(details => details.map(line => line.replace("None].", "None, :, :].")))
+  (own, adding) = setting.compare(
+    "input a: [{a}, 2, n]; input b: [{b}, {inner}, 4]; y = a @ b",
+    "input a: [{a}]; input b: [{b}]; y = a + b",
+  )
+  expect own == adding.map(details => details.map(line => line.replace("None].", "None, :, :].")))
 }
 
 test "`broadcast_to` is warned about for the wrong axes just as adding zeros to its array is" (
@@ -266,9 +283,17 @@ test "`broadcast_to` is warned about for the wrong axes just as adding zeros to 
   (array, lost) = each(("x", 0), ("sum(x, 0)", 1), ("1 + sum(x, -1)", 1), ("x[..., 0]", 1))
   target = each(source, other)
   declared = "input x: [{listed(source)}]; a = {array}"
-  adding = setting.misalignments_in("{declared}; y = a + zeros([{listed(target)}])")
+  (own, adding) = setting.compare(
+    "{declared}; y = broadcast_to(a, [{listed(target)}])",
+    "{declared}; y = a + zeros([{listed(target)}])",
+  )
 
   // With fewer axes than the array, it's the zeros that would be lined up.
-  expect setting.misalignments_in("{declared}; y = broadcast_to(a, [{listed(target)}])")
-    == if target.size < source.size - lost { [] } else { adding }
+  expect own == if target.size < source.size - lost { [] } else { adding }
+}
+
+test "an `@` that lines up the wrong axes keeps its warning for stretching both sides" {
+  product = "ones([n, k, 1, 2, 2]) @ ones([n, k, 2, 2])"
+  expect warnings_for(product)
+    == ["{product} may line up the wrong axes", "{product} stretches both sides"]
 }
