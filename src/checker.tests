@@ -365,3 +365,57 @@ test "a call has to give as many results as are taken" {
   expect outcome("{defined}; def, return = two()") == "[]"
   expect outcome("def f():; p, q = exp(1); return p; y = 1") == "[]"
 }
+
+// A size that's divided by the fixed number `K`, where `#` is the size's name.
+table Division | code: Str {
+  plain        | "# // K"
+  shifted      | "(# - 5) // K"
+  scaled       | "(3*# + 1) // K"
+  twice        | "2*(# // K) // K"
+  squared      | "(#*# + #) // (K*K + K)"
+  difference   | "(# - b) // K"
+  given        | "# // heads"
+}
+
+// Returns the least size that keeps its quotients at 1 or more, while `b` is 1.
+fn Division.least(self, divisor: Integer) -> Integer {
+  (numerator, denominator) = match self {
+    :plain | :squared | :given => (divisor, 1)
+    :shifted => (divisor.add_int(5), 1)
+    :scaled => (divisor.add_int(1), 3)
+    :twice => (divisor.add_int(1).shr(1).mul(divisor), 1)
+    :difference => (divisor.add_int(1), 1)
+  }
+
+  (numerator.div_rem_floor(Integer.from_int(denominator)) else panic("it isn't 0")).quotient
+}
+
+type Base = Int where 4 <= it <= 40
+type Exponent = Int where 1 <= it <= 20
+type Divisions = List<(Division, Base, Exponent)> where 1 <= it.size <= 3
+
+test "a program fits if the least sizes that keep its quotients at 1 or more meet its conditions" (
+  divisions: Divisions,
+) {
+  set_time_limit(120s)
+  var program = "size b", given: Sizes = Map(), names = List<Text>(), quotients = List<Text>()
+  var assumed = ""
+  for at, (division, base, exponent) in divisions {
+    divisor = Integer.from_int(base).pow(exponent)
+    if division is :given {
+      program.add("\nsize heads{at}")
+      given["heads{at}"] = divisor
+    }
+
+    names.push("n{at}")
+    code = division.code.replace("#", "n{at}").replace("heads", "heads{at}")
+    quotients.push("({code.replace("K", "{divisor}")})")
+    assumed.add("\nassume n{at} <= {division.least(divisor)}")
+  }
+
+  program.add("\ninput x: [b, {names.join(", ")}, 768]")
+  program.add("\ny = reshape(x, [b, {quotients.join(each("*", ", "))}, -1])")
+
+  // Sizes that are larger than the least won't do once they're assumed away.
+  expect check(program + each("", assumed), given).verdict is :fits(_)
+}
