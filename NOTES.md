@@ -37,6 +37,8 @@
   An error that contradicts it says how to check the other case. Axes are settled from the first, so
   if `m + n == 3`, then `[m, n]` gives `[m]` and lists `m >= 2`.
 - A slice lies inside its axis, which is listed as a condition. NumPy would shorten it silently.
+- Where sizes are divided by fixed numbers, however large, and the least sizes that keep those
+  quotients at 1 or more meet every condition, the shapes fit. The example may be other sizes.
 - A check has no time limit, since one would refuse valid programs.
 - With `--size`, an operation keeps the warnings that its numbers give it. If there are none, it
   gets those of a check without `--size`, as far as that check gets. An error there, or a size that

@@ -242,3 +242,11 @@ of the program's arrays, and the command line are tested on examples.
 No method can settle every question about polynomials. If the checker can neither meet the
 conditions nor show that they contradict each other, it says "Undecided". That can happen to a
 program that does run. Giving every size with `--size` always settles it.
+
+Where sizes are divided by fixed numbers, however large, the checker tries the least sizes that keep
+those quotients at 1 or more, and the shapes fit if those meet every condition. So
+`reshape(x, [n // 4, -1])` of `[n, 768]` fits, with n = 4. That's only tested. The answer can still
+be "Undecided" if:
+- only larger sizes will do, as for that reshape after `assume n > 200`
+- no sizes are the least, as for `(h*w) // 256`, and the one choice that's tried doesn't do
+- a dividend falls and rises as a size grows, as in `(n % 1000) // 4`, and the least is missed

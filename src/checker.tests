@@ -419,3 +419,32 @@ test "a program fits if the least sizes that keep its quotients at 1 or more mee
   // Sizes that are larger than the least won't do once they're assumed away.
   expect check(program + each("", assumed), given).verdict is :fits(_)
 }
+
+fn example_for(program: Str) -> Text {
+  text = report.write(analyze(program))
+  text.cut_text("For example, ").1?.trim_suffix(".\n") else text
+}
+
+test "a size that either of two could make up for waits until the others are raised" {
+  expect example_for("input x: [h, w, 3]; y = reshape(x, [(h*w) // 256, h // 16, w // 16, -1])")
+    == "h = 16, w = 16"
+}
+
+test "a chain of differences is raised from its end" {
+  expect example_for(
+    "input x: [a, b, c]; y = reshape(x, [(a - b) // 40, (b - c) // 40, c // 40, -1])"
+  ) == "a = 120, b = 80, c = 40"
+}
+
+test "the least sizes are raised further for other conditions" {
+  expect example_for("input x: [n, 768]; size m; assume m == n + 1; y = reshape(x, [n // 4, -1])")
+    == "m = 5, n = 4"
+  expect example_for(
+    "input x: [b, t, d]; size h; assume h == 32; y = reshape(x, [b, t, -1, d // h])"
+  ) == "d = 32, h = 32"
+}
+
+test "the quotient behind a remainder needn't be 1 or more" {
+  expect example_for("input x: [n, 768]; size left = n % 1001; y = reshape(x, [n // 4, -1])")
+    == "n = 4"
+}

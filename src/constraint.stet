@@ -45,6 +45,11 @@ pub fn Constraint.is_met(self, sizes: Sizes) -> Bool {
   if @relation is :equal { difference.is_zero() } else { not difference.negative }
 }
 
+// Returns polynomials that are 0 or more if it holds.
+pub fn Constraint.bounds(self) -> List<Poly> {
+  if @relation is :equal { [@difference, @difference.negated()] } else { [@difference] }
+}
+
 // Cancels what both sides have in common, so `2*b*m == 4*b*n` becomes `m == 2*n`.
 pub fn Constraint.reduced(self) -> Constraint {
   claim result.relation == @relation

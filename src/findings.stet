@@ -3,6 +3,7 @@
 import ./constraint { Constraint }
 import ./facts { Facts }
 import ./formulas { Formula, Quotient }
+import ./least
 import ./poly { Poly, Sizes, Unknown }
 
 // An operation in the program, and the lines of the calls that led to it, outermost first.
@@ -362,9 +363,25 @@ pub fn Findings.example(self) -> Sizes? {
   if @are_met_by(all_ones) { return all_ones }
 
   // The report's example leaves out the quotients, so the search's values for them don't count.
-  found = try @facts.without(@idle_quotients()).example(guessable: @constrained_names())
+  found = @facts.without(@idle_quotients()).example(guessable: @constrained_names())
+    else return @least_example()
   sizes = formulas.work_out(@quotients, found)
   if @are_met_by(sizes) { sizes } else { panic("the facts imply every condition") }
+}
+
+// The search gives up if a quotient is large even for the least sizes, as in `768*n / (n // 4)`.
+fn Findings.least_example(self) -> Sizes? {
+  constraints = @conditions.map(condition => condition.constraint)
+  by_number = @quotients.filter(each => each.formula.divisor.as_number() is not none)
+
+  // The quotient behind `n % 30` may have to be 0, so a second try only fills those in divisors.
+  in_divisors = Set.of(@quotients.flat_map(each => each.formula.divisor.unknowns().keys()))
+  for filled in [by_number, by_number.filter(each => in_divisors.has(each.unknown))] {
+    sizes = formulas.work_out(@quotients, least.propose(@quotients, filled, constraints))
+    if @are_met_by(sizes) { return sizes }
+  }
+
+  none
 }
 
 // Returns the signed quotients that no listed condition depends on. Any inputs give them a value,

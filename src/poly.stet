@@ -275,6 +275,11 @@ pub fn Poly.constant_term(self) -> Integer {
   @terms.first_where(term => term.factors.is_empty())?.coefficient else Integer.from_int(0)
 }
 
+// Returns how many bits the longest coefficient has.
+pub fn Poly.widest_coefficient(self) -> Int {
+  @terms.map(term => term.coefficient.magnitude.bit_length()).max() else 0
+}
+
 pub fn Poly.is_zero(self) -> Bool { @terms.is_empty() }
 
 pub fn Poly.unknowns(self) -> Set<Unknown> { Set.of(@terms.flat_map(term => copy term.factors)) }

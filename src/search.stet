@@ -209,8 +209,7 @@ fn narrow_by(edit ranges: Ranges, bound: Poly) -> Narrowing {
   Limits { each: limits, unlimited, total } = limits_of(bound.terms, ranges)
   proof sign_of(total)
   if unlimited == 0 and total.negative { return :emptied }
-  widest = bound.terms.map(term => term.coefficient.magnitude.bit_length()).max() else 0
-  max_low_bits = widest + max_spare_bits
+  max_low_bits = bound.widest_coefficient() + max_spare_bits
   var outcome = Narrowing.unchanged
   for at, term in bound.terms {
     invariant every sizes: Sizes {

@@ -90,3 +90,23 @@ awk 'BEGIN {
 }' > squeezes.shapes
 "$PROGRAM" squeezes.shapes > out
 grep -qF 'that meet the 500 conditions' out
+
+# A hundred reshapes that only the least sizes settle, and one by a number of 500 digits.
+awk 'BEGIN {
+  for (i = 1; i <= 100; i++) {
+    printf "input x%d: [n%d, 768]\ny = reshape(x%d, [n%d // 4, -1])\n", i, i, i, i
+  }
+  printf "input x: [n, 768]\ny = reshape(x, [n // 1%0500d, -1])\n", 0
+}' > least.shapes
+"$PROGRAM" least.shapes > out
+grep -qF 'that meet the 202 conditions' out
+
+# A chain of squares is given up on, since its least sizes have billions of digits.
+awk 'BEGIN {
+  for (i = 0; i <= 40; i++) printf "size a%d\n", i
+  for (i = 0; i < 40; i++) printf "assume a%d > a%d**2\n", i, i + 1
+}' > squares.shapes
+code=0
+"$PROGRAM" squares.shapes > out || code=$?
+test "$code" = 1
+grep -qF 'Undecided' out
