@@ -976,3 +976,38 @@ test "a reshape by a quotient fits when its divisor is given" with scenarios {
     expect run_command("--size heads=32", input: input) == CommandResult { stdout }
   })
 }
+
+test "a -1 that reaches a reshape by a name means the rest" with scenarios {
+  with_tool(() => {
+    input = """
+      def rows(x, n: size, d: size):
+          return reshape(x, [n, d])
+
+      input x: [6, 4]
+      y = rows(x, -1, 8)
+      input v: [m, 4]
+      size rest = -1
+      z = reshape(v, [rest, 8])
+      """
+    stdout = """
+      Shapes
+          4  x                          [6, 4]
+        5>1  x = x                      [6, 4]
+        5>1  n                          = -1
+        5>1  d                          = 8
+        5>2  return reshape(x, [n, d])  [3, 8]
+          5  y = rows(x, -1, 8)         [3, 8]
+          6  v                          [m, 4]
+          7  rest                       = -1
+          8  z = reshape(v, [rest, 8])  [m / 2, 8]
+
+      Conditions
+        8  m % 2 == 0  reshape(v, [rest, 8]): the element count, 4*m, must be a multiple of 8
+
+      The shapes fit for all sizes of 1 or more that meet the condition.
+        For example, m = 2.
+
+      """
+    expect run_command("", input: input) == CommandResult { stdout }
+  })
+}
