@@ -366,6 +366,7 @@ data State {
   values: Values,
   arrays: List<List<Int>>,
   inputs: Values,             // the same as `values`, but for the names that a call hides
+  numeric: Letter? = none,    // a size parameter whose argument is from numbers alone
   widened: Set<Int> = Set(),  // the arrays that may have an axis which only a `None` made
 }
 
@@ -399,6 +400,18 @@ fn Length.value(self, state: State) -> Int? {
     :of_axis(p, number) => state.array(p)[try axis_of(number, state.array(p).size)]
     :compound(left, operator, right) =>
       operator.apply(try left.value(state), try right.value(state))
+  }
+}
+
+fn Length.is_numeric(self, state: State) -> Bool {
+  match self {
+    :number(_) => true
+    :named(letter) | :negative(letter) | :half(letter) | :power(letter, _) =>
+      state.numeric == letter
+    :more(letter, _) | :less(letter, _) | :multiple(letter, _) => state.numeric == letter
+    :product(first, second) => state.numeric == first and state.numeric == second
+    :of_axis(_, _) => false
+    :compound(left, _, right) => left.is_numeric(state) and right.is_numeric(state)
   }
 }
 
@@ -508,6 +521,21 @@ fn squeezed(shape: [Int], numbers: [Axis]) -> List<Int>? {
   if axes.all(axis => shape[axis] == 1) { summed(shape, axes, keeps: false) } else { none }
 }
 
+const minus_one: Length = :compound(:number(1), :minus, :number(2))
+
+// One length that comes to -1 from numbers alone means the rest.
+fn reshaped(shape: [Int], lengths: [Length], state: State) -> List<Int>? {
+  gap = lengths.find_where(length => length.is_numeric(state) and length.value(state) == -1)
+  at = gap else {
+    given = try shape_of(lengths, state)
+    return if count_of(given) == count_of(shape) { given } else { none }
+  }
+
+  others = try shape_of(lengths[..at] + lengths[at + 1..], state)
+  if count_of(shape) % count_of(others) != 0 { return none }
+  others[..at] + [count_of(shape) / count_of(others)] + others[at..]
+}
+
 // Returns the result's shape, or none if the operation fails.
 fn Operation.run(self, state: State) -> List<Int>? {
   x = List.filled_by(4, pick => state.array(pick))
@@ -516,16 +544,9 @@ fn Operation.run(self, state: State) -> List<Int>? {
     :add(p, q) => broadcast(x[p], x[q])
     :multiply(p, q) => multiply(x[p], x[q])
     :transpose(p) => x[p].reversed()
-    :reshape(p, lengths) => {
-      shape = try shape_of(lengths, state)
-      if count_of(shape) == count_of(x[p]) { shape } else { none }
-    }
-    :infer(p, lengths) | :infer_last(p, lengths) => {
-      rest = try shape_of(lengths, state)
-      if count_of(x[p]) % count_of(rest) != 0 { return none }
-      inferred = count_of(x[p]) / count_of(rest)
-      if self is :infer(_, _) { [inferred] + rest } else { rest + [inferred] }
-    }
+    :reshape(p, lengths) => reshaped(x[p], lengths, state)
+    :infer(p, lengths) => reshaped(x[p], [minus_one] + lengths, state)
+    :infer_last(p, lengths) => reshaped(x[p], lengths + [minus_one], state)
     :concat(p, q, number) => {
       axis = try axis_of(number, x[p].size)
       var shape = copy x[p]
@@ -710,7 +731,11 @@ fn Passed.fits(self, shape: [Int], state: State) -> Bool {
 fn Call.run(self, caller: State) -> Step? {
   var state = State { values: caller.inputs, inputs: caller.inputs, arrays: [] }
   var steps = List<Step>(), hidden: Values = Map()
-  if @size is some((letter, length)) { hidden[letter.name] = try length.value(caller) }
+  if @size is some((letter, length)) {
+    hidden[letter.name] = try length.value(caller)
+    if length.is_numeric(caller) { state.numeric = letter }
+  }
+
   for argument in @arguments {
     step = try argument.value.step(caller)
     state.add(step)

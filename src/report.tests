@@ -4,6 +4,7 @@ import ./checker
 import ./model {
   Axis, Call, Length, Lengths, Offset, Operation, Passed, Statement, Subscript, Values,
 }
+import ./tokens { Mistake }
 
 // Returns the cells of the rows under a heading.
 fn rows_under(heading: Str, text: Str) -> List<List<Text>> {
@@ -161,10 +162,18 @@ fn overridden(take values: Values, given: Values) -> Values {
 
 fn Demand.is_given(self) -> Bool { @purpose.ends_with("--size gives it") }
 
+// The only mistake that a generated program can make.
+const two_rests = "only one axis can be -1"
+
 // Tries every size up to `largest`, and the ones that are `given`. Returns whether the report says
 // that the program fits.
 fn check_against_model(program: [Statement], largest: Int = 5, given: Values = Map()) -> Bool {
-  reading = report_for(program, given)
+  reading = report_for(program, given) catch Mistake(mistake) {
+    expect mistake.message == two_rests
+    expect model.run(program, overridden(values_of(1, 1, 1), given)).size < program.size
+    return false
+  }
+
   var tried = Set<List<Int>>()
   for choice in 0..largest.pow(3) {
     (a, b, c) = (choice % largest, choice / largest % largest, choice / largest / largest)
@@ -431,7 +440,12 @@ test "no sizes that are given silence an operation" (
     // Adding its result to the arrays before it is what draws the warnings.
     for operation in [generated, :add(0, 1), :add(1, 3)] {
       program.push(:assign(operation))
-      check_warnings_kept(program, some_of(sizes))
+      check_warnings_kept(program, some_of(sizes)) catch Mistake(mistake) {
+        expect mistake.message == two_rests
+        _ = program.pop()
+        continue
+      }
+
       if report_for(program, Map()).error_at is not none { _ = program.pop() }
     }
   }
@@ -508,7 +522,11 @@ test "the report agrees with running a program that calls functions" (
 data Found { values: List<Text>, conditions: List<Text>, warnings: List<List<Text>>, verdict: Text }
 
 fn found_in(source: Str, given: Values) -> Found {
-  analysis = checker.check(source, sizes_of(given))
+  analysis = checker.check(source, sizes_of(given)) catch Mistake(mistake) {
+    expect mistake.message == two_rests
+    return Found { values: [], conditions: [], warnings: [], verdict: two_rests }
+  }
+
   lines = source.lines()
   Found {
     values: analysis.steps
@@ -611,5 +629,27 @@ test "every pair of small arguments is warned about as it would be in the call's
     for given in [Map(), values_of(1, 1, 1), values_of(2, 2, 2)] {
       expect check_against_model(program, largest: 2, given: given) == check_inlined(program, given)
     }
+  }
+}
+
+test "a reshape by a size parameter agrees with the model, whatever makes that -1" {
+  set_time_limit(120s)
+  argument = each(
+    Length.compound(:number(1), :minus, :number(2)),
+    :number(1),
+    :less(:a, 2),
+    :compound(:less(:a, 1), :minus, :named(:a)),
+    :compound(:of_axis(0, 0), :minus, :number(3)),
+  )
+  lengths = each(lists_of<Length>([:named(:c), :less(:c, 2), :number(2), :named(:b)], max_size: 2))
+  call = Call {
+    arguments: [Passed { value: :array(0) }, Passed { value: :array(1) }],
+    size: (:c, argument),
+    result: Passed { value: :worked_out(:reshape(0, lengths)) },
+  }
+
+  program = [Statement.input([:number(2)]), :call(call)]
+  for given in [Map(), values_of(1, 2, 3)] {
+    expect check_against_model(program, largest: 3, given: given) == check_inlined(program, given)
   }
 }

@@ -94,3 +94,45 @@ test "a count's condition is stated without a quotient that cancels" {
   expect outcome("size h; input x: [d]; y = reshape(reshape(x, [h, -1]), [12])")
     == "[12] if d % h == 0, d == 12"
 }
+
+// Ways to hand on the size `#` as it is.
+type Relay = named | worked_out | passed
+
+type Relays = List<Relay> where it.size <= 4
+
+// Reshapes x to `target`, in which `#` is a size that has come by each of the relays in turn.
+fn relayed(size: Str, relays: [Relay], target: Str) -> Text {
+  var definitions = "", body = "y = reshape(x, {target.replace("#", "s{relays.size}")})"
+  for at, relay in reverse relays {
+    (from, to) = ("s{at}", "s{at + 1}")
+    if relay is :passed {
+      definitions.add("def f{at}({to}: size):; {body}; return y; ")
+    }
+
+    body = match relay {
+      :named => "size {to} = {from}; {body}"
+      :worked_out => "size {to} = (4*{from} + 3) // 2**2; {body}"
+      :passed => "y = f{at}({from})"
+    }
+  }
+
+  "{definitions}input x: [6, n]; size s0 = {size}; {body}"
+}
+
+// Leaves out an error's quote of the program.
+fn unquoted_outcome(program: Str) -> Text {
+  text = outcome(program)
+  text.cut_text("): ").1 else text
+}
+
+test "naming a reshape's -1 never changes the shapes or the verdict" (relays: Relays) {
+  target = each("[#]", "[#, 4]", "[n, #, 2]", "[n, 4, #]", "[#, -1]", "[#, #]", "[0, #]")
+  expect unquoted_outcome(relayed(each("-1", "2 - 3"), relays, target))
+    == unquoted_outcome("input x: [6, n]; y = reshape(x, {target.replace("#", "-1")})")
+}
+
+test "a -1 that uses an unknown size or an array's axis is an empty axis" (relays: Relays) {
+  size = each("n - 2", "n - n - 1", "(-1)**(n**0)", "x.shape[0] - 7", "ones([1]).shape[0] - 2")
+  expect analyze(relayed(size, relays, "[#, 2]"), [("n", 1)]).verdict is :cannot_work(misfit)
+    and misfit.problem == "an axis of -1 must not be empty"
+}
