@@ -26,6 +26,7 @@
 11. All of these rules hold inside and across calls, with or without `--size`.
 12. `squeeze` never changes the number of elements, or the order of the axes that remain.
 13. Lining up the wrong axes is warned about in `@` and `broadcast_to` as it is in arithmetic.
+14. Naming a reshape's -1 never changes the shapes or the verdict.
 
 ## Other rules
 - No axis is empty. Every named size and every axis is 1 or more, so `x[1:]` needs two rows.

@@ -85,6 +85,10 @@ divisor is 1 or more, and a dividend can have any sign. As in Python, `//` round
 | Along an axis | `softmax(x, axis)`, `cumsum`, `sort` |
 | New arrays | `zeros(shape)`, `ones(shape)` |
 
+In a reshape, one length can be -1, which means the rest. That's any length that comes to -1 from
+numbers alone, even through named sizes and size parameters, as after `size rest = -1`. A length
+that uses an unknown size or an array's axis has to be 1 or more, even with `--size`.
+
 `squeeze(x)` removes every axis of length 1 and keeps the others in order, so `[1, 3, 1, 4]` gives
 `[3, 4]`, and `[1, 1]` gives `[]`. That includes a length that the conditions so far make 1. An axis
 that may or may not be 1 is kept, with a condition, so `[n, 1]` gives `[n]` if `n >= 2`. To check

@@ -97,18 +97,15 @@ fn Checker.swap_axes(edit self, call: Call) -> Shape {
   shapes.swap_axes(array, first, second)
 }
 
-fn is_minus_one(expr: Expr) -> Bool {
-  expr.form is :negation(inner) and inner.form is :whole(number) and number.to_int() == 1
-}
-
 fn Checker.reshape(edit self, call: Call) -> Shape {
   array = @operand(call.get("array")).shape
   target = call.get("shape")
   var given: Shape = [], gap: Size? = none
   if target.form is :list(items) {
     for item in items {
-      if not is_minus_one(item) {
-        given.push(@length(item))
+      length = @size(item)
+      if length != poly.int(-1) or not @is_numeric(item) {
+        given.push(@as_axis(length, item.span))
       } else if gap is none {
         gap = given.size
       } else {

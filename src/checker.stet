@@ -23,7 +23,10 @@ import ./tokens { Mistake, Span }
 
 // A value that the program works out. It's `intermediate` if it has no name.
 pub data Step { site: Site, value: Value, is_intermediate: Bool = false }
-pub type Value = size(Poly) | array(Array)
+
+// A size `is_numeric` if it comes from numbers alone, and not from an unknown size or an axis. That
+// doesn't depend on which sizes are given.
+pub type Value = size(Poly, is_numeric: Bool) | array(Array)
 
 pub type Verdict =
   | fits(example: Sizes)
@@ -124,7 +127,7 @@ fn Checker.follow(edit self, statement: Statement) {
       @declare(name, :array(Array { shape: @shape(shape) }))
     }
     :free_sizes(names) => for name in names { @declare_free_size(name) }
-    :size(name, definition) => @declare(name, :size(@size(definition)))
+    :size(name, definition) => @declare(name, @size_value(definition))
     :assume(left, comparison, right, span) => @assume(left, comparison, right, span)
     :assign(name, declared, value) => @assign(name, declared, value)
     :unpack(names, call) => @unpack(names, call)
@@ -166,7 +169,7 @@ fn Checker.assume(edit self, left: Expr, comparison: Comparison, right: Expr, sp
 }
 
 fn Checker.need_assignable(self, name: Name) {
-  if @values.get(name.text) is some(:size(_)) {
+  if @values.get(name.text) is some(:size(_, _)) {
     fail mistake(name.span, "`{name.text}` is a size, so it can't be assigned an array")
   }
 }
@@ -198,7 +201,7 @@ fn Checker.evaluate(edit self, expr: Expr) -> Array {
   match expr.form {
     :whole(_) | :fraction => Array { shape: [] }
     :name(name) => match @look_up(name, expr.span) {
-      :size(_) => Array { shape: [] }
+      :size(_, _) => Array { shape: [] }
       :array(array) => array
     }
     :negation(inner) => @operand(inner)

@@ -58,7 +58,7 @@ fn Checker.follow_call(
 }
 
 fn Checker.argument(edit self, parameter: Parameter, expr: Expr) -> Value {
-  if parameter.is_size { :size(@size(expr)) } else { :array(@operand(expr)) }
+  if parameter.is_size { @size_value(expr) } else { :array(@operand(expr)) }
 }
 
 // An argument whose parameter declares a shape. The site is the parameter's row.
@@ -124,7 +124,7 @@ fn Checker.check_rank(edit self, argument: Passed, passed: [Passed]) {
 fn Checker.take_own_sizes(edit self, argument: Passed) {
   for (back, name) in named_axes(argument.declared) {
     if not @values.has(name) {
-      @values[name] = :size(argument.shape[argument.shape.size - back])
+      @values[name] = :size(argument.shape[argument.shape.size - back], is_numeric: false)
     }
   }
 }

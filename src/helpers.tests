@@ -17,7 +17,7 @@ pub fn outcome(program: Str) -> Text {
   }
 
   value = match (analysis.steps.last() else panic("the program has a value")).value {
-    :size(size) => "{size}"
+    :size(size, _) => "{size}"
     :array(array) => shapes.show(array.shape)
   }
 

@@ -35,7 +35,7 @@ fn aligned(rows: [List<Text>]) -> Text { indented(rows, "  ", [:right]) }
 
 fn step_row(step: Step) -> List<Text> {
   value = match step.value {
-    :size(size) => "= {size}"
+    :size(size, _) => "= {size}"
     :array(array) => shapes.show(array.shape)
   }
 

@@ -441,7 +441,7 @@ test "no sizes that are given silence an operation" (
     for operation in [generated, :add(0, 1), :add(1, 3)] {
       program.push(:assign(operation))
       check_warnings_kept(program, some_of(sizes)) catch Mistake(mistake) {
-        expect mistake.message == two_rests
+        if mistake.message != two_rests { fail mistake }
         _ = program.pop()
         continue
       }

@@ -14,7 +14,7 @@ fn Checker.declare_free_size(edit self, name: Name) {
     size = poly.constant(number)
   }
 
-  @values[name.text] = :size(size)
+  @values[name.text] = :size(size, is_numeric: false)
 }
 
 // An input's shape declares the names in it that are new. Anywhere else, a new name is a typo.
@@ -35,7 +35,7 @@ fn Checker.size(edit self, expr: Expr) -> Poly {
   match expr.form {
     :whole(number) => poly.constant(number)
     :name(name) => match @look_up(name, expr.span) {
-      :size(size) => size
+      :size(size, _) => size
       :array(_) => fail mistake(expr.span, "`{name}` is an array, but a size is needed here")
     }
     :negation(inner) => @size(inner).negated()
@@ -52,6 +52,23 @@ fn Checker.size(edit self, expr: Expr) -> Poly {
       shape[shapes.find_axis(shape, number)]
     }
     else => fail mistake(expr.span, "expected a size, such as `2*n + 1`")
+  }
+}
+
+// Reads a size that's getting a name.
+fn Checker.size_value(edit self, expr: Expr) -> Value {
+  size = @size(expr)
+  :size(size, is_numeric: @is_numeric(expr))
+}
+
+// Returns whether a size comes from numbers alone.
+fn Checker.is_numeric(self, expr: Expr) -> Bool {
+  match expr.form {
+    :whole(_) => true
+    :name(name) => @look_up(name, expr.span) is :size(_, is_numeric) and is_numeric
+    :negation(inner) => @is_numeric(inner)
+    :binary(_, left, right) => @is_numeric(left) and @is_numeric(right)
+    else => false
   }
 }
 
@@ -89,9 +106,8 @@ fn Checker.numbers(edit self, expr: Expr) -> List<Int> {
   if expr.form is :list(items) { items.map(item => @number(item)) } else { [@number(expr)] }
 }
 
-fn Checker.length(edit self, expr: Expr) -> Poly {
-  length = @size(expr)
-  @focus(expr.span)
+fn Checker.as_axis(edit self, length: Poly, span: Span) -> Poly {
+  @focus(span)
   shapes.need_filled(edit @findings, length)
   length
 }
@@ -99,5 +115,5 @@ fn Checker.length(edit self, expr: Expr) -> Poly {
 fn Checker.shape(edit self, expr: Expr) -> Shape {
   if expr.form is :attribute(array, "shape") { return @operand(array).shape }
   :list(items) = expr.form else fail mistake(expr.span, "expected a shape, such as `[rows, 3]`")
-  items.map(item => @length(item))
+  items.map(item => @as_axis(@size(item), item.span))
 }
