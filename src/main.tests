@@ -1011,3 +1011,32 @@ test "a -1 that reaches a reshape by a name means the rest" with scenarios {
     expect run_command("", input: input) == CommandResult { stdout }
   })
 }
+
+test "squeeze removes a quotient that can only be 1" with scenarios {
+  with_tool(() => {
+    input = """
+      input x: [n, 3]
+      size k
+      assume n < 2*k
+      y = squeeze(mean(reshape(x, [-1, k, 3]), 1))
+      z: [3] = y
+      """
+    stdout = """
+      Shapes
+        1  x                                             [n, 3]
+        4    reshape(x, [-1, k, 3])                      [n / k, k, 3]
+        4    mean(reshape(x, [-1, k, 3]), 1)             [n / k, 3]
+        4  y = squeeze(mean(reshape(x, [-1, k, 3]), 1))  [3]
+        5  z = y                                         [3]
+
+      Conditions
+        3  2*k >= n + 1  n < 2*k: the program assumes it
+        4  n % k == 0    reshape(x, [-1, k, 3]): the element count, 3*n, must be a multiple of 3*k
+
+      The shapes fit for all sizes of 1 or more that meet the 2 conditions.
+        For example, k = 1, n = 1.
+
+      """
+    expect run_command("", input: input) == CommandResult { stdout }
+  })
+}

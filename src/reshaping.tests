@@ -136,3 +136,9 @@ test "a -1 that uses an unknown size or an array's axis is an empty axis" (relay
   expect analyze(relayed(size, relays, "[#, 2]"), [("n", 1)]).verdict is :cannot_work(misfit)
     and misfit.problem == "an axis of -1 must not be empty"
 }
+
+test "squeeze removes a rounded quotient, or a slice's length, that can only be 1" {
+  expect squeezed("[n // m, 3]", "assume n < 2*m") == "[3] if 2*m >= n + 1, n // m >= 1"
+  expect outcome("input x: [h]; size k, s; assume h <= k*s; y = squeeze(x[::k][::s])")
+    == "[] if k*s >= h"
+}
