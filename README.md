@@ -93,7 +93,8 @@ that uses an unknown size or an array's axis has to be 1 or more, even with `--s
 `[3, 4]`, and `[1, 1]` gives `[]`. That includes a length that the conditions so far make 1. An axis
 that may or may not be 1 is kept, with a condition, so `[n, 1]` gives `[n]` if `n >= 2`. To check
 the other case, say `assume n == 1` first, or give `--size n=1`. `squeeze(x, axis)` removes just
-that axis, or a list of them, and asks nothing of the others.
+that axis, or a list of them, and asks nothing of the others. An axis that's a quotient is removed
+if a condition so far keeps its dividend below twice its divisor, as `n < 2*k` does for `n // k`.
 
 ## Functions
 
@@ -195,9 +196,8 @@ Proved, for all sizes:
 - `squeeze` keeps the remaining axes in their order, and under the conditions it keeps the element
   count. For `squeeze(x)`, the count is proved as long as no axis is empty.
 - `squeeze(x)` itself is never refused, and asks nothing but that each axis that it keeps is 2 or
-  more. It isn't proved to notice every axis that the conditions make 1, and it can miss one, such
-  as `n // k` when `n < 2*k`. It then lists a condition that no input can meet, so a program that
-  runs ends in "Undecided" or in a later error.
+  more. It isn't proved to notice every axis that the conditions make 1, and can miss one, as the
+  end of this page says.
 - `//` asks nothing of the inputs but a divisor of 1 or more.
 - If a declared shape is accepted, then under the conditions it's the array's shape, or after a
   leading `...`, its last axes. Comparing those asks nothing of the axes before them.
@@ -254,3 +254,13 @@ be "Undecided" if:
 - only larger sizes will do, as for that reshape after `assume n > 200`
 - no sizes are the least, as for `(h*w) // 256`, and the one choice that's tried doesn't do
 - a dividend falls and rises as a size grows, as in `(n % 1000) // 4`, and the least is missed
+
+That `squeeze(x)` removes a quotient whose dividend is kept below twice its divisor is only tested
+too. It can still miss an axis that the conditions make 1 if:
+- the axis is a product of quotients, as in `(h // k)*(w // k)`, or only equals a quotient
+- it takes several conditions to keep the dividend down, and a factor cancels, as for
+  `(n*s) / (k*s)` after `assume n*s <= j` and `assume j < 2*k*s`
+- it takes several conditions, and hundreds of others share their sizes
+
+It then lists a condition that no input can meet, so a program that runs ends in "Undecided" or in a
+later error. To get past that, assume that the axis is 1, or name it with `squeeze(x, axis)`.

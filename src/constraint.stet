@@ -47,6 +47,8 @@ pub fn Constraint.is_met(self, sizes: Sizes) -> Bool {
 
 // Returns polynomials that are 0 or more if it holds.
 pub fn Constraint.bounds(self) -> List<Poly> {
+  claim every sizes: Sizes { elimination.all_hold(result, sizes) == @holds(sizes) }
+
   if @relation is :equal { [@difference, @difference.negated()] } else { [@difference] }
 }
 

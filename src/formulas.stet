@@ -114,11 +114,22 @@ pub fn Quotient.unrounded(self, bound: Poly) -> Constraint? {
     }
   }
 
+  constraint.at_least(try @on_dividend(bound), poly.int(0))
+}
+
+// The same as a bound, with no factor cancelled: `n // k - 2` gives `n - 2*k`.
+pub fn Quotient.on_dividend(self, bound: Poly) -> Poly? {
+  claim every sizes: Sizes {
+    if result is some(other) and @is_right(sizes) and @formula.divisor.value(sizes) >= 1 {
+      (other.value(sizes) >= 0) == (bound.value(sizes) >= 0)
+    }
+  }
+
   Formula { dividend, divisor, .. } = @formula
   parts = bound.divide(@unknown.poly())
   match try (try parts.quotient.as_number()).to_int() {
-    1 => constraint.at_least(dividend, parts.remainder.negated().times(divisor))
-    -1 => constraint.greater(parts.remainder.plus(poly.int(1)).times(divisor), dividend)
+    1 => parts.remainder.times(divisor).plus(dividend)
+    -1 => parts.remainder.plus(poly.int(1)).times(divisor).minus(dividend).minus(poly.int(1))
     else => none
   }
 }

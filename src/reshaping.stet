@@ -1,6 +1,7 @@
 // Operations that regroup an array's elements into other axes.
 import ./broadcasting { could_be_one, is_one }
 import ./constraint
+import ./dividends
 import ./findings { Findings }
 import ./poly { Poly, Sizes }
 import ./quotients
@@ -205,7 +206,7 @@ fn stays(edit findings: Findings, axis: Size, length: Poly) -> Bool {
   if is_one(findings, length) { return false }
   if not could_be_one(findings, length) { return true }
   longer = constraint.at_least(length, poly.int(2))
-  if findings.rule_out(longer) { return false }
+  if findings.rule_out(longer) or dividends.rule_out(findings, longer.difference) { return false }
   findings.need(
     longer,
     "axis {axis}, of length {length}, must be 2 or more to be kept",

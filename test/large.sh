@@ -110,3 +110,11 @@ code=0
 "$PROGRAM" squares.shapes > out || code=$?
 test "$code" = 1
 grep -qF 'Undecided' out
+
+# The one condition that makes a quotient 1, among hundreds that share its divisor.
+awk 'BEGIN {
+  print "input x: [n, 3]\nsize k"
+  for (i = 1; i <= 300; i++) printf "size m%d\nassume m%d > k + %d\n", i, i, i
+  print "assume n < 2*k\ny: [3] = squeeze(mean(reshape(x, [-1, k, 3]), 1))"
+}' > crowded.shapes
+"$PROGRAM" crowded.shapes > out
