@@ -67,7 +67,15 @@ fn are_contradictory(bounds: [Poly]) -> Bool {
 
   var implied = copy bounds
   for bound in bounds {
+    invariant every sizes: Sizes {
+      if all_hold(bounds, sizes) { all_hold(implied, sizes) }
+    }
+
     for term in bound.terms {
+      invariant every sizes: Sizes {
+        if all_hold(bounds, sizes) { all_hold(implied, sizes) }
+      }
+
       if term.coefficient.negative and cancelled(bound, term) is some(other) { implied.push(other) }
     }
   }
@@ -109,6 +117,10 @@ pub fn rule_out(findings: Findings, bound: Poly) -> Bool {
 
   var supposed: List<Poly> = [bound]
   for restated in on_dividends(findings, bound) {
+    invariant every sizes: Sizes {
+      if findings.admit(sizes) and bound.value(sizes) >= 0 { all_hold(supposed, sizes) }
+    }
+
     // The dividend may be a quotient too.
     supposed.append(
       [restated] + on_dividends(findings, restated) + on_quotients(findings, restated)
