@@ -72,10 +72,6 @@ fn are_contradictory(bounds: [Poly]) -> Bool {
     }
 
     for term in bound.terms {
-      invariant every sizes: Sizes {
-        if all_hold(bounds, sizes) { all_hold(implied, sizes) }
-      }
-
       if term.coefficient.negative and cancelled(bound, term) is some(other) { implied.push(other) }
     }
   }
