@@ -1,10 +1,7 @@
 # Notes
 
 ## Open questions
-- What should `squeeze(x)` do with an axis that's 1 for some inputs and not for others, as in
-  `[n, 1]`? No one shape is right for all of them, so by rule 1 the report has to list a condition.
-  For now it keeps the axis and lists `n >= 2`, with no warning. To check the other case, say
-  `assume n == 1` first, or give `--size n=1`.
+None.
 
 ## Rules that must always hold
 1. If my inputs meet the conditions in the report, my program runs, and every array has the shape
@@ -34,9 +31,9 @@
   with a warning, if they can't be equal. Later operations are judged under that condition, and an
   error that rests on it says so.
 - `squeeze(x)` removes each axis that the conditions so far make 1. One that could go either way is
-  kept, on the condition that it's 2 or more, and later operations are judged under that condition.
-  An error that contradicts it says how to check the other case. Axes are settled from the first, so
-  if `m + n == 3`, then `[m, n]` gives `[m]` and lists `m >= 2`.
+  kept with no warning, on the condition that it's 2 or more, and later operations are judged under
+  that condition. An error that contradicts it says how to check the other case. Axes are settled
+  from the first, so if `m + n == 3`, then `[m, n]` gives `[m]` and lists `m >= 2`.
 - A slice lies inside its axis, which is listed as a condition. NumPy would shorten it silently.
 - Where sizes are divided by fixed numbers, however large, and the least sizes that keep those
   quotients at 1 or more meet every condition, the shapes fit. The example may be other sizes.

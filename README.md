@@ -158,7 +158,7 @@ results in its place. examples/transformer.shapes is a longer example.
 - **The wrong axes line up,** as in `[m, n] + [m]`, or in `x / sum(x, 1)` even if `x` is square. The
   first is still warned about if `m` and `n` are known to be equal. To show that the last axis is
   meant, write `x + b[None, :]`. `broadcast_to` gets this warning too, and so do the batch axes of
-  `@`, as in `[batch, heads, t, d] @ [batch, d, e]`, which needs `w[..., None, :, :]`.
+  `@`, as in `[batch, heads, t, d] @ [batch, d, e]`, where the right side needs `[..., None, :, :]`.
 - **It only works by stretching,** as in `x[1:] - x`, which needs exactly two rows.
 
 An operation that's warned about without `--size` is warned about with it too, if the check gets
@@ -227,8 +227,8 @@ Only tested:
 - All the rest of a call: which function and which value a name means, the lengths that own sizes
   take, the first check of each parameter's number of axes, and that it gives what assigning it in
   place would.
-- The shapes of transposes and reductions, which axes `squeeze(x, axis)` removes, and the values of
-  `%`, `**` and `.shape`.
+- The shapes of transposes and reductions, which axes `squeeze(x, axis)` removes, which length of a
+  reshape means the rest, and the values of `%`, `**` and `.shape`.
 - That any other refusal is right, such as that of a division or of a reshape with `-1`, and that
   the conditions which an error lists do contradict each other.
 - That the conditions ask no more than is needed, apart from the choices about stretching, signs
@@ -239,9 +239,10 @@ Only tested:
 For all of those, a separate model runs generated programs on small numbers, and is compared with
 the printed report. That the order of terms and factors never matters is tested on generated
 polynomials and subscripts, and the warnings for the wrong axes, and those that `--size` keeps, on
-generated programs. Generated calls are also written out in place, and the two checks compared. The
-parser, the other warnings, the rows and paths of calls, which function a name means, a body's use
-of the program's arrays, and the command line are tested on examples.
+generated programs. Generated calls are also written out in place, and the two checks compared, as
+are a named -1 with one in place, and `@` and `broadcast_to` with `+`. The parser, the other
+warnings, the rows and paths of calls, which function a name means, a body's use of the program's
+arrays, and the command line are tested on examples.
 
 No method can settle every question about polynomials. If the checker can neither meet the
 conditions nor show that they contradict each other, it says "Undecided". That can happen to a
