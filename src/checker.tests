@@ -396,6 +396,8 @@ type Divisions = List<(Division, Base, Exponent)> where 1 <= it.size <= 3
 
 test "a program fits if the least sizes that keep its quotients at 1 or more meet its conditions" (
   divisions: Divisions,
+  is_one_axis: Bool,
+  is_capped: Bool,
 ) {
   set_time_limit(120s)
   var program = "size b", given: Sizes = Map(), names = List<Text>(), quotients = List<Text>()
@@ -414,10 +416,12 @@ test "a program fits if the least sizes that keep its quotients at 1 or more mee
   }
 
   program.add("\ninput x: [b, {names.join(", ")}, 768]")
-  program.add("\ny = reshape(x, [b, {quotients.join(each("*", ", "))}, -1])")
+  lengths = quotients.join(if is_one_axis { "*" } else { ", " })
+  program.add("\ny = reshape(x, [b, {lengths}, -1])")
 
   // Sizes that are larger than the least won't do once they're assumed away.
-  expect check(program + each("", assumed), given).verdict is :fits(_)
+  if is_capped { program.add(assumed) }
+  expect check(program, given).verdict is :fits(_)
 }
 
 fn example_for(program: Str) -> Text {
