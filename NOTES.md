@@ -4,10 +4,14 @@
 None.
 
 ## Rules that must always hold
+Each of these holds inside and across calls, with or without `--size`. Comments in the tests cite
+them by number.
+
 1. If my inputs meet the conditions in the report, my program runs, and every array has the shape
-   that the report gives.
+   that the report gives. That includes `//` and `%`, which round down whatever the dividend's sign.
 2. Two differently named sizes are never taken to be equal unless the report's conditions say so.
-3. A reshape never gains or loses an element.
+3. A reshape or a `squeeze` never gains or loses an element, and `squeeze` keeps the remaining axes
+   in their order.
 4. Sizes are exact. The order of factors and terms never matters, and no number is rounded or
    overflows.
 5. An operation is only said to be unable to work if no inputs that meet the listed conditions get
@@ -16,20 +20,16 @@ None.
 7. A column combined with a row by accident, as in `[n, 1] - [n]`, never passes without a warning.
 8. Giving sizes with `--size` never leaves an operation without a warning if the check reaches it
    and it had one without them.
-9. `//` and `%` round down whatever the dividend's sign, and inputs that meet the report's
-   conditions still run, with the shapes that it gives.
-10. A call gives the shapes, conditions, warnings and verdict that I'd get by assigning its
-    arguments, body and results in its place, under fresh names.
-11. All of these rules hold inside and across calls, with or without `--size`.
-12. `squeeze` never changes the number of elements, or the order of the axes that remain.
-13. Lining up the wrong axes is warned about in `@` and `broadcast_to` as it is in arithmetic.
-14. Naming a reshape's -1 never changes the shapes or the verdict.
+9. A call gives the shapes, conditions, warnings and verdict that I'd get by assigning its
+   arguments, body and results in its place, under fresh names.
+10. Lining up the wrong axes is warned about in `@` and `broadcast_to` as it is in arithmetic.
+11. Naming a reshape's -1 never changes the shapes or the verdict.
 
 ## Other rules
 - No axis is empty. Every named size and every axis is 1 or more, so `x[1:]` needs two rows.
 - `[m] + [n]` asks for `m == n`, though it also runs if either is 1. The checker only asks for a 1,
-  with a warning, if they can't be equal. Later operations are judged under that condition, and an
-  error that rests on it says so.
+  with a warning, if they can't be equal. Later operations are judged under that condition. An
+  error that lists it among the conditions it contradicts says that an axis could also stretch.
 - `squeeze(x)` removes each axis that the conditions so far make 1. One that could go either way is
   kept with no warning, on the condition that it's 2 or more, and later operations are judged under
   that condition. An error that contradicts it says how to check the other case. Axes are settled
@@ -88,7 +88,7 @@ None.
 - A name that a body defines is the program's until that line. Functions have names of their own, so
   an array or a size can share one.
 - In a shape after `->`, a parameter's name means its argument, even if the body assigns that name
-  again. So for rule 10, the argument keeps a fresh name of its own. Any other name there is read at
+  again. So for rule 9, the argument keeps a fresh name of its own. Any other name there is read at
   the `return`.
 - A condition of working out a declared length, such as the divisor's in `[t // k]`, quotes that
   length. Only the comparison with the array's shape quotes the parameter's or the result's row.

@@ -544,7 +544,7 @@ fn found_in(source: Str, given: Values) -> Found {
   }
 }
 
-// Rule 10. Returns whether the program fits.
+// Rule 9. Returns whether the program fits.
 fn check_inlined(program: [Statement], given: Values) -> Bool {
   found = found_in(model.source_of(program), given)
   expect found == found_in(model.inlined_source_of(program), given)
