@@ -1,5 +1,5 @@
 // These tests run the real main on a simulated machine.
-import server/scenarios { CommandResult, run_command }
+import server/scenarios { CommandResult, run_command, write_file }
 
 fn with_tool(scene: fn()) {
   files = [("fits.shapes", "input x: [m, n]\ny: [n, n] = x\n"), ("typo.shapes", "\ny = z\n")]
@@ -1038,5 +1038,210 @@ test "squeeze removes a quotient that can only be 1" with scenarios {
 
       """
     expect run_command("", input: input) == CommandResult { stdout }
+  })
+}
+
+test "a file that splits an axis into heads fits, and lists that they divide it" with scenarios {
+  with_tool(() => {
+    program = """
+      input x: [b, t, d]
+      size h
+      s = reshape(x, [b, t, h, -1])
+      q = transpose(s, [0, 2, 1, 3])
+      a = q @ swapaxes(q, -1, -2)
+      both = stack([a, a], axis=-1)
+      flat = flatten(q)
+
+      """
+    stdout = """
+      Shapes
+        1  x                               [b, t, d]
+        3  s = reshape(x, [b, t, h, -1])   [b, t, h, d / h]
+        4  q = transpose(s, [0, 2, 1, 3])  [b, h, t, d / h]
+        5    swapaxes(q, -1, -2)           [b, h, d / h, t]
+        5  a = q @ swapaxes(q, -1, -2)     [b, h, t, t]
+        6  both = stack([a, a], axis=-1)   [b, h, t, t, 2]
+        7  flat = flatten(q)               [b*d*t]
+
+      Conditions
+        3  d % h == 0  reshape(x, [b, t, h, -1]): the element count, b*d*t, must be a multiple of b*h*t
+
+      The shapes fit for all sizes of 1 or more that meet the condition.
+        For example, d = 1, h = 1.
+
+      """
+    write_file("heads.shapes", program)
+    expect run_command("--strict heads.shapes") == CommandResult { stdout }
+  })
+}
+
+test "an undecided report says how to settle it" with scenarios {
+  with_tool(() => {
+    input = """
+      size side
+      input x: [n, n, 2]
+      y = reshape(x, [side, side])
+      """
+    stdout = """
+      Shapes
+        2  x                             [n, n, 2]
+        3  y = reshape(x, [side, side])  [side, side]
+
+      Conditions
+        3  2*n*n == side*side  reshape(x, [side, side]): the element counts, 2*n*n and side*side, must match
+
+      Undecided: the shapes fit if the conditions are met, but no sizes that meet them all were found.
+        They may contradict each other. To settle it, give your sizes with --size NAME=N.
+
+      """
+    expect run_command("", input: input) == CommandResult { exit_code: 1, stdout }
+  })
+}
+
+test "a limit on a quotient is listed as a condition on its dividend" with scenarios {
+  with_tool(() => {
+    input = """
+      size n, k, s, m
+      y = ones([(n - k) // s + 1])
+      z = ones([m // 4 - 2])
+      """
+    stdout = """
+      Shapes
+        2  y = ones([(n - k) // s + 1])  [((n - k) // s) + 1]
+        3  z = ones([m // 4 - 2])        [(m // 4) - 2]
+
+      Conditions
+        2  n >= k   (n - k) // s + 1: an axis of ((n - k) // s) + 1 must not be empty
+        3  m >= 12  m // 4 - 2: an axis of (m // 4) - 2 must not be empty
+
+      The shapes fit for all sizes of 1 or more that meet the 2 conditions.
+        For example, k = 1, m = 12, n = 1, s = 1.
+
+      """
+    expect run_command("", input: input) == CommandResult { stdout }
+  })
+}
+
+test "an error that contradicts an unstretched axis says how to stretch it" with scenarios {
+  with_tool(() => {
+    input = """
+      input x: [n]
+      y = x + ones([3])
+      z = x + ones([4])
+      """
+    stdout = """
+      Shapes
+        1  x                  [n]
+        2    ones([3])        [3]
+        2  y = x + ones([3])  [3]
+        3    ones([4])        [4]
+
+      Conditions
+        2  n == 3  x + ones([3]): the lined-up axes, n and 3, must match
+
+      Error on line 3: x + ones([4]) cannot work
+        The lined-up axes, n and 4, must match.
+        That needs n == 4, which contradicts:
+          n == 3  from line 2: x + ones([3])
+        Line 2 could also stretch an axis, if it were 1. If it is, say so with `assume` first.
+
+      """
+    expect run_command("", input: input) == CommandResult { exit_code: 1, stdout }
+  })
+}
+
+test "an assumption that contradicts an axis that squeeze kept says how to remove it"
+    with scenarios {
+  with_tool(() => {
+    input = """
+      input x: [n, 1]
+      y = squeeze(x)
+      assume n < 2
+      """
+    stdout = """
+      Shapes
+        1  x               [n, 1]
+        2  y = squeeze(x)  [n]
+
+      Conditions
+        2  n >= 2  squeeze(x): axis 0, of length n, must be 2 or more to be kept
+
+      Error on line 3: n < 2 cannot work
+        The program assumes it.
+        That needs n <= 1, which contradicts:
+          n >= 2  from line 2: squeeze(x)
+        Line 2 could also remove an axis, if it were 1. If it is, say so with `assume` first.
+
+      """
+    expect run_command("", input: input) == CommandResult { exit_code: 1, stdout }
+  })
+}
+
+test "an `@` can get both warnings, and its advice keeps the matrices' axes" with scenarios {
+  with_tool(() => {
+    input = """
+      input a: [n, k, 1, 2, 3]
+      input b: [n, k, 3, 4]
+      y = a @ b
+      """
+    stdout = """
+      Shapes
+        1  a          [n, k, 1, 2, 3]
+        2  b          [n, k, 3, 4]
+        3  y = a @ b  [n, k, k, 2, 4]
+
+      Conditions
+        3  k == n  a @ b: the lined-up axes, k and n, must match
+
+      Warning on line 3: a @ b may line up the wrong axes
+        [n, k] lines up with the end of [n, k, 1], but matches it from axis 0.
+        To line it up there, index it with [..., None, :, :].
+
+      Warning on line 3: a @ b stretches both sides
+        [n, k, 1] and [n, k] are both repeated to fill a larger array.
+        If that's meant, give both sides as many axes by using None, as in a[:, None] * b[None, :].
+
+      The shapes fit for all sizes of 1 or more that meet the condition, with 2 warnings.
+        For example, k = 1, n = 1.
+
+      """
+    expect run_command("", input: input) == CommandResult { stdout }
+  })
+}
+
+test "each result's shape sees the argument, though the body assigns its parameter" with scenarios {
+  with_tool(() => {
+    input = """
+      def rows(a) -> [a.shape[1]], a.shape:
+          b = a
+          a = a[0]
+          return a, b
+
+      input x: [m, n]
+      p, q = rows(x)
+      """
+    stdout = """
+      Shapes
+          6  x            [m, n]
+        7>1  a = x        [m, n]
+        7>2  b = a        [m, n]
+        7>3  a = a[0]     [n]
+        7>4  return a     [n]
+        7>4  return b     [m, n]
+          7  p = rows(x)  [n]
+          7  q = rows(x)  [m, n]
+
+      The shapes fit for all sizes of 1 or more.
+
+      """
+    expect run_command("", input: input) == CommandResult { stdout }
+  })
+}
+
+test "a named -1 and a written one are refused together" with scenarios {
+  with_tool(() => {
+    input = "size rest = -1\ninput x: [6, 4]\ny = reshape(x, [rest, -1])\n"
+    stderr = "shapes: -:3:23: only one axis can be -1\n"
+    expect run_command("", input: input) == CommandResult { exit_code: 2, stderr }
   })
 }
