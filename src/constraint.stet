@@ -1,5 +1,5 @@
 // An equation or an inequality between sizes.
-import ./elimination
+import ./bounds { all_hold, tightened }
 import ./poly { Poly, Sizes }
 
 pub type Relation = equal | at_least
@@ -45,9 +45,9 @@ pub fn Constraint.is_met(self, sizes: Sizes) -> Bool {
   if @relation is :equal { difference.is_zero() } else { not difference.negative }
 }
 
-// Returns polynomials that are 0 or more if it holds.
+// Returns the bounds that say the same. An equation takes two.
 pub fn Constraint.bounds(self) -> List<Poly> {
-  claim every sizes: Sizes { elimination.all_hold(result, sizes) == @holds(sizes) }
+  claim every sizes: Sizes { all_hold(result, sizes) == @holds(sizes) }
 
   if @relation is :equal { [@difference, @difference.negated()] } else { [@difference] }
 }
@@ -58,7 +58,7 @@ pub fn Constraint.reduced(self) -> Constraint {
   claim every sizes: Sizes { result.holds(sizes) == @holds(sizes) }
 
   if @relation is :at_least {
-    return Constraint { ..self, difference: elimination.tightened(@difference) }
+    return Constraint { ..self, difference: tightened(@difference) }
   }
 
   common = poly.common_factor(@difference.terms)

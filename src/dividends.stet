@@ -1,9 +1,8 @@
 // Rules out a bound on a quotient by comparing its dividend with its divisor. The facts miss that
 // `n < 2*k` keeps `n / k` below 2, since they never multiply a bound by an unknown.
-//
-// A *bound* is a polynomial that's 0 or more.
+import ./bounds { all_hold, strongest }
 import ./constraint
-import ./elimination { all_hold }
+import ./elimination
 import ./findings { Findings }
 import ./formulas { Formula, Quotient }
 import ./poly { Division, Poly, Sizes, Term }
@@ -76,7 +75,7 @@ fn are_contradictory(bounds: [Poly]) -> Bool {
     }
   }
 
-  elimination.are_contradictory(elimination.strongest(implied))
+  elimination.are_contradictory(strongest(implied))
 }
 
 // Solving an equation can hide that two bounds contradict each other, as well as show it.

@@ -1,36 +1,12 @@
 // Shows that inequalities contradict each other, by Fourier-Motzkin elimination. Each product of
 // unknowns is treated as a variable of its own, so it can miss a contradiction, but it never
 // invents one.
-//
-// A *bound* is a polynomial that's known to be 0 or more.
 import big { Integer }
+import ./bounds { all_hold, strongest, tightened }
 import ./poly { Poly, Sizes, Unknown }
 
 // Elimination can take exponential time, so it gives up after handling this many bounds.
 const max_work = 20_000
-
-pub spec fn all_hold(bounds: [Poly], sizes: Sizes) -> Bool {
-  every bound in bounds { bound.value(sizes) >= 0 }
-}
-
-// Divides a bound by what its terms have in common. Sizes are whole numbers, so `2*n - 3` becomes
-// `n - 2`.
-pub fn tightened(bound: Poly) -> Poly {
-  claim every sizes: Sizes { (result.value(sizes) >= 0) == (bound.value(sizes) >= 0) }
-
-  offset = bound.constant_term()
-  rest = bound.minus(poly.constant(offset))
-  common = poly.common_factor(rest.terms)
-  if offset.is_zero() {
-    return if common.is_plainly_positive() { rest.divide_exactly(common) else bound } else { bound }
-  }
-
-  divisor = common.terms[0].coefficient
-  if divisor.negative { return bound }
-  quotient = rest.divide_exactly(poly.constant(divisor)) else return bound
-  division = offset.div_rem_floor(divisor) else return bound
-  quotient.plus(poly.constant(division.quotient))
-}
 
 // Returns what's known of the products in these bounds: each is at least 1, or 0, and `m*n >= n`.
 // Nothing is known of one that has a signed unknown.
@@ -72,25 +48,6 @@ fn growth_bound(part: [Unknown], rest: [Unknown]) -> Poly {
   multiplier = poly.product_of(rest)
   least = multiplier.least() else panic("no factor is signed")
   poly.product_of(part).times(multiplier.minus(poly.constant(least)))
-}
-
-// Keeps only the strongest of the bounds that differ in just their constant.
-pub fn strongest(bounds: [Poly]) -> List<Poly> {
-  claim every sizes: Sizes {
-    if all_hold(bounds, sizes) { all_hold(result, sizes) }
-  }
-
-  var kept = List<Poly>(), positions = Map<List<poly.Term>, Int>()
-  for bound in bounds {
-    at = positions.get_or_insert(bound.terms.filter(term => term.factors.size > 0), kept.size)
-    if at == kept.size {
-      kept.push(bound)
-    } else if bound.constant_term().compare(kept[at].constant_term()) < 0 {
-      kept[at] = bound
-    }
-  }
-
-  kept
 }
 
 // How many bounds hold a product up from below, and how many limit it from above.

@@ -1,4 +1,5 @@
 // What's known about the sizes so far, kept in a form that makes questions about them quick.
+import ./bounds { tightened }
 import ./constraint { Constraint }
 import ./elimination
 import ./poly { Poly, Replacements, Sizes, Unknown }
@@ -157,21 +158,13 @@ fn Facts.around(self, size: Poly) -> Facts {
   Facts { open: @open.filter(known => known.difference.mentions_any(linked)) }
 }
 
-// Returns the open facts as polynomials that are 0 or more.
-fn Facts.bounds(self) -> List<Poly> {
+// Returns the open facts' bounds, ready for elimination or a search.
+fn Facts.open_bounds(self) -> List<Poly> {
   claim every sizes: Sizes {
-    if @hold(sizes) { elimination.all_hold(result, sizes) }
+    if @hold(sizes) { bounds.all_hold(result, sizes) }
   }
 
-  var bounds = List<Poly>()
-  for known in @open {
-    bounds.push(elimination.tightened(known.difference))
-    if known.relation is :equal {
-      bounds.push(elimination.tightened(known.difference.negated()))
-    }
-  }
-
-  signs.applied(bounds)
+  signs.applied(@open.flat_map(known => known.bounds()).map(bound => tightened(bound)))
 }
 
 // Returns the facts that bear on a constraint, with that constraint added.
@@ -192,7 +185,7 @@ pub fn Facts.refute(self, supposed: Constraint) -> Bool {
     if result and @hold(sizes) { not supposed.holds(sizes) }
   }
 
-  elimination.are_contradictory(@supposing(supposed).bounds())
+  elimination.are_contradictory(@supposing(supposed).open_bounds())
 }
 
 // Returns true if the constraint is sure to hold. False only means that it wasn't shown to.
@@ -222,7 +215,7 @@ pub fn Facts.rule_out(self, asked: Constraint) -> Bool {
     if result and @hold(sizes) { not asked.holds(sizes) }
   }
 
-  @refute(asked) or search.find(@supposing(asked).bounds()) is :impossible
+  @refute(asked) or search.find(@supposing(asked).open_bounds()) is :impossible
 }
 
 pub fn Facts.without(self, unknowns: Set<Unknown>) -> Facts {
@@ -241,7 +234,7 @@ pub fn Facts.example(self, guessable: [Unknown]) -> Sizes? {
     first = (try known.difference.terms.first()).factors
     if sizes.has((try first.first()).name) { continue }
     group = @around(known.difference)
-    found = match search.find(group.bounds()) {
+    found = match search.find(group.open_bounds()) {
       :found(values) => values
       :undecided => try group.example_by_guessing(guessable)
       :impossible => return none

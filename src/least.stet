@@ -1,7 +1,5 @@
 // Proposes sizes for an example, by starting each at 1 and raising it only as far as it has to go.
 // A quotient is always worked out from its formula, where the search has to guess it.
-//
-// A *bound* is a polynomial that should be 0 or more.
 import big { Integer }
 import ./constraint { Constraint }
 import ./formulas { Quotient }

@@ -3,7 +3,8 @@
 part proofs/search
 
 import big { Integer }
-import ./elimination { all_hold }
+import ./bounds { all_hold }
+import ./elimination
 import ./poly { Poly, Sizes, Term, Unknown }
 import ./signs
 

@@ -1,6 +1,6 @@
 // Reasoning about products needs unknowns that aren't negative. So once a bound gives the sign of
 // an unknown that could have either, it's rewritten as such an unknown, or as minus one.
-import ./elimination { all_hold }
+import ./bounds { all_hold }
 import ./poly { Poly, Replacements, Sizes, Unknown }
 
 // If a bound is like `q - 2` or `-q`, returns its unknown, and what that equals given its sign.

@@ -17,15 +17,15 @@ fn Checker.offset(edit self, expr: Expr) -> slicing.Offset {
   slicing.Offset { size: @size(expr), is_written_negative: is_written_negative(expr) }
 }
 
-fn Checker.bound(edit self, expr: Expr?) -> slicing.Offset? { @offset(try expr) }
+fn Checker.optional_offset(edit self, expr: Expr?) -> slicing.Offset? { @offset(try expr) }
 
 fn Checker.subscript(edit self, subscript: syntax.Subscript) -> slicing.Subscript {
   match subscript {
     :position(expr) => :position(@offset(expr))
     :range(range) => :range(slicing.Range {
-      start: @bound(range.start),
-      stop: @bound(range.stop),
-      step: @bound(range.step),
+      start: @optional_offset(range.start),
+      stop: @optional_offset(range.stop),
+      step: @optional_offset(range.step),
     })
     :new_axis => :new_axis
     :ellipsis => :ellipsis
