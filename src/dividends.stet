@@ -12,7 +12,7 @@ fn has_positive_divisor(findings: Findings, formula: Formula) -> Bool {
 }
 
 // Returns what a bound asks of the dividend of each quotient that it adds or subtracts.
-fn on_dividends(findings: Findings, bound: Poly) -> List<Poly> {
+fn bounds_on_dividends(findings: Findings, bound: Poly) -> List<Poly> {
   claim every sizes: Sizes {
     if findings.admit(sizes) and bound.value(sizes) >= 0 { all_hold(result, sizes) }
   }
@@ -20,7 +20,7 @@ fn on_dividends(findings: Findings, bound: Poly) -> List<Poly> {
   var implied = List<Poly>()
   for quotient in findings.quotients {
     if not bound.mentions(quotient.unknown) { continue }
-    other = quotient.on_dividend(bound) else continue
+    other = quotient.bound_on_dividend(bound) else continue
     if has_positive_divisor(findings, quotient.formula) { implied.push(other) }
   }
 
@@ -29,7 +29,7 @@ fn on_dividends(findings: Findings, bound: Poly) -> List<Poly> {
 
 // Goes from a dividend to its quotient, so `n - 2*m*k` gives `n // m - 2*k`. That's the dividend
 // that the program wrote, if `n // m // k` was made into one division.
-fn on_quotients(findings: Findings, bound: Poly) -> List<Poly> {
+fn bounds_on_quotients(findings: Findings, bound: Poly) -> List<Poly> {
   claim every sizes: Sizes {
     if findings.admit(sizes) and bound.value(sizes) >= 0 { all_hold(result, sizes) }
   }
@@ -104,21 +104,22 @@ fn listed_around(findings: Findings, size: Poly) -> List<Poly> {
   bounds
 }
 
-// Returns true if the bound can't hold. False only means that it wasn't shown not to.
-pub fn rule_out(findings: Findings, bound: Poly) -> Bool {
+// Returns true if what the bound asks of its quotients' dividends contradicts the listed
+// conditions. False only means that it wasn't shown to.
+pub fn contradict(findings: Findings, bound: Poly) -> Bool {
   claim every sizes: Sizes {
     if result and findings.admit(sizes) { bound.value(sizes) < 0 }
   }
 
   var supposed: List<Poly> = [bound]
-  for restated in on_dividends(findings, bound) {
+  for restated in bounds_on_dividends(findings, bound) {
     invariant every sizes: Sizes {
       if findings.admit(sizes) and bound.value(sizes) >= 0 { all_hold(supposed, sizes) }
     }
 
     // The dividend may be a quotient too.
     supposed.append(
-      [restated] + on_dividends(findings, restated) + on_quotients(findings, restated)
+      [restated] + bounds_on_dividends(findings, restated) + bounds_on_quotients(findings, restated)
     )
   }
 

@@ -149,7 +149,8 @@ pub fn Findings.know(self, asked: Constraint) -> Bool {
     if result and @admit(sizes) { asked.holds(sizes) }
   }
 
-  @facts.imply(asked) or @on_dividend(asked) is some(other) and @facts.imply(other)
+  @facts.imply(asked)
+    or @constraint_on_written_dividend(asked) is some(other) and @facts.imply(other)
 }
 
 pub fn Findings.rule_out(self, asked: Constraint) -> Bool {
@@ -157,7 +158,8 @@ pub fn Findings.rule_out(self, asked: Constraint) -> Bool {
     if result and @admit(sizes) { not asked.holds(sizes) }
   }
 
-  @facts.rule_out(asked) or @on_dividend(asked) is some(other) and @facts.refute(other)
+  @facts.rule_out(asked)
+    or @constraint_on_written_dividend(asked) is some(other) and @facts.refute(other)
 }
 
 pub fn Findings.warn(edit self, summary: Str, details: [Text]) {
@@ -187,35 +189,37 @@ pub fn Findings.adopt_warnings(edit self, others: [Warning]) {
   @warnings.sort_by(warning => warning.operation)
 }
 
-// If a bound compares a signed quotient with a number, returns what that asks of its dividend.
-fn Findings.on_dividend(self, stated: Constraint) -> Constraint? {
+// If an inequality compares a signed quotient with a number, returns what that asks of the dividend
+// that the program wrote.
+fn Findings.constraint_on_written_dividend(self, stated: Constraint) -> Constraint? {
   claim every sizes: Sizes {
     if result is some(other) and @admit(sizes) { other.holds(sizes) == stated.holds(sizes) }
   }
 
   unknown = try stated.difference.first_signed()
   if stated.relation is :equal or stated.difference.unknowns().size > 1 { return none }
-  Quotient { unknown, formula: try @written.get(unknown) }.unrounded(stated.difference)
+  Quotient { unknown, formula: try @written.get(unknown) }.constraint_on_dividend(stated.difference)
 }
 
-// Restates a bound on a signed quotient as one on its dividend, so `(n - k) // s >= 0` becomes
+// Words a limit on a signed quotient by its written dividend, so `(n - k) // s >= 0` becomes
 // `n >= k`.
-fn Findings.unsigned(self, stated: Constraint) -> Constraint {
+fn Findings.reworded_if_signed(self, stated: Constraint) -> Constraint {
   claim every sizes: Sizes {
     if @admit(sizes) { result.holds(sizes) == stated.holds(sizes) }
   }
 
-  if @on_dividend(stated) is some(other) { return other }
+  if @constraint_on_written_dividend(stated) is some(other) { return other }
 
   // An axis of `c*(q + 1)` asks no more than one of `q + 1`.
   unknown = stated.difference.first_signed() else return stated
   plain = constraint.at_least(unknown.poly(), poly.int(0))
   if stated.relation is :equal or not @facts.equate(stated, plain) { return stated }
-  @on_dividend(plain) else stated
+  @constraint_on_written_dividend(plain) else stated
 }
 
-// Restates a bound on a rounded quotient as one on its dividend, so `n // 2 >= 3` becomes `n >= 6`.
-fn Findings.unrounded(self, stated: Constraint) -> Constraint {
+// Words an inequality that adds or subtracts a rounded quotient by its dividend, so `n // 2 >= 3`
+// becomes `n >= 6`. It may have other unknowns, but the facts have to show that the two agree.
+fn Findings.reworded_if_rounded(self, stated: Constraint) -> Constraint {
   claim every sizes: Sizes {
     if @admit(sizes) { result.holds(sizes) == stated.holds(sizes) }
   }
@@ -223,7 +227,7 @@ fn Findings.unrounded(self, stated: Constraint) -> Constraint {
   if stated.relation is :equal { return stated }
   for quotient in @quotients {
     if quotient.formula.is_exact or not stated.difference.mentions(quotient.unknown) { continue }
-    proposed = quotient.unrounded(stated.difference) else continue
+    proposed = quotient.constraint_on_dividend(stated.difference) else continue
     if @facts.equate(stated, proposed) { return proposed }
   }
 
@@ -247,7 +251,7 @@ pub fn Findings.need(edit self, needed: Constraint, purpose: Str, choice: Choice
   has_signed = needed.difference.first_signed() is not none
   if not @know(needed) {
     condition = Condition {
-      constraint: @unrounded(@unsigned(needed)),
+      constraint: @reworded_if_rounded(@reworded_if_signed(needed)),
       site: @site,
       purpose,
       kind: if choice is some(made) { :chosen(made) } else { :comparison },

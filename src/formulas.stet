@@ -106,19 +106,9 @@ pub fn Quotient.constraints(self) -> List<Constraint> {
   [constraint.at_least(remainder, poly.int(0)), constraint.greater(divisor, remainder)]
 }
 
-// Returns another way to say `bound >= 0`, if the bound just adds or subtracts this quotient.
-pub fn Quotient.unrounded(self, bound: Poly) -> Constraint? {
-  claim every sizes: Sizes {
-    if result is some(other) and @is_right(sizes) and @formula.divisor.value(sizes) >= 1 {
-      other.holds(sizes) == (bound.value(sizes) >= 0)
-    }
-  }
-
-  constraint.at_least(try @on_dividend(bound), poly.int(0))
-}
-
-// The same as a bound, with no factor cancelled: `n // k - 2` gives `n - 2*k`.
-pub fn Quotient.on_dividend(self, bound: Poly) -> Poly? {
+// If a bound just adds or subtracts this quotient, returns the bound that says the same of its
+// dividend. So `n // k - 2` gives `n - 2*k`.
+pub fn Quotient.bound_on_dividend(self, bound: Poly) -> Poly? {
   claim every sizes: Sizes {
     if result is some(other) and @is_right(sizes) and @formula.divisor.value(sizes) >= 1 {
       (other.value(sizes) >= 0) == (bound.value(sizes) >= 0)
@@ -132,6 +122,17 @@ pub fn Quotient.on_dividend(self, bound: Poly) -> Poly? {
     -1 => parts.remainder.plus(poly.int(1)).times(divisor).minus(dividend).minus(poly.int(1))
     else => none
   }
+}
+
+// Returns `bound_on_dividend` as a constraint, in which any common factor is cancelled.
+pub fn Quotient.constraint_on_dividend(self, bound: Poly) -> Constraint? {
+  claim every sizes: Sizes {
+    if result is some(other) and @is_right(sizes) and @formula.divisor.value(sizes) >= 1 {
+      other.holds(sizes) == (bound.value(sizes) >= 0)
+    }
+  }
+
+  constraint.at_least(try @bound_on_dividend(bound), poly.int(0))
 }
 
 // The name of the quotient that follows `count` others.

@@ -202,11 +202,17 @@ pub fn squeeze_all(edit findings: Findings, shape: [Poly]) -> Shape {
   kept
 }
 
+// Returns whether `squeeze(x)` keeps an axis, and lists the condition for that if it needs one.
 fn stays(edit findings: Findings, axis: Size, length: Poly) -> Bool {
   if is_one(findings, length) { return false }
   if not could_be_one(findings, length) { return true }
   longer = constraint.at_least(length, poly.int(2))
-  if findings.rule_out(longer) or dividends.rule_out(findings, longer.difference) { return false }
+  if findings.rule_out(longer) { return false }
+
+  // The facts miss that `n < 2*k` keeps `n // k` below 2, and comparing the dividend doesn't. That
+  // goes through every listed condition, so it's only done here, where a miss would give the result
+  // an axis that it never has.
+  if dividends.contradict(findings, longer.difference) { return false }
   findings.need(
     longer,
     "axis {axis}, of length {length}, must be 2 or more to be kept",
