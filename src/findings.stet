@@ -1,5 +1,7 @@
 // The conditions that a program has been found to need. The facts are private, so the only way to
 // assume anything about a size is to list it for the report.
+part findings/naming, findings/warnings, findings/wording
+
 import ./constraint { Constraint }
 import ./facts { Facts }
 import ./formulas { Formula, Quotient }
@@ -40,9 +42,6 @@ pub Condition is Shown {
     if @kind is :divisibility(quotient) { quotient.formula.divisibility() } else { "{@constraint}" }
   }
 }
-
-// An operation that can run, but probably isn't what was meant.
-pub data Warning { operation: Int, site: Site, summary: Text, details: List<Text> }
 
 // The current operation can't work. If that's because of a condition on the sizes, it's `unmet`.
 pub data Misfit { problem: Text, unmet: Condition? = none }
@@ -162,78 +161,6 @@ pub fn Findings.rule_out(self, asked: Constraint) -> Bool {
     or @constraint_on_written_dividend(asked) is some(other) and @facts.refute(other)
 }
 
-pub fn Findings.warn(edit self, summary: Str, details: [Text]) {
-  @warnings.push(Warning { operation: @operation, site: @site, summary, details })
-}
-
-// Takes over the warnings of another check of the same program, for the operations that this one
-// has reached and has none for.
-pub fn Findings.adopt_warnings(edit self, others: [Warning]) {
-  claim every other in others {
-    if other.operation <= @operation { @warnings.any(each => each.operation == other.operation) }
-  }
-
-  // No warning is lost, and an operation that had one gets no more.
-  claim every own in old @warnings { @warnings.has(own) }
-  claim every warning in @warnings {
-    (old @warnings).has(warning)
-      or others.has(warning)
-        and warning.operation <= @operation
-        and (old @warnings).all(own => own.operation != warning.operation)
-  }
-
-  warned = Set.of(@warnings.map(own => own.operation))
-  missing =
-    others.filter(other => other.operation <= @operation and not warned.has(other.operation))
-  @warnings.append(missing)
-  @warnings.sort_by(warning => warning.operation)
-}
-
-// If an inequality compares a signed quotient with a number, returns what that asks of the dividend
-// that the program wrote.
-fn Findings.constraint_on_written_dividend(self, stated: Constraint) -> Constraint? {
-  claim every sizes: Sizes {
-    if result is some(other) and @admit(sizes) { other.holds(sizes) == stated.holds(sizes) }
-  }
-
-  unknown = try stated.difference.first_signed()
-  if stated.relation is :equal or stated.difference.unknowns().size > 1 { return none }
-  Quotient { unknown, formula: try @written.get(unknown) }.constraint_on_dividend(stated.difference)
-}
-
-// Words a limit on a signed quotient by its written dividend, so `(n - k) // s >= 0` becomes
-// `n >= k`.
-fn Findings.reworded_if_signed(self, stated: Constraint) -> Constraint {
-  claim every sizes: Sizes {
-    if @admit(sizes) { result.holds(sizes) == stated.holds(sizes) }
-  }
-
-  if @constraint_on_written_dividend(stated) is some(other) { return other }
-
-  // An axis of `c*(q + 1)` asks no more than one of `q + 1`.
-  unknown = stated.difference.first_signed() else return stated
-  plain = constraint.at_least(unknown.poly(), poly.int(0))
-  if stated.relation is :equal or not @facts.equate(stated, plain) { return stated }
-  @constraint_on_written_dividend(plain) else stated
-}
-
-// Words an inequality that adds or subtracts a rounded quotient by its dividend, so `n // 2 >= 3`
-// becomes `n >= 6`. It may have other unknowns, but the facts have to show that the two agree.
-fn Findings.reworded_if_rounded(self, stated: Constraint) -> Constraint {
-  claim every sizes: Sizes {
-    if @admit(sizes) { result.holds(sizes) == stated.holds(sizes) }
-  }
-
-  if stated.relation is :equal { return stated }
-  for quotient in @quotients {
-    if quotient.formula.is_exact or not stated.difference.mentions(quotient.unknown) { continue }
-    proposed = quotient.constraint_on_dividend(stated.difference) else continue
-    if @facts.equate(stated, proposed) { return proposed }
-  }
-
-  stated
-}
-
 // Lists a condition, unless it follows from the earlier ones. Fails if it contradicts them.
 pub fn Findings.need(edit self, needed: Constraint, purpose: Str, choice: Choice? = none) {
   claim every sizes: Sizes {
@@ -266,78 +193,6 @@ pub fn Findings.need(edit self, needed: Constraint, purpose: Str, choice: Choice
   }
 
   if has_signed { @facts.settle_signs(needed.difference) }
-}
-
-// Returns a quotient that isn't listed yet.
-fn Findings.new_quotient(self, formula: Formula, is_signed: Bool) -> Quotient {
-  claim result.formula == formula
-    and result.unknown.is_signed == is_signed
-    and result.can_follow(@quotients)
-  claim every sizes: Sizes {
-    if @admit(sizes)
-        and result.is_worked_out(sizes)
-        and formula.has_signs(is_signed, sizes)
-        and (not formula.is_exact or formula.divides(is_signed, sizes)) {
-      result.is_right(sizes)
-    }
-  }
-
-  smallest = if formula.is_exact { poly.int(1) } else { formula.divisor }
-  least = if not is_signed and @know(constraint.at_least(formula.dividend, smallest)) {
-    1
-  } else {
-    0
-  }
-
-  unknown = Unknown { name: formula.name(@quotients.size), least, is_signed }
-  quotient = Quotient { unknown, formula }
-  if quotient.can_follow(@quotients) { quotient } else { panic("each formula has its own name") }
-}
-
-// Returns the unknown that stands for a quotient, which is the same one each time. `is_signed` says
-// that the dividend may be negative, and `purpose` is for the condition that an exact one needs.
-pub fn Findings.quotient(edit self, formula: Formula, is_signed: Bool, purpose: Str = "") -> Poly {
-  // A definition implies these signs, and isn't printed. So they have to be listed already.
-  proved require formula.is_exact or every sizes: Sizes {
-    if @admit(sizes) { formula.has_signs(is_signed, sizes) }
-  }
-
-  claim succeeds or formula.is_exact
-  claim every sizes: Sizes { formula.is_exact or @ask_no_more_than(old self, sizes) }
-  claim every sizes: Sizes {
-    if succeeds and @admit(sizes) {
-      (old self).admit(sizes) and formula.gives(result.value(sizes), sizes)
-    }
-  }
-
-  if @quotients.first_where(each => each.formula == formula) is some(earlier) {
-    return earlier.unknown.poly()
-  }
-
-  quotient = @new_quotient(formula, is_signed)
-  kind: Kind = if formula.is_exact { :divisibility(quotient) } else { :definition }
-  conditions =
-    quotient.constraints().map(constraint => Condition { constraint, site: @site, purpose, kind })
-  if formula.is_exact and @rule_out(conditions[0].constraint) {
-    fail Misfit { problem: purpose, unmet: conditions[0] }
-  }
-
-  for condition in conditions { @facts.add(condition.constraint) }
-  @conditions.append(conditions)
-  @quotients.push(quotient)
-  quotient.unknown.poly()
-}
-
-// If a division's answer is a new signed quotient, keeps its formula to word conditions with.
-pub fn Findings.note_written(edit self, answer: Poly, formula: Formula) {
-  proved require every sizes: Sizes {
-    if @admit(sizes) {
-      formula.divisor.value(sizes) >= 1 and formula.gives(answer.value(sizes), sizes)
-    }
-  }
-
-  unknown = answer.first_signed() else return
-  if answer == unknown.poly() and not @written.has(unknown) { @written[unknown] = formula }
 }
 
 pub fn Findings.need_equal(edit self, left: Poly, right: Poly, subject: Str) {
