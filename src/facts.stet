@@ -209,13 +209,22 @@ pub fn Facts.equate(self, first: Constraint, second: Constraint) -> Bool {
   @supposing(first).imply(@restated(second)) and @supposing(second).imply(@restated(first))
 }
 
+// Looks for values of the unknowns in the open facts.
+pub fn Facts.search(self) -> search.Outcome {
+  claim every sizes: Sizes {
+    if result is :impossible { not @hold(sizes) }
+  }
+
+  search.find(@open_bounds())
+}
+
 // Returns true if the constraint can't hold. False only means that it wasn't shown not to.
 pub fn Facts.rule_out(self, asked: Constraint) -> Bool {
   claim every sizes: Sizes {
     if result and @hold(sizes) { not asked.holds(sizes) }
   }
 
-  @refute(asked) or search.find(@supposing(asked).open_bounds()) is :impossible
+  @refute(asked) or @supposing(asked).search() is :impossible
 }
 
 pub fn Facts.without(self, unknowns: Set<Unknown>) -> Facts {
@@ -225,21 +234,21 @@ pub fn Facts.without(self, unknowns: Set<Unknown>) -> Facts {
   }
 }
 
-// Looks for sizes that meet all the facts. Where the search gives up, it tries again with a guess
-// for one of the `guessable` unknowns.
-pub fn Facts.example(self, guessable: [Unknown]) -> Sizes? {
+// Returns whether an open fact is about the unknown.
+pub fn Facts.constrain(self, unknown: Unknown) -> Bool {
+  @open.any(known => known.difference.mentions(unknown))
+}
+
+// Returns sizes that meet all the facts, if `meet` finds some for each group of open ones. No two
+// groups share an unknown.
+pub fn Facts.meet_by_groups(self, meet: fn(Facts) -> Sizes?) -> Sizes? {
   var sizes: Sizes = Map()
   for known in @open {
-    // Groups that share no unknown are searched apart, and each just once.
+    // A fact whose unknowns have values was in an earlier group.
     first = (try known.difference.terms.first()).factors
     if sizes.has((try first.first()).name) { continue }
     group = @around(known.difference)
-    found = match search.find(group.open_bounds()) {
-      :found(values) => values
-      :undecided => try group.example_by_guessing(guessable)
-      :impossible => return none
-    }
-
+    found = try meet(group)
     for member in group.open {
       for unknown in member.difference.unknowns() { sizes[unknown.name] = unknown.at(found) }
     }
@@ -247,23 +256,4 @@ pub fn Facts.example(self, guessable: [Unknown]) -> Sizes? {
 
   for unknown, size in @solved { sizes[unknown.name] = size.at(sizes) }
   sizes
-}
-
-const max_guess = 3
-
-// Products are what defeat the search, and fixing a size such as a stride takes some of them away.
-// A guess is never taken back, so this searches at most once more for each unknown.
-fn Facts.example_by_guessing(self, guessable: [Unknown]) -> Sizes? {
-  for at, unknown in guessable {
-    if not @open.any(known => known.difference.mentions(unknown)) { continue }
-    for value in 1..=max_guess {
-      guess = constraint.equal(unknown.poly(), poly.int(value))
-      if @rule_out(guess) { continue }
-      var guessed = copy self
-      guessed.add(guess)
-      return guessed.example(guessable[at + 1..])
-    }
-  }
-
-  none
 }

@@ -1,11 +1,11 @@
 import ./constraint { at_least, equal, greater }
 import ./poly { int }
 
-fn name(text: Str) -> Poly { Unknown { name: text }.poly() }
+pub fn name(text: Str) -> Poly { Unknown { name: text }.poly() }
 
-fn signed(text: Str) -> Poly { Unknown { name: text, least: 0, is_signed: true }.poly() }
+pub fn signed(text: Str) -> Poly { Unknown { name: text, least: 0, is_signed: true }.poly() }
 
-fn knowing(constraints: [Constraint]) -> Facts {
+pub fn knowing(constraints: [Constraint]) -> Facts {
   var facts = Facts.new()
   for known in constraints { facts.add(known) }
   facts
@@ -61,10 +61,4 @@ test "a signed unknown's products are only bounded once its sign is known" {
   expect knowing([at_least(q, int(0))]).imply(growing)
   expect knowing([greater(int(0), q)]).imply(shrinking)
   expect not knowing([at_least(int(0), q)]).imply(shrinking)
-}
-
-test "an example can make a signed unknown negative" {
-  (q, n) = (signed("q"), name("n"))
-  sizes = knowing([equal(q.times(n), int(-7)), greater(n, int(1))]).example([])
-  expect sizes?.map((unknown, size) => "{unknown}={size}").sorted() == ["n=7", "q=-1"]
 }
