@@ -72,13 +72,7 @@ fn Checker.broadcast_to(edit self, call: Call) -> Shape {
   array = @operand(call.get("array"))
   target = @shape(call.get("shape"))
   @focus(call.span)
-
-  // Only the array stretches, so there's nothing to say of how a shorter target lines up.
-  if array.shape.size < target.size {
-    _ = stretching.check_alignment(edit @findings, array, Array { shape: target }, @has_names)
-  }
-
-  broadcasting.stretch_to(edit @findings, array.shape, target)
+  stretching.stretch_to(edit @findings, array, target)
   target
 }
 

@@ -3,13 +3,11 @@ part calls, functions, sizes, subscripts
 
 import big { Integer }
 import scan
-import ./broadcasting
 import ./constraint
 import ./findings { Findings, Misfit, Site, Warning }
 import ./formulas { Formula }
 import ./joining
 import ./poly { Poly, Sizes, Unknown }
-import ./products
 import ./quotients
 import ./reshaping
 import ./shapes { Shape }
@@ -40,11 +38,10 @@ type Checker {
   lines: scan.LineIndex,
   definitions: syntax.Definitions,
   unused_given: Sizes,
-  has_names: Bool,                   // no size is given
   values: Map<Text, Value> = Map(),  // the current call's names, or outside any, the program's
   callers: List<Caller> = [],        // the program comes first
   steps: List<Step> = [],
-  findings: Findings = Findings.new(),
+  findings: Findings,
 }
 
 // A value was given for a name that isn't one of the program's unknown sizes.
@@ -68,7 +65,7 @@ fn Checker.new(source: Str, definitions: syntax.Definitions, given: Sizes) -> Ch
     lines: scan.LineIndex.new(source),
     definitions,
     unused_given: given,
-    has_names: given.is_empty(),
+    findings: Findings.new(has_given_sizes: not given.is_empty()),
   }
 }
 
@@ -241,21 +238,12 @@ fn Checker.combine(edit self, left: Expr, right: Expr, span: Span) -> Array {
   first = @operand(left)
   second = @operand(right)
   @focus(span)
-  stretching.combine(edit @findings, first, second, @has_names)
+  stretching.combine(edit @findings, first, second)
 }
 
 fn Checker.multiply(edit self, left: Expr, right: Expr, span: Span) -> Array {
   first = @operand(left)
   second = @operand(right)
   @focus(span)
-  (first_batch, second_batch) = (batch_of(first), batch_of(second))
-  _ = stretching.check_alignment(edit @findings, first_batch, second_batch, @has_names, ", :, :")
-  shape = products.multiply(edit @findings, first.shape, second.shape)
-  stretching.check_spread(edit @findings, first_batch, second_batch)
-  Array { shape }
-}
-
-fn batch_of(array: Array) -> Array {
-  shape = products.batch_axes(array.shape)
-  Array { shape, origins: array.origins.first_items(shape.size) }
+  stretching.multiply(edit @findings, first, second)
 }

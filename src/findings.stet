@@ -47,6 +47,7 @@ pub Condition is Shown {
 pub data Misfit { problem: Text, unmet: Condition? = none }
 
 pub type Findings {
+  pub readonly has_given_sizes: Bool,  // `--size` replaces some of the program's names with numbers
   pub site: Site = Site { line: 1, text: "" },  // the operation that's being checked
   pub operation: Int = 0,  // its number, which is the same whatever sizes are given
   pub readonly conditions: List<Condition> = [],
@@ -110,7 +111,7 @@ pub spec fn Findings.ask_no_more_than(self, earlier: Findings, sizes: Sizes) -> 
   if earlier.admit(sizes) and formulas.are_worked_out(@quotients, sizes) { @admit(sizes) }
 }
 
-pub fn Findings.new() -> Findings { Findings {} }
+pub fn Findings.new(has_given_sizes: Bool) -> Findings { Findings { has_given_sizes } }
 
 // Returns the conditions that the report lists.
 pub fn Findings.demands(self) -> List<Condition> {

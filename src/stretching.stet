@@ -1,8 +1,10 @@
-// Warns about broadcasting that works, or could, but probably isn't what was meant.
+// The operations that stretch arrays, with their warnings about broadcasting that works, or could,
+// but probably isn't what was meant.
 import ./broadcasting { is_one, padded }
 import ./constraint
 import ./findings { Findings }
 import ./poly { Poly }
+import ./products
 import ./shapes { Shape, show }
 
 // An array's shape, and what its history says about how it's meant to line up with another.
@@ -66,44 +68,48 @@ fn joined_reductions(
   reductions.last_items(max_reductions)
 }
 
-// Warns if two arrays line up the wrong axes, and returns whether what's known of them shows that.
-// It has to come before the operation, which may fail, and whose conditions would make it all fit.
-//
-// `has_names` says that no size was replaced by a given number, so two lengths only look alike if
-// they're meant to. The advice ends with `later_axes`, for any that follow these and don't stretch.
-pub fn check_alignment(
-  edit findings: Findings,
-  left: Array,
-  right: Array,
-  has_names: Bool,
-  later_axes: Str = "",
-) -> Bool {
-  is_left_shorter = left.shape.size < right.shape.size
-  short = if is_left_shorter { left } else { right }
-  long = if is_left_shorter { right } else { left }
-  advice = reduction_advice(findings, short, long.shape)
-    else alignment_advice(findings, short.shape, long.shape, :known, later_axes)
-  by_name = if has_names and advice is none {
-    alignment_advice(findings, short.shape, long.shape, :written, later_axes)
-  } else {
-    none
-  }
+// Each operation below warns of the wrong axes first, since it may fail, and its conditions would
+// make them all fit. It warns of stretching both sides last, once it's known to run.
 
-  if (advice else by_name) is some(details) { findings.warn("may line up the wrong axes", details) }
-  advice is not none
-}
-
-// Broadcasts two arrays together, and warns if they line up in a suspicious way.
-pub fn combine(edit findings: Findings, left: Array, right: Array, has_names: Bool) -> Array {
-  is_misaligned = check_alignment(edit findings, left, right, has_names)
+// Broadcasts two arrays together, as arithmetic does.
+pub fn combine(edit findings: Findings, left: Array, right: Array) -> Array {
+  misalignment = find_misalignment(findings, left, right)
+  warn_of_misalignment(edit findings, misalignment)
   shape = broadcasting.combine(edit findings, left.shape, right.shape)
-  if not is_misaligned { check_spread(edit findings, left, right) }
+
+  // If only the way they're written shows the wrong axes, it can get both warnings.
+  if misalignment?.shown_by != :known { warn_if_both_stretch(edit findings, left, right) }
 
   Array {
     shape,
     origins: joined_origins(left, right),
     reductions: joined_reductions(findings, left, right, shape),
   }
+}
+
+// A matrix product only stretches its batches, and can always get both warnings.
+pub fn multiply(edit findings: Findings, left: Array, right: Array) -> Array {
+  (first, second) = (left.batch(), right.batch())
+  misalignment = find_misalignment(findings, first, second, matrix_axes: 2)
+  warn_of_misalignment(edit findings, misalignment)
+  shape = products.multiply(edit findings, left.shape, right.shape)
+  warn_if_both_stretch(edit findings, first, second)
+  Array { shape }
+}
+
+fn Array.batch(self) -> Array {
+  shape = products.batch_axes(@shape)
+  Array { shape, origins: @origins.first_items(shape.size) }
+}
+
+// Only the array stretches, so there's nothing to say of both sides, or of a shorter target.
+pub fn stretch_to(edit findings: Findings, array: Array, target: [Poly]) {
+  if array.shape.size < target.size {
+    misalignment = find_misalignment(findings, array, Array { shape: target })
+    warn_of_misalignment(edit findings, misalignment)
+  }
+
+  broadcasting.stretch_to(edit findings, array.shape, target)
 }
 
 fn are_same(findings: Findings, first: Poly, second: Poly) -> Bool {
@@ -135,6 +141,33 @@ fn fits_at(findings: Findings, short: [Poly], long: [Poly], start: Int, by: Matc
   true
 }
 
+// Two arrays line up the wrong axes.
+data Misalignment { advice: List<Text>, shown_by: Match }
+
+// If the two are batches, the advice leaves room for the `matrix_axes` that follow them.
+fn find_misalignment(
+  findings: Findings,
+  left: Array,
+  right: Array,
+  matrix_axes: Size = 0,
+) -> Misalignment? {
+  is_left_shorter = left.shape.size < right.shape.size
+  short = if is_left_shorter { left } else { right }
+  long = if is_left_shorter { right } else { left }
+  known = reduction_advice(findings, short, long.shape)
+    else alignment_advice(findings, short.shape, long.shape, :known, matrix_axes)
+  if known is some(advice) { return Misalignment { advice, shown_by: :known } }
+
+  // Once a number has replaced a name, two lengths can be written alike by chance.
+  if findings.has_given_sizes { return none }
+  advice = try alignment_advice(findings, short.shape, long.shape, :written, matrix_axes)
+  Misalignment { advice, shown_by: :written }
+}
+
+fn warn_of_misalignment(edit findings: Findings, misalignment: Misalignment?) {
+  if misalignment is some(found) { findings.warn("may line up the wrong axes", found.advice) }
+}
+
 // Catches `x / sum(x, 1)`, which is wrong even when x is square and the shapes fit.
 fn reduction_advice(findings: Findings, short: Array, long: [Poly]) -> List<Text>? {
   used = padded(short.shape, long.size)
@@ -155,7 +188,7 @@ fn alignment_advice(
   short: [Poly],
   long: [Poly],
   by: Match,
-  later_axes: Str,
+  matrix_axes: Size,
 ) -> List<Text>? {
   last_start = long.size - short.size
   var has_doubt = false
@@ -167,9 +200,10 @@ fn alignment_advice(
   if not has_doubt { return none }
   for start in reverse 0..last_start {
     if fits_at(findings, short, long, start, by) {
+      subscripts = ", None".repeat(last_start - start) + ", :".repeat(matrix_axes)
       return [
         "{show(short)} lines up with the end of {show(long)}, but matches it from axis {start}.",
-        "To line it up there, index it with [...{", None".repeat(last_start - start)}{later_axes}].",
+        "To line it up there, index it with [...{subscripts}].",
       ]
     }
   }
@@ -203,7 +237,7 @@ table is_spelled_out(left: Origin, right: Origin) -> Bool {
 
 // Catches `[n, 1] - [n]`, whose result is larger than either side. Spelling out the axes with
 // `None` shows that it's meant.
-pub fn check_spread(edit findings: Findings, left: Array, right: Array) {
+fn warn_if_both_stretch(edit findings: Findings, left: Array, right: Array) {
   first = stretched_origin(findings, left, right.shape) else return
   second = stretched_origin(findings, right, left.shape) else return
   if left.shape.size == right.shape.size and is_spelled_out(first, second) { return }
