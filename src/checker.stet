@@ -1,5 +1,5 @@
 // Follows a program from top to bottom, and works out the shape of each array.
-part calls, functions, sizes, subscripts
+part builtins, calls, sizes, subscripts, user_functions
 
 import big { Integer }
 import scan

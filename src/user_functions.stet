@@ -5,22 +5,6 @@ part of checker
 // The program, or a function, while it waits for the call on `line`.
 data Caller { line: Int, values: Map<Text, Value> }
 
-// Returns the function that a call at `span` means, unless that's a built-in one.
-fn Checker.defined(self, name: Str, span: Span) -> Frozen<Definition>? {
-  function = try @definitions.get(name)
-  if function.end <= span.start { function } else { none }
-}
-
-// Follows `p, q = f(x)`.
-fn Checker.unpack(edit self, names: [Name], call: Expr) {
-  for name in names { @need_assignable(name) }
-  :call(called, arguments) = call.form else fail syntax.not_several(call)
-  function = @defined(called, call.span) else fail syntax.not_several(call)
-  for at, array in @follow_call(function, arguments, call.span, wanted: names.size) {
-    _ = @store(names[at], array, call.span)
-  }
-}
-
 // Gives a name its array and its row, and returns the row's site.
 fn Checker.store(edit self, name: Name, array: Array, value: Span) -> Site {
   site = @assignment_site(name, value)
