@@ -101,13 +101,18 @@ fn Checker.quote(self, span: Span) -> Text {
   "{text.first_bytes(max_quote_bytes / 2)}…{text.last_bytes(max_quote_bytes / 2)}"
 }
 
-fn Checker.site(self, span: Span) -> Site {
-  calls = @callers.map(caller => caller.line)
-  Site { line: @lines.line_at(span.start), text: @quote(span), calls }
+fn Checker.site(self, span: Span) -> Site { @site_showing(span, @quote(span)) }
+
+fn Checker.site_showing(self, span: Span, take text: Text) -> Site {
+  Site { line: @lines.line_at(span.start), text, calls: @callers.map(caller => caller.line) }
 }
 
-fn Checker.assignment_site(self, name: Name, value: Span) -> Site {
-  Site { ..@site(name.span), text: "{name.text} = {@quote(value)}" }
+// Lists an array in a row such as `y = x.T` or `return x.T`, and returns the row's site. The row is
+// on the line of `place`, and shows `lead` and then the code of the `value`.
+fn Checker.add_row(edit self, place: Span, lead: Str, value: Span, array: Array) -> Site {
+  row = @site_showing(place, "{lead} {@quote(value)}")
+  @steps.push(Step { site: row, value: :array(array) })
+  row
 }
 
 // Begins the operation that the next conditions and warnings belong to. Two checks of a program are
@@ -174,10 +179,16 @@ fn Checker.need_assignable(self, name: Name) {
 fn Checker.assign(edit self, name: Name, declared: Expr?, value: Expr) {
   @need_assignable(name)
   array = @evaluate(value)
-  site = @assignment_site(name, value.span)
-  @steps.push(Step { site, value: :array(array) })
-  if declared is some(shape) { @check_declared(array.shape, Declared { shape }, site) }
+  _ = @store(name, array, value.span, declared)
+}
+
+// Gives a name its array and its row, and returns the row's site. The `declared` shape is checked
+// while the name has its earlier array, which that shape may use.
+fn Checker.store(edit self, name: Name, array: Array, value: Span, declared: Expr? = none) -> Site {
+  row = @add_row(name.span, "{name.text} =", value, array)
+  if declared is some(shape) { @check_declared(array.shape, Declared { shape }, row) }
   @values[name.text] = :array(array.stored())
+  row
 }
 
 fn Checker.check_declared(edit self, shape: [Poly], declared: Declared, row: Site) {

@@ -13,6 +13,7 @@ pub data Definition {
   name: Name,
   parameters: List<Parameter>,
   body: List<Statement>,
+  reassigned: List<Text>,  // the parameters that the body assigns again
   return_span: Span,
   results: List<Returned>,
   height: Int,  // the greatest `full_height` of its expressions
@@ -32,12 +33,13 @@ fn Parser.define(edit self) {
   @demand(":")
   @end_line()
   body = @body(name)
+  reassigned = assigned_by(body, parameters)
   return_span = @span_from(@tokens[@at - 1].span.start)
   results = @results(shapes, return_span)
   height = @function_height.take() else panic("functions don't nest")
   end = @next().span.start
   @definitions[name.text] =
-    Frozen.of(Definition { name, parameters, body, return_span, results, height, end })
+    Frozen.of(Definition { name, parameters, body, reassigned, return_span, results, height, end })
 }
 
 fn Parser.parameters(edit self) -> List<Parameter> {
@@ -110,6 +112,20 @@ fn Parser.body(edit self, function: Name) -> List<Statement> {
   }
 
   fail Mistake { at: function.span.start, message: "`{function.text}` has no `return`" }
+}
+
+// Returns the names of the parameters that a body assigns.
+fn assigned_by(body: [Statement], parameters: [Parameter]) -> List<Text> {
+  var assigned = Set<Text>()
+  for statement in body {
+    match statement {
+      :assign(name, _, _) => assigned.add(name.text)
+      :unpack(names, _) => for name in names { assigned.add(name.text) }
+      :input(_, _) | :free_sizes(_) | :size(_, _) | :assume(_, _, _, _) => {}
+    }
+  }
+
+  parameters.map(parameter => copy parameter.name.text).filter(name => assigned.has(name))
 }
 
 // Reads what follows `return`, and pairs it with the shapes after `->`, if there are any.

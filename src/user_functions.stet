@@ -5,14 +5,6 @@ part of checker
 // The program, or a function, while it waits for the call on `line`.
 data Caller { line: Int, values: Map<Text, Value> }
 
-// Gives a name its array and its row, and returns the row's site.
-fn Checker.store(edit self, name: Name, array: Array, value: Span) -> Site {
-  site = @assignment_site(name, value)
-  @steps.push(Step { site, value: :array(array) })
-  @values[name.text] = :array(array.stored())
-  site
-}
-
 // Returns the function's results, of which the caller takes `wanted`.
 fn Checker.follow_call(
   edit self,
@@ -32,11 +24,11 @@ fn Checker.follow_call(
 
   @callers.push(Caller { line: @lines.line_at(span.start), values: replace(edit @values, Map()) })
   @check_arguments(@pass(function.parameters, values, call))
-  has_shapes = function.results.any(returned => returned.declared is not none)
-  var replaced = if has_shapes { copy @values } else { Map<Text, Value>() }
+
+  // The results' shapes need the arguments, even those that the body is about to assign over.
+  originals = Map.of(function.reassigned, name => (copy name, copy @values[name]))
   for statement in function.body { @follow(statement) }
-  replaced.retain((name, argument) => @values[name] != argument)
-  results = function.results.map(returned => @give(returned, function.return_span, edit replaced))
+  results = function.results.map(returned => @give(returned, function.return_span, originals))
   @values = (@callers.pop() else panic("this call pushed one")).values
   results
 }
@@ -113,26 +105,23 @@ fn Checker.take_own_sizes(edit self, argument: Passed) {
   }
 }
 
-// `replaced` has the arguments whose parameters the body assigned again, and is left as it was.
+// Works out a result, lists it and checks its shape. `originals` has the arguments of the
+// parameters that the body assigned again.
 fn Checker.give(
   edit self,
   returned: Returned,
   return_span: Span,
-  edit replaced: Map<Text, Value>,
+  originals: Map<Text, Value>,
 ) -> Array {
   array = @evaluate(returned.value)
-  site = Site { ..@site(return_span), text: "return {@quote(returned.value.span)}" }
-  @steps.push(Step { site, value: :array(array) })
+  row = @add_row(return_span, "return", returned.value.span, array)
   if returned.declared is some(declared) {
     // In this shape a parameter's name means its argument, but in the next result it doesn't.
-    @swap_values(edit replaced)
-    @check_declared(array.shape, declared, site)
-    @swap_values(edit replaced)
+    var latest = Map<Text, Value>()
+    for name, original in originals { latest[name] = replace(edit @values[name], original) }
+    @check_declared(array.shape, declared, row)
+    for name, value in take latest { @values[name] = value }
   }
 
   array.stored()
-}
-
-fn Checker.swap_values(edit self, edit others: Map<Text, Value>) {
-  for name, edit other in others { swap(edit @values[name], edit other) }
 }
