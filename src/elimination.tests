@@ -1,6 +1,5 @@
+import ./helpers { name }
 import ./poly { int }
-
-fn name(text: Str) -> Poly { Unknown { name: text }.poly() }
 
 test "a cycle of inequalities is a contradiction only if one is strict" {
   (a, b, c) = (name("a"), name("b"), name("c"))

@@ -1,7 +1,6 @@
 import ./constraint { at_least, equal, greater }
+import ./helpers { name }
 import ./poly { int }
-
-pub fn name(text: Str) -> Poly { Unknown { name: text }.poly() }
 
 pub fn signed(text: Str) -> Poly { Unknown { name: text, least: 0, is_signed: true }.poly() }
 

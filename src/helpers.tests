@@ -1,8 +1,11 @@
-// Ways to look at one part of an analysis. In their programs, `;` stands for a line break.
+// What several modules' tests share. In the programs that these take, `;` stands for a line break.
 import big
 import ./checker { Analysis }
+import ./poly { Poly, Unknown }
 import ./shapes
 import ./tokens { Mistake }
+
+pub fn name(text: Str) -> Poly { Unknown { name: text }.poly() }
 
 pub fn analyze(program: Str, given: [(Str, Int)] = []) -> Analysis {
   sizes = Map.of(given, ((name, size)) => (copy name, big.Integer.from_int(size)))
@@ -24,6 +27,9 @@ pub fn outcome(program: Str) -> Text {
   conditions = analysis.findings.demands().map(condition => "{condition}")
   if conditions.is_empty() { value } else { "{value} if {conditions.join(", ")}" }
 }
+
+// Cuts off an error's quote of a call or a subscript, so that two ways to write it can be compared.
+pub fn unquoted(text: Str) -> Text { text.cut_text("): ").1 else text.cut_text("]: ").1 else text }
 
 pub fn warnings_in(program: Str, given: [(Str, Int)] = []) -> List<Text> {
   analyze(program, given).findings.warnings.map(warning => "{warning.site.text} {warning.summary}")

@@ -1,4 +1,4 @@
-fn name(text: Str) -> Poly { Unknown { name: text }.poly() }
+import ./helpers { name }
 
 type Letter = a | b | c
 type Sample = List<(i8, List<Letter>)> where it.size <= 5 and it.all(term => term.1.size <= 4)

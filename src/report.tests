@@ -1,6 +1,6 @@
 // Holds the printed report against the model, for all small values of a, b and c.
-import big
-import ./checker
+import ./checker { NoSuchSize }
+import ./helpers { analyze }
 import ./model {
   Axis, Call, Length, Lengths, Offset, Operation, Passed, Statement, Subscript, Values,
 }
@@ -141,12 +141,12 @@ fn check_run(program: [Statement], reading: Reading, inputs: Values) {
   }
 }
 
-fn sizes_of(given: Values) -> Sizes {
-  Map.of(given.keys(), name => (copy name, big.Integer.from_int(given[name])))
+fn analysis_of(source: Str, given: Values) -> Analysis {
+  analyze(source, given.map((name, size) => (name[..], size)))
 }
 
 fn text_for(program: [Statement], given: Values) -> Text {
-  write(checker.check(model.source_of(program), sizes_of(given)))
+  write(analysis_of(model.source_of(program), given))
 }
 
 fn report_for(program: [Statement], given: Values) -> Reading {
@@ -162,14 +162,19 @@ fn overridden(take values: Values, given: Values) -> Values {
 
 fn Demand.is_given(self) -> Bool { @purpose.ends_with("--size gives it") }
 
-// The only mistake that a generated program can make.
-const two_rests = "only one axis can be -1"
+// Returns none if `check` meets a reshape with two -1s, which is the only mistake that a generated
+// program can make. Any other fails the test.
+fn unless_two_rests<T>(check: fn() -> T fails Mistake | NoSuchSize) -> T? {
+  check() catch Mistake(mistake) {
+    expect mistake.message == "only one axis can be -1"
+    return none
+  }
+}
 
 // Tries every size up to `largest`, and the ones that are `given`. Returns whether the report says
 // that the program fits.
 fn check_against_model(program: [Statement], largest: Int = 5, given: Values = Map()) -> Bool {
-  reading = report_for(program, given) catch Mistake(mistake) {
-    expect mistake.message == two_rests
+  reading = unless_two_rests(() => report_for(program, given)) else {
     expect model.run(program, overridden(values_of(1, 1, 1), given)).size < program.size
     return false
   }
@@ -440,13 +445,8 @@ test "no sizes that are given silence an operation" (
     // Adding its result to the arrays before it is what draws the warnings.
     for operation in [generated, :add(0, 1), :add(1, 3)] {
       program.push(:assign(operation))
-      check_warnings_kept(program, some_of(sizes)) catch Mistake(mistake) {
-        if mistake.message != two_rests { fail mistake }
-        _ = program.pop()
-        continue
-      }
-
-      if report_for(program, Map()).error_at is not none { _ = program.pop() }
+      is_refused = unless_two_rests(() => check_warnings_kept(program, some_of(sizes))) is none
+      if is_refused or report_for(program, Map()).error_at is not none { _ = program.pop() }
     }
   }
 }
@@ -522,11 +522,8 @@ test "the report agrees with running a program that calls functions" (
 data Found { values: List<Text>, conditions: List<Text>, warnings: List<List<Text>>, verdict: Text }
 
 fn found_in(source: Str, given: Values) -> Found {
-  analysis = checker.check(source, sizes_of(given)) catch Mistake(mistake) {
-    expect mistake.message == two_rests
-    return Found { values: [], conditions: [], warnings: [], verdict: two_rests }
-  }
-
+  analysis = unless_two_rests(() => analysis_of(source, given))
+    else return Found { values: [], conditions: [], warnings: [], verdict: "two -1s" }
   lines = source.lines()
   Found {
     values: analysis.steps

@@ -1,4 +1,4 @@
-import ./helpers { analyze, outcome, warnings_in }
+import ./helpers { analyze, outcome, unquoted, warnings_in }
 
 fn reshaped(source: Str, target: Str) -> Text {
   outcome("size b, d, h, m, n; input x: {source}; y = reshape(x, {target})")
@@ -119,16 +119,10 @@ fn relayed(size: Str, relays: [Relay], target: Str) -> Text {
   "{definitions}input x: [6, n]; size s0 = {size}; {body}"
 }
 
-// Leaves out an error's quote of the program.
-fn unquoted_outcome(program: Str) -> Text {
-  text = outcome(program)
-  text.cut_text("): ").1 else text
-}
-
 test "naming a reshape's -1 never changes the shapes or the verdict" (relays: Relays) {
   target = each("[#]", "[#, 4]", "[n, #, 2]", "[n, 4, #]", "[#, -1]", "[#, #]", "[0, #]")
-  expect unquoted_outcome(relayed(each("-1", "2 - 3"), relays, target))
-    == unquoted_outcome("input x: [6, n]; y = reshape(x, {target.replace("#", "-1")})")
+  expect unquoted(outcome(relayed(each("-1", "2 - 3"), relays, target)))
+    == unquoted(outcome("input x: [6, n]; y = reshape(x, {target.replace("#", "-1")})"))
 }
 
 test "a -1 that uses an unknown size or an array's axis is an empty axis" (relays: Relays) {

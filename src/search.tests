@@ -1,6 +1,5 @@
+import ./helpers { name }
 import ./poly { int }
-
-fn name(text: Str) -> Poly { Unknown { name: text }.poly() }
 
 fn solving(left: Poly, right: Poly, others: [Poly] = []) -> Text {
   match find([left.minus(right), right.minus(left)] + others) {

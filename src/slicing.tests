@@ -1,4 +1,4 @@
-import ./helpers { outcome }
+import ./helpers { outcome, unquoted }
 
 fn sliced(shape: Str, subscripts: Str) -> Text {
   outcome("size j, k; input x: {shape}; y = x[{subscripts}]")
@@ -76,18 +76,12 @@ fn written(terms: Terms) -> Text {
   text
 }
 
-// An error quotes the program, so this leaves that part out.
-fn meaning_of(subscript: Str) -> Text {
-  text = sliced("[n]", subscript)
-  text.cut_text("]: ").1 else text
-}
-
 test "the order of an offset's terms and factors never matters" (terms: Terms) {
   set_time_limit(120s)
   swapped: Terms = terms.reversed().map(term => (term.0, term.1.reversed()))
   slice = each("#", "#:", ":#", "::#")
-  expect meaning_of(slice.replace("#", written(terms)))
-    == meaning_of(slice.replace("#", written(swapped)))
+  expect unquoted(sliced("[n]", slice.replace("#", written(terms))))
+    == unquoted(sliced("[n]", slice.replace("#", written(swapped))))
 }
 
 test "a quotient whose sign is open counts the way that its dividend is written" {

@@ -1,3 +1,4 @@
+import ./checker { Analysis }
 import ./findings { Warning }
 import ./helpers { analyze, warnings_in }
 
@@ -154,6 +155,15 @@ type Lengths = List<Length> where 1 <= it.size <= 4
 
 fn Length.is_one(self) -> Bool { self is :one | :unit }
 
+fn listed(lengths: [Length]) -> Text { lengths.map(each => each.code).join(", ") }
+
+// Returns the details of the warnings for the wrong axes.
+fn misalignments(warnings: [Warning]) -> List<List<Text>> {
+  warnings
+    .filter(warning => warning.summary == "may line up the wrong axes")
+    .map(warning => copy warning.details)
+}
+
 // Returns the last axis before the end from which `short` matches `long`, unless it matches the
 // end.
 fn earlier_match(short: [Length], long: [Length]) -> Int? {
@@ -174,16 +184,15 @@ test "the wrong axes are warned about as they're written, whatever makes the siz
 ) {
   set_time_limit(120s)
   if short.size > long.size { return }
-  (x, b) = (long.map(each => each.code).join(", "), short.map(each => each.code).join(", "))
+  (x, b) = (listed(long), listed(short))
   declared = "size m, n, u; assume u == 1; input x: [{x}]; input b: [{b}]"
   equating = each(
     "assume m == n; assume n == 3",
     "assume m >= n; assume m <= 3; assume n >= 3",
     "s = ones([m, n]) @ ones([3, m]) @ ones([n])",
   )
-  advice = analyze("{declared}; {equating}; y = {each("x + b", "b + x")}").findings.warnings
-    .filter(warning => warning.summary == "may line up the wrong axes")
-    .map(warning => copy warning.details[0])
+  analysis = analyze("{declared}; {equating}; y = {each("x + b", "b + x")}")
+  advice = misalignments(analysis.findings.warnings).map(details => copy details[0])
   expected = earlier_match(short, long)
     .map(start => "[{b}] lines up with the end of [{x}], but matches it from axis {start}.")
   expect advice.size <= 1 and advice.first() == expected
@@ -222,35 +231,28 @@ table Setting | assumed: Str    | m: Int? | n: Int? {
   given_one   | ""              | 1       | none
 }
 
-fn Setting.warnings_in(self, program: Str) -> List<Warning> {
+fn Setting.analyze(self, program: Str) -> Analysis {
   var given = List<(Str, Int)>()
   if @m is some(size) { given.push(("m", size)) }
   if @n is some(size) { given.push(("n", size)) }
-  analyze("size m, n, u; assume u == 1; {@assumed}; {program}", given).findings.warnings
-}
-
-// Returns the details of the warnings for the wrong axes.
-fn misalignments(warnings: [Warning]) -> List<List<Text>> {
-  warnings
-    .filter(warning => warning.summary == "may line up the wrong axes")
-    .map(warning => copy warning.details)
+  analyze("size m, n, u; assume u == 1; {@assumed}; {program}", given)
 }
 
 // Returns what an operation says of the wrong axes, and what the addition that's like it says.
 fn Setting.compare(self, operation: Str, addition: Str) -> (List<List<Text>>, List<List<Text>>) {
-  own = @warnings_in(operation)
-  adding = misalignments(@warnings_in(addition))
+  own = @analyze(operation).findings.warnings
+  adding = misalignments(@analyze(addition).findings.warnings)
 
   // Given sizes can swap the addition's warning for another, while the operation gets none from
   // them. By rule 8 it then keeps those that it has without them.
-  if adding.is_empty() and @m is not none and own == Setting.unrelated.warnings_in(operation) {
+  if adding.is_empty()
+      and @m is not none
+      and own == Setting.unrelated.analyze(operation).findings.warnings {
     return Setting.unrelated.compare(operation, addition)
   }
 
   (misalignments(own), adding)
 }
-
-fn listed(lengths: [Length]) -> Text { lengths.map(each => each.code).join(", ") }
 
 test "`@` is warned about for the wrong axes just as adding its batches is" (
   first: Lengths,

@@ -1,5 +1,6 @@
 import ../constraint { equal, greater }
-import ../facts { knowing, name, signed }
+import ../facts { knowing, signed }
+import ../helpers { name }
 import ../poly { int }
 
 test "an example can make a signed unknown negative" {
