@@ -1,0 +1,18 @@
+# What the scripts share. This has no #! line, so it isn't run as a test.
+
+# Runs a command, saves what it prints in the files out and err, and checks its exit code.
+expect_exit() {
+  expected_code=$1
+  shift
+  code=0
+  "$@" > out 2> err || code=$?
+  if [ "$code" != "$expected_code" ]; then
+    echo "$*: expected exit code $expected_code, but got $code: $(cat err)"
+    exit 1
+  fi
+}
+
+# Checks that a file has some text. A report can be huge, so a failure shows just its end.
+expect_text() {
+  grep -qF -- "$2" "$1" || { echo "expected '$2' in $1, but it ends: $(tail -n 20 "$1")"; exit 1; }
+}
