@@ -72,3 +72,8 @@ test "an error lists the condition that keeps a quotient from being negative, if
   expect error_in("size n, k, s; assume n >= k; assume (n - k) // {divisor} == -1")
     .ends_with("contradicts:\n    n >= k  from line 2: n >= k\n")
 }
+
+test "the advice to assume a 1 gives the path too" {
+  program = "def f(a, b):; return a + b; input x: [m]; input y: [n]; z = f(x, y); assume m > n"
+  expect report.write(analyze(program)).contains("Line 5>2 could also stretch")
+}
