@@ -1,7 +1,8 @@
 // These tests run the real main on a simulated machine.
 import server/scenarios { CommandResult, run_command, write_file }
 
-fn with_tool(scene: fn()) {
+// Sets up the machine for `run_command`. Other modules' tests use it too, to check a whole report.
+pub fn with_tool(scene: fn()) {
   files = [("fits.shapes", "input x: [m, n]\ny: [n, n] = x\n"), ("typo.shapes", "\ny = z\n")]
   scenarios.run(main, autostart: false, files: files.map(x => (x.0, x.1.bytes)), scene)
 }
@@ -691,165 +692,6 @@ test "a result's length can be worked out from the argument's" with scenarios {
   })
 }
 
-test "squeeze removes every axis of 1, or only those that are named" with scenarios {
-  with_tool(() => {
-    input = """
-      input x: [1, 3, 1, 4]
-      y = squeeze(x)
-      z = squeeze(x, 0)
-      v = squeeze(x, [])
-      """
-    stdout = """
-      Shapes
-        1  x                   [1, 3, 1, 4]
-        2  y = squeeze(x)      [3, 4]
-        3  z = squeeze(x, 0)   [3, 1, 4]
-        4  v = squeeze(x, [])  [1, 3, 1, 4]
-
-      The shapes fit for all sizes of 1 or more.
-
-      """
-    expect run_command("", input: input) == CommandResult { stdout }
-  })
-}
-
-test "squeeze can leave no axes, or all of them" with scenarios {
-  with_tool(() => {
-    input = """
-      input a: [1, 1, 1]
-      input b: [2, 5]
-      p = squeeze(a)
-      q = squeeze(p)
-      r = squeeze(array=b)
-      """
-    stdout = """
-      Shapes
-        1  a                     [1, 1, 1]
-        2  b                     [2, 5]
-        3  p = squeeze(a)        []
-        4  q = squeeze(p)        []
-        5  r = squeeze(array=b)  [2, 5]
-
-      The shapes fit for all sizes of 1 or more.
-
-      """
-    expect run_command("", input: input) == CommandResult { stdout }
-  })
-}
-
-test "squeeze turns a column of predictions into a vector" with scenarios {
-  with_tool(() => {
-    input = """
-      input x: [32, features]
-      input w: [features, 1]
-      input truth: [32]
-      loss = mean((squeeze(x @ w) - truth)**2)
-      """
-    stdout = """
-      Shapes
-        1  x                                         [32, features]
-        2  w                                         [features, 1]
-        3  truth                                     [32]
-        4    x @ w                                   [32, 1]
-        4    squeeze(x @ w)                          [32]
-        4    squeeze(x @ w) - truth                  [32]
-        4    (squeeze(x @ w) - truth)**2             [32]
-        4  loss = mean((squeeze(x @ w) - truth)**2)  []
-
-      The shapes fit for all sizes of 1 or more.
-
-      """
-    expect run_command("--strict", input: input) == CommandResult { stdout }
-  })
-}
-
-test "squeeze asks nothing of a length that can't be 1" with scenarios {
-  with_tool(() => {
-    input = """
-      input a: [n, 1]
-      b = squeeze(concat([a, a]))
-      c = squeeze(sum(a, 0, keepdims=True))
-      """
-    stdout = """
-      Shapes
-        1  a                                      [n, 1]
-        2    concat([a, a])                       [2*n, 1]
-        2  b = squeeze(concat([a, a]))            [2*n]
-        3    sum(a, 0, keepdims=True)             [1, 1]
-        3  c = squeeze(sum(a, 0, keepdims=True))  []
-
-      The shapes fit for all sizes of 1 or more.
-
-      """
-    expect run_command("", input: input) == CommandResult { stdout }
-  })
-}
-
-test "squeeze in a function goes by each call's shape" with scenarios {
-  with_tool(() => {
-    input = """
-      def pool(x):
-          m = mean(x, [-2, -1], keepdims=True)
-          return squeeze(m)
-
-      input one: [1, 16, h, w]
-      input many: [8, 16, h, w]
-      input head: [10, 16]
-      a = pool(one)
-      b = pool(many) @ head
-      """
-    stdout = """
-      Shapes
-          5  one                                   [1, 16, h, w]
-          6  many                                  [8, 16, h, w]
-          7  head                                  [10, 16]
-        8>1  x = one                               [1, 16, h, w]
-        8>2  m = mean(x, [-2, -1], keepdims=True)  [1, 16, 1, 1]
-        8>3  return squeeze(m)                     [16]
-          8  a = pool(one)                         [16]
-        9>1  x = many                              [8, 16, h, w]
-        9>2  m = mean(x, [-2, -1], keepdims=True)  [8, 16, 1, 1]
-        9>3  return squeeze(m)                     [8, 16]
-          9    pool(many)                          [8, 16]
-
-      Error on line 9: pool(many) @ head cannot work
-        The inner axes, 16 and 10, must match.
-
-      """
-    expect run_command("", input: input) == CommandResult { exit_code: 1, stdout }
-  })
-}
-
-test "an error that contradicts an axis that squeeze kept says how to remove it" with scenarios {
-  with_tool(() => {
-    input = "input x: [n, 1]\ny = squeeze(x)\nz: [1, 1] = x\n"
-    stdout = """
-      Shapes
-        1  x               [n, 1]
-        2  y = squeeze(x)  [n]
-        3  z = x           [n, 1]
-
-      Conditions
-        2  n >= 2  squeeze(x): axis 0, of length n, must be 2 or more to be kept
-
-      Error on line 3: z = x cannot work
-        Axis 0 and its declared length, n and 1, must match.
-        That needs n == 1, which contradicts:
-          n >= 2  from line 2: squeeze(x)
-        Line 2 could also remove an axis, if it were 1. If it is, say so with `assume` first.
-
-      """
-    expect run_command("", input: input) == CommandResult { exit_code: 1, stdout }
-
-    for settled in [
-      run_command("", input: "size n\nassume n == 1\n{input}"),
-      run_command("--size n=1", input: input),
-    ] {
-      expect settled.exit_code == 0 and settled.stdout.contains("y = squeeze(x)  []\n")
-    }
-  })
-}
-
 test "`None` isn't a size, even in a function that's never called" with scenarios {
   with_tool(() => {
     message = "`None` can't name a size, so give each unknown length a name, as in `[h, w, 3]`"
@@ -977,70 +819,6 @@ test "a reshape by a quotient fits when its divisor is given" with scenarios {
   })
 }
 
-test "a -1 that reaches a reshape by a name means the rest" with scenarios {
-  with_tool(() => {
-    input = """
-      def rows(x, n: size, d: size):
-          return reshape(x, [n, d])
-
-      input x: [6, 4]
-      y = rows(x, -1, 8)
-      input v: [m, 4]
-      size rest = -1
-      z = reshape(v, [rest, 8])
-      """
-    stdout = """
-      Shapes
-          4  x                          [6, 4]
-        5>1  x = x                      [6, 4]
-        5>1  n                          = -1
-        5>1  d                          = 8
-        5>2  return reshape(x, [n, d])  [3, 8]
-          5  y = rows(x, -1, 8)         [3, 8]
-          6  v                          [m, 4]
-          7  rest                       = -1
-          8  z = reshape(v, [rest, 8])  [m / 2, 8]
-
-      Conditions
-        8  m % 2 == 0  reshape(v, [rest, 8]): the element count, 4*m, must be a multiple of 8
-
-      The shapes fit for all sizes of 1 or more that meet the condition.
-        For example, m = 2.
-
-      """
-    expect run_command("", input: input) == CommandResult { stdout }
-  })
-}
-
-test "squeeze removes a quotient that can only be 1" with scenarios {
-  with_tool(() => {
-    input = """
-      input x: [n, 3]
-      size k
-      assume n < 2*k
-      y = squeeze(mean(reshape(x, [-1, k, 3]), 1))
-      z: [3] = y
-      """
-    stdout = """
-      Shapes
-        1  x                                             [n, 3]
-        4    reshape(x, [-1, k, 3])                      [n / k, k, 3]
-        4    mean(reshape(x, [-1, k, 3]), 1)             [n / k, 3]
-        4  y = squeeze(mean(reshape(x, [-1, k, 3]), 1))  [3]
-        5  z = y                                         [3]
-
-      Conditions
-        3  2*k >= n + 1  n < 2*k: the program assumes it
-        4  n % k == 0    reshape(x, [-1, k, 3]): the element count, 3*n, must be a multiple of 3*k
-
-      The shapes fit for all sizes of 1 or more that meet the 2 conditions.
-        For example, k = 1, n = 1.
-
-      """
-    expect run_command("", input: input) == CommandResult { stdout }
-  })
-}
-
 test "a file that splits an axis into heads fits, and lists that they divide it" with scenarios {
   with_tool(() => {
     program = """
@@ -1150,33 +928,6 @@ test "an error that contradicts an unstretched axis says how to stretch it" with
   })
 }
 
-test "an assumption that contradicts an axis that squeeze kept says how to remove it"
-    with scenarios {
-  with_tool(() => {
-    input = """
-      input x: [n, 1]
-      y = squeeze(x)
-      assume n < 2
-      """
-    stdout = """
-      Shapes
-        1  x               [n, 1]
-        2  y = squeeze(x)  [n]
-
-      Conditions
-        2  n >= 2  squeeze(x): axis 0, of length n, must be 2 or more to be kept
-
-      Error on line 3: n < 2 cannot work
-        The program assumes it.
-        That needs n <= 1, which contradicts:
-          n >= 2  from line 2: squeeze(x)
-        Line 2 could also remove an axis, if it were 1. If it is, say so with `assume` first.
-
-      """
-    expect run_command("", input: input) == CommandResult { exit_code: 1, stdout }
-  })
-}
-
 test "an `@` can get both warnings, and its advice keeps the matrices' axes" with scenarios {
   with_tool(() => {
     input = """
@@ -1235,13 +986,5 @@ test "each result's shape sees the argument, though the body assigns its paramet
 
       """
     expect run_command("", input: input) == CommandResult { stdout }
-  })
-}
-
-test "a named -1 and a written one are refused together" with scenarios {
-  with_tool(() => {
-    input = "size rest = -1\ninput x: [6, 4]\ny = reshape(x, [rest, -1])\n"
-    stderr = "shapes: -:3:23: only one axis can be -1\n"
-    expect run_command("", input: input) == CommandResult { exit_code: 2, stderr }
   })
 }

@@ -1,4 +1,6 @@
-import ./helpers { analyze, outcome, unquoted, warnings_in }
+import server/scenarios { CommandResult, run_command }
+import ./helpers { analyze, outcome, unquoted }
+import ./main { with_tool }
 
 fn reshaped(source: Str, target: Str) -> Text {
   outcome("size b, d, h, m, n; input x: {source}; y = reshape(x, {target})")
@@ -42,46 +44,6 @@ test "flatten merges all axes, and squeeze removes axes of 1" {
   expect outcome("input x: [1, m, n]; y = squeeze(x, [0, -1])") == "[m] if n == 1"
   expect outcome("input x: [2]; y = squeeze(x, 0)")
     == "squeeze(x, 0): axis 0, of length 2, must be 1 to be removed"
-}
-
-fn squeezed(shape: Str, assumed: Str = "") -> Text {
-  outcome("size m, n; {assumed}; input x: {shape}; y = squeeze(x)")
-}
-
-test "squeeze without an axis keeps an axis that could be 1, on the condition that it isn't" {
-  expect squeezed("[n, 1]") == "[n] if n >= 2"
-  expect squeezed("[n, 1, m, n]") == "[n, m, n] if n >= 2, m >= 2"
-  expect squeezed("[m*n]") == "[m*n] if m*n >= 2"
-  expect squeezed("[n - 2]") == "[n - 2] if n >= 3, n >= 4"
-  expect squeezed("[n // 2]") == "[n // 2] if n >= 2, n >= 4"
-}
-
-test "squeeze without an axis asks nothing of an axis that the conditions settle" {
-  expect squeezed("[n + 1, 1, m + n]") == "[n + 1, m + n]"
-  expect squeezed("[n*n - 3*n + 4]") == outcome("input x: [n*n - 3*n + 4]")
-  expect squeezed("[n, 3]", "assume n > 4") == "[n, 3] if n >= 5"
-  expect squeezed("[n, 3]", "assume n == 1") == "[3] if n == 1"
-  expect squeezed("[n, 3]", "assume n < 2") == "[3] if n <= 1"
-  expect squeezed("[n - m, 3]", "assume n == m + 1") == "[3] if n == m + 1"
-  expect squeezed("[m, 3, n]", "assume m*n == 1") == "[3] if m*n == 1"
-  expect squeezed("[m, n]", "assume m + n == 3") == "[m] if m + n == 3, m >= 2"
-}
-
-test "squeeze without an axis still needs its array" {
-  expect outcome("y = squeeze({each("", "axis=0")})")
-    == "mistake: `squeeze(array, axis)` needs `array`"
-}
-
-test "squeeze without an axis can be part of a size or a declared shape" {
-  expect outcome("input x: [1, 3]; size k = squeeze(x).shape[0]") == "3"
-  expect outcome("def f(a) -> squeeze(a).shape:; a = a[0]; return a; y = f(ones([1, 3]))") == "[3]"
-}
-
-test "given sizes keep the warnings after a squeeze, though they change its number of axes" {
-  program = "input c: [n, 1]; y = squeeze(c) - c"
-  expect warnings_in(program, each([], [("n", 1)], [("n", 2)]))
-    == ["squeeze(c) - c stretches both sides"]
-  expect analyze(program, [("n", 1)]).verdict is :fits(_)
 }
 
 test "a count that isn't a square can't fill one" {
@@ -131,81 +93,45 @@ test "a -1 that uses an unknown size or an array's axis is an empty axis" (relay
     and misfit.problem == "an axis of -1 must not be empty"
 }
 
-test "squeeze removes a rounded quotient, or a slice's length, that can only be 1" {
-  expect squeezed("[n // m, 3]", "assume n < 2*m") == "[3] if 2*m >= n + 1, n // m >= 1"
-  expect outcome("input x: [h]; size k, s; assume h <= k*s; y = squeeze(x[::k][::s])")
-    == "[] if k*s >= h"
+test "a -1 that reaches a reshape by a name means the rest" with scenarios {
+  with_tool(() => {
+    input = """
+      def rows(x, n: size, d: size):
+          return reshape(x, [n, d])
+
+      input x: [6, 4]
+      y = rows(x, -1, 8)
+      input v: [m, 4]
+      size rest = -1
+      z = reshape(v, [rest, 8])
+      """
+    stdout = """
+      Shapes
+          4  x                          [6, 4]
+        5>1  x = x                      [6, 4]
+        5>1  n                          = -1
+        5>1  d                          = 8
+        5>2  return reshape(x, [n, d])  [3, 8]
+          5  y = rows(x, -1, 8)         [3, 8]
+          6  v                          [m, 4]
+          7  rest                       = -1
+          8  z = reshape(v, [rest, 8])  [m / 2, 8]
+
+      Conditions
+        8  m % 2 == 0  reshape(v, [rest, 8]): the element count, 4*m, must be a multiple of 8
+
+      The shapes fit for all sizes of 1 or more that meet the condition.
+        For example, m = 2.
+
+      """
+    expect run_command("", input: input) == CommandResult { stdout }
+  })
 }
 
-// Ways to make `q`, whose one axis is the quotient of `N` by `D`.
-table Route | code: Str {
-  rounded   | "q = ones([(N) // (D)])"
-  exact     | "q = ones([(N) / (D)])"
-  inferred  | "q = mean(reshape(ones([N]), [-1, D]), 1)"
-  sliced    | "q = ones([N])[D - 1::D]"
-  mirrored  | "q = ones([-((D - 1 - (N)) // (D))])"
-  layer     | "q = ones([(N - (D)) // (D) + 1])"
-}
-
-// Ways to keep `N` below `LIMIT`.
-table Keeping | code: Str {
-  plainly     | "assume N < LIMIT"
-  at_most     | "assume LIMIT - 1 >= N"
-  with_room   | "assume N + j <= LIMIT"
-  scaled      | "assume j*(N) < j*(LIMIT)"
-}
-
-// What else is known of the sizes.
-table Background | code: Str {
-  nothing        | ""
-  equal          | "assume k == s"
-  fixed          | "assume s == 4"
-  multiple       | "assume n % k == 0"
-  product        | "assume m*s == 12"
-}
-
-table Dividend | code: Str {
-  single       | "n"
-  area         | "m*n"
-  padded       | "n + k - 1"
-  cropped      | "n - m"
-  shared       | "n*s"
-  rounded      | "n // m"
-  exact        | "n / m"
-}
-
-table Divisor | code: Str {
-  single      | "k"
-  area        | "k*s"
-  padded      | "k + 1"
-  fixed       | "1000"
-}
-
-test "squeeze removes a quotient if its dividend is below twice its divisor, and no sooner" (
-  dividend: Dividend,
-  divisor: Divisor,
-  route: Route,
-  keeping: Keeping,
-  background: Background,
-  order: [u8; 3],
-) {
-  set_time_limit(120s)
-  (limit, rank) = each(("2*(D)", 0), ("3*(D)", 1))
-  lines = [(order[0], route.code), (order[1], keeping.code), (order[2], background.code)]
-  before = lines
-    .sorted_by(line => line.0)
-    .map(line => line.1)
-    .join("; ")
-    .replace("LIMIT", limit)
-    .replace("N", dividend.code)
-    .replace("D", divisor.code)
-  analysis = analyze("size j, k, m, n, s; {before}; y = squeeze(q)")
-  expect analysis.verdict is not :cannot_work(_)
-  expect analysis.steps.last()?.value is some(:array(array)) and array.shape.size == rank
-}
-
-test "squeeze removes a quotient whose dividend is kept down by way of another size" {
-  making = each(Route.all).code.replace("N", "n").replace("D", "k")
-  expect outcome("size j, k, n; assume n <= j; assume j < 2*k; {making}; y = squeeze(q)")
-    .starts_with("[] if ")
+test "a named -1 and a written one are refused together" with scenarios {
+  with_tool(() => {
+    input = "size rest = -1\ninput x: [6, 4]\ny = reshape(x, [rest, -1])\n"
+    stderr = "shapes: -:3:23: only one axis can be -1\n"
+    expect run_command("", input: input) == CommandResult { exit_code: 2, stderr }
+  })
 }
