@@ -1,4 +1,6 @@
+import server/scenarios { CommandResult, run_command }
 import ./helpers { outcome }
+import ./main { with_tool }
 
 test "a call means the function above the line where it's written, or else the built-in one" {
   defined = "input x: [m, n]; def early(x):; return sum(x); def sum(x):; return sum(x, 0)"
@@ -42,4 +44,49 @@ test "a call has to give as many results as are taken" {
     == "mistake: `n` is a size, so it can't be assigned an array"
   expect outcome("{defined}; def, return = two()") == "[]"
   expect outcome("def f():; p, q = exp(1); return p; y = 1") == "[]"
+}
+
+test "a function can't call itself" with scenarios {
+  with_tool(() => {
+    input = "def again(x):\n    return again(x[1:])\n\ninput x: [n]\ny = again(x)\n"
+    stderr = "shapes: -:2:12: there's no function named `again`\n"
+    expect run_command("", input: input) == CommandResult { exit_code: 2, stderr }
+  })
+}
+
+test "a function hides the program's names and the built-in functions" with scenarios {
+  with_tool(() => {
+    input = """
+      def project(x):
+          return x @ w
+
+      def norm(w: [n, d]):
+          x = project(w.T)
+          return x / norm(x)
+
+      input x: [n, d]
+      input w: [d, 3]
+      y = norm(x.T)
+      z = x @ w
+      """
+    stdout = """
+      Shapes
+             8  x                   [n, d]
+             9  w                   [d, 3]
+            10    x.T               [d, n]
+          10>4  w = x.T             [d, n]
+          10>5    w.T               [n, d]
+        10>5>1  x = w.T             [n, d]
+        10>5>2  return x @ w        [n, 3]
+          10>5  x = project(w.T)    [n, 3]
+          10>6    norm(x)           []
+          10>6  return x / norm(x)  [n, 3]
+            10  y = norm(x.T)       [n, 3]
+            11  z = x @ w           [n, 3]
+
+      The shapes fit for all sizes of 1 or more.
+
+      """
+    expect run_command("", input: input) == CommandResult { stdout }
+  })
 }

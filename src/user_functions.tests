@@ -1,4 +1,6 @@
+import server/scenarios { CommandResult, run_command }
 import ./helpers { analyze, outcome, warnings_in }
+import ./main { with_tool }
 
 // Returns the path and the text of each row after the first `skipped`.
 fn rows_of(program: Str, skipped: Size = 0) -> List<Text> {
@@ -184,4 +186,304 @@ test "results are worked out in turn, and all before any is assigned" {
   expect outcome("{swapped}; y = p[:, None] * q[None]") == "[n, m]"
   expect outcome("def f() -> [2], [3]:; return ones([2]), ones([4]); p, q = f()")
     == "return ones([4]): axis 0 and its declared length, 4 and 3, must match"
+}
+
+test "a call lists its arguments, its parameters, its body and its result" with scenarios {
+  with_tool(() => {
+    input = """
+      def dense(x: [..., n], w: [n, m]) -> [..., m]:
+          return x @ w
+
+      input x: [batch, time, features]
+      input w1: [inputs, hidden]
+      input w2: [hidden, classes]
+      y = dense(relu(dense(x, w1)), w2)
+      """
+    stdout = """
+      Shapes
+          4  x                                  [batch, time, features]
+          5  w1                                 [inputs, hidden]
+          6  w2                                 [hidden, classes]
+        7>1  x = x                              [batch, time, features]
+        7>1  w = w1                             [inputs, hidden]
+        7>2  return x @ w                       [batch, time, hidden]
+          7    dense(x, w1)                     [batch, time, hidden]
+          7    relu(dense(x, w1))               [batch, time, hidden]
+        7>1  x = relu(dense(x, w1))             [batch, time, hidden]
+        7>1  w = w2                             [hidden, classes]
+        7>2  return x @ w                       [batch, time, classes]
+          7  y = dense(relu(dense(x, w1)), w2)  [batch, time, classes]
+
+      Conditions
+        7>1  inputs == features  w = w1: axis 0 and its declared length, inputs and features, must match
+
+      The shapes fit for all sizes of 1 or more that meet the condition.
+        For example, features = 1, inputs = 1.
+
+      """
+    expect run_command("", input: input) == CommandResult { stdout }
+  })
+}
+
+test "an error inside a call gives the path of lines that led to it" with scenarios {
+  with_tool(() => {
+    input = """
+      def dense(x, w):
+          return x @ w
+
+      def block(x, w):
+          y = dense(x, w)
+          return x + y
+
+      input x: [rows, d]
+      input w: [k, k]
+      h = block(x, w)
+      h = block(concat([h, ones([rows, 1])], 1), w)
+      """
+    stdout = """
+      Shapes
+             8  x                                    [rows, d]
+             9  w                                    [k, k]
+          10>4  x = x                                [rows, d]
+          10>4  w = w                                [k, k]
+        10>5>1  x = x                                [rows, d]
+        10>5>1  w = w                                [k, k]
+        10>5>2  return x @ w                         [rows, k]
+          10>5  y = dense(x, w)                      [rows, k]
+          10>6  return x + y                         [rows, d]
+            10  h = block(x, w)                      [rows, d]
+            11    ones([rows, 1])                    [rows, 1]
+            11    concat([h, ones([rows, 1])], 1)    [rows, d + 1]
+          11>4  x = concat([h, ones([rows, 1])], 1)  [rows, d + 1]
+          11>4  w = w                                [k, k]
+        11>5>1  x = x                                [rows, d + 1]
+        11>5>1  w = w                                [k, k]
+
+      Conditions
+        10>5>2  d == k  x @ w: the inner axes, d and k, must match
+
+      Error on line 11>5>2: x @ w cannot work
+        The inner axes, d + 1 and k, must match.
+        That needs d + 1 == k, which contradicts:
+          d == k  from line 10>5>2: x @ w
+
+      """
+    expect run_command("", input: input) == CommandResult { exit_code: 1, stdout }
+  })
+}
+
+test "each call gets its own warnings, and --size keeps them" with scenarios {
+  with_tool(() => {
+    input = """
+      def error(guess, truth):
+          return guess - truth
+
+      def total(x):
+          return sum(x, 1)
+
+      input p: [n, 1]
+      input t: [n]
+      input s: [m, m]
+      a = error(p[:, 0], t)
+      b = error(p, t)
+      c = s / total(s)
+      """
+    stdout = """
+      Shapes
+           7  p                      [1, 1]
+           8  t                      [1]
+           9  s                      [m, m]
+          10    p[:, 0]              [1]
+        10>1  guess = p[:, 0]        [1]
+        10>1  truth = t              [1]
+        10>2  return guess - truth   [1]
+          10  a = error(p[:, 0], t)  [1]
+        11>1  guess = p              [1, 1]
+        11>1  truth = t              [1]
+        11>2  return guess - truth   [1, 1]
+          11  b = error(p, t)        [1, 1]
+        12>4  x = s                  [m, m]
+        12>5  return sum(x, 1)       [m]
+          12    total(s)             [m]
+          12  c = s / total(s)       [m, m]
+
+      Conditions
+        7  n == 1  n: --size gives it
+
+      Warning on line 11>2: guess - truth stretches both sides
+        [n, 1] and [n] are both repeated to fill a larger array.
+        If that's meant, give both sides as many axes by using None, as in a[:, None] * b[None, :].
+
+      Warning on line 12: s / total(s) may line up the wrong axes
+        [m] was reduced from [m, m], and acts as [1, m] here.
+        To have it act as [m, 1], reduce with keepdims=True.
+
+      The shapes fit for all sizes of 1 or more that meet the condition, with 2 warnings.
+        For example, n = 1.
+
+      """
+    expect run_command("--strict --size n=1", input: input)
+      == CommandResult { exit_code: 1, stdout }
+  })
+}
+
+test "an argument with too few axes is refused with the shape as it's written" with scenarios {
+  with_tool(() => {
+    input = """
+      def scale(x: [..., h, w], g: [w]):
+          return x * g
+
+      input v: [n]
+      y = scale(v, v)
+      """
+    stdout = """
+      Shapes
+          4  v      [n]
+        5>1  x = v  [n]
+        5>1  g = v  [n]
+
+      Error on line 5>1: x = v cannot work
+        Its shape is [n], but [..., h, w] is declared.
+
+      """
+    expect run_command("", input: input) == CommandResult { exit_code: 1, stdout }
+  })
+}
+
+test "a result is checked against its declared shape" with scenarios {
+  with_tool(() => {
+    input = """
+      def pool(x: [b, t], k: size) -> [b, t // k]:
+          windows = reshape(x, [b, -1, k])
+          return max(windows, axis=1)
+
+      input x: [rows, 12]
+      y = pool(x, 4)
+      """
+    stdout = """
+      Shapes
+          5  x                                 [rows, 12]
+        6>1  x = x                             [rows, 12]
+        6>1  k                                 = 4
+        6>2  windows = reshape(x, [b, -1, k])  [rows, 3, 4]
+        6>3  return max(windows, axis=1)       [rows, 4]
+
+      Error on line 6>3: return max(windows, axis=1) cannot work
+        Axis 1 and its declared length, 4 and 3, must match.
+
+      """
+    expect run_command("", input: input) == CommandResult { exit_code: 1, stdout }
+  })
+}
+
+test "a function can give several results" with scenarios {
+  with_tool(() => {
+    input = """
+      def gates(w: [2*d, d], x: [d]) -> [d], [d]:
+          z = w @ x
+          return z[:d], z[d:]
+
+      input weights: [rows, width]
+      input v: [width]
+      a, b = gates(x=v, w=weights)
+      """
+    stdout = """
+      Shapes
+          5  weights                    [rows, width]
+          6  v                          [width]
+        7>1  w = weights                [rows, width]
+        7>1  x = v                      [width]
+        7>2  z = w @ x                  [rows]
+        7>3  return z[:d]               [width]
+        7>3  return z[d:]               [rows - width]
+          7  a = gates(x=v, w=weights)  [width]
+          7  b = gates(x=v, w=weights)  [rows - width]
+
+      Conditions
+        7>1  rows == 2*width  w = weights: axis 0 and its declared length, rows and 2*width, must match
+
+      The shapes fit for all sizes of 1 or more that meet the condition.
+        For example, rows = 2, width = 1.
+
+      """
+    expect run_command("", input: input) == CommandResult { stdout }
+  })
+}
+
+test "a function that assigns its parameter still promises the argument's shape" with scenarios {
+  with_tool(() => {
+    input = """
+      def trim(x) -> x.shape:
+          x = x[1:]
+          return x
+      input a: [5, 3]
+      y = trim(a)
+      """
+    stdout = """
+      Shapes
+          4  a          [5, 3]
+        5>1  x = a      [5, 3]
+        5>2  x = x[1:]  [4, 3]
+        5>3  return x   [4, 3]
+
+      Error on line 5>3: return x cannot work
+        Axis 0 and its declared length, 4 and 5, must match.
+
+      """
+    expect run_command("", input: input) == CommandResult { exit_code: 1, stdout }
+  })
+}
+
+test "a result's length can be worked out from the argument's" with scenarios {
+  with_tool(() => {
+    input = """
+      def grow(x) -> [x.shape[0] + 1, 3]:
+          x = concat([x, x[:1]])
+          return x
+      input a: [n, 3]
+      y = grow(a)
+      """
+    stdout = """
+      Shapes
+          4  a                       [n, 3]
+        5>1  x = a                   [n, 3]
+        5>2    x[:1]                 [1, 3]
+        5>2  x = concat([x, x[:1]])  [n + 1, 3]
+        5>3  return x                [n + 1, 3]
+          5  y = grow(a)             [n + 1, 3]
+
+      The shapes fit for all sizes of 1 or more.
+
+      """
+    expect run_command("", input: input) == CommandResult { stdout }
+  })
+}
+
+test "each result's shape sees the argument, though the body assigns its parameter" with scenarios {
+  with_tool(() => {
+    input = """
+      def rows(a) -> [a.shape[1]], a.shape:
+          b = a
+          a = a[0]
+          return a, b
+
+      input x: [m, n]
+      p, q = rows(x)
+      """
+    stdout = """
+      Shapes
+          6  x            [m, n]
+        7>1  a = x        [m, n]
+        7>2  b = a        [m, n]
+        7>3  a = a[0]     [n]
+        7>4  return a     [n]
+        7>4  return b     [m, n]
+          7  p = rows(x)  [n]
+          7  q = rows(x)  [m, n]
+
+      The shapes fit for all sizes of 1 or more.
+
+      """
+    expect run_command("", input: input) == CommandResult { stdout }
+  })
 }
