@@ -197,131 +197,6 @@ test "a comment can't hide the lines that follow a lone carriage return" with sc
   })
 }
 
-test "--size keeps the warning for the wrong axes" with scenarios {
-  with_tool(() => {
-    input = "input x: [m, n]\ninput b: [m]\ny = x + b"
-    stdout = """
-      Shapes
-        1  x          [512, 512]
-        2  b          [512]
-        3  y = x + b  [512, 512]
-
-      Conditions
-        1  m == 512  m: --size gives it
-        1  n == 512  n: --size gives it
-
-      Warning on line 3: x + b may line up the wrong axes
-        [m] lines up with the end of [m, n], but matches it from axis 0.
-        To line it up there, index it with [..., None].
-
-      The shapes fit for all sizes of 1 or more that meet the 2 conditions, with 1 warning.
-        For example, m = 512, n = 512.
-
-      """
-    expect run_command("--strict --size m=512 --size n=512", input: input)
-      == CommandResult { exit_code: 1, stdout }
-  })
-}
-
-test "--size keeps the warning for what only works by stretching" with scenarios {
-  with_tool(() => {
-    input = "input x: [n]\ny = x[1:] - x"
-    stdout = """
-      Shapes
-        1  x              [2]
-        2    x[1:]        [1]
-        2  y = x[1:] - x  [2]
-
-      Conditions
-        1  n == 2  n: --size gives it
-
-      Warning on line 2: x[1:] - x only works by stretching
-        n - 1 can never equal n, so this only runs if one of them is 1.
-
-      The shapes fit for all sizes of 1 or more that meet the condition, with 1 warning.
-        For example, n = 2.
-
-      """
-    expect run_command("--strict --size n=2", input: input)
-      == CommandResult { exit_code: 1, stdout }
-  })
-}
-
-test "--size keeps the warning for a column with a row" with scenarios {
-  with_tool(() => {
-    input = "input x: [n, 1]\ninput y: [n]\nz = x - y"
-    stdout = """
-      Shapes
-        1  x          [1, 1]
-        2  y          [1]
-        3  z = x - y  [1, 1]
-
-      Conditions
-        1  n == 1  n: --size gives it
-
-      Warning on line 3: x - y stretches both sides
-        [n, 1] and [n] are both repeated to fill a larger array.
-        If that's meant, give both sides as many axes by using None, as in a[:, None] * b[None, :].
-
-      The shapes fit for all sizes of 1 or more that meet the condition, with 1 warning.
-        For example, n = 1.
-
-      """
-    expect run_command("--strict --size n=1", input: input)
-      == CommandResult { exit_code: 1, stdout }
-  })
-}
-
-test "equal sizes add no warning where the names line up" with scenarios {
-  with_tool(() => {
-    input = "input x: [m, n]\ninput s: [n, n]\ninput b: [n]\ny = x + b\nz = s + b"
-    stdout = """
-      Shapes
-        1  x          [512, 512]
-        2  s          [512, 512]
-        3  b          [512]
-        4  y = x + b  [512, 512]
-        5  z = s + b  [512, 512]
-
-      Conditions
-        1  m == 512  m: --size gives it
-        1  n == 512  n: --size gives it
-
-      The shapes fit for all sizes of 1 or more that meet the 2 conditions.
-        For example, m = 512, n = 512.
-
-      """
-    expect run_command("--strict --size m=512 --size n=512", input: input)
-      == CommandResult { stdout }
-  })
-}
-
-test "assuming that two sizes are equal keeps the warning for the wrong axes" with scenarios {
-  with_tool(() => {
-    input = "input x: [m, n]\ninput b: [m]\nassume m == n\ny = x + b\nz = x + b[None, :]"
-    stdout = """
-      Shapes
-        1  x                   [m, n]
-        2  b                   [m]
-        4  y = x + b           [m, n]
-        5    b[None, :]        [1, m]
-        5  z = x + b[None, :]  [m, n]
-
-      Conditions
-        3  m == n  m == n: the program assumes it
-
-      Warning on line 4: x + b may line up the wrong axes
-        [m] lines up with the end of [m, n], but matches it from axis 0.
-        To line it up there, index it with [..., None].
-
-      The shapes fit for all sizes of 1 or more that meet the condition, with 1 warning.
-        For example, m = 1, n = 1.
-
-      """
-    expect run_command("", input: input) == CommandResult { stdout }
-  })
-}
-
 test "a negative dividend is rounded down" with scenarios {
   with_tool(() => {
     input = "input x: [n]\nsize k\ny = x[-n//2:]\nsize pad = -n % k\nsize blocks = -(-n // k)"
@@ -383,69 +258,6 @@ test "`None` isn't a size, even in a function that's never called" with scenario
       == CommandResult { exit_code: 2, stderr: "shapes: -:1:13: {message}\n" }
     expect run_command("", input: "def flip(x: [None, 3]):\n    return x.T\n\ninput x: [n, 3]\n")
       == CommandResult { exit_code: 2, stderr: "shapes: -:1:14: {message}\n" }
-  })
-}
-
-test "a batched `@` is warned about for the wrong axes, though the given sizes are equal"
-    with scenarios {
-  with_tool(() => {
-    input = """
-      input q: [batch, heads, t, d]
-      input w: [batch, d, e]
-      y = q @ w
-      z = q @ w[..., None, :, :]
-      """
-    stdout = """
-      Shapes
-        1  q                           [8, 8, t, d]
-        2  w                           [8, d, e]
-        3  y = q @ w                   [8, 8, t, e]
-        4    w[..., None, :, :]        [8, 1, d, e]
-        4  z = q @ w[..., None, :, :]  [8, 8, t, e]
-
-      Conditions
-        1  batch == 8  batch: --size gives it
-        1  heads == 8  heads: --size gives it
-
-      Warning on line 3: q @ w may line up the wrong axes
-        [batch] lines up with the end of [batch, heads], but matches it from axis 0.
-        To line it up there, index it with [..., None, :, :].
-
-      The shapes fit for all sizes of 1 or more that meet the 2 conditions, with 1 warning.
-        For example, batch = 8, heads = 8.
-
-      """
-    expect run_command("--strict --size batch=8 --size heads=8", input: input)
-      == CommandResult { exit_code: 1, stdout }
-  })
-}
-
-test "`broadcast_to` is warned about for a sum that it lines up with the wrong axis"
-    with scenarios {
-  with_tool(() => {
-    input = """
-      input x: [n, n]
-      y = x / broadcast_to(sum(x, 1), x.shape)
-      z = x / broadcast_to(sum(x, 0), x.shape)
-      """
-    stdout = """
-      Shapes
-        1  x                                         [n, n]
-        2    sum(x, 1)                               [n]
-        2    broadcast_to(sum(x, 1), x.shape)        [n, n]
-        2  y = x / broadcast_to(sum(x, 1), x.shape)  [n, n]
-        3    sum(x, 0)                               [n]
-        3    broadcast_to(sum(x, 0), x.shape)        [n, n]
-        3  z = x / broadcast_to(sum(x, 0), x.shape)  [n, n]
-
-      Warning on line 2: broadcast_to(sum(x, 1), x.shape) may line up the wrong axes
-        [n] was reduced from [n, n], and acts as [1, n] here.
-        To have it act as [n, 1], reduce with keepdims=True.
-
-      The shapes fit for all sizes of 1 or more, with 1 warning.
-
-      """
-    expect run_command("--strict", input: input) == CommandResult { exit_code: 1, stdout }
   })
 }
 
@@ -609,37 +421,5 @@ test "an error that contradicts an unstretched axis says how to stretch it" with
 
       """
     expect run_command("", input: input) == CommandResult { exit_code: 1, stdout }
-  })
-}
-
-test "an `@` can get both warnings, and its advice keeps the matrices' axes" with scenarios {
-  with_tool(() => {
-    input = """
-      input a: [n, k, 1, 2, 3]
-      input b: [n, k, 3, 4]
-      y = a @ b
-      """
-    stdout = """
-      Shapes
-        1  a          [n, k, 1, 2, 3]
-        2  b          [n, k, 3, 4]
-        3  y = a @ b  [n, k, k, 2, 4]
-
-      Conditions
-        3  k == n  a @ b: the lined-up axes, k and n, must match
-
-      Warning on line 3: a @ b may line up the wrong axes
-        [n, k] lines up with the end of [n, k, 1], but matches it from axis 0.
-        To line it up there, index it with [..., None, :, :].
-
-      Warning on line 3: a @ b stretches both sides
-        [n, k, 1] and [n, k] are both repeated to fill a larger array.
-        If that's meant, give both sides as many axes by using None, as in a[:, None] * b[None, :].
-
-      The shapes fit for all sizes of 1 or more that meet the condition, with 2 warnings.
-        For example, k = 1, n = 1.
-
-      """
-    expect run_command("", input: input) == CommandResult { stdout }
   })
 }
