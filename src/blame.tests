@@ -1,4 +1,6 @@
+import server/scenarios { CommandResult, run_command }
 import ./helpers { analyze }
+import ./main { with_tool }
 import ./report
 
 fn error_in(program: Str) -> Text {
@@ -76,4 +78,32 @@ test "an error lists the condition that keeps a quotient from being negative, if
 test "the advice to assume a 1 gives the path too" {
   program = "def f(a, b):; return a + b; input x: [m]; input y: [n]; z = f(x, y); assume m > n"
   expect report.write(analyze(program)).contains("Line 5>2 could also stretch")
+}
+
+test "an error that contradicts an unstretched axis says how to stretch it" with scenarios {
+  with_tool(() => {
+    input = """
+      input x: [n]
+      y = x + ones([3])
+      z = x + ones([4])
+      """
+    stdout = """
+      Shapes
+        1  x                  [n]
+        2    ones([3])        [3]
+        2  y = x + ones([3])  [3]
+        3    ones([4])        [4]
+
+      Conditions
+        2  n == 3  x + ones([3]): the lined-up axes, n and 3, must match
+
+      Error on line 3: x + ones([4]) cannot work
+        The lined-up axes, n and 4, must match.
+        That needs n == 4, which contradicts:
+          n == 3  from line 2: x + ones([3])
+        Line 2 could also stretch an axis, if it were 1. If it is, say so with `assume` first.
+
+      """
+    expect run_command("", input: input) == CommandResult { exit_code: 1, stdout }
+  })
 }

@@ -1,4 +1,6 @@
+import server/scenarios { CommandResult, run_command }
 import ./helpers { analyze, outcome }
+import ./main { with_tool }
 
 test "an input's shape declares its names" {
   expect outcome("input x: [rows, 2*(n + 1)**2]") == "[rows, 2*n*n + 4*n + 2]"
@@ -75,4 +77,11 @@ test "no line is skipped, however the lines end" {
   }
 
   expect analysis.verdict is :cannot_work(_) and analysis.findings.site.line == 3
+}
+
+test "a comment can't hide the lines that follow a lone carriage return" with scenarios {
+  with_tool(() => {
+    expect run_command("", input: "# weights\rinput x: [3]\ry = x @ ones([4])\r")
+      == CommandResult { exit_code: 2, stderr: "shapes: -:1:10: unexpected character U+000D\n" }
+  })
 }

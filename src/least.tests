@@ -1,5 +1,7 @@
+import server/scenarios { CommandResult, run_command }
 import ./checker { check }
 import ./helpers { analyze }
+import ./main { with_tool }
 import ./report
 
 // A size that's divided by the fixed number `K`, where `#` is the size's name.
@@ -87,4 +89,58 @@ test "the least sizes are raised further for other conditions" {
 test "the quotient behind a remainder needn't be 1 or more" {
   expect example_for("input x: [n, 768]; size left = n % 1001; y = reshape(x, [n // 4, -1])")
     == "n = 4"
+}
+
+test "reshapes by a quotient fit, with the least sizes as their example" with scenarios {
+  with_tool(() => {
+    input = """
+      input x: [b, h, w, 3]
+      y = reshape(x, [b, (h // 16)*(w // 16), -1])
+      input e: [n, 768]
+      z = reshape(e, [n // 4, -1])
+      """
+    stdout = """
+      Shapes
+        1  x                                             [b, h, w, 3]
+        2  y = reshape(x, [b, (h // 16)*(w // 16), -1])  [b, (h // 16)*(w // 16), 3*h*w / ((h // 16)*(w // 16))]
+        3  e                                             [n, 768]
+        4  z = reshape(e, [n // 4, -1])                  [n // 4, 768*n / (n // 4)]
+
+      Conditions
+        2  (h // 16)*(w // 16) >= 1            (h // 16)*(w // 16): an axis of (h // 16)*(w // 16) must not be empty
+        2  3*h*w % ((h // 16)*(w // 16)) == 0  reshape(x, [b, (h // 16)*(w // 16), -1]): the element count, 3*b*h*w, must be a multiple of b*(h // 16)*(w // 16)
+        4  n >= 4                              n // 4: an axis of n // 4 must not be empty
+        4  768*n % (n // 4) == 0               reshape(e, [n // 4, -1]): the element count, 768*n, must be a multiple of n // 4
+
+      The shapes fit for all sizes of 1 or more that meet the 4 conditions.
+        For example, h = 16, n = 4, w = 16.
+
+      """
+    expect run_command("", input: input) == CommandResult { stdout }
+  })
+}
+
+test "a reshape by a quotient fits when its divisor is given" with scenarios {
+  with_tool(() => {
+    input = """
+      input x: [b, t, d]
+      size heads
+      y = reshape(x, [b, t, -1, d // heads])
+      """
+    stdout = """
+      Shapes
+        1  x                                       [b, t, d]
+        3  y = reshape(x, [b, t, -1, d // heads])  [b, t, d / (d // 32), d // 32]
+
+      Conditions
+        2  heads == 32         heads: --size gives it
+        3  d >= 32             d // heads: an axis of d // 32 must not be empty
+        3  d % (d // 32) == 0  reshape(x, [b, t, -1, d // heads]): the element count, b*d*t, must be a multiple of b*(d // 32)*t
+
+      The shapes fit for all sizes of 1 or more that meet the 3 conditions.
+        For example, d = 32, heads = 32.
+
+      """
+    expect run_command("--size heads=32", input: input) == CommandResult { stdout }
+  })
 }

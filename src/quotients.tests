@@ -1,4 +1,6 @@
+import server/scenarios { CommandResult, run_command }
 import ./helpers { analyze, outcome }
+import ./main { with_tool }
 import ./report
 
 fn size_of(expression: Str) -> Text { outcome("size d, h, n; size result = {expression}") }
@@ -118,4 +120,82 @@ test "quotients that no condition depends on never leave a program undecided" {
   }
 
   expect analyze(program).verdict is :fits(_)
+}
+
+test "a negative dividend is rounded down" with scenarios {
+  with_tool(() => {
+    input = "input x: [n]\nsize k\ny = x[-n//2:]\nsize pad = -n % k\nsize blocks = -(-n // k)"
+    stdout = """
+      Shapes
+        1  x              [7]
+        3  y = x[-n//2:]  [4]
+        4  pad            = 2
+        5  blocks         = 3
+
+      Conditions
+        1  n == 7  n: --size gives it
+        2  k == 3  k: --size gives it
+
+      The shapes fit for all sizes of 1 or more that meet the 2 conditions.
+        For example, k = 3, n = 7.
+
+      """
+    expect run_command("--size n=7 --size k=3", input: input) == CommandResult { stdout }
+  })
+}
+
+test "a negative quotient can be a polynomial" with scenarios {
+  with_tool(() => {
+    input = "input x: [2*n]\nsize q = (1 - 2*n) // 2\nsize r = (1 - 2*n) % 2\ny = x[-2*n/2:]"
+    stdout = """
+      Shapes
+        1  x               [2*n]
+        2  q               = -n
+        3  r               = 1
+        4  y = x[-2*n/2:]  [n]
+
+      The shapes fit for all sizes of 1 or more.
+
+      """
+    expect run_command("", input: input) == CommandResult { stdout }
+  })
+}
+
+test "a negative divisor is refused" with scenarios {
+  with_tool(() => {
+    input = "input x: [n]\nsize q = -n // -2"
+    stdout = """
+      Shapes
+        1  x  [n]
+
+      Error on line 2: -n // -2 cannot work
+        The divisor, -2, must be positive.
+
+      """
+    expect run_command("", input: input) == CommandResult { exit_code: 1, stdout }
+  })
+}
+
+test "a limit on a quotient is listed as a condition on its dividend" with scenarios {
+  with_tool(() => {
+    input = """
+      size n, k, s, m
+      y = ones([(n - k) // s + 1])
+      z = ones([m // 4 - 2])
+      """
+    stdout = """
+      Shapes
+        2  y = ones([(n - k) // s + 1])  [((n - k) // s) + 1]
+        3  z = ones([m // 4 - 2])        [(m // 4) - 2]
+
+      Conditions
+        2  n >= k   (n - k) // s + 1: an axis of ((n - k) // s) + 1 must not be empty
+        3  m >= 12  m // 4 - 2: an axis of (m // 4) - 2 must not be empty
+
+      The shapes fit for all sizes of 1 or more that meet the 2 conditions.
+        For example, k = 1, m = 12, n = 1, s = 1.
+
+      """
+    expect run_command("", input: input) == CommandResult { stdout }
+  })
 }

@@ -1,3 +1,6 @@
+import server/scenarios { CommandResult, run_command }
+import ./main { with_tool }
+
 // Writes an expression with every operation in parentheses.
 fn grouped(expr: Expr) -> Text {
   match expr.form {
@@ -166,4 +169,14 @@ test "an input's or a parameter's shape takes a name anywhere, and Python's cons
 test "an input's or a parameter's shape can still add an axis, and keep a reduced one" {
   shape = each("x[:, None].shape", "sum(x, 0, False).shape", "[max(x, keepdims=True).shape[0]]")
   expect mistake_in("input y: {shape}\ndef f(y: {shape}):\nreturn y") == "none"
+}
+
+test "`None` isn't a size, even in a function that's never called" with scenarios {
+  with_tool(() => {
+    message = "`None` can't name a size, so give each unknown length a name, as in `[h, w, 3]`"
+    expect run_command("", input: "input img: [None, None, 3]\ny = img + swapaxes(img, 0, 1)\n")
+      == CommandResult { exit_code: 2, stderr: "shapes: -:1:13: {message}\n" }
+    expect run_command("", input: "def flip(x: [None, 3]):\n    return x.T\n\ninput x: [n, 3]\n")
+      == CommandResult { exit_code: 2, stderr: "shapes: -:1:14: {message}\n" }
+  })
 }

@@ -1,6 +1,8 @@
+import server/scenarios { CommandResult, run_command }
 import ../constraint { equal, greater }
 import ../facts { knowing, signed }
 import ../helpers { analyze, name }
+import ../main { with_tool }
 import ../poly { int }
 
 test "an example can make a signed unknown negative" {
@@ -28,4 +30,39 @@ test "a stack of strided layers fits, whichever of its sizes are named" {
   }
 
   expect analyze("{program}; y = reshape(x, [49])").verdict is :fits(_)
+}
+
+test "the shapes are only said to fit if sizes were found that meet the conditions" with scenarios {
+  with_tool(() => {
+    input = "size side\ninput x: [n, n, k]\ny = reshape(x, [side, side])\nassume k "
+    found = run_command("", input: input + "> 1")
+    expect found.exit_code == 0 and found.stdout.ends_with("For example, k = 4, n = 1, side = 2.\n")
+
+    // No sizes meet this one, since the square root of 2 isn't a fraction.
+    open = run_command("", input: input + "== 2")
+    expect open.exit_code == 1 and open.stdout.contains("\nUndecided: ")
+  })
+}
+
+test "an undecided report says how to settle it" with scenarios {
+  with_tool(() => {
+    input = """
+      size side
+      input x: [n, n, 2]
+      y = reshape(x, [side, side])
+      """
+    stdout = """
+      Shapes
+        2  x                             [n, n, 2]
+        3  y = reshape(x, [side, side])  [side, side]
+
+      Conditions
+        3  2*n*n == side*side  reshape(x, [side, side]): the element counts, 2*n*n and side*side, must match
+
+      Undecided: the shapes fit if the conditions are met, but no sizes that meet them all were found.
+        They may contradict each other. To settle it, give your sizes with --size NAME=N.
+
+      """
+    expect run_command("", input: input) == CommandResult { exit_code: 1, stdout }
+  })
 }
