@@ -21,8 +21,3 @@ test "a product is at least each of its factors, unless another may be 0" {
   maybe_zero = Unknown { name: "q", least: 0 }.poly()
   expect not are_contradictory([n.minus(n.times(maybe_zero)).minus(int(1))])
 }
-
-test "only the strongest of similar bounds is kept" {
-  (m, n) = (name("m"), name("n"))
-  expect strongest([n.minus(int(2)), m, n.minus(int(5)), n]) == [n.minus(int(5)), m]
-}

@@ -26,7 +26,7 @@ test "squeeze without an axis asks nothing of an axis that the conditions settle
   expect squeezed("[m, n]", "assume m + n == 3") == "[m] if m + n == 3, m >= 2"
 }
 
-test "squeeze without an axis still needs its array" {
+test "squeeze without an axis needs its array" {
   expect outcome("y = squeeze({each("", "axis=0")})")
     == "mistake: `squeeze(array, axis)` needs `array`"
 }

@@ -100,7 +100,7 @@ test "a sum that's lined up with the wrong axis gets a warning, even if the arra
   ]
 }
 
-test "a sum is still a sum on the right of another operand" {
+test "a sum is followed on the right of another operand" {
   expect warnings_for("square / (ones([k]) + sum(square, 1))").size == 1
   expect warnings_for("square / (sum(square, 0) + sum(square, 1))").size == 1
 }

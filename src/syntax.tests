@@ -120,7 +120,7 @@ test "`->` declares a shape for each result" {
     == "15: this `return` gives 2 results, but `->` declares 1"
 }
 
-test "in a program without functions, assigning several names is still a syntax error" {
+test "in a program without functions, assigning several names is a syntax error" {
   expect mistake_in("p, q = f(x)")
     == "7: only a function that's defined above gives several results, and `f` isn't one"
 }
@@ -166,7 +166,7 @@ test "an input's or a parameter's shape takes a name anywhere, and Python's cons
   }
 }
 
-test "an input's or a parameter's shape can still add an axis, and keep a reduced one" {
+test "an input's or a parameter's shape can add an axis, and keep a reduced one" {
   shape = each("x[:, None].shape", "sum(x, 0, False).shape", "[max(x, keepdims=True).shape[0]]")
   expect mistake_in("input y: {shape}\ndef f(y: {shape}):\nreturn y") == "none"
 }

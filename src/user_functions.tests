@@ -410,7 +410,7 @@ test "a function can give several results" with scenarios {
   })
 }
 
-test "a function that assigns its parameter still promises the argument's shape" with scenarios {
+test "a function that assigns its parameter promises the argument's shape" with scenarios {
   with_tool(() => {
     input = """
       def trim(x) -> x.shape:

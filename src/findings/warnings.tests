@@ -28,7 +28,7 @@ test "operations on one line keep their own warnings, in order" {
     == ["c - v", "d - w", "c - v"].map(text => "{text} stretches both sides")
 }
 
-test "a program that only works with its sizes still fits, and keeps its earlier warnings" {
+test "a program that only works with its sizes fits, and keeps its earlier warnings" {
   last = each("z = ones([2**k])", "z = ones([k]) + ones([3]) + ones([k]) @ ones([1, 3])")
   analysis = analyze("{misaligned}; size k; y = x + b; {last}", [("m", 2), ("n", 2), ("k", 1)])
   expect analysis.verdict is :fits(_) and analysis.findings.warnings.size == 1
